@@ -1,4 +1,5 @@
 import random
+import ./model { Model, Paths }
 
 // Whether two lists are the same, apart from rounding.
 pub fn are_close(a: [F64], b: [F64], tolerance: F64 = 1e-9) -> Bool {
@@ -13,4 +14,32 @@ pub fn are_close(a: [F64], b: [F64], tolerance: F64 = 1e-9) -> Bool {
 pub fn noise(seed: Int, count: Size) -> List<F64> {
   var rng = random.new(seed)
   List.filled_by(count, _ => rng.normal())
+}
+
+// Output, prices and a rate, for 24 periods. The tests' answers for them were worked out apart from
+// this program, by solving the normal equations in exact fractions.
+pub const small_economy: Paths = [
+  [
+    0.8, 0.8, 2.1, 1.2, 3.7, 2.8, 1.5, 1.7, 2.0, 1.7, 0.0, 1.3, 5.3, 1.8, 1.8, 0.8, 3.5, 2.5, 3.1,
+    2.6, 2.7, 1.2, 1.2, 0.3,
+  ],
+  [
+    3.0, 1.7, 2.8, 3.1, 3.7, 5.3, 3.6, 3.0, 3.4, 2.2, 2.1, 1.5, 2.7, 3.4, 3.3, 3.2, 2.8, 3.9, 3.7,
+    3.9, 4.1, 4.0, 3.4, 2.3,
+  ],
+  [
+    3.9, 3.6, 3.0, 2.9, 4.1, 4.0, 4.4, 4.4, 4.9, 5.1, 3.0, 3.2, 5.1, 4.3, 4.3, 3.4, 5.0, 4.2, 5.5,
+    5.1, 6.1, 5.7, 5.5, 4.5,
+  ],
+]
+
+// A model of random series, whose surprises are well correlated.
+pub fn random_model(seed: Int, count: Size) -> Model {
+  common = noise(seed, 60)
+  history = List.filled_by(count, series => {
+    own = noise(seed + 1000 * (series + 1), 60)
+    List.filled_by(60, row => own[row] + common[row] * (F64(series) - 1.5))
+  })
+
+  Model(history, 2)
 }
