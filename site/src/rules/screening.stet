@@ -1,0 +1,134 @@
+// Decides whether some data can support response curves, and if not, why. No ranking is involved,
+// so data is accepted in every order or in none.
+import ./model { Lags, Model, Paths, weight_count }
+import ./regression { Predictors, variation }
+
+// The rows that have to be left over once the weights are fitted, to measure the surprises by.
+pub const spare_rows = 10
+
+// A series is a duplicate if the others' surprises leave less than this share of its own. That's
+// wide enough to catch a copy that has been rounded.
+const least_own_share = 1e-3
+
+// A fit explodes if a surprise grows this many times over within `explosion_periods`.
+const explosion_size = 1e6
+const explosion_periods = 48
+
+// The numbers in these cases are series, apart from those in `too_short`.
+pub type Problem =
+  | too_few_series
+  | too_short(rows: Int, needed: Int)
+  | constant(series: Int)
+  | duplicate(series: Int, of: List<Int>)
+  | predictable(series: Int)
+  | entangled(series: Int)
+  | explosive
+
+pub type Outcome = ready(Model) | refused(Problem)
+
+pub fn rows_needed(series_count: Int, lags: Lags) -> Int {
+  claim result == lags + series_count * lags + 1 + 10
+
+  lags + weight_count(series_count, lags) + spare_rows
+}
+
+pub spec fn has_copy(history: Paths) -> Bool {
+  any later in 0..history.size {
+    any earlier in 0..later { history[earlier] == history[later] }
+  }
+}
+
+// The series all have to be of one length.
+pub fn screen(history: Paths, lags: Lags) -> Outcome {
+  claim (result is :refused(:too_short(_, _)))
+    == (history.size >= 2 and history[0].size < rows_needed(history.size, lags))
+  claim if history.size < 2 or has_copy(history) { result is :refused(_) }
+  claim if result is :ready(model) { identical(model.history, history) and model.lags == lags }
+
+  // With fewer rows to spare than series, some of the shocks would be made of rounding errors.
+  claim if result is :ready(_) and history.size <= 10 {
+    history[0].size - lags - (history.size * lags + 1) >= history.size
+  }
+
+  if history.size < 2 { return :refused(:too_few_series) }
+  needed = rows_needed(history.size, lags)
+  if history[0].size < needed { return :refused(:too_short(history[0].size, needed)) }
+  if history.find_where(values => is_constant(values)) is some(series) {
+    return :refused(:constant(series))
+  }
+
+  if find_copy(history) is some((later, earlier)) { return :refused(:duplicate(later, [earlier])) }
+
+  model = Model(history, lags)
+  if find_flaw(model) is some(problem) { :refused(problem) } else { :ready(model) }
+}
+
+// The changes in 0.1, 0.2 and 0.3 differ by a rounding error, which doesn't count as moving.
+fn is_constant(values: [F64]) -> Bool {
+  values.all(value => (value - values[0]).abs() <= 1e-11 * values[0].abs())
+    or variation(values) < 1e-100
+}
+
+fn find_copy(history: Paths) -> (Int, Int)? {
+  claim (result is not none) == has_copy(history)
+
+  for later, values in history {
+    if history[..later].find(values) is some(earlier) { return (later, earlier) }
+  }
+
+  none
+}
+
+// Looks for the problems that only show once the data has been fitted.
+fn find_flaw(model: Model) -> Problem? {
+  claim result is not some(:too_short(_, _))
+
+  for series, equation in model.equations {
+    if variation(equation.residuals) <= 1e-14 * variation(model.history[series]) {
+      return :predictable(series)
+    }
+  }
+
+  // A total or a copy usually comes after its sources, so the last series is the first suspect.
+  for series in reverse 0..model.size() {
+    if sources_of(model, series) is some(sources) { return :duplicate(series, sources) }
+  }
+
+  if model.entangled.first() is some(series) { return :entangled(series) }
+  if not stays_within(model, 0, explosion_periods, explosion_size) { return :explosive }
+  none
+}
+
+// Returns the series whose surprises add up to this one's, or none if it has surprises of its own.
+fn sources_of(model: Model, series: Int) -> List<Int>? {
+  others = List.filled_by(model.size(), other => other).filter(other => other != series)
+  surprises = model.equations[series].residuals
+  fit = Predictors(others.map(other => model.equations[other].residuals)).fit(surprises)
+  if variation(fit.residuals) >= least_own_share * variation(surprises) { return none }
+
+  var sources = List<Int>()
+  for i, other in others {
+    part = fit.weights[i].abs() * model.typical_surprise(other) / model.typical_surprise(series)
+    if part > 0.05 { sources.push(other) }
+  }
+
+  sources
+}
+
+// Whether every surprise's echo is smaller in the long run than it was at the start.
+pub fn is_stable(model: Model) -> Bool { stays_within(model, 400, 424, 1.0) }
+
+// Whether a typical surprise in any one series keeps them all within `limit` of their own typical
+// surprises, from one period to another.
+fn stays_within(model: Model, from: Size, to: Size, limit: F64) -> Bool {
+  for source in 0..model.size() {
+    var impact = List.filled(model.size(), 0.0)
+    impact[source] = model.typical_surprise(source)
+    for series, path in model.echo(impact, to) {
+      bound = limit * model.typical_surprise(series)
+      if not path[from..].all(value => value.abs() <= bound) { return false }
+    }
+  }
+
+  true
+}

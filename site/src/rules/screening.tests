@@ -1,0 +1,75 @@
+import ./helpers { noise, small_economy }
+
+fn problem_with(history: Paths, lags: Lags = 1) -> Problem? {
+  match screen(history, lags) {
+    :ready(_) => none
+    :refused(problem) => problem
+  }
+}
+
+fn compounding(rate: F64) -> List<F64> {
+  var level = 10.0
+  noise(9, 40).map(surprise => {
+    level = level * rate + surprise
+    level
+  })
+}
+
+const a = noise(1, 40)
+const b = noise(2, 40)
+const c = noise(3, 40)
+
+test "data is accepted from exactly the number of rows that it's said to need" {
+  expect problem_with(small_economy.map(values => values[..19].list()), lags: 2) is none
+  expect problem_with(small_economy.map(values => values[..18].list()), lags: 2)
+    == :too_short(18, 19)
+  expect problem_with([[], []]) == :too_short(0, 14)
+}
+
+test "independent series are accepted, in any units" (seed: u16, lags: Lags, power: i8) {
+  unit = 10.0.powi(Int(power) % 13)
+  history = [noise(Int(seed), 90), noise(Int(seed) + 1, 90).map(value => unit * (value + 50.0))]
+  expect problem_with(history, lags: lags) is none
+}
+
+test "there have to be two series" {
+  expect problem_with([]) == :too_few_series
+  expect problem_with([a]) == :too_few_series
+}
+
+test "a series that never moves is refused" {
+  expect problem_with([a, List.filled(40, 0.0)]) == :constant(1)
+  expect problem_with([List.filled_by(40, i => 0.1 * F64(i + 1) - 0.1 * F64(i)), a]) == :constant(0)
+}
+
+test "a copy is refused, even in other units or rounded" {
+  lags = each(1, 2, 4)
+  for twin in [a, a.map(value => 32.0 - 1.8 * value), a.map(value => (value * 3.3).round_to(2))] {
+    expect problem_with([a, b, twin], lags: lags) == :duplicate(2, [0])
+  }
+}
+
+test "a total is refused, and its parts are named" {
+  total = List.filled_by(40, row => a[row] + c[row])
+  expect problem_with([a, b, c, total]) == :duplicate(3, [0, 2])
+}
+
+test "series that are close but not the same are accepted" {
+  expect problem_with([a, List.filled_by(40, row => a[row] + 0.1 * b[row])]) is none
+}
+
+test "a trend or a delayed copy has no surprises" {
+  expect problem_with([a, List.filled_by(40, row => 1990.0 + 0.25 * F64(row))]) == :predictable(1)
+  expect problem_with([[0.0] + a[..39], a], lags: 2) == :predictable(0)
+}
+
+test "a copy that differs only in its last row is refused" {
+  expect problem_with([a, a[..39] + [9.0]]) == :entangled(1)
+}
+
+test "a fit that blows up is refused, and one that only drifts is called unstable" {
+  expect problem_with([b, compounding(1.4)]) == :explosive
+  expect problem_with([b, compounding(1.08)]) is none
+  expect not is_stable(Model([b, compounding(1.08)], 1))
+  expect is_stable(Model([b, compounding(0.8)], 1))
+}
