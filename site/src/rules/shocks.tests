@@ -1,0 +1,37 @@
+import ./helpers { are_close, random_model, small_economy }
+
+test "the responses match the reference, which doesn't use a Cholesky factorization" {
+  paths = responses(Model(small_economy, 2), Ranking.by([2, 0, 1]), 2, 3)
+  expect are_close(paths[0], [0.971776, -0.263985, -0.476959, -0.198843], tolerance: 1e-6)
+  expect are_close(paths[1], [0.0, 0.254452, -0.200181, -0.289553], tolerance: 1e-6)
+  expect are_close(paths[2], [0.838776, 0.239007, 0.227714, 0.035314], tolerance: 1e-6)
+}
+
+test "in any order, the shocks add up to the same surprises" (seed: u16, keys: [u8; 5]) {
+  model = random_model(Int(seed), 5)
+  ranking = Ranking.by(keys.map(key => Int(key)))
+  impacts = List.filled_by(5, shock => impact(model, ranking, shock))
+  for a, expected in model.covariance {
+    expect are_close(List.filled_by(5, b => impacts.sum(moves => moves[a] * moves[b])), expected)
+  }
+}
+
+test "only the slower series are held at zero, and a shock raises its own" (keys: [u8; 5]) {
+  ranking = Ranking.by(keys.map(key => Int(key)))
+  for place, shock in ranking.order {
+    moves = impact(random_model(1, 5), ranking, shock)
+    expect ranking.order.filter(series => moves[series] == 0.0) == ranking.order[..place]
+    expect moves[shock] > 0.0
+  }
+}
+
+test "a swap changes the shocks of the two that are swapped, and no others" (keys: [u8; 5]) {
+  (model, ranking) = (random_model(2, 5), Ranking.by(keys.map(key => Int(key))))
+  for seam in 0..4 {
+    changed = ranking.order.filter(shock => {
+      not are_close(impact(model, ranking, shock), impact(model, ranking.swapped(seam), shock))
+    })
+
+    expect changed == ranking.order[seam..seam + 2]
+  }
+}
