@@ -1,16 +1,11 @@
 // A vector autoregression, which fits each series to the recent past of them all. Nothing here
 // knows of rankings. A series is always at its position in the data.
-import json { Json }
 import ./regression { Fit, Predictors }
 
 pub const max_lags = 12
 
 // How many periods back each equation looks.
 pub type Lags = Int where 1 <= it <= max_lags
-
-// The values run from the oldest to the newest.
-pub data Series { name: Text, values: List<F64> }
-pub Series is Json
 
 // A run of values for each series, as in `paths[series][period]`.
 pub type Paths = List<List<F64>>
