@@ -1,0 +1,68 @@
+// The page's sentences about the data and the conclusions.
+import ../rules/board { Setup }
+import ../rules/model
+import ../rules/screening { Problem, rows_needed, spare_rows }
+
+pub data Explanation { title: Text, reason: Text, remedy: Text }
+
+pub fn explain(problem: Problem, setup: Setup) -> Explanation {
+  names = setup.names()
+  match problem {
+    :too_few_series => Explanation {
+      title: "There's nothing to rank",
+      reason: "An order needs at least two series.",
+      remedy: "Bring in another series.",
+    }
+    :too_short(rows, needed) => explain_shortage(rows, needed, setup)
+    :constant(series) => Explanation {
+      title: "{names[series]} never moves",
+      reason: "A series that stays the same has no surprises, so it can't have a shock.",
+      remedy: "Leave it out.",
+    }
+    :duplicate(series, sources) => Explanation {
+      title: "{names[series]} duplicates {listed(sources.map(source => names[source]))}",
+      reason: "Their surprises move in lockstep, so whichever is ranked last would have no shock of its own. No order can separate them.",
+      remedy: "Leave one of them out.",
+    }
+    :predictable(series) => Explanation {
+      title: "{names[series]} has no surprises",
+      reason: "It follows exactly from the recent past, as a steady trend or a delayed copy of another series does.",
+      remedy: "Leave it out.",
+    }
+    :entangled(series) => Explanation {
+      title: "{names[series]} adds nothing to the past",
+      reason: "Apart from a row or so at either end, it's constant or repeats other series. The fit can't tell what effect is its own.",
+      remedy: "Leave it out.",
+    }
+    :explosive => Explanation {
+      title: "The fitted model explodes",
+      reason: "A small surprise would grow more than a million times over, so its curves would mean nothing.",
+      remedy: "Look for a mistyped number, or use the changes in any series that keeps growing.",
+    }
+  }
+}
+
+fn explain_shortage(rows: Int, needed: Int, setup: Setup) -> Explanation {
+  (count, lags) = (setup.names().size, setup.lags)
+  weights = model.weight_count(count, lags)
+  Explanation {
+    title: "Too little data: {rows.with_noun("row", "rows")}, and {needed} are needed",
+    reason: "With {count} series and {lags.with_noun("lag", "lags")}, each equation has {weights} weights to fit. "
+      + "That takes a row for each weight, {lags} to start from and {spare_rows} more to measure the surprises by.",
+    remedy: if rows >= rows_needed(count, 1) {
+      "Add rows, leave a series out, or use fewer lags."
+    } else if rows >= rows_needed(2, 1) {
+      "Add rows, or try fewer series and a single lag."
+    } else {
+      "Add rows."
+    },
+  }
+}
+
+// Joins words as in "a, b and c".
+pub fn listed(words: [Text]) -> Text {
+  if words.size < 2 { return words.join("") }
+  "{words[..words.size - 1].join(", ")} and {words[words.size - 1]}"
+}
+
+expect listed(["a"]) == "a" and listed(["a", "b", "c"]) == "a, b and c"

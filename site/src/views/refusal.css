@@ -1,0 +1,13 @@
+.refusal {
+  display: grid;
+  gap: 0.75rem;
+  justify-items: center;
+  padding: 4rem 1.5rem;
+  border: 1px dashed var(--muted-foreground);
+  border-radius: var(--radius);
+  text-align: center;
+}
+.refusal > :global(svg) { width: 2.5rem; height: 2.5rem; color: var(--reverses); }
+h2 { font-size: 1.6rem; overflow-wrap: anywhere; }
+p { max-width: 36rem; }
+.remedy { font-weight: 600; }
