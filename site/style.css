@@ -17,7 +17,8 @@
   --holds: light-dark(#2f6f45, #82c99b);
 }
 
-body { background: var(--paper); }
+html, body { background: var(--paper); }
+h1, h2, h3 { font-family: var(--font-heading); }
 
 .page { max-width: 96rem; margin-inline: auto; padding: 1.25rem clamp(0.75rem, 2.5vw, 2rem) 3rem; }
 
@@ -32,6 +33,12 @@ body { background: var(--paper); }
   border-bottom: 3px double color-mix(in srgb, var(--ink) 45%, transparent);
 }
 .masthead h1 { color: var(--ink); font-size: clamp(1.5rem, 3vw, 2rem); letter-spacing: -0.01em; }
+
+.desk { display: grid; gap: 1.5rem 1.75rem; align-items: start; grid-template-columns: minmax(0, 1fr); }
+@media (min-width: 52rem) {
+  .desk { grid-template-columns: 19.5rem minmax(0, 1fr); }
+  .desk > :first-child { position: sticky; top: 1rem; }
+}
 
 /* Charts, and the panels that hold them. */
 

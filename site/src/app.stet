@@ -1,4 +1,6 @@
+import widgets/tooltips
 import ./state
+import ./views/cards { Cards }
 import ./views/data_bar { DataBar }
 import ./views/refusal { Refusal }
 import ./views/responses { Responses }
@@ -14,11 +16,15 @@ view Page() {
       </hgroup>
       <DataBar/>
     </header>
-    <main>
-      match state.outcome {
-        :ready(model) => <Responses model={model}/>
-        :refused(problem) => <Refusal problem={problem}/>
-      }
+    <main class="desk">
+      <Cards/>
+      <section class="results" aria-label="Results">
+        match state.outcome {
+          :ready(model) => <Responses model={model}/>
+          :refused(problem) => <Refusal problem={problem}/>
+        }
+      </section>
     </main>
+    <tooltips.Tooltips/>
   </div>
 }

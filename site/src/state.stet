@@ -1,16 +1,45 @@
 // What the page knows. The views read it, and change it only through the functions here.
+import extra/sortable
 import ./rules/board { Board }
+import ./rules/conclusions { Findings }
 import ./rules/samples { Sample }
 
 pub var board = Board.invented(:monetary, Sample.monetary.seed)
 
+// The fit reads only the setup, so moving a card doesn't even run it again.
 pub live setup = @board.setup
 pub live names = @setup.names()
 pub live frequency = @setup.sheet.frequency
 pub live outcome = @setup.fit()
-pub live ranking = @board.ranking
+
+pub live cards = sortable.board(
+  [@board.ranking.order],
+  series => series,
+  series => @names[series],
+  on.move: move_card(value.from.index, value.to.index),
+)
+
+// While a card is held, the page shows what dropping it there would do.
+pub live ranking = if @cards.planned is some(move) {
+  @board.ranking.moved(move.from.index, move.to.index)
+} else {
+  @board.ranking
+}
+
 pub live shock = @board.shock
+
+// The findings for each series' shock. There are none if the data was refused.
+pub live findings: List<Findings> = match @outcome {
+  :ready(model) => List.filled_by(model.size(), shock => {
+    conclusions.findings(model, @ranking, shock, @frequency)
+  })
+  :refused(_) => []
+}
 
 pub fn choose_sample(sample: Sample) { @board = Board.invented(sample, sample.seed) }
 
 pub fn choose_shock(series: Int) { @board = @board.with_shock(series) }
+
+fn move_card(from: Int, to: Int) { @board = @board.with_card_moved(from, to) }
+
+pub fn swap(seam: Int) { move_card(seam, seam + 1) }

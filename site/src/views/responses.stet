@@ -1,11 +1,10 @@
 // The responses of every series to the chosen shock.
-import ../rules/conclusions
 import ../rules/model { Model }
 import ../state
 import ./response_chart { ResponseChart }
 
 pub view Responses(model: Model) {
-  live found = conclusions.findings(model, state.ranking, state.shock, state.frequency)
+  live found = state.findings[state.shock]
 
   <div class="panels">
     for series in state.ranking.order {

@@ -1,0 +1,47 @@
+.board { --card-height: 3.6rem; --card-gap: 0.5rem; }
+h2 { font-size: 1.35rem; }
+.hint { margin: 0.25rem 0 0.75rem; color: var(--muted-foreground); font-size: 0.87rem; }
+
+.pole {
+  display: flex;
+  gap: 0.4rem;
+  align-items: center;
+  margin: 0.4rem 0;
+  color: var(--muted-foreground);
+  font-size: 0.75rem;
+  font-weight: 600;
+  letter-spacing: 0.12em;
+  text-transform: uppercase;
+}
+
+.ladder { display: grid; grid-template-columns: minmax(0, 1fr) 2.6rem; }
+.cards { display: grid; gap: var(--card-gap); margin: 0; padding: 0; }
+.cards > :global(li) {
+  height: var(--card-height);
+  min-width: 0;
+  border: 1px solid var(--hairline);
+  background: var(--sheet);
+}
+.cards > :global(li:has(.shocked)) { border-color: var(--ink); box-shadow: 0 0 0 1px var(--ink); }
+
+.series-card { display: flex; flex: 1; gap: 0.6rem; align-items: center; min-width: 0; }
+.place { color: var(--muted-foreground); font: 1.35rem var(--font-heading); }
+.words { display: grid; flex: 1; min-width: 0; line-height: 1.25; }
+.words > * { overflow: hidden; text-overflow: ellipsis; white-space: nowrap; }
+.words small { color: var(--muted-foreground); }
+.zap { flex: none; border-color: transparent; border-radius: 50%; background: none; box-shadow: none; color: var(--muted-foreground); }
+.zap:hover { background: var(--paper); color: var(--ink); }
+.zap[aria-pressed="true"] { background: var(--ink); color: var(--sheet); }
+
+/* Each seam is a bracket from the middle of one card to the middle of the next. */
+.seams { padding-top: calc(var(--card-height) / 2); }
+.seam { position: relative; display: grid; height: calc(var(--card-height) + var(--card-gap)); place-items: center end; }
+.seam::before {
+  position: absolute;
+  inset: 0.35rem 1rem 0.35rem 0;
+  border: 1px solid color-mix(in srgb, var(--muted-foreground) 45%, transparent);
+  border-left: 0;
+  border-radius: 0 0.75rem 0.75rem 0;
+  content: "";
+}
+.seam button { position: relative; width: 2rem; height: 2rem; min-height: 0; border-radius: 50%; background: var(--sheet); }

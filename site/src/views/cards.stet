@@ -1,0 +1,61 @@
+// The board itself: a card for each series, from slow to fast, with a swap between each pair.
+import icons { Icon }
+import extra/sortable
+import ../state
+
+pub view Cards() {
+  <section class="board" aria-label="Ranking">
+    <h2>"Your order"</h2>
+    <p class="hint">"Drag the cards. Nothing can react at once to a shock from a card below it."</p>
+    <p class="pole"><Icon name={icons.snail}/>"Slow"</p>
+    <div class="ladder">
+      <sortable.Column board={state.cards} index={0} label="Series from slow to fast" class="cards">
+        view row(series) { <Card series={series}/> }
+      </sortable.Column>
+      <div class="seams">
+        for seam in 0..state.names.size - 1 { <Seam seam={seam}/> }
+      </div>
+    </div>
+    <p class="pole"><Icon name={icons.rabbit}/>"Fast"</p>
+  </section>
+}
+
+view Card(series: Int) {
+  // A card that's being removed may be asked to draw once more.
+  name = state.names.get(series) else return
+  place = state.ranking.place_of(series)
+  is_shocked = series == state.shock
+
+  <div class="series-card" class.shocked={is_shocked}>
+    <span class="place">"{place + 1}"</span>
+    <div class="words">
+      <strong>{name}</strong>
+      <small>{role_of(place, state.ranking.place_of(state.shock))}</small>
+    </div>
+    <button
+      class="icon zap"
+      aria-label="Shock {name}"
+      aria-pressed={is_shocked}
+      data-tip="Shock {name}"
+      on.click={state.choose_shock(series)}
+    >
+      <Icon name={icons.zap}/>
+    </button>
+  </div>
+}
+
+fn role_of(place: Int, shock_place: Int) -> Str {
+  if place == shock_place { return "is shocked" }
+  if place < shock_place { "has to wait" } else { "can react at once" }
+}
+
+view Seam(seam: Int) {
+  [slower, faster, ..] = state.ranking.order[seam..] else return
+  label = "Swap {state.names[slower]} and {state.names[faster]}"
+
+  <div class="seam">
+    <button class="icon" aria-label={label} data-tip={label} on.click={state.swap(seam)}>
+      <Icon name={icons.arrow_up_down}/>
+    </button>
+  </div>
+}

@@ -1,0 +1,51 @@
+import test_tabs { css, open_tab, wait }
+import ../helpers { curves, order }
+
+with test_tabs
+
+const usual: List<Text> = ["Output", "Inflation", "Policy rate", "Credit spread", "Currency"]
+
+test "a swap exchanges two cards and their panels, and a second one undoes it" {
+  tab = open_tab("/")
+  before = curves(tab)
+  tab.click("Swap Policy rate and Credit spread")
+  expect order(tab) == ["Output", "Inflation", "Credit spread", "Policy rate", "Currency"]
+  expect tab.texts(css(".panel h3")) == order(tab)
+  expect curves(tab) != before
+
+  tab.click("Swap Credit spread and Policy rate")
+  expect order(tab) == usual and curves(tab) == before
+}
+
+test "each card says how it stands to the shock" {
+  tab = open_tab("/")
+  tab.click("Shock Inflation")
+  expect tab.texts(css(".series-card small"))
+    == ["has to wait", "is shocked", "can react at once", "can react at once", "can react at once"]
+}
+
+test "a card can be dragged to another place" {
+  tab = open_tab("/")
+  tab.drag(css(".series-card strong", text: "Currency"), css(".series-card strong", text: "Output"))
+  expect order(tab) == ["Currency", "Output", "Inflation", "Policy rate", "Credit spread"]
+}
+
+test "the curves follow a card that's held, and go back if the move is canceled" {
+  tab = open_tab("/")
+  before = curves(tab)
+  tab.press_in(css(".cards li:nth-child(3) > button"), "space")
+  tab.press("down")
+  expect tab.texts(css(".series-card.shocked .place")) == ["4"]
+  expect tab.texts(css(".panel h3"))[3] == "Policy rate" and curves(tab) != before
+
+  tab.press("escape")
+  expect order(tab) == usual and curves(tab) == before
+}
+
+test "other data can be chosen while a card is held" {
+  tab = open_tab("/")
+  tab.press_in(css(".cards li:nth-child(5) > button"), "space")
+  tab.press("up")
+  tab.type("Data", "The oil market")
+  expect order(tab) == ["Oil supply", "World activity", "Oil price", "Inventories"]
+}
