@@ -19,6 +19,7 @@
 
 html, body { background: var(--paper); }
 h1, h2, h3 { font-family: var(--font-heading); }
+h2, h3, p { margin-block: 0; }
 
 .page { max-width: 96rem; margin-inline: auto; padding: 1.25rem clamp(0.75rem, 2.5vw, 2rem) 3rem; }
 
@@ -56,3 +57,16 @@ h1, h2, h3 { font-family: var(--font-heading); }
 
 .curve { fill: none; stroke-linecap: round; stroke-linejoin: round; }
 .curve.yours { stroke: var(--ink); stroke-width: 2.75; }
+.curve.slower { stroke: var(--slower); stroke-dasharray: 1 4; stroke-width: 2; }
+.curve.faster { stroke: var(--faster); stroke-dasharray: 6 5; stroke-width: 1.75; }
+.pin { fill: var(--sheet); stroke: var(--ink); stroke-width: 2; }
+.reversed-span { fill: var(--reverses); opacity: 0.1; }
+
+@media (prefers-reduced-motion: no-preference) {
+  .curve { transition: d 0.35s ease; }
+}
+
+/* A verdict colors whatever shows it. */
+[data-verdict="holds"] { --verdict: var(--holds); }
+[data-verdict="fragile"] { --verdict: var(--fragile); }
+[data-verdict="reverses"] { --verdict: var(--reverses); }

@@ -6,7 +6,7 @@ test "the first screen has a curve for each series" {
   tab = open_tab("/")
   expect tab.texts(css(".panel h3"))
     == ["Output", "Inflation", "Policy rate", "Credit spread", "Currency"]
-  expect tab.count(css(".curve.yours")) == 5
+  expect tab.count(css(".chart .curve.yours")) == 5
 }
 
 test "too little data gets an explanation and no curves" {

@@ -9,3 +9,22 @@ pub fn curves(tab: BrowserTab) -> List<Text?> {
     tab.attribute(css(".panel[data-series='{series}'] .curve.yours"), "d")
   })
 }
+
+pub fn number(text: Str) -> F64 {
+  text.replace("−", "-").to_float() else panic("{text} isn't a number")
+}
+
+// Reads the values off a path in a series' chart, by the labels on the chart's own axis.
+pub fn values_drawn(tab: BrowserTab, series: Int, path: Str) -> List<F64> {
+  panel = ".panel[data-series='{series}']"
+  labels = tab.texts(css("{panel} .value-tick")).map(label => number(label))
+  heights = [1, 2].map(nth => {
+    number(tab.attribute(css("{panel} .value-axis text:nth-of-type({nth})"), "y") else "")
+  })
+
+  per_unit = (labels[1] - labels[0]) / (heights[1] - heights[0])
+  steps = tab.attribute(css("{panel} {path}"), "d") else panic("a path has steps")
+  steps.replace("Z", "").split('L').list().map(point => {
+    labels[0] + (number(point.cut(' ').1 else "") - heights[0]) * per_unit
+  })
+}

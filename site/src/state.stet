@@ -36,6 +36,16 @@ pub live findings: List<Findings> = match @outcome {
   :refused(_) => []
 }
 
+// Only the two swaps that move the shocked series can change its shock.
+pub live shock_place = @ranking.place_of(@shock)
+pub live slower_seam: Int? = if @shock_place > 0 { @shock_place - 1 } else { none }
+pub live faster_seam: Int? = if @shock_place < @names.size - 1 { @shock_place } else { none }
+
+// Whether the ranking stops this series from reacting to that shock at once.
+pub fn has_to_wait(series: Int, shock: Int) -> Bool {
+  @ranking.place_of(series) < @ranking.place_of(shock)
+}
+
 pub fn choose_sample(sample: Sample) { @board = Board.invented(sample, sample.seed) }
 
 pub fn choose_shock(series: Int) { @board = @board.with_shock(series) }

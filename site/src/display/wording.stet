@@ -1,6 +1,8 @@
 // The page's sentences about the data and the conclusions.
 import ../rules/board { Setup }
+import ../rules/conclusions { Conclusion, Findings, Reversal }
 import ../rules/model
+import ../rules/ranking { Ranking }
 import ../rules/screening { Problem, rows_needed, spare_rows }
 
 pub data Explanation { title: Text, reason: Text, remedy: Text }
@@ -57,6 +59,45 @@ fn explain_shortage(rows: Int, needed: Int, setup: Setup) -> Explanation {
       "Add rows."
     },
   }
+}
+
+// Names the two series at a seam, as in "Output and Inflation".
+pub fn pair(seam: Int, ranking: Ranking, names: [Text]) -> Text {
+  "{names[ranking.order[seam]]} and {names[ranking.order[seam + 1]]}"
+}
+
+pub fn tally(found: Findings) -> Text {
+  (reversed, total) = (found.with_verdict(:reverses).size, found.conclusions.size)
+  match reversed {
+    0 => "None of {total} conclusions reverses when two neighbors swap"
+    1 => "1 of {total} conclusions reverses when two neighbors swap"
+    else => "{reversed} of {total} conclusions reverse when two neighbors swap"
+  }
+}
+
+// What there is to say when nothing reverses.
+pub fn reassurance(found: Findings) -> Text {
+  (held, fragile) = (found.with_verdict(:holds).size, found.with_verdict(:fragile).size)
+  if fragile == 0 { return "Every one of them holds under every swap." }
+  "That leaves {held} that no swap changes, and {fragile} that a swap takes to or from flat."
+}
+
+pub fn reversal(it: Reversal, ranking: Ranking, names: [Text]) -> Text {
+  found = it.conclusion
+  "{names[found.series]} {found.reading.direction.name} {found.span.phrase}. "
+    + "Swap {pair(it.seam, ranking, names)}, and it {found.swapped[it.seam].direction.name}."
+}
+
+// Says what each swap that matters would do to a conclusion.
+pub fn consequences(found: Conclusion, ranking: Ranking, names: [Text]) -> Text {
+  var sentences = List<Text>()
+  for seam, other in found.swapped {
+    if other.direction == found.reading.direction { continue }
+    outcome = if other.direction == :flat { "It's flat" } else { "It {other.direction.name}" }
+    sentences.push("{outcome} if {pair(seam, ranking, names)} swap.")
+  }
+
+  if sentences.is_empty() { "No swap of neighbors changes this." } else { sentences.join(" ") }
 }
 
 // Joins words as in "a, b and c".

@@ -17,12 +17,17 @@ pub table Span | label: Str | phrase: Str {
   second_year  | "Year 2"   | "over the second year"
 }
 
-// Averages a response over this span. The first year starts in the period after the shock.
-pub fn Span.average(self, path: [F64], frequency: Frequency) -> F64 {
+// The first and last periods in this span. The shock comes in period 0.
+pub fn Span.periods(self, frequency: Frequency) -> (Int, Int) {
   year = frequency.per_year
   match self {
-    :at_once => path[0]
-    :first_year => mean(path[1..1 + year])
-    :second_year => mean(path[1 + year..1 + 2 * year])
+    :at_once => (0, 0)
+    :first_year => (1, year)
+    :second_year => (year + 1, 2 * year)
   }
+}
+
+pub fn Span.average(self, path: [F64], frequency: Frequency) -> F64 {
+  (first, last) = @periods(frequency)
+  mean(path[first..last + 1])
 }

@@ -126,3 +126,19 @@ pub fn Findings.with_verdict(self, verdict: Verdict) -> List<Conclusion> {
 pub fn Findings.reversed_at(self, seam: Int) -> List<Conclusion> {
   @conclusions.filter(conclusion => conclusion.is_reversed_at(seam))
 }
+
+// A conclusion, and a seam whose swap reverses it.
+pub data Reversal { conclusion: Conclusion, seam: Int }
+
+// The reversal whose weaker side is the furthest from flat.
+pub fn Findings.starkest_reversal(self, model: Model) -> Reversal? {
+  var reversals = List<Reversal>()
+  for seam in 0..@swapped.size {
+    for conclusion in @reversed_at(seam) { reversals.push(Reversal { conclusion, seam }) }
+  }
+
+  reversals.max_by(it => {
+    weaker = min(it.conclusion.reading.value.abs(), it.conclusion.swapped[it.seam].value.abs())
+    (weaker / model.typical_surprise(it.conclusion.series)).ordered_bits()
+  })
+}

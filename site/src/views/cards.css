@@ -44,4 +44,24 @@ h2 { font-size: 1.35rem; }
   border-radius: 0 0.75rem 0.75rem 0;
   content: "";
 }
-.seam button { position: relative; width: 2rem; height: 2rem; min-height: 0; border-radius: 50%; background: var(--sheet); }
+.seam button { position: relative; width: 2rem; height: 2rem; min-height: 0; border: 1px solid var(--hairline); border-radius: 50%; background: var(--sheet); }
+
+/* The two swaps that matter to the chosen shock have the colors of their curves. */
+.seam.slower { --swap: var(--slower); }
+.seam.faster { --swap: var(--faster); }
+.seam:is(.slower, .faster)::before { border-color: var(--swap); }
+.seam:is(.slower, .faster) button { border: 2px solid var(--swap); color: var(--swap); }
+.count {
+  position: absolute;
+  top: 0.5rem;
+  right: -0.55rem;
+  min-width: 1.15rem;
+  border-radius: 1rem;
+  background: var(--reverses);
+  color: var(--sheet);
+  font-size: 0.73rem;
+  font-weight: 700;
+  line-height: 1.15rem;
+  text-align: center;
+  pointer-events: none;
+}

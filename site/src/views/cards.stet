@@ -1,6 +1,7 @@
 // The board itself: a card for each series, from slow to fast, with a swap between each pair.
 import icons { Icon }
 import extra/sortable
+import ../display/wording
 import ../state
 
 pub view Cards() {
@@ -23,14 +24,13 @@ pub view Cards() {
 view Card(series: Int) {
   // A card that's being removed may be asked to draw once more.
   name = state.names.get(series) else return
-  place = state.ranking.place_of(series)
   is_shocked = series == state.shock
 
   <div class="series-card" class.shocked={is_shocked}>
-    <span class="place">"{place + 1}"</span>
+    <span class="place">"{state.ranking.place_of(series) + 1}"</span>
     <div class="words">
       <strong>{name}</strong>
-      <small>{role_of(place, state.ranking.place_of(state.shock))}</small>
+      <small>{role_of(series)}</small>
     </div>
     <button
       class="icon zap"
@@ -44,18 +44,27 @@ view Card(series: Int) {
   </div>
 }
 
-fn role_of(place: Int, shock_place: Int) -> Str {
-  if place == shock_place { return "is shocked" }
-  if place < shock_place { "has to wait" } else { "can react at once" }
+fn role_of(series: Int) -> Str {
+  if series == state.shock { return "is shocked" }
+  if state.has_to_wait(series, state.shock) { "has to wait" } else { "can react at once" }
 }
 
 view Seam(seam: Int) {
-  [slower, faster, ..] = state.ranking.order[seam..] else return
-  label = "Swap {state.names[slower]} and {state.names[faster]}"
+  if seam >= state.names.size - 1 { return }
 
-  <div class="seam">
+  label = "Swap {wording.pair(seam, state.ranking, state.names)}"
+  reversed = state.findings.get(state.shock)?.reversed_at(seam).size else 0
+
+  <div
+    class="seam"
+    class.slower={state.slower_seam == seam}
+    class.faster={state.faster_seam == seam}
+  >
     <button class="icon" aria-label={label} data-tip={label} on.click={state.swap(seam)}>
       <Icon name={icons.arrow_up_down}/>
     </button>
+    if reversed > 0 {
+      <span class="count">"{reversed}"<span class="sr-only">" reversed"</span></span>
+    }
   </div>
 }

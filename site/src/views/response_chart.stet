@@ -1,5 +1,6 @@
 // One series' response to the chosen shock.
 import ../display/plot { Plot }
+import ../rules/calendar { Span }
 import ../rules/conclusions { Findings }
 import ../state
 import ./axes { PeriodTick, ValueAxis }
@@ -7,7 +8,7 @@ import ./axes { PeriodTick, ValueAxis }
 pub view ResponseChart(found: Findings, series: Int) {
   live curve = found.curves[series]
   live horizon = state.frequency.horizon
-  live area = Plot.around([0.0] + @curve, @horizon)
+  live area = Plot.around([0.0] + @curve + found.swapped.flat_map(other => other[series]), @horizon)
 
   <svg
     class="chart"
@@ -15,11 +16,37 @@ pub view ResponseChart(found: Findings, series: Int) {
     role="img"
     aria-label="The response of {state.names[series]} to a shock to {state.names[found.shock]}"
   >
+    for conclusion in found.about(series) key conclusion.span {
+      if conclusion.verdict() == :reverses { <ReversedSpan area={@area} span={conclusion.span}/> }
+    }
     <ValueAxis area={@area}/>
     for part in 0..=4 {
       period = @horizon * part / 4
       <PeriodTick area={@area} period={period} label="{period}"/>
     }
+    if state.slower_seam is some(seam) {
+      <path class="curve slower" d={@area.line(found.swapped[seam][series])}/>
+    }
+    if state.faster_seam is some(seam) {
+      <path class="curve faster" d={@area.line(found.swapped[seam][series])}/>
+    }
     <path class="curve yours" d={@area.line(@curve)}/>
+    if state.has_to_wait(series, found.shock) {
+      <circle class="pin" cx={@area.x(0.0)} cy={@area.y(@curve[0])} r="4.5"/>
+    }
   </svg>
+}
+
+// Shades the periods that a reversed conclusion is about.
+view ReversedSpan(area: Plot, span: Span) {
+  (first, last) = span.periods(state.frequency)
+  (from, to) = (area.x(F64(first) - 0.5), area.x(F64(last) + 0.5))
+
+  <rect
+    class="reversed-span"
+    x={from}
+    width={(to - from - 1.0).round_to(1)}
+    y={plot.top}
+    height={plot.bottom - plot.top}
+  />
 }

@@ -1,0 +1,8 @@
+.legend { display: grid; gap: 0.5rem; align-content: start; min-width: 0; padding: 0.75rem; font-size: 0.87rem; line-height: 1.35; overflow-wrap: anywhere; }
+h3 { font-size: 1.15rem; }
+p, dd { margin: 0; color: var(--muted-foreground); }
+ul { display: grid; gap: 0.2rem; margin: 0; padding: 0; list-style: none; }
+li { display: flex; gap: 0.6rem; align-items: center; margin: 0; }
+svg { flex: none; width: 32px; height: 14px; }
+dl { display: grid; grid-template-columns: auto 1fr; gap: 0.15rem 0.6rem; align-items: baseline; margin: 0; }
+dt { margin: 0; color: var(--verdict); font-size: 0.7rem; font-weight: 700; letter-spacing: 0.06em; text-transform: uppercase; white-space: nowrap; }

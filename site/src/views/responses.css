@@ -1,0 +1,22 @@
+.headline {
+  display: flex;
+  flex-wrap: wrap;
+  gap: 0.5rem 1.5rem;
+  align-items: center;
+  justify-content: space-between;
+  margin-bottom: 0.875rem;
+  padding-left: 0.875rem;
+  border-left: 4px solid var(--verdict);
+}
+.headline > div { flex: 1 1 24rem; min-width: 0; overflow-wrap: anywhere; }
+.headline h2 { margin: 0.1rem 0; font-size: clamp(1.25rem, 2.2vw, 1.6rem); }
+.eyebrow { color: var(--muted-foreground); }
+
+.conclusions { display: grid; grid-template-columns: repeat(3, minmax(0, 1fr)); gap: 0.3rem; margin: 0.3rem 0 0; padding: 0; list-style: none; }
+.conclusions li { display: grid; align-content: start; margin: 0; padding: 0.3rem 0.45rem; border-radius: 6px; background: var(--paper); font-size: 0.87rem; line-height: 1.35; }
+.span { color: var(--muted-foreground); font-size: 0.78rem; }
+.reading { font-variant-numeric: tabular-nums; overflow-wrap: anywhere; }
+.verdict { color: var(--verdict); font-size: 0.7rem; font-weight: 700; letter-spacing: 0.06em; text-transform: uppercase; }
+
+.conclusions li[data-verdict="reverses"] { background: var(--reverses); color: var(--sheet); }
+.conclusions li[data-verdict="reverses"] span { color: inherit; }

@@ -1,0 +1,77 @@
+// The expected figures come from a separate program, which solved the same data in exact fractions.
+import test_tabs { BrowserTab, css, open_tab }
+import ../helpers { order, values_drawn }
+import ../rules/helpers as numbers
+
+with test_tabs
+
+fn readings(tab: BrowserTab, series: Int) -> List<Text> {
+  tab.texts(css(".panel[data-series='{series}'] .reading"))
+}
+
+fn verdicts(tab: BrowserTab, series: Int) -> List<Text> {
+  tab.texts(css(".panel[data-series='{series}'] .verdict"))
+}
+
+// Compares one of Output's curves with the reference, in periods 0, 1, 4, 8 and 16.
+fn output_is(tab: BrowserTab, path: Str, expected: [F64]) -> Bool {
+  values = values_drawn(tab, 0, path)
+  picked = [0, 1, 4, 8, 16].map(period => values[period])
+  values.size == 17 and numbers.are_close(picked, expected, tolerance: 0.0015)
+}
+
+test "the curves are those of this order and of the two swaps beside the shock" {
+  tab = open_tab("/")
+  expect output_is(tab, ".yours", [0.0, 0.048, 0.079, 0.07, 0.043])
+  expect output_is(tab, ".slower", [0.0, 0.045, 0.069, 0.055, 0.042])
+  expect output_is(tab, ".faster", [0.0, -0.086, -0.123, -0.055, 0.054])
+  expect tab.texts(css(".panel[data-series='0'] .period-tick")) == ["0", "4", "8", "12", "16"]
+  expect tab.texts(css(".legend li:has(.slower)")) == ["Inflation and Policy rate swapped"]
+  expect tab.texts(css(".legend li:has(.faster)")) == ["Policy rate and Credit spread swapped"]
+}
+
+test "each conclusion has its figure and its verdict" {
+  tab = open_tab("/")
+  expect readings(tab, 0) == ["exactly 0", "rises +0.071", "rises +0.072"]
+  expect verdicts(tab, 0) == ["holds", "reverses", "reverses"]
+  expect readings(tab, 3) == ["falls −0.182", "falls −0.117", "falls −0.045"]
+  expect verdicts(tab, 3) == ["fragile", "holds", "holds"]
+  expect tab.attribute(css(".panel[data-series='3'] li:first-child"), "data-tip")
+    == "It's flat if Policy rate and Credit spread swap."
+}
+
+test "reversals are shaded over their own periods, and counted at their own swap" {
+  tab = open_tab("/")
+  expect List.filled_by(5, series => tab.count(css("[data-series='{series}'] .reversed-span")))
+    == [2, 0, 1, 0, 0]
+  expect tab.attribute(css("[data-series='2'] .reversed-span"), "x") == "123.9"
+  expect tab.texts(css(".count")) == ["3 reversed"]
+  expect tab.count(css(".seam:nth-child(3) .count")) == 1
+}
+
+test "the swap that the headline offers does what it says" {
+  tab = open_tab("/")
+  expect tab.texts(css(".headline h2")) == ["3 of 15 conclusions reverse when two neighbors swap"]
+  expect tab.texts(css(".example"))
+    == ["Output rises over the second year. Swap Policy rate and Credit spread, and it falls."]
+
+  tab.click("Try that swap")
+  expect order(tab) == ["Output", "Inflation", "Credit spread", "Policy rate", "Currency"]
+  expect readings(tab, 0) == ["exactly 0", "falls −0.113", "falls −0.085"]
+  expect output_is(tab, ".yours", [0.0, -0.086, -0.123, -0.055, 0.054])
+  expect output_is(tab, ".slower", [0.0, 0.048, 0.079, 0.07, 0.043])
+}
+
+test "the slowest shock holds nothing at zero, and the fastest holds all the rest" {
+  tab = open_tab("/")
+  tab.click("Shock Output")
+  expect tab.count(css(".chart .pin")) == 0 and tab.count(css(".curve.slower")) == 0
+  expect readings(tab, 3) == ["falls −0.086", "falls −0.026", "flat −0.005"]
+  expect tab.texts(css(".example"))
+    == ["That leaves 13 that no swap changes, and 2 that a swap takes to or from flat."]
+  expect not tab.is_visible("Try that swap")
+
+  tab.click("Shock Currency")
+  expect tab.count(css(".chart .pin")) == 4 and tab.count(css(".curve.faster")) == 0
+  for series in 0..4 { expect readings(tab, series)[0] == "exactly 0" }
+}
