@@ -59,6 +59,7 @@ h2, h3, p { margin-block: 0; }
 .curve.yours { stroke: var(--ink); stroke-width: 2.75; }
 .curve.slower { stroke: var(--slower); stroke-dasharray: 1 4; stroke-width: 2; }
 .curve.faster { stroke: var(--faster); stroke-dasharray: 6 5; stroke-width: 1.75; }
+.band { fill: var(--ink); opacity: 0.1; }
 .pin { fill: var(--sheet); stroke: var(--ink); stroke-width: 2; }
 .reversed-span { fill: var(--reverses); opacity: 0.1; }
 

@@ -50,6 +50,11 @@ pub fn Plot.line(self, values: [F64], from: Int = 0) -> Text {
   "M" + @points(values, from).join("L")
 }
 
+// The SVG path round the area between two lines.
+pub fn Plot.band(self, lowest: [F64], highest: [F64]) -> Text {
+  "M" + (@points(highest, 0) + @points(lowest, 0).reversed()).join("L") + "Z"
+}
+
 fn Plot.points(self, values: [F64], from: Int) -> List<Text> {
   List.filled_by(values.size, i => "{@x(F64(from + i)).to_fixed(1)} {@y(values[i]).to_fixed(1)}")
 }

@@ -6,3 +6,4 @@ li { display: flex; gap: 0.6rem; align-items: center; margin: 0; }
 svg { flex: none; width: 32px; height: 14px; }
 dl { display: grid; grid-template-columns: auto 1fr; gap: 0.15rem 0.6rem; align-items: baseline; margin: 0; }
 dt { margin: 0; color: var(--verdict); font-size: 0.7rem; font-weight: 700; letter-spacing: 0.06em; text-transform: uppercase; white-space: nowrap; }
+.share { stroke: var(--muted-foreground); stroke-linecap: round; stroke-width: 3; }

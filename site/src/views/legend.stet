@@ -2,7 +2,7 @@
 import ../display/wording
 import ../state
 
-pub view Legend() {
+pub view Legend(order_count: Int) {
   <aside class="legend" aria-label="Key">
     <h3>"Reading the charts"</h3>
     <p>
@@ -16,11 +16,18 @@ pub view Legend() {
       if state.faster_seam is some(seam) {
         <Entry label={swapped(seam)}><path class="curve faster" d="M2 7H30"/></Entry>
       }
+      <Entry label="The range of all {order_count.with_commas()} orders">
+        <rect class="band" x="1" width="30" height="14"/>
+      </Entry>
       <Entry label="Held at zero by your order"><circle class="pin" cx="16" cy="7" r="4.5"/></Entry>
+      <Entry label="The share of all orders that agree">
+        <path class="share" d="M2 7H30" opacity="0.25"/>
+        <path class="share" d="M2 7H20"/>
+      </Entry>
     </ul>
     <dl>
       <dt data-verdict="reverses">"Reverses"</dt>
-      <dd>"A swap turns a rise to a fall, or a fall to a rise."</dd>
+      <dd>"A swap flips its direction."</dd>
       <dt data-verdict="fragile">"Fragile"</dt>
       <dd>"A swap takes it to or from flat."</dd>
       <dt data-verdict="holds">"Holds"</dt>

@@ -2,13 +2,16 @@
 import ../display/plot { Plot }
 import ../rules/calendar { Span }
 import ../rules/conclusions { Findings }
+import ../rules/survey { Range }
 import ../state
 import ./axes { PeriodTick, ValueAxis }
 
-pub view ResponseChart(found: Findings, series: Int) {
+pub view ResponseChart(found: Findings, series: Int, range: Range) {
   live curve = found.curves[series]
   live horizon = state.frequency.horizon
-  live area = Plot.around([0.0] + @curve + found.swapped.flat_map(other => other[series]), @horizon)
+
+  // The scale suits every order, so it stays still while the cards move.
+  live area = Plot.around([0.0] + range.lowest + range.highest, @horizon)
 
   <svg
     class="chart"
@@ -19,6 +22,7 @@ pub view ResponseChart(found: Findings, series: Int) {
     for conclusion in found.about(series) key conclusion.span {
       if conclusion.verdict() == :reverses { <ReversedSpan area={@area} span={conclusion.span}/> }
     }
+    <path class="band" d={@area.band(range.lowest, range.highest)}/>
     <ValueAxis area={@area}/>
     for part in 0..=4 {
       period = @horizon * part / 4

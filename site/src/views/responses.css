@@ -17,6 +17,8 @@
 .span { color: var(--muted-foreground); font-size: 0.78rem; }
 .reading { font-variant-numeric: tabular-nums; overflow-wrap: anywhere; }
 .verdict { color: var(--verdict); font-size: 0.7rem; font-weight: 700; letter-spacing: 0.06em; text-transform: uppercase; }
+.agreement { height: 3px; margin: 0.2rem 0 0.15rem; border-radius: 2px; background: color-mix(in srgb, currentColor 20%, transparent); color: var(--muted-foreground); }
+.agreement span { display: block; height: 100%; border-radius: inherit; background: currentColor; }
 
 .conclusions li[data-verdict="reverses"] { background: var(--reverses); color: var(--sheet); }
 .conclusions li[data-verdict="reverses"] span { color: inherit; }

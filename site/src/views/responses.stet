@@ -4,17 +4,22 @@ import ../display/figures
 import ../display/wording
 import ../rules/conclusions { Conclusion, Findings }
 import ../rules/model { Model }
+import ../rules/survey { Survey }
 import ../state
 import ./legend { Legend }
 import ./response_chart { ResponseChart }
 
 pub view Responses(model: Model) {
+  live survey = Survey(model, state.shock, state.frequency)
+
   found = state.findings.get(state.shock) else return
 
   <Headline model={model} found={found}/>
   <div class="panels">
-    for series in state.ranking.order { <Panel model={model} found={found} series={series}/> }
-    <Legend/>
+    for series in state.ranking.order {
+      <Panel model={model} found={found} survey={@survey} series={series}/>
+    }
+    <Legend order_count={@survey.order_count()}/>
   </div>
 }
 
@@ -40,26 +45,33 @@ view Headline(model: Model, found: Findings) {
   </div>
 }
 
-view Panel(model: Model, found: Findings, series: Int) {
+view Panel(model: Model, found: Findings, survey: Survey, series: Int) {
   live places = figures.places_for(model.typical_surprise(series))
+  live range = survey.range(series)
 
   <article class="panel" data-series={series}>
     <header><h3>{state.names[series]}</h3></header>
-    <ResponseChart found={found} series={series}/>
+    <ResponseChart found={found} series={series} range={@range}/>
     <ul class="conclusions">
       for conclusion in found.about(series) key conclusion.span {
-        <ConclusionTile conclusion={conclusion} places={@places}/>
+        <ConclusionTile
+          conclusion={conclusion}
+          places={@places}
+          agreeing={survey.agreeing(model, conclusion)}
+          order_count={survey.order_count()}
+        />
       }
     </ul>
   </article>
 }
 
-view ConclusionTile(conclusion: Conclusion, places: Int) {
+view ConclusionTile(conclusion: Conclusion, places: Int, agreeing: Int, order_count: Int) {
   reading = conclusion.reading
+  agreement = "{agreeing.with_commas()} of all {order_count.with_commas()} orders"
 
   <li
     data-verdict={conclusion.verdict().name}
-    data-tip={wording.consequences(conclusion, state.ranking, state.names)}
+    data-tip="{wording.consequences(conclusion, state.ranking, state.names)} You'd conclude the same in {agreement}."
     tabindex="0"
   >
     <span class="span">{conclusion.span.label}</span>
@@ -70,5 +82,8 @@ view ConclusionTile(conclusion: Conclusion, places: Int) {
       " {figures.signed(reading.value, places)}"
     </span>
     <span class="verdict">{conclusion.verdict().name}</span>
+    <span class="agreement" role="img" aria-label="The same in {agreement}">
+      <span style.width="{100 * agreeing / order_count}%"></span>
+    </span>
   </li>
 }

@@ -37,7 +37,18 @@ test "each conclusion has its figure and its verdict" {
   expect readings(tab, 3) == ["falls −0.182", "falls −0.117", "falls −0.045"]
   expect verdicts(tab, 3) == ["fragile", "holds", "holds"]
   expect tab.attribute(css(".panel[data-series='3'] li:first-child"), "data-tip")
-    == "It's flat if Policy rate and Credit spread swap."
+    == "It's flat if Policy rate and Credit spread swap. You'd conclude the same in 60 of all 120 orders."
+}
+
+test "the band and the bars cover all 120 orders" {
+  tab = open_tab("/")
+  outline = values_drawn(tab, 0, ".band")
+  picked = [0, 2, 16, 17, 29, 33].map(point => outline[point])
+  expect numbers.are_close(picked, [0.187, 0.24, 0.054, -0.02, -0.134, 0.0], tolerance: 0.0015)
+
+  bar = ".panel[data-series='2'] li:last-child .agreement"
+  expect tab.attribute(css(bar), "aria-label") == "The same in 106 of all 120 orders"
+  expect tab.attribute(css("{bar} span"), "style") == "width: 88%;"
 }
 
 test "reversals are shaded over their own periods, and counted at their own swap" {
