@@ -60,6 +60,8 @@ h2, h3, p { margin-block: 0; }
 .curve.slower { stroke: var(--slower); stroke-dasharray: 1 4; stroke-width: 2; }
 .curve.faster { stroke: var(--faster); stroke-dasharray: 6 5; stroke-width: 1.75; }
 .band { fill: var(--ink); opacity: 0.1; }
+.crosshair { stroke: var(--muted-foreground); }
+.point { fill: var(--ink); }
 .pin { fill: var(--sheet); stroke: var(--ink); stroke-width: 2; }
 .reversed-span { fill: var(--reverses); opacity: 0.1; }
 

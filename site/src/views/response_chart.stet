@@ -6,7 +6,7 @@ import ../rules/survey { Range }
 import ../state
 import ./axes { PeriodTick, ValueAxis }
 
-pub view ResponseChart(found: Findings, series: Int, range: Range) {
+pub view ResponseChart(found: Findings, series: Int, range: Range, edit pointed: Int?) {
   live curve = found.curves[series]
   live horizon = state.frequency.horizon
 
@@ -18,6 +18,8 @@ pub view ResponseChart(found: Findings, series: Int, range: Range) {
     viewBox="0 0 {plot.width} {plot.height}"
     role="img"
     aria-label="The response of {state.names[series]} to a shock to {state.names[found.shock]}"
+    on.pointermove={@pointed = @area.period_at(event.x * plot.width / event.width)}
+    on.pointerleave={@pointed = none}
   >
     for conclusion in found.about(series) key conclusion.span {
       if conclusion.verdict() == :reverses { <ReversedSpan area={@area} span={conclusion.span}/> }
@@ -37,6 +39,11 @@ pub view ResponseChart(found: Findings, series: Int, range: Range) {
     <path class="curve yours" d={@area.line(@curve)}/>
     if state.has_to_wait(series, found.shock) {
       <circle class="pin" cx={@area.x(0.0)} cy={@area.y(@curve[0])} r="4.5"/>
+    }
+    if @pointed is some(period) and @curve.get(period) is some(value) {
+      x = @area.x(F64(period))
+      <line class="crosshair" x1={x} x2={x} y1={plot.top} y2={plot.bottom}/>
+      <circle class="point" cx={x} cy={@area.y(value)} r="3.5"/>
     }
   </svg>
 }

@@ -22,3 +22,7 @@
 
 .conclusions li[data-verdict="reverses"] { background: var(--reverses); color: var(--sheet); }
 .conclusions li[data-verdict="reverses"] span { color: inherit; }
+
+.readout { display: flex; gap: 0.45rem; font-size: 0.78rem; font-variant-numeric: tabular-nums; white-space: nowrap; }
+.readout .slower { color: var(--slower); }
+.readout .faster { color: var(--faster); }

@@ -10,6 +10,8 @@ import ./legend { Legend }
 import ./response_chart { ResponseChart }
 
 pub view Responses(model: Model) {
+  // The period under the pointer, which all the charts show together.
+  var pointed: Int? = none
   live survey = Survey(model, state.shock, state.frequency)
 
   found = state.findings.get(state.shock) else return
@@ -17,7 +19,7 @@ pub view Responses(model: Model) {
   <Headline model={model} found={found}/>
   <div class="panels">
     for series in state.ranking.order {
-      <Panel model={model} found={found} survey={@survey} series={series}/>
+      <Panel model={model} found={found} survey={@survey} series={series} pointed={edit @pointed}/>
     }
     <Legend order_count={@survey.order_count()}/>
   </div>
@@ -45,13 +47,18 @@ view Headline(model: Model, found: Findings) {
   </div>
 }
 
-view Panel(model: Model, found: Findings, survey: Survey, series: Int) {
+view Panel(model: Model, found: Findings, survey: Survey, series: Int, edit pointed: Int?) {
   live places = figures.places_for(model.typical_surprise(series))
   live range = survey.range(series)
 
   <article class="panel" data-series={series}>
-    <header><h3>{state.names[series]}</h3></header>
-    <ResponseChart found={found} series={series} range={@range}/>
+    <header>
+      <h3>{state.names[series]}</h3>
+      if @pointed is some(period) and period <= state.frequency.horizon {
+        <Readout found={found} series={series} period={period} places={@places}/>
+      }
+    </header>
+    <ResponseChart found={found} series={series} range={@range} pointed={edit @pointed}/>
     <ul class="conclusions">
       for conclusion in found.about(series) key conclusion.span {
         <ConclusionTile
@@ -63,6 +70,18 @@ view Panel(model: Model, found: Findings, survey: Survey, series: Int) {
       }
     </ul>
   </article>
+}
+
+// The value of each curve in one period.
+view Readout(found: Findings, series: Int, period: Int, places: Int) {
+  live swapped = found.swapped.map(curves => figures.signed(curves[series][period], places))
+
+  <p class="readout">
+    <span class="muted">"{state.frequency.name} {period}"</span>
+    <b>{figures.signed(found.curves[series][period], places)}</b>
+    if state.slower_seam is some(seam) { <span class="slower">{@swapped[seam]}</span> }
+    if state.faster_seam is some(seam) { <span class="faster">{@swapped[seam]}</span> }
+  </p>
 }
 
 view ConclusionTile(conclusion: Conclusion, places: Int, agreeing: Int, order_count: Int) {

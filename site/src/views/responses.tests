@@ -86,3 +86,14 @@ test "the slowest shock holds nothing at zero, and the fastest holds all the res
   expect tab.count(css(".chart .pin")) == 4 and tab.count(css(".curve.faster")) == 0
   for series in 0..4 { expect readings(tab, series)[0] == "exactly 0" }
 }
+
+test "pointing at one chart reads that period off them all" {
+  tab = open_tab("/")
+  tab.hover(css(".panel[data-series='1'] .chart"))
+  expect tab.count(css(".readout")) == 5
+  expect tab.texts(css(".panel[data-series='0'] .readout > *"))
+    == ["quarter 7", "+0.071", "+0.055", "−0.076"]
+
+  tab.hover(css("h1"))
+  expect tab.count(css(".readout")) == 0
+}
