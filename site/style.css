@@ -41,6 +41,11 @@ h2, h3, p { margin-block: 0; }
   .desk > :first-child { position: sticky; top: 1rem; }
 }
 
+.results [role="tabpanel"] { margin: 0; padding: 0.875rem 0 0; }
+.intro { margin-bottom: 0.75rem; }
+.intro h2 { font-size: clamp(1.25rem, 2.2vw, 1.6rem); }
+.intro p { max-width: 54rem; color: var(--muted-foreground); }
+
 /* Charts, and the panels that hold them. */
 
 .panels { display: grid; grid-template-columns: repeat(auto-fill, minmax(min(19rem, 100%), 1fr)); gap: 0.875rem; }

@@ -1,9 +1,7 @@
 import widgets/tooltips
-import ./state
 import ./views/cards { Cards }
 import ./views/data_bar { DataBar }
-import ./views/refusal { Refusal }
-import ./views/responses { Responses }
+import ./views/results { Results }
 
 view Page() {
   <div class="page">
@@ -18,12 +16,7 @@ view Page() {
     </header>
     <main class="desk">
       <Cards/>
-      <section class="results" aria-label="Results">
-        match state.outcome {
-          :ready(model) => <Responses model={model}/>
-          :refused(problem) => <Refusal problem={problem}/>
-        }
-      </section>
+      <Results/>
     </main>
     <tooltips.Tooltips/>
   </div>

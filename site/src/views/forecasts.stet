@@ -1,0 +1,102 @@
+// The fit and the forecasts. Nothing here reads the ranking.
+import ../display/figures
+import ../display/plot { Plot }
+import ../rules/model { Model }
+import ../state
+import ./axes { PeriodTick, ValueAxis }
+
+// How many of the latest rows a chart shows.
+const rows_shown = 40
+
+pub view Forecasts(model: Model) {
+  live forecast = model.forecast(2 * state.frequency.per_year)
+
+  <div class="intro">
+    <h2>"Move any card. Nothing here changes."</h2>
+    <p>
+      "Every order fits the data equally well and forecasts the same, so the data can't choose one for you."
+    </p>
+  </div>
+  <ul class="key">
+    <li>
+      <svg viewBox="0 0 32 14" aria-hidden="true"><path class="curve actual" d="M2 7H30"/></svg>
+      "Data"
+    </li>
+    <li>
+      <svg viewBox="0 0 32 14" aria-hidden="true"><path class="curve fitted" d="M2 7H30"/></svg>
+      "Fitted, one {state.frequency.name} ahead"
+    </li>
+    <li>
+      <svg viewBox="0 0 32 14" aria-hidden="true"><path class="curve ahead" d="M2 7H30"/></svg>
+      "Forecast"
+    </li>
+  </ul>
+  <div class="panels">
+    for series, path in @forecast key series {
+      <Panel model={model} series={series} forecast={path}/>
+    }
+  </div>
+}
+
+view Panel(model: Model, series: Int, forecast: List<F64>) {
+  name = state.names.get(series) else return
+  surprise = model.typical_surprise(series)
+  places = figures.places_for(surprise * 10.0)
+
+  <article class="panel" data-series={series}>
+    <header>
+      <h3>{name}</h3>
+      <small class="surprise">"typical surprise ±{figures.plain(surprise, places)}"</small>
+    </header>
+    <Chart
+      name={name}
+      actual={model.history[series]}
+      fitted={model.fitted(series)}
+      forecast={forecast}
+    />
+    <dl>
+      <div>
+        <dt>"Latest"</dt><dd>{figures.plain(latest(model.history[series], 1)[0], places)}</dd>
+      </div>
+      for years, label in ["In a year", "In two years"] key years {
+        value = forecast[(years + 1) * state.frequency.per_year - 1]
+        <div><dt>{label}</dt><dd>{figures.plain(value, places)}</dd></div>
+      }
+    </dl>
+  </article>
+}
+
+fn latest(values: [F64], count: Size) -> List<F64> { values[values.size - count..].list() }
+
+view Chart(name: Str, actual: List<F64>, fitted: List<F64>, forecast: List<F64>) {
+  count = min(fitted.size, rows_shown)
+  (seen, expected, now) = (latest(actual, count), latest(fitted, count), count - 1)
+  area = Plot.around(seen + expected + forecast, now + forecast.size)
+  labels = state.setup.sheet.labels
+
+  <svg
+    class="chart"
+    viewBox="0 0 {plot.width} {plot.height}"
+    role="img"
+    aria-label="The fit and the forecast of {name}"
+  >
+    <rect
+      class="future"
+      x={area.x(F64(now))}
+      width={plot.right - area.x(F64(now))}
+      y={plot.top}
+      height={plot.bottom - plot.top}
+    />
+    <ValueAxis area={area}/>
+    for period in [0, now / 2, now] {
+      <PeriodTick
+        area={area}
+        period={period}
+        label={labels[labels.size - count + period].first_bytes(12)}
+      />
+    }
+    <path class="curve actual" d={area.line(seen)}/>
+    <path class="curve fitted" d={area.line(expected)}/>
+    <path class="curve ahead" d={area.line([seen[now]] + forecast, from: now)}/>
+  </svg>
+}
