@@ -44,7 +44,10 @@ h2, h3, p { margin-block: 0; }
 .results [role="tabpanel"] { margin: 0; padding: 0.875rem 0 0; }
 .intro { margin-bottom: 0.75rem; }
 .intro h2 { font-size: clamp(1.25rem, 2.2vw, 1.6rem); }
-.intro p { max-width: 54rem; color: var(--muted-foreground); }
+.intro p { max-width: 62rem; color: var(--muted-foreground); }
+
+/* A sheet is a table's box. Tables take their background from this variable. */
+.sheet { --background: var(--sheet); padding: 0.25rem 1rem 0.5rem; border: 1px solid var(--hairline); border-radius: var(--radius); background: var(--sheet); }
 
 /* Charts, and the panels that hold them. */
 

@@ -2,11 +2,13 @@
 import widgets/tabs
 import ../state
 import ./forecasts { Forecasts }
+import ./overview { Overview }
 import ./refusal { Refusal }
 import ./responses { Responses }
 
 table Tab   | label: Str {
   responses | "Responses"
+  overview  | "All shocks"
   forecasts | "Forecasts"
 }
 
@@ -28,6 +30,7 @@ pub view Results() {
         :refused(problem) => <Refusal problem={problem}/>
         :ready(model) => match @tab {
           :responses => <Responses model={model}/>
+          :overview => <Overview model={model} on.open={@tab = :responses}/>
           :forecasts => <Forecasts model={model}/>
         }
       }

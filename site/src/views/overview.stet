@@ -1,0 +1,129 @@
+// Every conclusion about every shock, and what each swap would do to them.
+import fields
+import extra/data_table
+import ../display/figures
+import ../display/wording
+import ../rules/conclusions { Conclusion, Direction }
+import ../rules/model { Model }
+import ../state
+
+data ShockRow { shock: Int, name: Text }
+ShockRow is fields.Fields
+
+data SwapRow { seam: Int, pair: Text, correlation: F64, reversed: Int }
+SwapRow is fields.Fields
+
+pub view Overview(model: Model, on.open) {
+  live total = state.findings.sum(found => found.conclusions.size)
+  live reversed = state.findings.sum(found => found.with_verdict(:reverses).size)
+
+  <div class="intro overview">
+    <h2>"Across every shock, {@reversed} of {@total} conclusions can be reversed"</h2>
+    <p>
+      "Each cell shows the direction at once, in year 1 and in year 2. The zeros below the diagonal aren't findings: your order puts them there."
+    </p>
+  </div>
+  <div class="sheet"><ShockTable model={model} on.open={on.open()}/></div>
+  <p class="key">
+    <span>"▲ rises, ▼ falls, – flat"</span>
+    <span><span class="mark" data-verdict="reverses">"▲"</span>"reverses"</span>
+    <span><span class="mark" data-verdict="fragile">"▲"</span>"fragile"</span>
+    <span><span class="mark" data-verdict="holds">"▲"</span>"holds"</span>
+  </p>
+  <div class="intro">
+    <h3>"Where the order matters"</h3>
+    <p>
+      "When two series are surprised together, the slower one is given the credit. The stronger that link, the more a swap can change."
+    </p>
+  </div>
+  <div class="sheet"><SwapTable model={model}/></div>
+}
+
+view ShockTable(model: Model, on.open) {
+  live rows = state.ranking.order.map(shock => ShockRow { shock, name: state.names[shock] })
+  live columns = [data_table.column("name", "A shock to", sortable: false)]
+    + @rows.map(row => data_table.column("{row.shock}", row.name, has_data: false))
+  live table = data_table.table(@rows, row => "{row.shock}", @columns)
+
+  <data_table.Table
+    table={@table}
+    label="Conclusions by shock and series"
+    cards={false}
+    class="shock-table pin-first"
+  >
+    view cell(row, field) {
+      found = state.findings.get(row.shock) else return
+      if field.to_int() is some(series) {
+        <span class="marks">
+          for conclusion in found.about(series) key conclusion.span {
+            <Mark model={model} conclusion={conclusion}/>
+          }
+        </span>
+      } else {
+        <button
+          class="link"
+          aria-label="See the responses to {row.name}"
+          on.click={
+            state.choose_shock(row.shock)
+            on.open()
+          }
+        >
+          {row.name}
+        </button>
+      }
+    }
+  </data_table.Table>
+}
+
+table symbol(direction: Direction) -> Str {
+  :rises => "▲"
+  :falls => "▼"
+  :flat  => "–"
+}
+
+view Mark(model: Model, conclusion: Conclusion) {
+  reading = conclusion.reading
+  value =
+    figures.signed(reading.value, figures.places_for(model.typical_surprise(conclusion.series)))
+  words = "{conclusion.span.label}: {value}. {wording.consequences(conclusion, state.ranking, state.names)}"
+
+  <span
+    class="mark"
+    role="img"
+    aria-label={words}
+    data-tip={words}
+    data-verdict={conclusion.verdict().name}
+  >
+    if reading.value == 0.0 { "0" } else { {symbol(reading.direction)} }
+  </span>
+}
+
+const swap_columns: List<data_table.Column> = [
+  data_table.column("pair", "Neighbors", sortable: false),
+  data_table.column("correlation", "Correlation of surprises", sortable: false),
+  data_table.column("reversed", "Conclusions reversed", sortable: false),
+]
+
+view SwapTable(model: Model) {
+  live rows = List.filled_by(model.size() - 1, seam => SwapRow {
+    seam,
+    pair: wording.pair(seam, state.ranking, state.names),
+    correlation: model.correlation(state.ranking.order[seam], state.ranking.order[seam + 1]),
+    reversed: state.findings.sum(found => found.reversed_at(seam).size),
+  })
+
+  live table = data_table.table(@rows, row => "{row.seam}", swap_columns)
+
+  <data_table.Table table={@table} label="Swaps" class="swap-table">
+    view cell(row, field) {
+      match field {
+        "pair" => "{row.pair}"
+        "correlation" => <span class="correlation">
+          <span class="bar" style.width="{(row.correlation.abs() * 8.0).round_to(2)}rem"></span>
+          {figures.signed(row.correlation, 2)}
+        </span>
+        else => <span class="reversed" class.some={row.reversed > 0}>"{row.reversed}"</span>
+      }
+    }
+  </data_table.Table>
+}

@@ -1,0 +1,41 @@
+// The expected figures come from a separate program, which solved the same data in exact fractions.
+import test_tabs { BrowserTab, css, open_tab }
+
+with test_tabs
+
+fn marks(tab: BrowserTab, row: Int) -> Text {
+  tab.texts(css(".shock-table tbody tr")).get(row)?.replace(" ", "") else panic("no such row")
+}
+
+test "each shock's row has its conclusions, with zeros for the slower series" {
+  tab = open_tab("/")
+  tab.click("All shocks")
+  expect tab.texts(css(".overview h2"))
+    == ["Across every shock, 6 of 75 conclusions can be reversed"]
+  expect marks(tab, 0) == "Output▲▲▲▲▲▲▲▲▲▼▼–▲▲▲"
+  expect marks(tab, 2) == "Policyrate0▲▲0▼▼▲▲▲▼▼▼▲▲▲"
+  expect marks(tab, 4) == "Currency0▼▼0▼▼0▼▼0▲▲▲▲▼"
+  expect tab.count(css(".marks [data-verdict=reverses]")) == 6
+}
+
+test "the rows and the columns both follow the ranking" {
+  tab = open_tab("/")
+  tab.click("All shocks")
+  tab.click("Swap Output and Inflation")
+  expect tab.texts(css(".shock-table th"))[..3] == ["A shock to", "Inflation", "Output"]
+  expect marks(tab, 2) == "Policyrate0▼▼0▲▲▲▲▲▼▼▼▲▲▲"
+}
+
+test "each swap has its correlation and its count" {
+  tab = open_tab("/")
+  tab.click("All shocks")
+  expect tab.texts(css(".correlation")) == ["+0.31", "+0.21", "−0.68", "−0.34"]
+  expect tab.texts(css(".reversed")) == ["2", "0", "4", "0"]
+}
+
+test "a row's name opens that shock's curves" {
+  tab = open_tab("/")
+  tab.click("All shocks")
+  tab.click("See the responses to Inflation")
+  expect tab.texts(css(".eyebrow")) == ["After a shock that raises Inflation"]
+}
