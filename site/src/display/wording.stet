@@ -1,9 +1,9 @@
 // The page's sentences about the data and the conclusions.
-import ../rules/board { Setup }
 import ../rules/conclusions { Conclusion, Findings, Reversal }
 import ../rules/model
 import ../rules/ranking { Ranking }
 import ../rules/screening { Problem, rows_needed, spare_rows }
+import ../rules/setup { Setup }
 
 pub data Explanation { title: Text, reason: Text, remedy: Text }
 

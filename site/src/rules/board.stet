@@ -1,41 +1,33 @@
 // Everything that someone has chosen: the data, how it's fitted, the ranking and the shock.
 import json { Json }
-import ./model { Lags, Paths }
+import ./calendar { Frequency }
+import ./model { Lags }
 import ./ranking { Ranking }
 import ./samples { Sample }
-import ./screening { Outcome }
+import ./setup { Setup, Treatment }
 import ./sheet { Sheet }
 
 pub type Board {
-  pub readonly sample: Sample,
+  // The invented economy that the data is from, if it's from one.
+  pub readonly sample: Sample?,
   pub readonly setup: Setup,
   pub readonly ranking: Ranking,
   pub readonly shock: Int,
 }
-  claim @ranking.order.size == @setup.sheet.columns.size
+  claim @ranking.order.size == @setup.used().size
   claim 0 <= @shock < @ranking.order.size
 
 pub Board is Json
 
-// All that the fit, and so the forecasts, depend on. The ranking is no part of it.
-pub data Setup { sheet: Sheet, lags: Lags }
-pub Setup is Json
-
-pub fn Setup.names(self) -> List<Text> { @sheet.columns.map(column => column.name) }
-
-pub fn Setup.history(self) -> Paths { @sheet.columns.map(column => column.values) }
-
-pub fn Setup.fit(self) -> Outcome { screening.screen(@history(), @lags) }
+// Ranks the series as the sheet has them. `shock` is the one to shock first.
+fn Board.new(sheet: Sheet, sample: Sample?, shock: Size) -> Board {
+  setup = Setup(sheet)
+  count = setup.used().size
+  Board { sample, setup, ranking: Ranking.as_given(count), shock: min(shock, count - 1) }
+}
 
 pub fn Board.invented(sample: Sample, seed: Int) -> Board {
-  sheet = sample.sheet(seed)
-  count = sheet.columns.size
-  Board {
-    sample,
-    setup: Setup { sheet, lags: 2 },
-    ranking: Ranking.as_given(count),
-    shock: min(sample.shock, count - 1),
-  }
+  Board(sample.sheet(seed), sample, sample.shock)
 }
 
 // Takes the card at one place to another. Nothing but the ranking changes.
@@ -49,6 +41,29 @@ pub fn Board.with_shock(self, series: Int) -> Board {
   require 0 <= series < @ranking.order.size
 
   Board { ..self, shock: series }
+}
+
+pub fn Board.with_lags(self, lags: Lags) -> Board {
+  Board { ..self, setup: Setup { ..@setup, lags } }
+}
+
+pub fn Board.with_frequency(self, frequency: Frequency) -> Board {
+  Board { ..self, setup: Setup { ..@setup, sheet: Sheet { ..@setup.sheet, frequency } } }
+}
+
+// The cards that stay keep their order, and a new one comes last. A treatment that isn't allowed
+// changes nothing.
+pub fn Board.with_treatment(self, column: Int, treatment: Treatment) -> Board {
+  var setup = copy @setup
+  setup.treatments[column] = treatment
+  (before, after) = (@setup.used(), setup.used())
+  if after.is_empty() or not @setup.allows(column, treatment) { return self }
+
+  ranking = Ranking.by(after.map(kept => {
+    if before.find(kept) is some(series) { @ranking.place_of(series) } else { before.size }
+  }))
+
+  Board { sample: @sample, setup, ranking, shock: after.find(before[@shock]) else ranking.order[0] }
 }
 
 // Reordering cards never changes the fitted values or the forecasts, nor whether there are any.

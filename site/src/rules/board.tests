@@ -17,3 +17,27 @@ test "moving a card keeps the shock with its series" {
   board = Board.invented(:monetary, 1).with_card_moved(2, 0)
   expect board.ranking.order == [2, 0, 1, 3, 4] and board.shock == 2
 }
+
+fn cards(board: Board) -> List<Text> {
+  board.ranking.order.map(series => board.setup.names()[series])
+}
+
+test "leaving a series out keeps the order and the shock, and it comes back last" {
+  board = Board.invented(:oil, 1).with_card_moved(3, 0).with_treatment(0, :left_out)
+  expect cards(board) == ["Inventories", "World activity", "Oil price"]
+  expect board.setup.names()[board.shock] == "Oil price"
+
+  again = board.with_treatment(0, :change)
+  expect cards(again) == ["Inventories", "World activity", "Oil price", "Oil supply (change)"]
+  expect again.setup.names()[again.shock] == "Oil price"
+}
+
+test "if the shocked series is left out, the slowest is shocked" {
+  board = Board.invented(:oil, 1).with_card_moved(3, 0).with_treatment(2, :left_out)
+  expect board.setup.names()[board.shock] == "Inventories"
+}
+
+test "a treatment that isn't allowed changes nothing" {
+  board = Board.invented(:monetary, 1)
+  expect board.with_treatment(0, :growth) == board
+}

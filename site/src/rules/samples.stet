@@ -6,12 +6,12 @@ import ./regression { dot }
 import ./sheet { Column, Sheet }
 
 // A sample first appears with the history that `seed` gives, and a shock to the column `shock`.
-pub table Sample | title: Str            | quarters: Size | shock: Int | seed: Int {
-  monetary       | "Monetary policy"     | 160            | 2          | 1
-  fiscal         | "Taxes and spending"  | 160            | 2          | 3
-  oil            | "The oil market"      | 160            | 2          | 3
-  short          | "Too little data"     | 20             | 2          | 1
-  doubled        | "A duplicated series" | 160            | 2          | 1
+pub table Sample | title: Str            | quarters: Size | shock: Size | seed: Int {
+  monetary       | "Monetary policy"     | 160            | 2           | 1
+  fiscal         | "Taxes and spending"  | 160            | 2           | 3
+  oil            | "The oil market"      | 160            | 2           | 3
+  short          | "Too little data"     | 20             | 2           | 1
+  doubled        | "A duplicated series" | 160            | 2           | 1
 }
 
 pub Sample is Json

@@ -1,0 +1,76 @@
+// All that the fit, and so the forecasts, depend on. The ranking is no part of it.
+import json { Json }
+import ./model { Lags, Paths }
+import ./screening { Outcome }
+import ./sheet { Sheet }
+
+// More cards than this wouldn't fit on the board, and their orders would be slow to survey.
+pub const max_series = 8
+
+// How a column of the sheet enters the model. `suffix` is added to its name.
+pub table Treatment | label: Str     | suffix: Str {
+  as_given          | "As given"     | ""
+  change            | "Its change"   | " (change)"
+  growth            | "Its % growth" | " (% growth)"
+  left_out          | "Left out"     | ""
+}
+
+pub Treatment is Json
+
+// There's a treatment for each column. The columns that aren't left out are the model's series.
+pub data Setup { sheet: Sheet, treatments: List<Treatment>, lags: Lags }
+  where treatments.size == sheet.columns.size
+
+pub Setup is Json
+
+pub fn Setup.new(sheet: Sheet) -> Setup {
+  treatments = List.filled_by(sheet.columns.size, column => {
+    if column < max_series { Treatment.as_given } else { :left_out }
+  })
+
+  Setup { sheet, treatments, lags: 2 }
+}
+
+// The column that each series comes from.
+pub fn Setup.used(self) -> List<Int> {
+  List
+    .filled_by(@treatments.size, column => column)
+    .filter(column => @treatments[column] != :left_out)
+}
+
+pub fn Setup.names(self) -> List<Text> {
+  @used().map(column => @sheet.columns[column].name + @treatments[column].suffix)
+}
+
+// The first row has no change, so if any series needs one, they all start from the second.
+fn Setup.first_row(self) -> Int {
+  if @treatments.any(it => it is :change | :growth) { min(1, @sheet.labels.size) } else { 0 }
+}
+
+pub fn Setup.history(self) -> Paths {
+  first = @first_row()
+  @used().map(column => {
+    values = @sheet.columns[column].values
+    List.filled_by(values.size - first, row => @treatments[column].value_at(values, first + row))
+  })
+}
+
+fn Treatment.value_at(self, values: [F64], row: Int) -> F64 {
+  match self {
+    :as_given | :left_out => values[row]
+    :change => values[row] - values[row - 1]
+    :growth => 100.0 * (values[row] / values[row - 1] - 1.0)
+  }
+}
+
+// Whether a column may be given this treatment. Only what's above zero has a growth rate.
+pub fn Setup.allows(self, column: Int, treatment: Treatment) -> Bool {
+  if treatment == :growth and not @sheet.columns[column].values.all(value => value > 1e-12) {
+    return false
+  }
+
+  others = @used().count(other => other != column)
+  if treatment == :left_out { others > 0 } else { others < max_series }
+}
+
+pub fn Setup.fit(self) -> Outcome { screening.screen(@history(), @lags) }
