@@ -1,8 +1,11 @@
 // What the page knows. The views read it, and change it only through the functions here.
 import extra/sortable
 import ./rules/board { Board }
+import ./rules/calendar { Frequency }
 import ./rules/conclusions { Findings }
+import ./rules/model { Lags }
 import ./rules/samples { Sample }
+import ./rules/setup { Treatment }
 
 pub var board = Board.invented(:monetary, Sample.monetary.seed)
 
@@ -53,3 +56,13 @@ pub fn choose_shock(series: Int) { @board = @board.with_shock(series) }
 fn move_card(from: Int, to: Int) { @board = @board.with_card_moved(from, to) }
 
 pub fn swap(seam: Int) { move_card(seam, seam + 1) }
+
+pub fn set_lags(lags: Lags) { @board = @board.with_lags(lags) }
+
+pub fn set_frequency(frequency: Frequency) { @board = @board.with_frequency(frequency) }
+
+pub fn treat(column: Int, treatment: Treatment) {
+  @board = @board.with_treatment(column, treatment)
+}
+
+pub fn leave_out(series: Int) { treat(@setup.used()[series], :left_out) }

@@ -1,6 +1,6 @@
 // Decides whether some data can support response curves, and if not, why. No ranking is involved,
 // so data is accepted in every order or in none.
-import ./model { Lags, Model, Paths, weight_count }
+import ./model { Lags, Model, Paths, max_lags, weight_count }
 import ./regression { Predictors, variation }
 
 // The rows that have to be left over once the weights are fitted, to measure the surprises by.
@@ -24,12 +24,36 @@ pub type Problem =
   | entangled(series: Int)
   | explosive
 
+// The series that might be left out to get past this problem.
+pub fn Problem.suspects(self) -> List<Int> {
+  match self {
+    :constant(series) | :predictable(series) | :entangled(series) => [series]
+    :duplicate(series, sources) => [series] + sources
+    :too_few_series | :too_short(_, _) | :explosive => []
+  }
+}
+
 pub type Outcome = ready(Model) | refused(Problem)
 
 pub fn rows_needed(series_count: Int, lags: Lags) -> Int {
   claim result == lags + series_count * lags + 1 + 10
 
   lags + weight_count(series_count, lags) + spare_rows
+}
+
+// The most lags that these rows are enough for.
+pub fn most_lags(series_count: Size, rows: Int) -> Lags? {
+  claim every lags: Lags {
+    (rows >= rows_needed(series_count, lags)) == (lags <= (result else 0))
+  }
+
+  for lags in reverse 1..=max_lags {
+    invariant every more: Lags { more <= lags or rows < rows_needed(series_count, more) }
+
+    if rows >= rows_needed(series_count, lags) { return lags }
+  }
+
+  none
 }
 
 pub spec fn has_copy(history: Paths) -> Bool {
@@ -113,6 +137,11 @@ fn sources_of(model: Model, series: Int) -> List<Int>? {
   }
 
   sources
+}
+
+// Whether there's enough data for a fit, but not for a good one.
+pub fn is_thin(model: Model) -> Bool {
+  model.history[0].size < 3 * weight_count(model.size(), model.lags)
 }
 
 // Whether every surprise's echo is smaller in the long run than it was at the start.

@@ -1,10 +1,11 @@
+// What's shown in place of curves that would be meaningless, and above those that are doubtful.
 import icons { Icon }
 import ../display/wording
+import ../rules/model { Model }
 import ../rules/screening { Problem }
 import ../state
 
-// Says why there are no curves.
-pub view Refusal(problem: Problem) {
+pub view Refusal(problem: Problem, on.see_data) {
   live explanation = wording.explain(problem, state.setup)
 
   <div class="refusal" role="alert">
@@ -12,5 +13,30 @@ pub view Refusal(problem: Problem) {
     <h2>{@explanation.title}</h2>
     <p>{@explanation.reason}</p>
     <p class="remedy">{@explanation.remedy}</p>
+    <div class="fixes">
+      for series in problem.suspects() {
+        <button on.click={state.leave_out(series)}>"Leave out {state.names[series]}"</button>
+      }
+      if problem is :too_short(rows, _)
+          and screening.most_lags(state.names.size, rows) is some(lags) {
+        <button on.click={state.set_lags(lags)}>"Use {lags.with_noun("lag", "lags")}"</button>
+      }
+      <button class="ghost" on.click={on.see_data()}>"See the data"</button>
+    </div>
   </div>
+}
+
+pub view Cautions(model: Model) {
+  live is_stable = screening.is_stable(model)
+
+  if screening.is_thin(model) {
+    <p class="caution">
+      "There are fewer than three rows for each fitted weight, so much of what follows may be noise."
+    </p>
+  }
+  if not @is_stable {
+    <p class="caution">
+      "In this fit, shocks don't die away. If a series trends, try its change or its growth, under “Data and fit”."
+    </p>
+  }
 }

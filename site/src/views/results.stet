@@ -1,15 +1,17 @@
 // The tabs beside the board.
 import widgets/tabs
 import ../state
+import ./data_sheet { DataSheet }
 import ./forecasts { Forecasts }
 import ./overview { Overview }
-import ./refusal { Refusal }
+import ./refusal { Cautions, Refusal }
 import ./responses { Responses }
 
-table Tab   | label: Str {
-  responses | "Responses"
-  overview  | "All shocks"
-  forecasts | "Forecasts"
+table Tab    | label: Str {
+  responses  | "Responses"
+  overview   | "All shocks"
+  forecasts  | "Forecasts"
+  data_sheet | "Data and fit"
 }
 
 pub view Results() {
@@ -27,11 +29,15 @@ pub view Results() {
     </tabs.Tabs>
     <tabs.Panel id="results">
       match state.outcome {
-        :refused(problem) => <Refusal problem={problem}/>
-        :ready(model) => match @tab {
-          :responses => <Responses model={model}/>
-          :overview => <Overview model={model} on.open={@tab = :responses}/>
-          :forecasts => <Forecasts model={model}/>
+        _ if @tab == :data_sheet => <DataSheet/>
+        :refused(problem) => <Refusal problem={problem} on.see_data={@tab = :data_sheet}/>
+        :ready(model) => {
+          <Cautions model={model}/>
+          match @tab {
+            :overview => <Overview model={model} on.open={@tab = :responses}/>
+            :forecasts => <Forecasts model={model}/>
+            else => <Responses model={model}/>
+          }
         }
       }
     </tabs.Panel>

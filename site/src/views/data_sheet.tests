@@ -1,0 +1,43 @@
+import test_tabs { css, open_tab }
+import ../helpers { order, values_drawn }
+
+with test_tabs
+
+test "the sheet shows the numbers, and how many rows the fit has and needs" {
+  tab = open_tab("/")
+  tab.click("Data and fit")
+  expect tab.texts(css(".intro h2")) == ["5 series over 160 quarters"]
+  tab.click("The numbers, as given")
+  expect tab.texts(css(".numbers tbody tr"))[1] == "1986 Q2 1.06 1.91 3.15 2.25 99.44"
+
+  tab.type("Lags", "Look back 4 quarters")
+  tab.type("Use Currency", "Its % growth")
+  expect tab.texts(css(".intro h2")) == ["5 series over 159 quarters"]
+  expect tab.has_text(css(".needs"), "at least 35 rows")
+  expect order(tab)[4] == "Currency (% growth)"
+}
+
+test "monthly rows are followed for 48 months" {
+  tab = open_tab("/")
+  tab.click("Data and fit")
+  tab.type("Each row is a", "month")
+  tab.click("Responses")
+  expect values_drawn(tab, 0, ".yours").size == 49
+
+  // The reference's first twelve responses of Output average 0.070.
+  expect tab.texts(css("[data-series='0'] .reading"))[1] == "rises +0.070"
+}
+
+test "with one series left there's nothing to rank, and that one can't be left out" {
+  tab = open_tab("/")
+  tab.click("Data and fit")
+  for name in ["Output", "Policy rate", "Currency", "Inflation"] {
+    tab.type("Use {name}", "Left out")
+  }
+
+  expect order(tab) == ["Credit spread"]
+  expect tab.count(css("[aria-label='Use Credit spread'] option[value=left_out]:disabled")) == 1
+
+  tab.click("Responses")
+  expect tab.texts(css(".refusal h2")) == ["There's nothing to rank"]
+}

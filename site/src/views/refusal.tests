@@ -1,0 +1,48 @@
+import test_tabs { css, open_tab }
+import ../helpers { curves, order }
+
+with test_tabs
+
+test "too little data gets an explanation and no curves, until there are fewer lags" {
+  tab = open_tab("/")
+  expect tab.count(css(".caution")) == 0
+  tab.type("Data", "Too little data")
+  for name in ["All shocks", "Forecasts", "Responses"] {
+    tab.click(name)
+    expect tab.texts(css(".refusal h2")) == ["Too little data: 20 rows, and 23 are needed"]
+    expect tab.count(css(".curve")) == 0 and tab.count(css(".mark")) == 0
+  }
+
+  expect tab.has_text(css(".refusal"), "With 5 series and 2 lags, each equation has 11 weights")
+  tab.click("Use 1 lag")
+  expect curves(tab).size == 5
+}
+
+test "a fit that only just has enough data comes with a caution" {
+  tab = open_tab("/")
+  tab.type("Data", "Too little data")
+  tab.click("See the data")
+  tab.type("Use Currency", "Left out")
+  tab.click("Responses")
+  expect tab.texts(css(".refusal h2")) == ["Too little data: 20 rows, and 21 are needed"]
+
+  tab.click("See the data")
+  tab.type("Use Inflation", "Left out")
+  tab.click("Responses")
+  expect tab.count(css(".caution"), showing: "fewer than three rows") == 1
+}
+
+test "a duplicated series gets an explanation and no curves in any order, until it's left out" {
+  tab = open_tab("/")
+  usual = curves(tab)
+  tab.type("Data", "A duplicated series")
+  for seam in [5, 4, 3, 2, 1] {
+    tab.click(css(".seam:nth-child({seam}) button"))
+    expect tab.texts(css(".refusal h2")) == ["Rate in basis points duplicates Policy rate"]
+    expect tab.count(css(".curve")) == 0 and tab.count(css(".count")) == 0
+  }
+
+  expect tab.is_visible("Leave out Policy rate")
+  tab.click("Leave out Rate in basis points")
+  expect order(tab).size == 5 and curves(tab) == usual
+}
