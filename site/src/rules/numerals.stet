@@ -1,0 +1,62 @@
+// Numbers as spreadsheets and statistical offices write them.
+
+// Anything larger is more likely a mistake than an economy.
+const largest = 1e18
+
+pub type DecimalMark = point | comma
+
+const gaps: List<Text> = ["", ".", "..", "...", "-", "na", "n/a", "#n/a", "nan", "null"]
+
+// Whether a cell is one of the usual ways to say that there's no value.
+pub fn is_gap(cell: Str) -> Bool { gaps.has(cell.lower_ascii()) }
+
+// Reads a number such as "-1,234.5", "−0.3" or "2.5%". A percentage keeps its face value.
+pub fn read(cell: Str, mark: DecimalMark) -> F64? {
+  claim if result is some(value) { value.abs() <= largest }
+
+  (decimal, grouping) = if mark == :point { (".", ",") } else { (",", ".") }
+  text = (cell.strip_suffix("%") else cell).trim().replace("−", "-")
+  (whole, fraction) = text.cut_text(decimal)
+  var digits = try without_grouping(whole, grouping)
+  if fraction is some(decimals) { digits += ".{decimals}" }
+  value = try digits.to_float()
+  if value.abs() <= largest { value } else { none }
+}
+
+pub fn is_number(cell: Str) -> Bool {
+  read(cell, :point) is not none or read(cell, :comma) is not none
+}
+
+// Returns none unless the groups are thousands, so that "1,5" is never taken for 15.
+fn without_grouping(whole: Str, grouping: Str) -> Text? {
+  groups = whole.split_text(grouping).list()
+  if groups.size == 1 { return whole }
+  leading = groups[0].strip_prefix("-") else groups[0]
+  if not (1 <= leading.size <= 3) or leading.starts_with("0") { return none }
+  if groups[1..].all(group => group.size == 3) { groups.join("") } else { none }
+}
+
+// The mark under which more of these cells are numbers. A tie, as for "1,250", goes to `usual`.
+pub fn likeliest_mark(cells: [Text], usual: DecimalMark) -> DecimalMark {
+  by_point = cells.count(cell => read(cell, :point) is not none)
+  by_comma = cells.count(cell => read(cell, :comma) is not none)
+  if by_point == by_comma { return usual }
+  if by_point > by_comma { :point } else { :comma }
+}
+
+test "numbers are read as people write them" {
+  cells: List<Text> = ["-1,234.5", "−0.3", "2.5 %", "+1e3", ".5", "7"]
+  expect cells.filter_map(cell => read(cell, :point)) == [-1234.5, -0.3, 2.5, 1000.0, 0.5, 7.0]
+  expect read("1.234,5", :comma) == 1234.5
+}
+
+test "what isn't plainly a number isn't read" {
+  cell = each("1,5", "0,125", "12,34.5", "1.2.3", "1e99", "inf", "2020Q1", "2020-01", "", "%")
+  expect read(cell, :point) is none
+}
+
+test "the decimal mark goes by the cells that can only be read one way" {
+  expect likeliest_mark(["1,250", "0,5"], :point) == :comma
+  expect likeliest_mark(["1.250", "0.5"], :comma) == :point
+  expect likeliest_mark(["1,250", "999"], :point) == :point
+}
