@@ -1,0 +1,148 @@
+// Splits pasted text into cells, and works out which of them are names, labels and values.
+import csv
+import ./numerals { is_gap, is_number }
+
+pub const max_columns = 24
+pub const max_rows = 2000
+pub const max_bytes = 2_000_000
+
+// Why some text can't be used, in words for the person who pasted it.
+pub data Unreadable { message: Text }
+
+// `line` counts from 1, and `label` is empty if the rows have none.
+pub data Row { line: Int, label: Text = "", cells: List<Text> }
+
+// Each row has a cell for each name.
+pub data Grid { names: List<Text>, rows: List<Row>, usual_mark: numerals.DecimalMark }
+
+const time_words: List<Text> = [
+  "", "date", "observation_date", "time", "time_period", "period", "year", "quarter", "month",
+]
+
+pub fn read(text: Str) -> Grid {
+  if text.size > max_bytes {
+    fail Unreadable { message: "That's over 2 MB, which is too much." }
+  }
+
+  separator = csv.guess_separator(text)
+  var rows = split_cells(text, separator)
+  if rows.is_empty() { fail Unreadable { message: "There's nothing here to read." } }
+
+  var names: List<Text> = if is_header(rows[0].cells) {
+    rows.remove(0).cells
+  } else {
+    List.filled(rows[0].cells.size, "")
+  }
+
+  if rows.is_empty() {
+    fail Unreadable { message: "There are names here, but no rows of numbers." }
+  }
+
+  // R and pandas may leave out the name above the rows' labels.
+  if rows.all(row => row.cells.size == names.size + 1 and not is_number(row.cells[0])) {
+    names.insert(0, "")
+  }
+
+  square_up(edit names, edit rows)
+  if has_labels(names, rows) {
+    _ = names.remove(0)
+    for edit row in rows { row.label = row.cells.remove(0) }
+  }
+
+  check_size(names.size, rows.size)
+  Grid { names: distinct(names), rows, usual_mark: if separator == ';' { :comma } else { :point } }
+}
+
+// Leaves out blank lines. If no line has a separator, the cells are taken to be between spaces.
+fn split_cells(text: Str, separator: csv.Separator) -> List<Row> {
+  var rows = List<Row>()
+  repaired = csv.repair(text, separator, csv.Leniency { quotes: :allow_bare })
+  var reader = csv.reader(repaired, separator)
+  {
+    while reader.next() {
+      cells = reader.row.map(cell => Text(cell.trim()))
+      if cells.any(cell => not cell.is_empty()) { rows.push(Row { line: reader.line, cells }) }
+    }
+  } catch error {
+    fail Unreadable { message: "Line {error.line} can't be read. Check its quotation marks." }
+  }
+
+  if rows.all(row => row.cells.size == 1) {
+    for edit row in rows {
+      row.cells = row.cells[0].split(' ').list().filter(word => word != "").map(word => Text(word))
+    }
+  }
+
+  rows
+}
+
+// A row of data may begin with a label, so the first cell only counts if it's the only one.
+fn is_header(cells: [Text]) -> Bool {
+  cells[min(1, cells.size - 1)..].any(cell => not is_number(cell) and not is_gap(cell))
+}
+
+// Gives every row a cell for each name, and drops any empty columns at the end.
+fn square_up(edit names: List<Text>, edit rows: List<Row>) {
+  for edit row in rows {
+    if row.cells[min(names.size, row.cells.size)..].any(cell => not cell.is_empty()) {
+      fail Unreadable {
+        message: "Line {row.line} has {row.cells.size} cells, but the first line has only {names.size}.",
+      }
+    }
+
+    row.cells = List.filled_by(names.size, column => row.cells.get(column) else "")
+  }
+
+  while names.last() == "" and rows.all(row => row.cells[names.size - 1].is_empty()) {
+    _ = names.pop()
+    for edit row in rows { _ = row.cells.pop() }
+  }
+}
+
+// A first column with a mistyped number or two is still a series, so that the mistake is reported.
+fn has_labels(names: [Text], rows: [Row]) -> Bool {
+  cells = rows.map(row => row.cells[0])
+  is_named_for_time = time_words.has(names[0].lower_ascii()) and names.any(name => name != "")
+  is_mostly_words = cells.count(cell => not is_number(cell) and not is_gap(cell)) * 2 > cells.size
+  is_named_for_time or is_mostly_words or counts_by_one(cells)
+}
+
+// Whether these are row numbers or years.
+fn counts_by_one(cells: [Text]) -> Bool {
+  numbers = cells.filter_map(cell => cell.to_int().map(number => F64(number)))
+  if numbers.size < max(cells.size, 5) { return false }
+  steps = List.filled_by(numbers.size - 1, i => numbers[i + 1] - numbers[i])
+  steps.all(step => step == 1.0) or steps.all(step => step == -1.0)
+}
+
+fn check_size(columns: Size, rows: Size) {
+  if columns < 2 {
+    fail Unreadable {
+      message: "It takes at least two series, side by side, and this has {columns}.",
+    }
+  }
+
+  if columns > max_columns {
+    fail Unreadable {
+      message: "This has {columns} series, and the most is {max_columns}. Each series should run down a column.",
+    }
+  }
+
+  if rows > max_rows {
+    fail Unreadable {
+      message: "This has {rows.with_commas()} rows, and the most is {max_rows.with_commas()}.",
+    }
+  }
+}
+
+// Gives each series a name of its own, so that no two cards look alike.
+fn distinct(names: [Text]) -> List<Text> {
+  var taken = List<Text>()
+  for column, given in names {
+    var name: Text = if given.is_empty() { "Series {column + 1}" } else { given.first_bytes(60) }
+    while taken.has(name) { name += " ({column + 1})" }
+    taken.push(name)
+  }
+
+  taken
+}
