@@ -1,6 +1,6 @@
 // Splits pasted text into cells, and works out which of them are names, labels and values.
 import csv
-import ./numerals { is_gap, is_number }
+import ./numerals { DecimalMark, is_gap, is_number }
 
 pub const max_columns = 24
 pub const max_rows = 2000
@@ -13,7 +13,7 @@ pub data Unreadable { message: Text }
 pub data Row { line: Int, label: Text = "", cells: List<Text> }
 
 // Each row has a cell for each name.
-pub data Grid { names: List<Text>, rows: List<Row>, usual_mark: numerals.DecimalMark }
+pub data Grid { names: List<Text>, rows: List<Row>, usual_mark: DecimalMark }
 
 const time_words: List<Text> = [
   "", "date", "observation_date", "time", "time_period", "period", "year", "quarter", "month",
@@ -50,8 +50,13 @@ pub fn read(text: Str) -> Grid {
   }
 
   check_size(names.size, rows.size)
-  Grid { names: distinct(names), rows, usual_mark: if separator == ';' { :comma } else { :point } }
+
+  // Semicolons are mostly used where the comma is taken, as the decimal mark.
+  usual_mark: DecimalMark = if separator == ';' and has_commas(rows) { :comma } else { :point }
+  Grid { names: distinct(names), rows, usual_mark }
 }
+
+pub fn has_commas(rows: [Row]) -> Bool { rows.any(row => row.cells.any(cell => cell.has(','))) }
 
 // Leaves out blank lines. If no line has a separator, the cells are taken to be between spaces.
 fn split_cells(text: Str, separator: csv.Separator) -> List<Row> {
