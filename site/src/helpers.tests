@@ -1,4 +1,5 @@
 import test_tabs { BrowserTab, css }
+import ./rules/helpers as numbers
 
 // The cards' names, from slow to fast.
 pub fn order(tab: BrowserTab) -> List<Text> { tab.texts(css(".cards .series-card strong")) }
@@ -27,4 +28,20 @@ pub fn values_drawn(tab: BrowserTab, series: Int, path: Str) -> List<F64> {
   steps.replace("Z", "").split('L').list().map(point => {
     labels[0] + (number(point.cut(' ').1 else "") - heights[0]) * per_unit
   })
+}
+
+// The small economy of the rules' tests, as quarterly CSV.
+pub fn small_csv(rows: Size) -> Text {
+  lines = List.filled_by(rows, row => {
+    cells = numbers.small_economy.map(values => "{values[row]}")
+    "{2000 + row / 4} Q{row % 4 + 1},{cells.join(",")}"
+  })
+
+  "date,GDP,Prices,Rate\n{lines.join("\n")}"
+}
+
+pub fn paste_series(tab: BrowserTab, text: Str) {
+  tab.click("Paste your own")
+  tab.type("Series to read", text)
+  tab.click("Use these series")
 }

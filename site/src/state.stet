@@ -3,11 +3,16 @@ import extra/sortable
 import ./rules/board { Board }
 import ./rules/calendar { Frequency }
 import ./rules/conclusions { Findings }
+import ./rules/desk { Desk }
 import ./rules/model { Lags }
 import ./rules/samples { Sample }
 import ./rules/setup { Treatment }
+import ./rules/sheet { Sheet }
 
-pub var board = Board.invented(:monetary, Sample.monetary.seed)
+var desk = Desk { board: Board.invented(:monetary, Sample.monetary.seed) }
+
+pub live board = @desk.board
+pub live has_own_data = @desk.own_board() is not none
 
 // The fit reads only the setup, so moving a card doesn't even run it again.
 pub live setup = @board.setup
@@ -49,20 +54,26 @@ pub fn has_to_wait(series: Int, shock: Int) -> Bool {
   @ranking.place_of(series) < @ranking.place_of(shock)
 }
 
-pub fn choose_sample(sample: Sample) { @board = Board.invented(sample, sample.seed) }
+fn show(next: Board) { @desk.show(next) }
 
-pub fn choose_shock(series: Int) { @board = @board.with_shock(series) }
+pub fn use_sheet(sheet: Sheet) { show(Board.pasted(sheet)) }
 
-fn move_card(from: Int, to: Int) { @board = @board.with_card_moved(from, to) }
+pub fn show_own_data() {
+  if @desk.own_board() is some(own) { show(own) }
+}
+
+pub fn choose_sample(sample: Sample) { show(Board.invented(sample, sample.seed)) }
+
+pub fn choose_shock(series: Int) { show(@board.with_shock(series)) }
+
+fn move_card(from: Int, to: Int) { show(@board.with_card_moved(from, to)) }
 
 pub fn swap(seam: Int) { move_card(seam, seam + 1) }
 
-pub fn set_lags(lags: Lags) { @board = @board.with_lags(lags) }
+pub fn set_lags(lags: Lags) { show(@board.with_lags(lags)) }
 
-pub fn set_frequency(frequency: Frequency) { @board = @board.with_frequency(frequency) }
+pub fn set_frequency(frequency: Frequency) { show(@board.with_frequency(frequency)) }
 
-pub fn treat(column: Int, treatment: Treatment) {
-  @board = @board.with_treatment(column, treatment)
-}
+pub fn treat(column: Int, treatment: Treatment) { show(@board.with_treatment(column, treatment)) }
 
 pub fn leave_out(series: Int) { treat(@setup.used()[series], :left_out) }

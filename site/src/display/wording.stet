@@ -4,6 +4,7 @@ import ../rules/model
 import ../rules/ranking { Ranking }
 import ../rules/screening { Problem, rows_needed, spare_rows }
 import ../rules/setup { Setup }
+import ../rules/sheet { Sheet }
 
 pub data Explanation { title: Text, reason: Text, remedy: Text }
 
@@ -59,6 +60,13 @@ fn explain_shortage(rows: Int, needed: Int, setup: Setup) -> Explanation {
       "Add rows."
     },
   }
+}
+
+// Says what was found in some pasted text.
+pub fn summary(sheet: Sheet) -> Text {
+  (rows, period) = (sheet.labels.size, sheet.frequency.name)
+  "{sheet.columns.size} series over {rows.with_noun(period, "{period}s")}, from {sheet.labels[0]} to {sheet.labels[rows - 1]}: "
+    + "{listed(sheet.columns.map(column => column.name))}."
 }
 
 // Names the two series at a seam, as in "Output and Inflation".

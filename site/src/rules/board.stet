@@ -30,6 +30,8 @@ pub fn Board.invented(sample: Sample, seed: Int) -> Board {
   Board(sample.sheet(seed), sample, sample.shock)
 }
 
+pub fn Board.pasted(sheet: Sheet) -> Board { Board(sheet, none, 0) }
+
 // Takes the card at one place to another. Nothing but the ranking changes.
 pub fn Board.with_card_moved(self, from: Int, to: Int) -> Board {
   require 0 <= from < @ranking.order.size, 0 <= to < @ranking.order.size

@@ -1,3 +1,2 @@
 .data-bar { display: flex; flex-wrap: wrap; gap: 0.5rem; align-items: center; }
-label { display: flex; gap: 0.5rem; align-items: center; }
 select { width: auto; }

@@ -1,19 +1,44 @@
 // Where the data comes from.
+import icons { Icon }
 import ../rules/samples { Sample }
 import ../state
+import ./paste_dialog { PasteDialog }
 
 pub view DataBar() {
+  var is_pasting = false
+  var text = ""
+
+  fn choose(name: Str) {
+    if Sample.from_name(name) is some(sample) {
+      state.choose_sample(sample)
+    } else {
+      state.show_own_data()
+    }
+  }
+
   <div class="data-bar">
-    <label>
-      "Data"
-      <select
-        value={state.board.sample else Sample.monetary}
-        on.change={state.choose_sample(value)}
-      >
-        for sample in Sample.all {
-          <option value={sample.name}>{sample.title}</option>
-        }
-      </select>
-    </label>
+    <select
+      aria-label="Data"
+      value="{state.board.sample?.name else "own"}"
+      on.change={choose(value)}
+    >
+      if state.has_own_data { <option value="own">"Your own series"</option> }
+      <optgroup label="Invented">
+        for sample in Sample.all { <option value={sample.name}>{sample.title}</option> }
+      </optgroup>
+    </select>
+    <button on.click={@is_pasting = true}>
+      <Icon name={icons.clipboard_paste}/>"Paste your own"
+    </button>
   </div>
+  if @is_pasting {
+    <PasteDialog
+      text={edit @text}
+      on.accept={
+        state.use_sheet(value)
+        @is_pasting = false
+      }
+      on.close={@is_pasting = false}
+    />
+  }
 }
