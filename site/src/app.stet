@@ -1,3 +1,4 @@
+import widgets/toasts
 import widgets/tooltips
 import ./views/cards { Cards }
 import ./views/data_bar { DataBar }
@@ -18,6 +19,7 @@ view Page() {
       <Cards/>
       <Results/>
     </main>
+    <toasts.ToastList/>
     <tooltips.Tooltips/>
   </div>
 }

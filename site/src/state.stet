@@ -1,5 +1,7 @@
 // What the page knows. The views read it, and change it only through the functions here.
+import storage
 import extra/sortable
+import widgets/toasts
 import ./rules/board { Board }
 import ./rules/calendar { Frequency }
 import ./rules/conclusions { Findings }
@@ -9,7 +11,8 @@ import ./rules/samples { Sample }
 import ./rules/setup { Treatment }
 import ./rules/sheet { Sheet }
 
-var desk = Desk { board: Board.invented(:monetary, Sample.monetary.seed) }
+live saved = storage.slot("desk", Desk { board: Board.invented(:monetary, Sample.monetary.seed) })
+live desk = @saved.value
 
 pub live board = @desk.board
 pub live has_own_data = @desk.own_board() is not none
@@ -54,9 +57,17 @@ pub fn has_to_wait(series: Int, shock: Int) -> Bool {
   @ranking.place_of(series) < @ranking.place_of(shock)
 }
 
-fn show(next: Board) { @desk.show(next) }
+fn show(next: Board) { @saved.change(it => it.show(next)) }
 
-pub fn use_sheet(sheet: Sheet) { show(Board.pasted(sheet)) }
+// Only one set of someone's own data is kept, so they're offered the last one back.
+pub action use_sheet(sheet: Sheet) {
+  restart if running
+
+  previous = @desk.own_board()
+  show(Board.pasted(sheet))
+  replaced = previous else return
+  if await toasts.show_with_button("Your earlier series were replaced.", "Undo") { show(replaced) }
+}
 
 pub fn show_own_data() {
   if @desk.own_board() is some(own) { show(own) }

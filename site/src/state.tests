@@ -1,0 +1,51 @@
+import test_tabs { css, open_tab }
+import ./helpers { curves, order, paste_series, small_csv }
+
+with test_tabs
+
+test "the data, the order and the shock are all there after a reload" {
+  tab = open_tab("/")
+  paste_series(tab, small_csv(24))
+  tab.click("Swap GDP and Prices")
+  tab.click("Shock Rate")
+  before = curves(tab)
+  tab.reload()
+  expect order(tab) == ["Prices", "GDP", "Rate"] and curves(tab) == before
+}
+
+test "series that were replaced can be had back" {
+  tab = open_tab("/")
+  paste_series(tab, small_csv(24))
+  expect not tab.is_visible("Undo")
+  tab.click("Swap GDP and Prices")
+  paste_series(tab, "a,b\n1,2")
+  expect order(tab) == ["a", "b"]
+  tab.click("Undo")
+  expect order(tab) == ["Prices", "GDP", "Rate"]
+}
+
+test "two tabs share one board, even when one takes away the other's cards" {
+  (first, second) = (open_tab("/"), open_tab("/"))
+  first.click("Shock Currency")
+  second.click("All shocks")
+  paste_series(first, small_csv(24))
+  second.click("Swap Prices and Rate")
+  expect order(first) == ["GDP", "Rate", "Prices"] and order(second) == order(first)
+}
+
+test "a saved board that doesn't add up gives way to the first sample" {
+  tab = open_tab("/")
+  tab.click("Shock Currency")
+  text = tab.stored(:local, "desk") else panic("the board was saved")
+  tab.store(:local, "desk", text.replace(`"shock":4`, `"shock":5`))
+  tab.reload()
+  expect tab.texts(css(".shocked strong")) == ["Policy rate"]
+}
+
+test "the board still works when nothing can be saved" {
+  tab = open_tab("/")
+  tab.set_storage_full(true)
+  paste_series(tab, small_csv(24))
+  tab.click("Swap GDP and Prices")
+  expect order(tab) == ["Prices", "GDP", "Rate"]
+}
