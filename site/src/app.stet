@@ -2,7 +2,9 @@ import widgets/toasts
 import widgets/tooltips
 import ./views/cards { Cards }
 import ./views/data_bar { DataBar }
+import ./views/method { Method }
 import ./views/results { Results }
+import ./views/source { Source }
 
 view Page() {
   <div class="page">
@@ -16,9 +18,13 @@ view Page() {
       <DataBar/>
     </header>
     <main class="desk">
-      <Cards/>
+      <div>
+        <Cards/>
+        <Source/>
+      </div>
       <Results/>
     </main>
+    <Method/>
     <toasts.ToastList/>
     <tooltips.Tooltips/>
   </div>

@@ -1,4 +1,5 @@
 import test_tabs { css, open_tab }
+import ./helpers { curves, order, paste_series, small_csv }
 
 with test_tabs
 
@@ -7,4 +8,17 @@ test "the first screen has a curve for each series" {
   expect tab.texts(css(".panel h3"))
     == ["Output", "Inflation", "Policy rate", "Credit spread", "Currency"]
   expect tab.count(css(".chart .curve.yours")) == 5
+}
+
+test "another history changes the curves, and keeps the order and the shock" {
+  tab = open_tab("/")
+  tab.click("Swap Output and Inflation")
+  tab.click("Shock Currency")
+  (cards, before) = (order(tab), curves(tab))
+  tab.click("Invent another history")
+  expect order(tab) == cards and tab.texts(css(".shocked strong")) == ["Currency"]
+  expect curves(tab).size == 5 and curves(tab) != before
+
+  paste_series(tab, small_csv(24))
+  expect not tab.is_visible("Invent another history")
 }

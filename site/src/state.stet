@@ -75,6 +75,8 @@ pub fn show_own_data() {
 
 pub fn choose_sample(sample: Sample) { show(Board.invented(sample, sample.seed)) }
 
+pub fn invent_again() { show(@board.reinvented(Random.below(1_000_000_000))) }
+
 pub fn choose_shock(series: Int) { show(@board.with_shock(series)) }
 
 fn move_card(from: Int, to: Int) { show(@board.with_card_moved(from, to)) }

@@ -53,6 +53,13 @@ pub fn Board.with_frequency(self, frequency: Frequency) -> Board {
   Board { ..self, setup: Setup { ..@setup, sheet: Sheet { ..@setup.sheet, frequency } } }
 }
 
+// Gives an invented economy another history, and keeps every choice that has been made about it.
+pub fn Board.reinvented(self, seed: Int) -> Board {
+  sample = @sample else return self
+  sheet = Sheet { ..sample.sheet(seed), frequency: @setup.sheet.frequency }
+  Board { ..self, setup: Setup { ..@setup, sheet } }
+}
+
 // The cards that stay keep their order, and a new one comes last. A treatment that isn't allowed
 // changes nothing.
 pub fn Board.with_treatment(self, column: Int, treatment: Treatment) -> Board {
