@@ -18,6 +18,7 @@ h3 { font-size: 1.15rem; }
 
 .key { display: flex; flex-wrap: wrap; gap: 0.4rem 1.25rem; align-items: center; margin: 0.6rem 0 1.5rem; color: var(--muted-foreground); font-size: 0.87rem; }
 .key > span { display: flex; gap: 0.4rem; align-items: center; }
+.key button { margin-left: auto; }
 
 .correlation { display: inline-flex; gap: 0.6rem; align-items: center; }
 .bar { height: 0.5rem; border-radius: 0.25rem; background: var(--ink); opacity: 0.6; }

@@ -1,6 +1,9 @@
 // Every conclusion about every shock, and what each swap would do to them.
+import browser
 import fields
+import icons { Icon }
 import extra/data_table
+import ../display/download { responses_csv }
 import ../display/figures
 import ../display/wording
 import ../rules/conclusions { Conclusion, Direction }
@@ -29,6 +32,9 @@ pub view Overview(model: Model, on.open) {
     <span><span class="mark" data-verdict="reverses">"▲"</span>"reverses"</span>
     <span><span class="mark" data-verdict="fragile">"▲"</span>"fragile"</span>
     <span><span class="mark" data-verdict="holds">"▲"</span>"holds"</span>
+    <button class="small" on.click={download_curves()}>
+      <Icon name={icons.download}/>"Download the curves"
+    </button>
   </p>
   <div class="intro">
     <h3>"Where the order matters"</h3>
@@ -37,6 +43,11 @@ pub view Overview(model: Model, on.open) {
     </p>
   </div>
   <div class="sheet"><SwapTable model={model}/></div>
+}
+
+fn download_curves() {
+  text = responses_csv(state.findings, state.ranking, state.names, state.frequency)
+  Files.download(File([text], "responses.csv"))
 }
 
 view ShockTable(model: Model, on.open) {

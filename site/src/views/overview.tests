@@ -1,4 +1,5 @@
 // The expected figures come from a separate program, which solved the same data in exact fractions.
+import csv
 import test_tabs { BrowserTab, css, open_tab }
 
 with test_tabs
@@ -38,4 +39,16 @@ test "a row's name opens that shock's curves" {
   tab.click("All shocks")
   tab.click("See the responses to Inflation")
   expect tab.texts(css(".eyebrow")) == ["After a shock that raises Inflation"]
+}
+
+test "the download has every curve, in the order of the cards" {
+  tab = open_tab("/")
+  tab.click("Swap Policy rate and Credit spread")
+  tab.click("All shocks")
+  tab.click("Download the curves")
+  lines = csv.rows(tab.downloads()[0].text(), ',').map(row => row.join(","))
+  expect lines.size == 1 + 5 * 17
+  expect lines[0] == "shock,quarter,Output,Inflation,Credit spread,Policy rate,Currency"
+  expect lines[52].starts_with("Policy rate,0,0,0,0,0.2")
+  expect lines[54].starts_with("Policy rate,2,-0.11")
 }
