@@ -6,9 +6,10 @@
   --font-heading: "Iowan Old Style", Charter, Georgia, "Liberation Serif", serif;
   --font-size: 15px;
   --radius: 8px;
-  --paper: light-dark(#f6f3ec, #15171b);
-  --sheet: light-dark(#fffefb, #1e2127);
-  --hairline: light-dark(#e2ddd1, #33373f);
+  --paper: light-dark(#f6f3ec, #141311);
+  --sheet: light-dark(#fffefb, #1e1d1a);
+  --background: var(--sheet);
+  --hairline: light-dark(#e2ddd1, #393631);
   --ink: light-dark(#17375a, #b4d3f5);
   --slower: light-dark(#0b7f86, #52cdd3);
   --faster: light-dark(#8a4fc4, #c9a0f5);
@@ -46,8 +47,8 @@ h2, h3, p { margin-block: 0; }
 .intro h2 { font-size: clamp(1.25rem, 2.2vw, 1.6rem); }
 .intro p { max-width: 62rem; color: var(--muted-foreground); }
 
-/* A sheet is a table's box. Tables take their background from this variable. */
-.sheet { --background: var(--sheet); padding: 0.25rem 1rem 0.5rem; border: 1px solid var(--hairline); border-radius: var(--radius); background: var(--sheet); }
+/* A sheet is the box round a table. */
+.sheet { padding: 0.25rem 1rem 0.5rem; border: 1px solid var(--hairline); border-radius: var(--radius); background: var(--sheet); }
 
 /* Charts, and the panels that hold them. */
 

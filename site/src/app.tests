@@ -22,3 +22,19 @@ test "another history changes the curves, and keeps the order and the shock" {
   paste_series(tab, small_csv(24))
   expect not tab.is_visible("Invent another history")
 }
+
+test "every tab fits a phone, even with long names" {
+  tab = open_tab("/")
+  tab.resize(360, 740)
+  paste_series(tab, small_csv(24).replace("GDP", "Gross_domestic_product_at_constant_2017_prices"))
+  for name in ["Responses", "All shocks", "Forecasts", "Data and fit"] {
+    tab.click(name)
+    expect not tab.overflows_horizontally(css("html"))
+  }
+}
+
+test "random use never breaks the page" {
+  set_time_limit(120s)
+  tab = open_tab("/")
+  tab.run_random_steps(120)
+}

@@ -31,9 +31,9 @@ pub fn Plot.period_at(self, x: F64) -> Int {
   ((x - left) / (right - left) * F64(@last_period)).round().to_int_clamped(0, @last_period)
 }
 
-// A round distance between ticks, which gives from two to six of them.
+// A round distance between ticks, which gives from two to seven of them.
 pub fn Plot.step(self) -> F64 {
-  least = (@high - @low) / 5.0
+  least = (@high - @low) / 6.0
   power = 10.0.pow(least.log10().floor())
   power * ([1.0, 2.0, 5.0].first_where(times => power * times >= least) else 10.0)
 }
@@ -41,7 +41,7 @@ pub fn Plot.step(self) -> F64 {
 pub fn Plot.ticks(self) -> List<F64> {
   step = @step()
   first = (@low / step).ceil()
-  count = ((@high / step).floor() - first + 1.0).to_int_clamped(0, 6)
+  count = ((@high / step).floor() - first + 1.0).to_int_clamped(0, 7)
   List.filled_by(count, i => (first + F64(i)) * step)
 }
 

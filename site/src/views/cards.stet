@@ -7,7 +7,9 @@ import ../state
 pub view Cards() {
   <section class="board" aria-label="Ranking">
     <h2>"Your order"</h2>
-    <p class="hint">"Drag the cards. Nothing can react at once to a shock from a card below it."</p>
+    <p class="hint">
+      "Drag the cards to rank them, and press a bolt to choose the shock. Nothing can react at once to a shock from below it."
+    </p>
     <p class="pole"><Icon name={icons.snail}/>"Slow"</p>
     <div class="ladder">
       <sortable.Column board={state.cards} index={0} label="Series from slow to fast" class="cards">
@@ -54,13 +56,18 @@ view Seam(seam: Int) {
 
   label = "Swap {wording.pair(seam, state.ranking, state.names)}"
   reversed = state.findings.get(state.shock)?.reversed_at(seam).size else 0
+  tip = if reversed == 0 {
+    label
+  } else {
+    "{label}, which reverses {reversed.with_noun("conclusion", "conclusions")} about this shock"
+  }
 
   <div
     class="seam"
     class.slower={state.slower_seam == seam}
     class.faster={state.faster_seam == seam}
   >
-    <button class="icon" aria-label={label} data-tip={label} on.click={state.swap(seam)}>
+    <button class="icon" aria-label={label} data-tip={tip} on.click={state.swap(seam)}>
       <Icon name={icons.arrow_up_down}/>
     </button>
     if reversed > 0 {

@@ -27,7 +27,7 @@ pub view Legend(order_count: Int) {
     </ul>
     <dl>
       <dt data-verdict="reverses">"Reverses"</dt>
-      <dd>"A swap flips its direction."</dd>
+      <dd>"A swap flips it (shaded red)."</dd>
       <dt data-verdict="fragile">"Fragile"</dt>
       <dd>"A swap takes it to or from flat."</dd>
       <dt data-verdict="holds">"Holds"</dt>

@@ -51,7 +51,7 @@ pub view ResponseChart(found: Findings, series: Int, range: Range, edit pointed:
 // Shades the periods that a reversed conclusion is about.
 view ReversedSpan(area: Plot, span: Span) {
   (first, last) = span.periods(state.frequency)
-  (from, to) = (area.x(F64(first) - 0.5), area.x(F64(last) + 0.5))
+  (from, to) = (max(area.x(F64(first) - 0.5), plot.left - 5.0), area.x(F64(last) + 0.5))
 
   <rect
     class="reversed-span"
