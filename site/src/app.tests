@@ -1,5 +1,6 @@
 import test_tabs { css, open_tab }
 import ./helpers { curves, order, paste_series, small_csv }
+import ./rules/helpers as numbers
 
 with test_tabs
 
@@ -37,4 +38,17 @@ test "random use never breaks the page" {
   set_time_limit(120s)
   tab = open_tab("/")
   tab.run_random_steps(120)
+}
+
+test "the largest sheet can be pasted, fitted with the most lags and reordered" {
+  set_time_limit(120s)
+  columns = List.filled_by(24, column => numbers.noise(column, 2000))
+  lines = List.filled_by(2000, row => columns.map(values => values[row].to_fixed(4)).join(","))
+  tab = open_tab("/")
+  paste_series(tab, lines.join("\n"))
+  tab.click("Data and fit")
+  tab.type("Lags", "Look back 12 quarters")
+  tab.click("Responses")
+  tab.click("Swap Series 7 and Series 8")
+  expect curves(tab).size == 8 and tab.is_visible("The range of all 40,320 orders")
 }

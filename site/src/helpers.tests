@@ -42,6 +42,7 @@ pub fn small_csv(rows: Size) -> Text {
 
 pub fn paste_series(tab: BrowserTab, text: Str) {
   tab.click("Paste your own")
-  tab.type("Series to read", text)
+  tab.type("Series to read", "")
+  tab.paste("Series to read", text)
   tab.click("Use these series")
 }

@@ -37,6 +37,9 @@ pub live ranking = if @cards.planned is some(move) {
   @board.ranking
 }
 
+// A swap is offered for the order that's showing, which isn't the board's while a card is held.
+pub live can_swap = @ranking == @board.ranking
+
 pub live shock = @board.shock
 
 // The findings for each series' shock. There are none if the data was refused.

@@ -53,11 +53,18 @@ pub fn Board.with_frequency(self, frequency: Frequency) -> Board {
   Board { ..self, setup: Setup { ..@setup, sheet: Sheet { ..@setup.sheet, frequency } } }
 }
 
-// Gives an invented economy another history, and keeps every choice that has been made about it.
+// Gives an invented economy another history, and keeps the choices that have been made about it.
 pub fn Board.reinvented(self, seed: Int) -> Board {
   sample = @sample else return self
   sheet = Sheet { ..sample.sheet(seed), frequency: @setup.sheet.frequency }
-  Board { ..self, setup: Setup { ..@setup, sheet } }
+  var board = Board { ..self, setup: Setup { ..@setup, sheet } }
+
+  // The new history may dip below zero where the old one didn't, and then it has no growth rate.
+  for column, treatment in @setup.treatments {
+    if not board.setup.allows(column, treatment) { board = board.with_treatment(column, :as_given) }
+  }
+
+  board
 }
 
 // The cards that stay keep their order, and a new one comes last. A treatment that isn't allowed

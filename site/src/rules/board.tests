@@ -41,3 +41,15 @@ test "a treatment that isn't allowed changes nothing" {
   board = Board.invented(:monetary, 1)
   expect board.with_treatment(0, :growth) == board
 }
+
+test "another history takes back a growth rate that it has no values for" {
+  seeds = List.filled_by(40, seed => seed)
+  boards = seeds.map(seed => Board.invented(:monetary, seed))
+  positive = seeds.first_where(seed => boards[seed].setup.allows(1, :growth)) else panic("no seed")
+  negative =
+    seeds.first_where(seed => not boards[seed].setup.allows(1, :growth)) else panic("no seed")
+
+  board = boards[positive].with_treatment(1, :growth)
+  expect board.reinvented(positive).setup.names()[1] == "Inflation (% growth)"
+  expect board.reinvented(negative).setup.names()[1] == "Inflation"
+}

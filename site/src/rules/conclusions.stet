@@ -86,6 +86,9 @@ pub fn findings(model: Model, ranking: Ranking, shock: Int, frequency: Frequency
     identical(curves, responses(model, ranking.swapped(seam), shock, frequency.horizon))
   }
 
+  // There's a conclusion for every series and span.
+  claim result.conclusions.map(found => (found.series, found.span)) == questions(ranking)
+
   // Each conclusion is read from those curves.
   claim every found in result.conclusions {
     identical(found.reading, reading(model, result.curves, found.series, found.span, frequency))
@@ -112,7 +115,20 @@ pub fn findings(model: Model, ranking: Ranking, shock: Int, frequency: Frequency
 
 // Every series, from slow to fast, with every span.
 fn questions(ranking: Ranking) -> List<(Int, Span)> {
-  ranking.order.flat_map(series => Span.all.map(span => (series, span)))
+  claim every series in ranking.order {
+    every span: Span { result.has((series, span)) }
+  }
+
+  var asked = List<(Int, Span)>()
+  for place, series in ranking.order {
+    invariant every done in ranking.order[..place] {
+      every span: Span { asked.has((done, span)) }
+    }
+
+    asked += [(series, :at_once), (series, :first_year), (series, :second_year)]
+  }
+
+  asked
 }
 
 pub fn Findings.about(self, series: Int) -> List<Conclusion> {

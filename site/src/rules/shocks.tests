@@ -1,4 +1,5 @@
 import ./helpers { are_close, random_model, small_economy }
+import ./screening
 
 test "the responses match the reference, which doesn't use a Cholesky factorization" {
   paths = responses(Model(small_economy, 2), Ranking.by([2, 0, 1]), 2, 3)
@@ -33,5 +34,14 @@ test "a swap changes the shocks of the two that are swapped, and no others" (key
     })
 
     expect changed == ranking.order[seam..seam + 2]
+  }
+}
+
+test "whatever data is accepted has finite curves" (cells: [[i8; 18]; 3], keys: [u8; 3]) {
+  history = cells.map(values => values.map(value => F64(value).powi(5)))
+  :ready(model) = screening.screen(history, 1) else return
+  for shock in 0..3 {
+    paths = responses(model, Ranking.by(keys.map(key => Int(key))), shock, 48)
+    expect paths.all(path => path.all(value => value.is_finite()))
   }
 }

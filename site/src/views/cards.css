@@ -19,6 +19,7 @@ h2 { font-size: 1.35rem; }
 .cards > :global(li) {
   height: var(--card-height);
   min-width: 0;
+  padding-block: 0;
   border: 1px solid var(--hairline);
   background: var(--sheet);
 }
@@ -26,8 +27,8 @@ h2 { font-size: 1.35rem; }
 
 .series-card { display: flex; flex: 1; gap: 0.6rem; align-items: center; min-width: 0; }
 .place { color: var(--muted-foreground); font: 1.35rem var(--font-heading); }
-.words { display: grid; flex: 1; min-width: 0; line-height: 1.25; }
-.words > * { overflow: hidden; text-overflow: ellipsis; white-space: nowrap; }
+.words { display: grid; flex: 1; min-width: 0; line-height: 1.15; }
+.words strong { display: -webkit-box; overflow: hidden; overflow-wrap: anywhere; -webkit-box-orient: vertical; -webkit-line-clamp: 2; }
 .words small { color: var(--muted-foreground); }
 .zap { flex: none; border-color: transparent; border-radius: 50%; background: none; box-shadow: none; color: var(--muted-foreground); }
 .zap:hover { background: var(--paper); color: var(--ink); }
@@ -45,6 +46,7 @@ h2 { font-size: 1.35rem; }
   content: "";
 }
 .seam button { position: relative; width: 2rem; height: 2rem; min-height: 0; border: 1px solid var(--hairline); border-radius: 50%; background: var(--sheet); }
+.seam button:disabled { opacity: 1; }
 
 /* The two swaps that matter to the chosen shock have the colors of their curves. */
 .seam.slower { --swap: var(--slower); }

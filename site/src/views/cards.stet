@@ -67,7 +67,13 @@ view Seam(seam: Int) {
     class.slower={state.slower_seam == seam}
     class.faster={state.faster_seam == seam}
   >
-    <button class="icon" aria-label={label} data-tip={tip} on.click={state.swap(seam)}>
+    <button
+      class="icon"
+      aria-label={label}
+      data-tip={tip}
+      disabled={not state.can_swap}
+      on.click={state.swap(seam)}
+    >
       <Icon name={icons.arrow_up_down}/>
     </button>
     if reversed > 0 {

@@ -49,3 +49,16 @@ test "other data can be chosen while a card is held" {
   tab.type("Data", "The oil market")
   expect order(tab) == ["Oil supply", "World activity", "Oil price", "Inventories"]
 }
+
+test "a swap can't be pressed while a held card is showing another order" {
+  tab = open_tab("/")
+  tab.press_in(css(".cards li:nth-child(3) > button"), "space")
+  tab.press("down")
+  expect tab.is_disabled("Try that swap")
+  expect tab.is_disabled("Swap Policy rate and Currency")
+  tab.point_at(css(".seam:nth-child(4)"), 22, 30)
+  tab.pointer_down()
+  tab.pointer_up()
+  tab.press("escape")
+  expect order(tab) == usual and not tab.is_disabled("Try that swap")
+}

@@ -7,7 +7,7 @@ test "pasted series are summed up, and then give the reference's conclusions" {
   tab = open_tab("/")
   tab.click("Paste your own")
   expect tab.is_disabled("Use these series")
-  tab.type("Series to read", small_csv(24))
+  tab.paste("Series to read", small_csv(24))
   expect tab.texts(css(".summary"))
     == ["3 series over 24 quarters, from 2000 Q1 to 2005 Q4: GDP, Prices and Rate."]
 

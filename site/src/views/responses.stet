@@ -40,7 +40,7 @@ view Headline(model: Model, found: Findings) {
       </p>
     </div>
     if @starkest is some(reversal) {
-      <button class="primary" on.click={state.swap(reversal.seam)}>
+      <button class="primary" disabled={not state.can_swap} on.click={state.swap(reversal.seam)}>
         <Icon name={icons.arrow_up_down}/>"Try that swap"
       </button>
     }
