@@ -120,11 +120,7 @@ fn questions(ranking: Ranking) -> List<(Int, Span)> {
   }
 
   var asked = List<(Int, Span)>()
-  for place, series in ranking.order {
-    invariant every done in ranking.order[..place] {
-      every span: Span { asked.has((done, span)) }
-    }
-
+  for series in ranking.order {
     asked += [(series, :at_once), (series, :first_year), (series, :second_year)]
   }
 

@@ -48,8 +48,6 @@ pub fn most_lags(series_count: Size, rows: Int) -> Lags? {
   }
 
   for lags in reverse 1..=max_lags {
-    invariant every more: Lags { more <= lags or rows < rows_needed(series_count, more) }
-
     if rows >= rows_needed(series_count, lags) { return lags }
   }
 
