@@ -1,5 +1,5 @@
 import test_tabs { css, open_tab }
-import ../helpers { order, values_drawn }
+import ../helpers { order, paste_series, values_drawn }
 
 with test_tabs
 
@@ -40,4 +40,13 @@ test "with one series left there's nothing to rank, and that one can't be left o
 
   tab.click("Responses")
   expect tab.texts(css(".refusal h2")) == ["There's nothing to rank"]
+}
+
+test "each sparkline is of its own series" {
+  tab = open_tab("/")
+  paste_series(tab, "up,down\n0,9\n5,2")
+  tab.click("Data and fit")
+  paths =
+    [1, 2].map(row => tab.attribute(css("tr:nth-of-type({row}) .sparkline path"), "d") else "")
+  expect paths[0] == "M44.0 142.1L328.0 17.9" and paths[1] == "M44.0 17.9L328.0 142.1"
 }

@@ -17,6 +17,7 @@ test "each shock's row has its conclusions, with zeros for the slower series" {
   expect marks(tab, 2) == "Policyrate0▲▲0▼▼▲▲▲▼▼▼▲▲▲"
   expect marks(tab, 4) == "Currency0▼▼0▼▼0▼▼0▲▲▲▲▼"
   expect tab.count(css(".marks [data-verdict=reverses]")) == 6
+  expect tab.count(css(".marks [data-verdict=fragile]")) == 10
 }
 
 test "the rows and the columns both follow the ranking" {

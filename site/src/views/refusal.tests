@@ -1,5 +1,6 @@
 import test_tabs { css, open_tab }
-import ../helpers { curves, order }
+import ../helpers { curves, order, paste_series }
+import ../rules/helpers as numbers
 
 with test_tabs
 
@@ -45,4 +46,17 @@ test "a duplicated series gets an explanation and no curves in any order, until 
   expect tab.is_visible("Leave out Policy rate")
   tab.click("Leave out Rate in basis points")
   expect order(tab).size == 5 and curves(tab) == usual
+}
+
+test "a series that keeps growing comes with a caution, until its growth rate is used" {
+  (a, b) = (numbers.noise(1, 60), numbers.noise(2, 60))
+  lines = List.filled_by(60, row => "{100.0 * 1.05.powi(row) + a[row]},{b[row]}")
+  tab = open_tab("/")
+  paste_series(tab, "GDP,Rate\n{lines.join("\n")}")
+  expect tab.count(css(".caution"), showing: "shocks don't die away") == 1
+
+  tab.click("Data and fit")
+  tab.type("Use GDP", "Its % growth")
+  tab.click("Responses")
+  expect tab.count(css(".caution")) == 0 and curves(tab).size == 2
 }

@@ -97,3 +97,13 @@ test "pointing at one chart reads that period off them all" {
   tab.hover(css("h1"))
   expect tab.count(css(".readout")) == 0
 }
+
+test "the zeros follow the cards, and not the data's columns" {
+  tab = open_tab("/")
+  tab.click("Swap Policy rate and Credit spread")
+  tab.click("Swap Inflation and Credit spread")
+  tab.click("Swap Inflation and Policy rate")
+  expect tab.texts(css(".panel:has(.pin) h3")) == ["Output", "Credit spread"]
+  expect List.filled_by(5, series => readings(tab, series)[0] == "exactly 0")
+    == [true, false, false, true, false]
+}
