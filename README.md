@@ -29,10 +29,10 @@ Each of these is proved for any call that returns.
 - **Reordering the cards never changes the forecasts,** nor the fit, nor whether the data is
   refused. A move puts the card where it was sent, keeps the others in order, and never loses or
   repeats one.
-- **Too little data is refused, and so are two series that are exactly equal.** Data is called too
-  short exactly when it has fewer rows than the formula below asks for. Catching a rescaled, rounded
-  or delayed copy, or a total of other series, is only tested. So is accepting good data, and that a
-  refusal shows an explanation and no curves.
+- **Too little data is refused, and so are two series that are exactly equal.** Two or more series are
+  called too short exactly when they have fewer rows than the formula below asks for. Catching a
+  total of other series, or a copy that's rescaled, rounded or delayed within the lags, is only
+  tested. So is accepting good data, and that a refusal shows an explanation and no curves.
 - **Every conclusion is tried under every swap of neighbors.** It's marked "reverses" exactly when a
   swap turns a rise to a fall or a fall to a rise, and "holds" exactly when no swap changes its
   direction. Averaging a curve into a conclusion is only tested.
