@@ -1,5 +1,6 @@
 import random
 import ./model { Model, Paths }
+import ./setup { max_series }
 
 // Whether two lists are the same, apart from rounding.
 pub fn are_close(a: [F64], b: [F64], tolerance: F64 = 1e-9) -> Bool {
@@ -42,4 +43,30 @@ pub fn random_model(seed: Int, count: Size) -> Model {
   })
 
   Model(history, 2)
+}
+
+pub type SeriesCount = Int where 2 <= it <= max_series
+
+// Random series that move slowly and lean on one another, to two decimal places. Their surprises
+// share two common causes, so that every pair is correlated in a way of its own.
+pub fn random_economy(seed: Int, count: Size, rows: Size) -> Paths {
+  var rng = random.new(seed)
+  exposures = List.filled_by(count, _ => (rng.normal(), rng.normal()))
+  var history = List.filled(count, List<F64>()), gaps = List.filled(count, 0.0)
+  for _ in 0..rows {
+    (first, second) = (rng.normal(), rng.normal())
+    gaps = List.filled_by(count, series => {
+      surprise = exposures[series].0 * first + exposures[series].1 * second + rng.normal()
+      0.85 * gaps[series] + 0.1 * gaps[(series + 1) % count] + surprise
+    })
+
+    for series, edit values in history { values.push((F64(series) + gaps[series]).round_to(2)) }
+  }
+
+  history
+}
+
+pub fn are_all_close(a: Paths, b: Paths) -> Bool {
+  a.map(path => path.size) == b.map(path => path.size)
+    and are_close(a.flat_map(path => path), b.flat_map(path => path))
 }

@@ -1,19 +1,52 @@
-import ./helpers { are_close, small_economy }
+import ./helpers { SeriesCount, are_all_close, are_close, random_economy, small_economy }
+import ./reference { Reference }
 
-test "the equations match the reference" {
+fn expect_as_reference(history: Paths, lags: Lags) {
+  (model, reference) = (Model(history, lags), Reference(history, lags))
+  for series, equation in model.equations {
+    expect are_close([equation.intercept] + equation.weights, reference.weights[series])
+    expect are_close(model.fitted(series), reference.fitted(series))
+    expect are_close(
+      model.covariance[series],
+      List.filled_by(history.size, other => reference.covariance(series, other)),
+    )
+  }
+
+  expect are_all_close(model.forecast(24), reference.forecast(24))
+}
+
+test "the fit and the forecasts match the reference, with every number of lags" {
+  expect_as_reference(random_economy(1, each(2, 5, 8), 200), each(1..=max_lags))
+}
+
+test "the fit and the forecasts of any economy match the reference" (
+  seed: u16,
+  count: SeriesCount,
+  lags: Lags,
+  extra_rows: u8,
+) {
+  rows = 2 * (count + 1) * lags + 10 + Int(extra_rows)
+  expect_as_reference(random_economy(Int(seed), count, rows), lags)
+}
+
+test "the reference also fits the small economy, whose figures below are from exact fractions" {
+  expect_as_reference(small_economy, 2)
+}
+
+test "the equations match the exact figures" {
   prices = Model(small_economy, 2).equations[1]
   expected = [2.076479, 0.446863, 0.285327, -0.214359, 0.017194, 0.268528, -0.143415]
   expect are_close([prices.intercept] + prices.weights, expected, tolerance: 1e-6)
 }
 
-test "the surprises' covariance matches the reference" {
+test "the surprises' covariance matches the exact figures" {
   model = Model(small_economy, 2)
   expect are_close(model.covariance[0], [1.344919, 0.324238, 0.948862], tolerance: 1e-6)
   expect are_close(model.covariance[2], [0.948862, 0.154508, 0.767285], tolerance: 1e-6)
   expect model.correlation(0, 2).to_fixed(3) == "0.934"
 }
 
-test "the fitted values and the forecasts match the reference" {
+test "the fitted values and the forecasts match the exact figures" {
   model = Model(small_economy, 2)
   fitted = model.fitted(0)
   expect fitted.size == 22

@@ -1,0 +1,96 @@
+// A slow, plain version of the arithmetic, for the tests to compare the real one with. It imports
+// none of the program, and it gets there another way: by the normal equations, and with no Cholesky
+// factorization. Keep it apart, or one slip would change both.
+
+// A run of values for each series, as in `series[which][period]`.
+type Series = List<List<F64>>
+
+pub data Reference {
+  history: Series,
+  lags: Int,
+  // Each series' intercept, and then its weights by lag and by series.
+  weights: List<List<F64>>,
+  surprises: Series,
+}
+
+pub fn Reference.new(history: Series, lags: Int) -> Reference {
+  rows = List.filled_by(history[0].size - lags, row => past_of(history, lags + row, lags))
+  targets = history.map(values => values[lags..].list())
+  weights = least_squares(rows, targets)
+  surprises = List.filled_by(history.size, series => {
+    left_over(targets[series], rows, weights[series])
+  })
+
+  Reference { history, lags, weights, surprises }
+}
+
+pub fn Reference.covariance(self, a: Int, b: Int) -> F64 {
+  @covariance_of(@surprises[a], @surprises[b])
+}
+
+// Each weight that was fitted uses up one row.
+fn Reference.covariance_of(self, a: [F64], b: [F64]) -> F64 {
+  sum_of_products(a, b) / F64(a.size - @weights[0].size)
+}
+
+pub fn Reference.fitted(self, series: Int) -> List<F64> {
+  List.filled_by(@history[0].size - @lags, row => {
+    sum_of_products(@weights[series], past_of(@history, @lags + row, @lags))
+  })
+}
+
+pub fn Reference.forecast(self, periods: Size) -> Series {
+  @future(List.filled(@history.size, 0.0), periods)
+}
+
+// The periods after the data ends, if only the first of them has any surprises.
+fn Reference.future(self, first_surprises: [F64], periods: Size) -> Series {
+  var paths = copy @history
+  for period in 0..periods {
+    past = past_of(paths, paths[0].size, @lags)
+    for series, edit path in paths {
+      surprise = if period == 0 { first_surprises[series] } else { 0.0 }
+      path.push(sum_of_products(@weights[series], past) + surprise)
+    }
+  }
+
+  paths.map(path => path[@history[0].size..].list())
+}
+
+// What a period is fitted to: a 1 for the intercept, and then each earlier period's values.
+fn past_of(history: Series, period: Int, lags: Int) -> List<F64> {
+  var past: List<F64> = [1.0]
+  for lag in 1..=lags {
+    for values in history { past.push(values[period - lag]) }
+  }
+
+  past
+}
+
+fn left_over(target: [F64], rows: [List<F64>], weights: [F64]) -> List<F64> {
+  List.filled_by(target.size, row => target[row] - sum_of_products(weights, rows[row]))
+}
+
+// The weights for each target, from the normal equations by Gauss-Jordan elimination.
+fn least_squares(rows: [List<F64>], targets: Series) -> List<List<F64>> {
+  count = rows[0].size
+  columns = List.filled_by(count, column => rows.map(row => row[column]))
+  sides = columns + targets
+  var equations = columns.map(column => sides.map(other => sum_of_products(column, other)))
+  for pivot in 0..count {
+    scaled = equations[pivot].map(cell => cell / equations[pivot][pivot])
+    equations = equations.map(cells => {
+      List.filled_by(cells.size, at => cells[at] - cells[pivot] * scaled[at])
+    })
+
+    equations[pivot] = scaled
+  }
+
+  List.filled_by(targets.size, target => equations.map(cells => cells[count + target]))
+}
+
+fn sum_of_products(a: [F64], b: [F64]) -> F64 {
+  var total = 0.0
+  for i in 0..a.size { total += a[i] * b[i] }
+  total
+}
