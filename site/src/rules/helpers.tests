@@ -1,5 +1,6 @@
 import random
 import ./model { Model, Paths }
+import ./ranking { Ranking }
 import ./setup { max_series }
 
 // Whether two lists are the same, apart from rounding.
@@ -64,6 +65,11 @@ pub fn random_economy(seed: Int, count: Size, rows: Size) -> Paths {
   }
 
   history
+}
+
+pub fn random_ranking(seed: Int, count: Size) -> Ranking {
+  var rng = random.new(seed)
+  Ranking.by(List.filled_by(count, _ => rng.below(1000)))
 }
 
 pub fn are_all_close(a: Paths, b: Paths) -> Bool {

@@ -43,6 +43,26 @@ pub fn Reference.forecast(self, periods: Size) -> Series {
   @future(List.filled(@history.size, 0.0), periods)
 }
 
+// The responses to a shock, in its own period and the `periods` after it. They're the difference
+// that it would make to the forecast. `order` lists the series from slow to fast.
+pub fn Reference.responses(self, order: [Int], shock: Int, periods: Size) -> Series {
+  place = order.find(shock) else panic("the shocked series is ranked")
+  shocks = @unexplained(shock, order[..place])
+  size = @covariance_of(shocks, shocks).sqrt()
+  impact = @surprises.map(surprises => @covariance_of(surprises, shocks) / size)
+  (with_it, without_it) = (@future(impact, periods + 1), @forecast(periods + 1))
+  List.filled_by(@history.size, series => {
+    List.filled_by(periods + 1, period => with_it[series][period] - without_it[series][period])
+  })
+}
+
+// The part of a series' surprises that the surprises of the `others` don't explain.
+fn Reference.unexplained(self, series: Int, others: [Int]) -> List<F64> {
+  own = @surprises[series]
+  rows = List.filled_by(own.size, row => others.map(other => @surprises[other][row]))
+  left_over(own, rows, least_squares(rows, [own])[0])
+}
+
 // The periods after the data ends, if only the first of them has any surprises.
 fn Reference.future(self, first_surprises: [F64], periods: Size) -> Series {
   var paths = copy @history

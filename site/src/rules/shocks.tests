@@ -1,19 +1,52 @@
-import ./helpers { are_close, random_model, small_economy }
+import ./helpers {
+  SeriesCount, are_all_close, are_close, random_economy, random_model, random_ranking,
+  small_economy,
+}
+import ./model { Lags }
+import ./reference { Reference }
 import ./screening
 
-test "the responses match the reference, which doesn't use a Cholesky factorization" {
+fn expect_as_reference(history: Paths, lags: Lags, ranking: Ranking) {
+  (model, reference) = (Model(history, lags), Reference(history, lags))
+  for shock in ranking.order {
+    expected = reference.responses(ranking.order, shock, 48)
+    expect are_all_close(responses(model, ranking, shock, 48), expected)
+  }
+}
+
+test "every shock's responses match the reference, with every number of series" {
+  count = each(2..=8)
+  expect_as_reference(random_economy(1, count, 200), each(1, 4, 12), random_ranking(1, count))
+}
+
+test "the responses of any economy in any order match the reference" (
+  seed: u16,
+  count: SeriesCount,
+  lags: Lags,
+) {
+  history = random_economy(Int(seed), count, 240)
+  expect_as_reference(history, lags, random_ranking(Int(seed), count))
+}
+
+test "the responses and the reference both match the small economy's exact figures" {
+  expect_as_reference(small_economy, 2, Ranking.by([2, 0, 1]))
+
   paths = responses(Model(small_economy, 2), Ranking.by([2, 0, 1]), 2, 3)
   expect are_close(paths[0], [0.971776, -0.263985, -0.476959, -0.198843], tolerance: 1e-6)
   expect are_close(paths[1], [0.0, 0.254452, -0.200181, -0.289553], tolerance: 1e-6)
   expect are_close(paths[2], [0.838776, 0.239007, 0.227714, 0.035314], tolerance: 1e-6)
 }
 
-test "in any order, the shocks add up to the same surprises" (seed: u16, keys: [u8; 5]) {
-  model = random_model(Int(seed), 5)
-  ranking = Ranking.by(keys.map(key => Int(key)))
-  impacts = List.filled_by(5, shock => impact(model, ranking, shock))
+test "in any order, the shocks add up to the same surprises" (seed: u16, keys: [u8; 8]) {
+  count = each(2, 5, 8)
+  model = random_model(Int(seed), count)
+  ranking = Ranking.by(keys[..count].map(key => Int(key)))
+  impacts = List.filled_by(count, shock => impact(model, ranking, shock))
   for a, expected in model.covariance {
-    expect are_close(List.filled_by(5, b => impacts.sum(moves => moves[a] * moves[b])), expected)
+    expect are_close(
+      List.filled_by(count, b => impacts.sum(moves => moves[a] * moves[b])),
+      expected,
+    )
   }
 }
 
