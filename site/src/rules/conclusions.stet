@@ -48,6 +48,11 @@ table are_opposite(a: Direction, b: Direction) -> Bool {
 }
 
 pub fn Conclusion.is_reversed_at(self, seam: Int) -> Bool {
+  require 0 <= seam < @swapped.size
+  spec found = @reading.direction
+  spec other = @swapped[seam].direction
+  claim result == (found != :flat and other != :flat and other != found)
+
   are_opposite(@reading.direction, @swapped[seam].direction)
 }
 

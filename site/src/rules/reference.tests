@@ -56,6 +56,17 @@ pub fn Reference.responses(self, order: [Int], shock: Int, periods: Size) -> Ser
   })
 }
 
+// The response at once, and its averages over the first year and the second.
+pub fn averages(path: [F64], per_year: Int) -> List<F64> {
+  years = path[1..].chunks(per_year).list()
+  [path[0], years[0].sum() / F64(per_year), years[1].sum() / F64(per_year)]
+}
+
+pub fn Reference.direction(self, series: Int, response: F64) -> Text {
+  share = response / @covariance(series, series).sqrt()
+  if share > 0.02 { "rises" } else if share < -0.02 { "falls" } else { "flat" }
+}
+
 // The part of a series' surprises that the surprises of the `others` don't explain.
 fn Reference.unexplained(self, series: Int, others: [Int]) -> List<F64> {
   own = @surprises[series]
