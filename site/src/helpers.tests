@@ -1,4 +1,5 @@
 import test_tabs { BrowserTab, css }
+import ./display/plot
 import ./rules/helpers as numbers
 
 // The cards' names, from slow to fast.
@@ -15,19 +16,62 @@ pub fn number(text: Str) -> F64 {
   text.replace("−", "-").to_float() else panic("{text} isn't a number")
 }
 
-// Reads the values off a path in a series' chart, by the labels on the chart's own axis.
-pub fn values_drawn(tab: BrowserTab, series: Int, path: Str) -> List<F64> {
+// Whether a figure on the page is this value, to one decimal place or more.
+pub fn is_rounded_from(figure: Str, value: F64) -> Bool {
+  decimals = figure.cut('.').1 else return false
+  (number(figure) - value).abs() <= 0.5 / 10.0.powi(decimals.size) + 1e-9
+}
+
+// A chart's lowest tick, and the value of one step down the chart.
+data Axis { value: F64, y: F64, per_step: F64 }
+
+fn axis_of(tab: BrowserTab, series: Int) -> Axis {
   panel = ".panel[data-series='{series}']"
   labels = tab.texts(css("{panel} .value-tick")).map(label => number(label))
   heights = [1, 2].map(nth => {
     number(tab.attribute(css("{panel} .value-axis text:nth-of-type({nth})"), "y") else "")
   })
 
-  per_unit = (labels[1] - labels[0]) / (heights[1] - heights[0])
-  steps = tab.attribute(css("{panel} {path}"), "d") else panic("a path has steps")
-  steps.replace("Z", "").split('L').list().map(point => {
-    labels[0] + (number(point.cut(' ').1 else "") - heights[0]) * per_unit
+  Axis {
+    value: labels[0],
+    y: heights[0],
+    per_step: (labels[1] - labels[0]) / (heights[1] - heights[0]),
+  }
+}
+
+fn points_of(tab: BrowserTab, series: Int, path: Str) -> List<(F64, F64)> {
+  steps =
+    tab.attribute(css(".panel[data-series='{series}'] {path}"), "d") else panic("a path has steps")
+  steps.replace("M", "").replace("Z", "").split('L').list().map(point => {
+    (x, y) = point.cut(' ')
+    (number(x), number(y else ""))
   })
+}
+
+// Reads the values off a path in a series' chart, by the labels on the chart's own axis.
+pub fn values_drawn(tab: BrowserTab, series: Int, path: Str) -> List<F64> {
+  axis = axis_of(tab, series)
+  points_of(tab, series, path).map(((_, y)) => axis.value + (y - axis.y) * axis.per_step)
+}
+
+// Where a period belongs across a chart that ends with the period `last`.
+pub fn x_of(period: Int, last: Int) -> F64 {
+  plot.left + (plot.right - plot.left) * F64(period) / F64(last)
+}
+
+// Whether a path is within a pixel of these values, of which the first is for the period `from`.
+pub fn is_drawn(
+  tab: BrowserTab,
+  series: Int,
+  path: Str,
+  values: [F64],
+  from: Int,
+  last: Int,
+) -> Bool {
+  across = List.filled_by(values.size, i => x_of(from + i, last))
+  pixel = axis_of(tab, series).per_step.abs()
+  numbers.are_close(points_of(tab, series, path).map(((x, _)) => x), across, tolerance: 0.1)
+    and numbers.are_close(values_drawn(tab, series, path), values, tolerance: pixel)
 }
 
 // The small economy of the rules' tests, as quarterly CSV.

@@ -17,9 +17,8 @@ pub fn Reference.new(history: Series, lags: Int) -> Reference {
   rows = List.filled_by(history[0].size - lags, row => past_of(history, lags + row, lags))
   targets = history.map(values => values[lags..].list())
   weights = least_squares(rows, targets)
-  surprises = List.filled_by(history.size, series => {
-    left_over(targets[series], rows, weights[series])
-  })
+  surprises =
+    List.filled_by(history.size, series => { left_over(targets[series], rows, weights[series]) })
 
   Reference { history, lags, weights, surprises }
 }

@@ -1,0 +1,226 @@
+// Pastes monthly, quarterly and yearly data, and compares all that the page then shows with the
+// reference.
+import csv
+import test_tabs { BrowserTab, css, open_tab }
+import ./helpers { is_drawn, is_rounded_from, number, order, paste_series }
+import ./rules/helpers as numbers
+import ./rules/reference { Reference, averages }
+
+with test_tabs
+
+// The case's name is the page's word for one row. `horizon` is how long the curves should be.
+table Case | per_year: Size | horizon: Size | lags: Size | count: Size {
+  month    | 12             | 48            | 12         | 4
+  quarter  | 4              | 16            | 4          | 8
+  year     | 1              | 8             | 3          | 6
+}
+
+const rows = 180
+const names: List<Text> = ["A", "B", "C", "D", "E", "F", "G", "H"]
+
+// Each test shocks A, after two swaps have ranked it third.
+const shock = 0
+
+fn Case.order(self) -> List<Int> { [1, 2, 0, 3, 4, 5, 6, 7][..@count].list() }
+
+fn Case.history(self) -> List<List<F64>> { numbers.random_economy(9, @count, rows) }
+
+fn Case.reference(self) -> Reference { Reference(@history(), @lags) }
+
+fn Case.label(self, row: Int) -> Text {
+  (year, part) = (1840 + row / @per_year, row % @per_year + 1)
+  match self {
+    :month => "{year}-{part.zero_pad(2)}"
+    :quarter => "{year} Q{part}"
+    :year => "{year}"
+  }
+}
+
+// The page is left to tell the frequency from the dates.
+fn Case.open(self, view_name: Str) -> BrowserTab {
+  history = @history()
+  lines = List.filled_by(rows, row => {
+    "{@label(row)},{history.map(values => "{values[row]}").join(",")}"
+  })
+
+  tab = open_tab("/")
+  paste_series(tab, "date,{names[..@count].join(",")}\n{lines.join("\n")}")
+  tab.click("Data and fit")
+  expect tab.texts(css(".intro h2")) == ["{@count} series over {rows} {@name}s"]
+
+  tab.type("Lags", "Look back {@lags} {@name}s")
+  tab.click("Swap A and B")
+  tab.click("Swap A and C")
+  expect order(tab) == @order().map(series => names[series])
+  tab.click(view_name)
+  tab
+}
+
+// The reference's responses under the swap at each seam.
+fn Case.swapped(self, reference: Reference, shocked: Int) -> List<List<List<F64>>> {
+  List.filled_by(@count - 1, seam => {
+    var order = @order()
+    order.swap(seam, seam + 1)
+    reference.responses(order, shocked, @horizon)
+  })
+}
+
+data Judgment { value: F64, direction: Text, verdict: Text }
+
+// The reference's three conclusions about each series.
+fn Case.judgments(self, reference: Reference, shocked: Int) -> List<List<Judgment>> {
+  curves = reference.responses(@order(), shocked, @horizon)
+  swapped = @swapped(reference, shocked)
+  List.filled_by(@count, series => List.filled_by(3, span => {
+    value = averages(curves[series], @per_year)[span]
+    direction = reference.direction(series, value)
+    seen = [direction] + swapped.map(other => {
+      reference.direction(series, averages(other[series], @per_year)[span])
+    })
+
+    verdict = if seen.all(it => it == direction) {
+      "holds"
+    } else if direction != "flat" and seen.has("rises") and seen.has("falls") {
+      "reverses"
+    } else {
+      "fragile"
+    }
+
+    Judgment { value, direction, verdict }
+  }))
+}
+
+test "the forecasts are for one and two years ahead, whatever the frequency" {
+  case = each(Case.all)
+  (tab, reference) = (case.open("Forecasts"), case.reference())
+  for series, ahead in reference.forecast(2 * case.per_year) {
+    panel = ".panel[data-series='{series}']"
+    latest = reference.history[series][rows - 1]
+    expect tab.texts(css("{panel} dt")) == ["Latest", "In a year", "In two years"]
+    for i, value in [latest, ahead[case.per_year - 1], ahead[2 * case.per_year - 1]] {
+      expect is_rounded_from(tab.texts(css("{panel} dd"))[i], value)
+    }
+
+    surprise = tab.texts(css("{panel} .surprise"))[0].replace("typical surprise ±", "")
+    expect is_rounded_from(surprise, reference.covariance(series, series).sqrt())
+
+    // The chart has the last 40 rows, and then the forecast.
+    (fitted, last) = (reference.fitted(series), 39 + ahead.size)
+    expect is_drawn(tab, series, ".actual", reference.history[series][rows - 40..], 0, last)
+    expect is_drawn(tab, series, ".fitted", fitted[fitted.size - 40..], 0, last)
+    expect is_drawn(tab, series, ".ahead", [latest] + ahead, 39, last)
+    expect tab.texts(css("{panel} .period-tick"))
+      == [rows - 40, rows - 21, rows - 1].map(row => case.label(row))
+  }
+}
+
+test "the curves are the reference's, for as long as the frequency asks" {
+  case = each(Case.all)
+  (tab, reference, last) = (case.open("Responses"), case.reference(), case.horizon)
+  swapped = case.swapped(reference, shock)
+  for series, path in reference.responses(case.order(), shock, last) {
+    expect is_drawn(tab, series, ".yours", path, 0, last)
+    expect is_drawn(tab, series, ".slower", swapped[1][series], 0, last)
+    expect is_drawn(tab, series, ".faster", swapped[2][series], 0, last)
+    expect tab.texts(css(".panel[data-series='{series}'] .period-tick"))
+      == [0, 1, 2, 3, 4].map(part => "{part * last / 4}")
+  }
+
+  expect tab.has_text(css(".legend"), "for {last} {case.name}s")
+}
+
+test "the conclusions are about whole years, whatever the frequency" {
+  case = each(Case.all)
+  tab = case.open("Responses")
+  judgments = case.judgments(case.reference(), shock)
+  for series, expected in judgments {
+    panel = ".panel[data-series='{series}']"
+    expect tab.texts(css("{panel} .span")) == ["At once", "Year 1", "Year 2"]
+    expect tab.texts(css("{panel} .verdict")) == expected.map(it => it.verdict)
+    for span, text in tab.texts(css("{panel} .reading")) {
+      if span == 0 and series is 1 | 2 {
+        expect text == "exactly 0"
+      } else {
+        figure = text.strip_prefix("{expected[span].direction} ") else panic("{text} is wrong")
+        expect is_rounded_from(figure, expected[span].value)
+      }
+    }
+
+    expect_shading(tab, case, series, expected)
+  }
+
+  // Without a reversal in the data, the shading would go unchecked.
+  expect judgments.any(about => about[1..].any(it => it.verdict == "reverses"))
+}
+
+// The red shading has to cover the periods of the reversed conclusions, and no others.
+fn expect_shading(tab: BrowserTab, case: Case, series: Int, expected: [Judgment]) {
+  shades = ".panel[data-series='{series}'] .reversed-span"
+  edges = List.filled_by(tab.count(css(shades)), i => {
+    shade = css("{shades}:nth-of-type({i + 1})")
+    from = number(tab.attribute(shade, "x") else "")
+    (from, from + number(tab.attribute(shade, "width") else ""))
+  })
+
+  for period in 0..=case.horizon {
+    x = helpers.x_of(period, case.horizon)
+    expect edges.any(((from, to)) => from < x < to)
+      == (expected.get(period.ceil_div(case.per_year))?.verdict == "reverses")
+  }
+}
+
+test "the map of all shocks has the reference's verdicts, whatever the frequency" {
+  case = each(Case.all)
+  (tab, reference) = (case.open("All shocks"), case.reference())
+  expected = case.order().flat_map(shocked => {
+    judgments = case.judgments(reference, shocked)
+    case.order().flat_map(series => judgments[series])
+  })
+
+  for verdict in ["holds", "fragile", "reverses"] {
+    expect tab.count(css(".marks [data-verdict={verdict}]"))
+      == expected.count(it => it.verdict == verdict)
+  }
+
+  directions = tab.texts(css(".marks .mark")).map(mark => Text(match mark {
+    "▲" => "rises"
+    "▼" => "falls"
+    else => "flat"
+  }))
+
+  expect directions == expected.map(it => it.direction)
+}
+
+test "the download has every period of every curve, whatever the frequency" {
+  case = each(Case.all)
+  (tab, reference, ranked) = (case.open("All shocks"), case.reference(), case.order())
+  tab.click("Download the curves")
+  lines = csv.rows(tab.downloads()[0].text(), ',')
+  expect lines[0].join(",") == "shock,{case.name},{ranked.map(series => names[series]).join(",")}"
+  expect lines.size == 1 + case.count * (case.horizon + 1)
+
+  for place, shocked in ranked {
+    curves = reference.responses(ranked, shocked, case.horizon)
+    for period in 0..=case.horizon {
+      cells = lines[1 + place * (case.horizon + 1) + period]
+      expect cells[..2].join(",") == "{names[shocked]},{period}"
+      expect numbers.are_close(
+        cells[2..].map(cell => number(cell)),
+        ranked.map(series => curves[series][period]),
+      )
+
+      if period == 0 { expect cells[2..2 + place].all(cell => cell == "0") }
+    }
+  }
+}
+
+test "the pointer reads off the last period, whatever the frequency" {
+  case = each(Case.all)
+  tab = case.open("Responses")
+  tab.point_at(css(".panel[data-series='1'] .chart"), helpers.x_of(1, 1), 80.0)
+  shown = tab.texts(css(".panel[data-series='3'] .readout > *"))
+  expect shown[0] == "{case.name} {case.horizon}"
+
+  curves = case.reference().responses(case.order(), shock, case.horizon)
+  expect is_rounded_from(shown[1], curves[3][case.horizon])
+}
