@@ -66,6 +66,13 @@ pub fn Reference.direction(self, series: Int, response: F64) -> Text {
   if share > 0.02 { "rises" } else if share < -0.02 { "falls" } else { "flat" }
 }
 
+// The share of a series' surprises that all the others' explain.
+pub fn Reference.explained_share(self, series: Int) -> F64 {
+  others = List.filled_by(@history.size, other => other).filter(other => other != series)
+  own = @unexplained(series, others)
+  1.0 - @covariance_of(own, own) / @covariance(series, series)
+}
+
 // The part of a series' surprises that the surprises of the `others` don't explain.
 fn Reference.unexplained(self, series: Int, others: [Int]) -> List<F64> {
   own = @surprises[series]

@@ -1,4 +1,5 @@
-import ./helpers { noise, small_economy }
+import ./helpers { SeriesCount, noise, random_economy, small_economy }
+import ./reference { Reference }
 
 fn problem_with(history: Paths, lags: Lags = 1) -> Problem? {
   match screen(history, lags) {
@@ -56,6 +57,35 @@ test "a total is refused, and its parts are named" {
 
 test "series that are close but not the same are accepted" {
   expect problem_with([a, List.filled_by(40, row => a[row] + 0.1 * b[row])]) is none
+}
+
+// Puts a blurred total of the other series at `place`, with just enough blur that the reference
+// finds the best explained series to be `share` explained.
+fn with_near_total(others: Paths, place: Int, lags: Lags, share: F64) -> Paths {
+  blur = noise(7, others[0].size)
+  var too_little = 0.0, too_much = 10.0, history = Paths()
+  for _ in 0..32 {
+    size = (too_little + too_much) / 2.0
+    total = List.filled_by(blur.size, row => others.sum(values => values[row]) + size * blur[row])
+    history = others[..place] + [total] + others[place..]
+    reference = Reference(history, lags)
+    shares = List.filled_by(history.size, series => reference.explained_share(series))
+    if shares.any(it => it > share) { too_little = size } else { too_much = size }
+  }
+
+  history
+}
+
+test "the line for a duplicate is at 99.9%, from both sides and wherever the series is" {
+  (count, lags) = each((2, 1), (3, 4), (8, 2))
+  (others, place) = (random_economy(1, count - 1, 120), each(0, count - 1))
+  expect problem_with(with_near_total(others, place, lags, 0.998999), lags: lags) is none
+  expect problem_with(with_near_total(others, place, lags, 0.999001), lags: lags)
+    is some(:duplicate(_, _))
+}
+
+test "any sound economy is accepted" (seed: u16, count: SeriesCount, lags: Lags) {
+  expect problem_with(random_economy(Int(seed), count, 240), lags: lags) is none
 }
 
 test "a trend or a delayed copy has no surprises" {
