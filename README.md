@@ -51,8 +51,12 @@ each order in turn. Page tests read the figures and the curves back off the scre
   flat makes it "fragile", and isn't counted as a reversal.
 - **Enough data** is `lags + (series × lags + 1) + 10` rows. With fewer than three rows for each
   fitted weight, or a fit whose shocks don't die away, the curves come with a caution.
-- **A duplicate** is a series whose surprises are over 99.9% explained by the others'. A series
-  that's constant or follows exactly from the past is refused too, and so is a fit that explodes.
+- **A duplicate** is a series whose surprises are over 99.9% explained by the others', or one that
+  enters the fit as another rounded to 0 to 15 decimal places, in every row. Any other rounded copy
+  is judged by the 99.9% line alone, and can get curves if its rounding is coarse: one that's also
+  rescaled or delayed, that's taken as a change, or that's rounded to tens or to quarter points.
+- **Other refusals** are for a series that's constant or follows exactly from the past, and for a
+  fit that explodes.
 - **Pasted text** may have 24 series and 2,000 rows, and 8 series can be on the board at once.
   Incomplete rows at either end are dropped, and a gap in the middle is refused. Dates are read only
   for their four-digit years, which give the rows' direction and frequency.

@@ -27,6 +27,11 @@ pub fn explain(problem: Problem, setup: Setup) -> Explanation {
       reason: "Their surprises move in lockstep, so whichever is ranked last would have no shock of its own. No order can separate them.",
       remedy: "Leave one of them out.",
     }
+    :rounded(series, source) => Explanation {
+      title: "{names[series]} is a rounded copy of {names[source]}",
+      reason: "Only the rounding sets them apart, so whichever is ranked last would have no real shock of its own.",
+      remedy: "Leave one of them out.",
+    }
     :predictable(series) => Explanation {
       title: "{names[series]} has no surprises",
       reason: "It follows exactly from the recent past, as a steady trend or a delayed copy of another series does.",

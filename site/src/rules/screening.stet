@@ -6,9 +6,11 @@ import ./regression { Predictors, variation }
 // The rows that have to be left over once the weights are fitted, to measure the surprises by.
 pub const spare_rows = 10
 
-// A series is a duplicate if the others' surprises leave less than this share of its own. That's
-// wide enough to catch a copy that has been rounded.
+// A series is a duplicate if the others' surprises leave less than this share of its own.
 const least_own_share = 1e-3
+
+// Rounding can leave a copy more than that, so it's looked for too, up to this many decimal places.
+const most_places = 15
 
 // A fit explodes if a surprise grows this many times over within `explosion_periods`.
 const explosion_size = 1e6
@@ -20,6 +22,7 @@ pub type Problem =
   | too_short(rows: Int, needed: Int)
   | constant(series: Int)
   | duplicate(series: Int, of: List<Int>)
+  | rounded(series: Int, from: Int)
   | predictable(series: Int)
   | entangled(series: Int)
   | explosive
@@ -29,6 +32,7 @@ pub fn Problem.suspects(self) -> List<Int> {
   match self {
     :constant(series) | :predictable(series) | :entangled(series) => [series]
     :duplicate(series, sources) => [series] + sources
+    :rounded(series, source) => [series, source]
     :too_few_series | :too_short(_, _) | :explosive => []
   }
 }
@@ -60,11 +64,27 @@ pub spec fn has_copy(history: Paths) -> Bool {
   }
 }
 
+pub spec fn has_rounded_copy(history: Paths) -> Bool {
+  any twin in 0..history.size {
+    any source in 0..history.size {
+      twin != source
+        and any places in 0..=15 { is_rounding(history[twin], history[source], places) }
+    }
+  }
+}
+
+spec fn is_rounding(twin: [F64], source: [F64], places: Int) -> Bool {
+  0 <= places <= 15
+    and twin.size == source.size
+    and every row, value in source { twin[row] == value.round_to(places) }
+}
+
 // The series all have to be of one length.
 pub fn screen(history: Paths, lags: Lags) -> Outcome {
   claim (result is :refused(:too_short(_, _)))
     == (history.size >= 2 and history[0].size < rows_needed(history.size, lags))
   claim if history.size < 2 or has_copy(history) { result is :refused(_) }
+  claim if has_rounded_copy(history) { result is :refused(_) }
   claim if result is :ready(model) { identical(model.history, history) and model.lags == lags }
 
   // With fewer rows to spare than series, some of the shocks would be made of rounding errors.
@@ -80,6 +100,7 @@ pub fn screen(history: Paths, lags: Lags) -> Outcome {
   }
 
   if find_copy(history) is some((later, earlier)) { return :refused(:duplicate(later, [earlier])) }
+  if find_rounded_copy(history) is some((twin, source)) { return :refused(:rounded(twin, source)) }
 
   model = Model(history, lags)
   if find_flaw(model) is some(problem) { :refused(problem) } else { :ready(model) }
@@ -99,6 +120,38 @@ fn find_copy(history: Paths) -> (Int, Int)? {
   }
 
   none
+}
+
+// Returns the rounded series, and then the one that it was rounded from.
+fn find_rounded_copy(history: Paths) -> (Int, Int)? {
+  claim if has_rounded_copy(history) { result is not none }
+
+  for twin in 0..history.size {
+    for source in 0..history.size {
+      if twin == source { continue }
+      for places in 0..=most_places {
+        if rounds_to(history[source], places, history[twin]) { return (twin, source) }
+      }
+    }
+  }
+
+  none
+}
+
+fn rounds_to(values: [F64], places: Int, rounded: [F64]) -> Bool {
+  claim if is_rounding(rounded, values, places) { result }
+
+  // Programs differ over halves, so 2.25 may have become either 2.2 or 2.3.
+  nudge = 1e-6 / 10.0.powi(places)
+  for row, value in values {
+    if rounded[row] != value.round_to(places)
+        and rounded[row] != (value - nudge).round_to(places)
+        and rounded[row] != (value + nudge).round_to(places) {
+      return false
+    }
+  }
+
+  true
 }
 
 // Looks for the problems that only show once the data has been fitted.

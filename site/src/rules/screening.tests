@@ -8,10 +8,10 @@ fn problem_with(history: Paths, lags: Lags = 1) -> Problem? {
   }
 }
 
-fn compounding(rate: F64) -> List<F64> {
+fn compounding(factor: F64) -> List<F64> {
   var level = 10.0
   noise(9, 40).map(surprise => {
-    level = level * rate + surprise
+    level = level * factor + surprise
     level
   })
 }
@@ -48,6 +48,35 @@ test "a copy is refused, even in other units or rounded" {
   for twin in [a, a.map(value => 32.0 - 1.8 * value), a.map(value => (value * 3.3).round_to(2))] {
     expect problem_with([a, b, twin], lags: lags) == :duplicate(2, [0])
   }
+}
+
+// A rate with a typical surprise of about 0.8. Many of its values end in a 5.
+const rate = noise(4, 160).map(surprise => (4.0 + 0.8 * surprise).round_to(2))
+
+test "a rate beside itself rounded is refused, though under 99.9% of it is explained" {
+  (places, other) = (each(0, 1), noise(5, 160))
+  twin = rate.map(value => value.round_to(places))
+  expect Reference([rate, other, twin], 2).explained_share(2) < 0.999
+  expect problem_with([rate, other, twin], lags: 2) == :rounded(2, 0)
+  expect problem_with([twin, other, rate], lags: 2) == :rounded(0, 2)
+}
+
+test "a rounded copy is refused whichever way its halves went, in any units" {
+  (places, sign, half) = (each(1..=9), each(1, -1), each(4, 5))
+  hundredths = rate.map(value => (value * 100.0).round().to_int() else panic("it's small"))
+  source = hundredths.filter_map(it => "{sign * it}e-{places + 1}".to_float())
+  twin = hundredths.filter_map(it => "{sign * ((it + half) / 10)}e-{places}".to_float())
+  expect problem_with([source, twin]) == :rounded(1, 0)
+}
+
+test "a coarse series that only keeps close to another is accepted" {
+  twin = rate.map(value => (value + 0.06).round())
+  expect problem_with([rate, twin]) is none
+}
+
+// README.md tells of this limit.
+test "a coarsely rounded copy in other units is judged only by the 99.9% line" {
+  expect problem_with([rate, rate.map(value => 100.0 * value.round())]) is none
 }
 
 test "a total is refused, and its parts are named" {

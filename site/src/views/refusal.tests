@@ -48,6 +48,22 @@ test "a duplicated series gets an explanation and no curves in any order, until 
   expect order(tab).size == 5 and curves(tab) == usual
 }
 
+test "a rate beside itself rounded gets an explanation and no curves, until one is left out" {
+  (gdp, surprises) = (numbers.noise(5, 160), numbers.noise(4, 160))
+  lines = List.filled_by(160, row => {
+    rate = (4.0 + 0.8 * surprises[row]).round_to(2)
+    "{gdp[row]},{rate},{rate.to_fixed(1)}"
+  })
+
+  tab = open_tab("/")
+  paste_series(tab, "GDP,Rate,Headline\n{lines.join("\n")}")
+  expect tab.texts(css(".refusal h2")) == ["Headline is a rounded copy of Rate"]
+  expect tab.count(css(".curve")) == 0 and tab.is_visible("Leave out Rate")
+
+  tab.click("Leave out Headline")
+  expect order(tab) == ["GDP", "Rate"] and curves(tab).size == 2
+}
+
 test "a series that keeps growing comes with a caution, until its growth rate is used" {
   (a, b) = (numbers.noise(1, 60), numbers.noise(2, 60))
   lines = List.filled_by(60, row => "{100.0 * 1.05.powi(row) + a[row]},{b[row]}")
