@@ -1,10 +1,26 @@
 import widgets/toasts
 import widgets/tooltips
+import ./state
 import ./views/cards { Cards }
 import ./views/data_bar { DataBar }
+import ./views/data_sheet { DataSheet }
 import ./views/method { Method }
+import ./views/overview
+import ./views/refusal { Refusal }
 import ./views/results { Results }
 import ./views/source { Source }
+
+// These views have the controls for the data, its fit and the shock. Whatever else the page does to
+// the board is a move of a card. That covers the drag, the swap buttons and "Try that swap".
+claim never uses Storage.set except [
+  state.move_card,
+  DataBar,
+  Source,
+  DataSheet,
+  Refusal,
+  cards.ShockButton,
+  overview.ShockTable,
+]
 
 view Page() {
   <div class="page">

@@ -11,7 +11,7 @@ import ./rules/samples { Sample }
 import ./rules/setup { Treatment }
 import ./rules/sheet { Sheet }
 
-live saved = storage.slot("desk", Desk { board: Board.invented(:monetary, Sample.monetary.seed) })
+live saved = storage.slot("desk", Desk())
 live desk = @saved.value
 
 pub live board = @desk.board
@@ -82,7 +82,12 @@ pub fn invent_again() { show(@board.reinvented(Random.below(1_000_000_000))) }
 
 pub fn choose_shock(series: Int) { show(@board.with_shock(series)) }
 
-fn move_card(from: Int, to: Int) { show(@board.with_card_moved(from, to)) }
+fn move_card(from: Int, to: Int) {
+  // The only other way to change a desk is `Desk.move_card`, which changes nothing but the ranking.
+  claim never uses Desk.show
+
+  @saved.change(it => it.move_card(from, to))
+}
 
 pub fn swap(seam: Int) { move_card(seam, seam + 1) }
 

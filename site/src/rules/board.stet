@@ -33,7 +33,7 @@ pub fn Board.invented(sample: Sample, seed: Int) -> Board {
 pub fn Board.pasted(sheet: Sheet) -> Board { Board(sheet, none, 0) }
 
 // Takes the card at one place to another. Nothing but the ranking changes.
-pub fn Board.with_card_moved(self, from: Int, to: Int) -> Board {
+pub fn Board.with_card_moved(take self, from: Int, to: Int) -> Board {
   require 0 <= from < @ranking.order.size, 0 <= to < @ranking.order.size
   claim identical(result, Board { ..self, ranking: @ranking.moved(from, to) })
 

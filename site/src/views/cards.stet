@@ -26,24 +26,27 @@ pub view Cards() {
 view Card(series: Int) {
   // A card that's being removed may be asked to draw once more.
   name = state.names.get(series) else return
-  is_shocked = series == state.shock
 
-  <div class="series-card" class.shocked={is_shocked}>
+  <div class="series-card" class.shocked={series == state.shock}>
     <span class="place">"{state.ranking.place_of(series) + 1}"</span>
     <div class="words">
       <strong>{name}</strong>
       <small>{role_of(series)}</small>
     </div>
-    <button
-      class="icon zap"
-      aria-label="Shock {name}"
-      aria-pressed={is_shocked}
-      data-tip="Shock {name}"
-      on.click={state.choose_shock(series)}
-    >
-      <Icon name={icons.zap}/>
-    </button>
+    <ShockButton series={series} name={name}/>
   </div>
+}
+
+view ShockButton(series: Int, name: Str) {
+  <button
+    class="icon zap"
+    aria-label="Shock {name}"
+    aria-pressed={series == state.shock}
+    data-tip="Shock {name}"
+    on.click={state.choose_shock(series)}
+  >
+    <Icon name={icons.zap}/>
+  </button>
 }
 
 fn role_of(series: Int) -> Str {

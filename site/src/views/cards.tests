@@ -1,5 +1,5 @@
-import test_tabs { css, open_tab, wait }
-import ../helpers { curves, order }
+import test_tabs { BrowserTab, css, open_tab, wait }
+import ../helpers { curves, order, paste_series, small_csv }
 
 with test_tabs
 
@@ -61,4 +61,34 @@ test "a swap can't be pressed while a held card is showing another order" {
   tab.pointer_up()
   tab.press("escape")
   expect order(tab) == usual and not tab.is_disabled("Try that swap")
+}
+
+type Control = drag | keys | swap_button | offered_swap
+
+fn swap_rate_and_spread(tab: BrowserTab, control: Control) {
+  match control {
+    :drag => tab.drag(css(".series-card strong", text: "Credit spread"), css(".shocked strong"))
+    :keys => {
+      tab.press_in("Move Policy rate", "space")
+      tab.press("down")
+      tab.press("space")
+    }
+    :swap_button => tab.click("Swap Policy rate and Credit spread")
+    :offered_swap => tab.click("Try that swap")
+  }
+}
+
+test "each way to move a card changes the saved ranking, and nothing else that's saved" {
+  tab = open_tab("/")
+  paste_series(tab, small_csv(24))
+  tab.type("Data", "Monetary policy")
+  tab.click("Data and fit")
+  tab.type("Lags", "Look back 3 quarters")
+  tab.type("Use Currency", "Its change")
+  tab.click("Responses")
+  before = tab.stored(:local, "desk") else panic("the board was saved")
+
+  swap_rate_and_spread(tab, each(Control.all))
+  expect order(tab)[2..4] == ["Credit spread", "Policy rate"]
+  expect tab.stored(:local, "desk") == before.replace("[0,1,2,3,4]", "[0,1,3,2,4]")
 }
