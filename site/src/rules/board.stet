@@ -26,11 +26,18 @@ fn Board.new(sheet: Sheet, sample: Sample?, shock: Size) -> Board {
   Board { sample, setup, ranking: Ranking.as_given(count), shock: min(shock, count - 1) }
 }
 
+// The desk tells a sample from pasted data by `sample` alone, so nothing below may change that.
 pub fn Board.invented(sample: Sample, seed: Int) -> Board {
+  claim result.sample == sample
+
   Board(sample.sheet(seed), sample, sample.shock)
 }
 
-pub fn Board.pasted(sheet: Sheet) -> Board { Board(sheet, none, 0) }
+pub fn Board.pasted(sheet: Sheet) -> Board {
+  claim result.sample is none and identical(result.setup.sheet, sheet)
+
+  Board(sheet, none, 0)
+}
 
 // Takes the card at one place to another. Nothing but the ranking changes.
 pub fn Board.with_card_moved(take self, from: Int, to: Int) -> Board {
@@ -42,20 +49,29 @@ pub fn Board.with_card_moved(take self, from: Int, to: Int) -> Board {
 
 pub fn Board.with_shock(self, series: Int) -> Board {
   require 0 <= series < @ranking.order.size
+  claim identical(result, Board { ..self, shock: series })
 
   Board { ..self, shock: series }
 }
 
 pub fn Board.with_lags(self, lags: Lags) -> Board {
+  claim result.sample == @sample and identical(result.setup.sheet, @setup.sheet)
+
   Board { ..self, setup: Setup { ..@setup, lags } }
 }
 
 pub fn Board.with_frequency(self, frequency: Frequency) -> Board {
+  claim result.sample == @sample
+  claim identical(result.setup.sheet, Sheet { ..@setup.sheet, frequency })
+
   Board { ..self, setup: Setup { ..@setup, sheet: Sheet { ..@setup.sheet, frequency } } }
 }
 
 // Gives an invented economy another history, and keeps the choices that have been made about it.
 pub fn Board.reinvented(self, seed: Int) -> Board {
+  claim result.sample == @sample
+  claim if @sample is none { identical(result, self) }
+
   sample = @sample else return self
   sheet = Sheet { ..sample.sheet(seed), frequency: @setup.sheet.frequency }
   var board = Board { ..self, setup: Setup { ..@setup, sheet } }
@@ -71,6 +87,8 @@ pub fn Board.reinvented(self, seed: Int) -> Board {
 // The cards that stay keep their order, and a new one comes last. A treatment that isn't allowed
 // changes nothing.
 pub fn Board.with_treatment(self, column: Int, treatment: Treatment) -> Board {
+  claim result.sample == @sample and identical(result.setup.sheet, @setup.sheet)
+
   var setup = copy @setup
   setup.treatments[column] = treatment
   (before, after) = (@setup.used(), setup.used())
