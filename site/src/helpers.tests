@@ -84,6 +84,13 @@ pub fn small_csv(rows: Size) -> Text {
   "date,GDP,Prices,Rate\n{lines.join("\n")}"
 }
 
+// Series named A, B, C and so on, as CSV with no dates.
+pub fn csv_of(history: [List<F64>]) -> Text {
+  names = List.filled_by(history.size, series => "{Char(u8(65 + series))}")
+  lines = List.filled_by(history[0].size, row => history.map(values => "{values[row]}").join(","))
+  "{names.join(",")}\n{lines.join("\n")}"
+}
+
 pub fn paste_series(tab: BrowserTab, text: Str) {
   tab.click("Paste your own")
   tab.type("Series to read", "")

@@ -8,9 +8,9 @@ fn problem_with(history: Paths, lags: Lags = 1) -> Problem? {
   }
 }
 
-fn compounding(factor: F64) -> List<F64> {
+fn compounding(factor: F64, rows: Size = 40) -> List<F64> {
   var level = 10.0
-  noise(9, 40).map(surprise => {
+  noise(9, rows).map(surprise => {
     level = level * factor + surprise
     level
   })
@@ -41,6 +41,10 @@ test "there have to be two series" {
 test "a series that never moves is refused" {
   expect problem_with([a, List.filled(40, 0.0)]) == :constant(1)
   expect problem_with([List.filled_by(40, i => 0.1 * F64(i + 1) - 0.1 * F64(i)), a]) == :constant(0)
+}
+
+test "a series that moves very little for its size is accepted" {
+  expect problem_with([a, b.map(value => 1e9 + value)]) is none
 }
 
 test "a copy is refused, even in other units or rounded" {
@@ -84,6 +88,11 @@ test "a total is refused, and its parts are named" {
   expect problem_with([a, b, c, total]) == :duplicate(3, [0, 2])
 }
 
+test "a small part of a total is named too" {
+  total = List.filled_by(40, row => a[row] + 0.1 * c[row])
+  expect problem_with([a, b, c, total]) == :duplicate(3, [0, 2])
+}
+
 test "series that are close but not the same are accepted" {
   expect problem_with([a, List.filled_by(40, row => a[row] + 0.1 * b[row])]) is none
 }
@@ -122,8 +131,13 @@ test "a trend or a delayed copy has no surprises" {
   expect problem_with([[0.0] + a[..39], a], lags: 2) == :predictable(0)
 }
 
+test "a steep trend with small surprises is accepted" {
+  expect problem_with([a, List.filled_by(40, row => 1e4 * F64(row) + b[row])]) is none
+}
+
 test "a copy that differs only in its last row is refused" {
   expect problem_with([a, a[..39] + [9.0]]) == :entangled(1)
+  expect problem_with([a, b, b[..39] + [9.0]], lags: each(1, 2, 4)) == :entangled(2)
 }
 
 test "a fit that blows up is refused, and one that only drifts is called unstable" {
@@ -131,4 +145,25 @@ test "a fit that blows up is refused, and one that only drifts is called unstabl
   expect problem_with([b, compounding(1.08)]) is none
   expect not is_stable(Model([b, compounding(1.08)], 1))
   expect is_stable(Model([b, compounding(0.8)], 1))
+}
+
+test "a fit explodes once a surprise in any series grows a million times over in 48 periods" {
+  // Those are 880,000 and 1,130,000 times.
+  (under, over) = (compounding(1.33), compounding(1.337))
+  expect problem_with(each([b, under], [under, b])) is none
+  expect problem_with(each([b, over], [over, b])) == :explosive
+}
+
+test "a shock that builds for years and then dies away is stable, but a slow drift isn't" {
+  cause = compounding(0.97, rows: 2000)
+  var effect = noise(1, 2000)
+  for row in 1..2000 { effect[row] += 0.97 * effect[row - 1] + cause[row - 1] }
+  expect is_stable(Model([cause, effect], 1))
+  expect not is_stable(Model([compounding(1.003, rows: 2000), noise(1, 2000)], 1))
+}
+
+test "data is thin below exactly three rows for each weight" {
+  (count, lags, rows) = each((2, 4, 27), (3, 2, 21), (8, 12, 291))
+  expect is_thin(Model(random_economy(1, count, rows - 1), lags))
+  expect not is_thin(Model(random_economy(1, count, rows), lags))
 }

@@ -1,5 +1,5 @@
 import test_tabs { css, open_tab }
-import ../helpers { curves, order, paste_series }
+import ../helpers { csv_of, curves, order, paste_series }
 import ../rules/helpers as numbers
 
 with test_tabs
@@ -75,4 +75,53 @@ test "a series that keeps growing comes with a caution, until its growth rate is
   tab.type("Use GDP", "Its % growth")
   tab.click("Responses")
   expect tab.count(css(".caution")) == 0 and curves(tab).size == 2
+}
+
+test "each flawed series is named in place of any curves, and can be left out" {
+  (a, b, c) = (numbers.noise(1, 40), numbers.noise(2, 40), numbers.noise(3, 40))
+  (flawed, title) = each(
+    (List.filled(40, 7.5), "D never moves"),
+    (c, "D duplicates C"),
+    (List.filled_by(40, row => b[row] + c[row]), "D duplicates B and C"),
+    (List.filled_by(40, row => 0.5 * F64(row)), "D has no surprises"),
+    (c[..39] + [9.0], "D adds nothing to the past"),
+  )
+
+  // With A left out, a series' number is no longer its column's.
+  tab = open_tab("/")
+  paste_series(tab, csv_of([a, b, c, flawed]))
+  tab.click("Data and fit")
+  tab.type("Use A", "Left out")
+  for name in ["All shocks", "Forecasts", "Responses"] {
+    tab.click(name)
+    expect tab.texts(css(".refusal h2")) == [title]
+    expect tab.count(css(".curve")) == 0 and tab.count(css(".mark")) == 0
+  }
+
+  tab.click("Leave out D")
+  expect order(tab) == ["B", "C"] and curves(tab).size == 2
+}
+
+test "a fit that explodes gets an explanation and no curves" {
+  (a, b) = (numbers.noise(1, 40), numbers.noise(2, 40))
+  tab = open_tab("/")
+  paste_series(tab, csv_of([List.filled_by(40, row => 1.4.powi(row) + a[row]), b]))
+  expect tab.texts(css(".refusal h2")) == ["The fitted model explodes"]
+  expect tab.count(css(".curve")) == 0
+}
+
+test "the advice on too little data is only what could work" {
+  (rows, advice) = each(
+    (13, "Add rows."),
+    (14, "Add rows, or try fewer series and a single lag."),
+    (15, "Add rows, leave a series out, or use fewer lags."),
+  )
+
+  tab = open_tab("/")
+  paste_series(tab, csv_of(numbers.random_economy(1, 4, rows)))
+  tab.click("Data and fit")
+  tab.type("Use A", "Left out")
+  tab.click("Responses")
+  expect tab.texts(css(".remedy")) == [advice]
+  expect tab.is_visible("Use 1 lag") == (rows == 15)
 }
