@@ -2,7 +2,7 @@
 // reference.
 import csv
 import test_tabs { BrowserTab, css, open_tab }
-import ./helpers { is_drawn, is_rounded_from, number, order, paste_series }
+import ./helpers { is_drawn, is_rounded_from, is_within_a_pixel, number, order, paste_series }
 import ./rules/helpers as numbers
 import ./rules/reference { Reference, averages }
 
@@ -65,7 +65,7 @@ fn Case.swapped(self, reference: Reference, shocked: Int) -> List<List<List<F64>
   })
 }
 
-data Judgment { value: F64, direction: Text, verdict: Text }
+data Judgment { value: F64, direction: Text, verdict: Text, reversed_at: List<Int> }
 
 // The reference's three conclusions about each series.
 fn Case.judgments(self, reference: Reference, shocked: Int) -> List<List<Judgment>> {
@@ -74,19 +74,23 @@ fn Case.judgments(self, reference: Reference, shocked: Int) -> List<List<Judgmen
   List.filled_by(@count, series => List.filled_by(3, span => {
     value = averages(curves[series], @per_year)[span]
     direction = reference.direction(series, value)
-    seen = [direction] + swapped.map(other => {
+    others = swapped.map(other => {
       reference.direction(series, averages(other[series], @per_year)[span])
     })
 
-    verdict = if seen.all(it => it == direction) {
+    reversed_at = List.filled_by(others.size, seam => seam).filter(seam => {
+      "{direction} {others[seam]}" is "rises falls" | "falls rises"
+    })
+
+    verdict = if others.all(it => it == direction) {
       "holds"
-    } else if direction != "flat" and seen.has("rises") and seen.has("falls") {
-      "reverses"
-    } else {
+    } else if reversed_at.is_empty() {
       "fragile"
+    } else {
+      "reverses"
     }
 
-    Judgment { value, direction, verdict }
+    Judgment { value, direction, verdict, reversed_at }
   }))
 }
 
@@ -166,6 +170,64 @@ fn expect_shading(tab: BrowserTab, case: Case, series: Int, expected: [Judgment]
     x = helpers.x_of(period, case.horizon)
     expect edges.any(((from, to)) => from < x < to)
       == (expected.get(period.ceil_div(case.per_year))?.verdict == "reverses")
+  }
+}
+
+// Every order of the first `count` series.
+fn all_orders(count: Size) -> List<List<Int>> {
+  if count == 0 { return [[]] }
+  all_orders(count - 1).flat_map(order => {
+    List.filled_by(count, at => order[..at] + [count - 1] + order[at..])
+  })
+}
+
+test "the band and the share that agree are those of every order, tried one by one" {
+  // The quarterly case has too many orders for that.
+  case = each(Case.month, Case.year)
+  (tab, reference, last) = (case.open("Responses"), case.reference(), case.horizon)
+  tried = all_orders(case.count).map(order => reference.responses(order, shock, last))
+  for series, expected in case.judgments(reference, shock) {
+    periods = List.filled_by(last + 1, period => tried.map(curves => curves[series][period]))
+    outline = periods.filter_map(it => it.max()) + periods.filter_map(it => it.min()).reversed()
+    expect is_within_a_pixel(tab, series, ".band", outline)
+
+    for span, judgment in expected {
+      agreeing = tried.count(curves => {
+        reference.direction(series, averages(curves[series], case.per_year)[span])
+          == judgment.direction
+      })
+
+      bar = css(".panel[data-series='{series}'] li:nth-child({span + 1}) .agreement")
+      expect tab.attribute(bar, "aria-label") == "The same in {agreeing} of all {tried.size} orders"
+    }
+  }
+}
+
+test "each swap has its own names, correlation and reversals, once the cards have moved" {
+  case = each(Case.all)
+  (tab, reference, ranked) = (case.open("All shocks"), case.reference(), case.order())
+  judgments = List.filled_by(case.count, shocked => {
+    case.judgments(reference, shocked).flat_map(about => about)
+  })
+
+  lines = tab.texts(css(".swap-table tbody tr"))
+  expect lines.size == case.count - 1
+  for seam, row in lines {
+    (a, b) = (ranked[seam], ranked[seam + 1])
+    expect row.contains("{names[a]} and {names[b]}")
+
+    spread = (reference.covariance(a, a) * reference.covariance(b, b)).sqrt()
+    expect is_rounded_from(
+      tab.texts(css(".correlation"))[seam],
+      reference.covariance(a, b) / spread,
+    )
+
+    reversed = judgments.map(about_shock => about_shock.count(it => it.reversed_at.has(seam)))
+    expect tab.texts(css(".reversed"))[seam] == "{reversed.sum()}"
+
+    // The badge between the cards counts only the chosen shock's.
+    badge: List<Text> = if reversed[shock] == 0 { [] } else { ["{reversed[shock]} reversed"] }
+    expect tab.texts(css(".seam:nth-child({seam + 1}) .count")) == badge
   }
 }
 

@@ -59,7 +59,7 @@ pub fn x_of(period: Int, last: Int) -> F64 {
   plot.left + (plot.right - plot.left) * F64(period) / F64(last)
 }
 
-// Whether a path is within a pixel of these values, of which the first is for the period `from`.
+// Whether a path goes through these values, of which the first is for the period `from`.
 pub fn is_drawn(
   tab: BrowserTab,
   series: Int,
@@ -69,8 +69,14 @@ pub fn is_drawn(
   last: Int,
 ) -> Bool {
   across = List.filled_by(values.size, i => x_of(from + i, last))
-  pixel = axis_of(tab, series).per_step.abs()
   numbers.are_close(points_of(tab, series, path).map(((x, _)) => x), across, tolerance: 0.1)
+    and is_within_a_pixel(tab, series, path, values)
+}
+
+// Whether a path stays inside its chart, and is within a pixel of these heights.
+pub fn is_within_a_pixel(tab: BrowserTab, series: Int, path: Str, values: [F64]) -> Bool {
+  pixel = axis_of(tab, series).per_step.abs()
+  points_of(tab, series, path).all(((_, y)) => plot.top <= y <= plot.bottom)
     and numbers.are_close(values_drawn(tab, series, path), values, tolerance: pixel)
 }
 

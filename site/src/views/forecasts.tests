@@ -30,6 +30,15 @@ test "the forecasts match the reference" {
   expect numbers.are_close(values_drawn(tab, 0, ".fitted")[39..], [-1.37], tolerance: 0.015)
 }
 
+test "the dates stay with their rows when a change costs the first one" {
+  tab = open_tab("/")
+  tab.click("Data and fit")
+  tab.type("Use Currency", "Its change")
+  tab.click("Forecasts")
+  expect tab.texts(css("[data-series='0'] .period-tick")) == ["2016 Q1", "2020 Q4", "2025 Q4"]
+  expect tab.texts(css("[data-series='0'] dd"))[0] == "−0.69"
+}
+
 test "reordering the cards never changes the forecasts" {
   tab = open_tab("/")
   tab.click("Forecasts")

@@ -20,6 +20,18 @@ test "each shock's row has its conclusions, with zeros for the slower series" {
   expect tab.count(css(".marks [data-verdict=fragile]")) == 10
 }
 
+test "a mark says its figure, and what a swap would make of it" {
+  tab = open_tab("/")
+  tab.click("All shocks")
+  for words in [
+    "Year 1: +0.071. It falls if Policy rate and Credit spread swap.",
+    "At once: −0.182. It's flat if Policy rate and Credit spread swap.",
+    "Year 1: −0.117. No swap of neighbors changes this.",
+  ] {
+    expect tab.count(css(".marks .mark[aria-label=\"{words}\"]")) == 1
+  }
+}
+
 test "the rows and the columns both follow the ranking" {
   tab = open_tab("/")
   tab.click("All shocks")
