@@ -24,6 +24,17 @@ test "series that were replaced can be had back" {
   expect order(tab) == ["Prices", "GDP", "Rate"]
 }
 
+test "series that were set aside for a sample can be had back too, even after a reload" {
+  tab = open_tab("/")
+  paste_series(tab, small_csv(24))
+  tab.type("Data", "The oil market")
+  tab.click("Invent another history")
+  tab.reload()
+  paste_series(tab, "a,b\n1,2")
+  tab.click("Undo")
+  expect order(tab) == ["GDP", "Prices", "Rate"]
+}
+
 test "two tabs share one board, even when one takes away the other's cards" {
   (first, second) = (open_tab("/"), open_tab("/"))
   first.click("Shock Currency")

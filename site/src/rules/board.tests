@@ -42,6 +42,14 @@ test "a treatment that isn't allowed changes nothing" {
   expect board.with_treatment(0, :growth) == board
 }
 
+test "another history keeps the lags, the frequency and the treatments" {
+  chosen = [1, 2].map(seed => {
+    Board.invented(:oil, seed).with_lags(5).with_frequency(:month).with_treatment(1, :change)
+  })
+
+  expect chosen[0].reinvented(2) == chosen[1]
+}
+
 test "another history takes back a growth rate that it has no values for" {
   seeds = List.filled_by(40, seed => seed)
   boards = seeds.map(seed => Board.invented(:monetary, seed))

@@ -35,6 +35,7 @@ test "text of the wrong shape is explained" {
   expect outline("a,b\n1,\"2") == "Line 2 can't be read. Check its quotation marks."
   expect outline("0,".repeat(25)).starts_with("This has 25 series")
   expect outline("0,0\n".repeat(2001)) == "This has 2,001 rows, and the most is 2,000."
+  expect outline(" ".repeat(2_000_001)) == "That's over 2 MB, which is too much."
   expect read("0,0\n".repeat(2000)).rows.size == 2000
 }
 

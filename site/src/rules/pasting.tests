@@ -58,3 +58,20 @@ test "a bad cell and jumbled dates are refused" {
 test "a missing year is noted" {
   expect read("year,a,b\n2001,1,2\n2003,1,2").notes[0].contains("some may be missing")
 }
+
+test "each usual way to write a missing value is a gap" {
+  gap = each("", ".", "..", "...", "-", "NA", "n/a", "#N/A", "NaN", "null")
+  expect values(read("a,b\n1,{gap}\n2,3")) == [[2.0], [3.0]]
+}
+
+test "up to 2,000 dated rows are all kept, oldest first, and give their frequency" {
+  (frequency, per_year, count) =
+    each((Frequency.month, 12, 2000), (Frequency.quarter, 4, 2000), (Frequency.year, 1, 800))
+
+  // The dates run up to 2030, and begin and end partway through a year.
+  periods = List.filled_by(count, row => 2030 * per_year + per_year / 2 - count + row)
+  lines = periods.map(period => "{period / per_year}-{period % per_year + 1},{period},{-period}")
+  pasted = read("date,a,b\n{each(lines, lines.reversed()).join("\n")}")
+  expect pasted.sheet.frequency == frequency
+  expect values(pasted) == [periods.map(it => F64(it)), periods.map(it => F64(-it))]
+}

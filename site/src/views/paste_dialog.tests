@@ -66,3 +66,11 @@ test "a file can be opened, if it's text" {
   tab.click("Use these series")
   expect order(tab) == ["GDP", "Prices", "Rate"]
 }
+
+test "a file of over 2 MB isn't opened" {
+  tab = open_tab("/")
+  tab.add_file("large.csv", "text/csv", List.filled(2_000_001, u8(' ')))
+  tab.click("Paste your own")
+  tab.type(css("input[type=file]"), "large.csv")
+  expect tab.is_visible("That file is over 2 MB, which is too much.")
+}
