@@ -83,7 +83,7 @@ pub fn invent_again() { show(@board.reinvented(Random.below(1_000_000_000))) }
 pub fn choose_shock(series: Int) { show(@board.with_shock(series)) }
 
 fn move_card(from: Int, to: Int) {
-  // The only other way to change a desk is `Desk.move_card`, which changes nothing but the ranking.
+  // Short of replacing the desk, that leaves `Desk.move_card`, which changes only the ranking.
   claim never uses Desk.show
 
   @saved.change(it => it.move_card(from, to))

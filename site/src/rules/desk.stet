@@ -14,6 +14,9 @@ pub fn Desk.new() -> Desk {
 
 // The board that has someone's own data, whether or not it's showing.
 pub fn Desk.own_board(self) -> Board? {
+  claim if @board.sample is none { identical(result, some(@board)) }
+  claim if @board.sample is not none { identical(result, @set_aside) }
+
   if @board.sample is none { @board } else { @set_aside }
 }
 
