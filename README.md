@@ -22,26 +22,49 @@ shapes, state.stet has what the page knows, and views/ draws it.
 
 ## The rules, and what's proved
 
-Each of these is proved for any call that returns.
+Each of these is proved for any call that returns. No proof says what a view draws.
 
 - **A series' immediate response to a shock from anything ranked after it is exactly zero.** That the
   other responses are right is only tested.
 - **Reordering the cards never changes the forecasts,** nor the fit, nor whether the data is
   refused. A move puts the card where it was sent, keeps the others in order, and never loses or
-  repeats one.
-- **Too little data is refused, and so are two series that are exactly equal.** Two or more series are
-  called too short exactly when they have fewer rows than the formula below asks for. Catching a
-  total of other series, or a copy that's rescaled, rounded or delayed within the lags, is only
-  tested. So is accepting good data, and that a refusal shows an explanation and no curves.
+  repeats one. That the page draws its forecasts from that fit is only tested.
+- **The drag, the swap buttons and "Try that swap" change nothing but the ranking.** They leave the
+  data, its settings, the shock and any series that are set aside as they were. The compiler checks
+  that they can save only through `move_card` in state.stet, and the one edit that it can make to the
+  desk is proved to change only the ranking. That it makes that edit, rather than replacing the whole
+  desk, is only tested. So is that each control moves the right card.
+- **Too little data is refused.** Two or more series are called too short exactly when they have
+  fewer rows than the formula below asks for.
+- **Two series are refused if they enter the fit exactly equal, or if one is the other rounded** to
+  0 to 15 decimal places, with halves away from zero. Halves that went the other way are only tested.
+  So are the 99.9% line, which catches totals and rescaled copies, and catching an exact copy that's
+  delayed within the lags. Some coarsely rounded copies aren't caught: see "A duplicate", below.
 - **Every conclusion is tried under every swap of neighbors.** It's marked "reverses" exactly when a
   swap turns a rise to a fall or a fall to a rise, and "holds" exactly when no swap changes its
-  direction. Averaging a curve into a conclusion is only tested.
-- **Looking at a sample doesn't lose the series that you pasted.** Saving them is only tested.
+  direction. Averaging a curve into a conclusion, and the 2% line for flat, are only tested.
+- **Looking at a sample doesn't lose the series that you pasted,** and no setting alters their
+  numbers. Saving them is only tested.
 
-Everything else is only tested, including the reading of pasted text and all that's drawn. The fit,
-the forecasts and the responses are compared with figures from a separate program, which solved the
-regression in exact fractions and used no Cholesky factorization. The band is compared with trying
-each order in turn. Page tests read the figures and the curves back off the screen.
+A saved board is checked as it's read, and one that doesn't add up gives way to the first sample.
+
+## What's only tested
+
+Everything else is only tested. That includes the arithmetic, the band, accepting good data, reading
+pasted text, turning its columns into the series that enter the fit, and that a refusal shows an
+explanation and no curves.
+
+- **The arithmetic** is compared with site/src/rules/reference.tests, a plain version that shares no
+  code with it and uses no Cholesky factorization. That covers the fit, the forecasts, the responses
+  and the conclusions, on generated economies of 2 to 8 series with 1 to 12 lags. Use it for any new
+  expected figure. The figures that are written out in the tests came from a program in exact
+  fractions, which wasn't kept. The reference agrees with them on the small economy.
+- **The band** is compared with trying each order in turn, for up to six series. With eight, random
+  orders have to stay inside it.
+- **The page** is given monthly, quarterly and yearly data. Its forecasts, curves, conclusions and
+  download are read back and compared with the reference.
+- **The lines** for enough data, a duplicate, flat, a thin fit and an explosion are each tried from
+  just either side.
 
 ## What the brief left open
 
