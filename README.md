@@ -37,7 +37,7 @@ Each of these is proved for any call that returns. No proof says what a view dra
 - **Too little data is refused.** Two or more series are called too short exactly when they have
   fewer rows than the formula below asks for.
 - **Two series are refused if they enter the fit exactly equal, or if one is the other rounded** to
-  0 to 15 decimal places, with halves away from zero. Halves that went the other way are only tested.
+  0 to 15 decimal places, as Stet's `round_to` does it. That halves may go either way is only tested.
   So are the 99.9% line, which catches totals and rescaled copies, and catching an exact copy that's
   delayed within the lags. Some coarsely rounded copies aren't caught: see "A duplicate", below.
 - **Every conclusion is tried under every swap of neighbors.** It's marked "reverses" exactly when a
