@@ -72,7 +72,10 @@ pub fn random_ranking(seed: Int, count: Size) -> Ranking {
   Ranking.by(List.filled_by(count, _ => rng.below(1000)))
 }
 
+// Rounding grows with the paths, so those that go beyond 1 are compared to nine digits.
 pub fn are_all_close(a: Paths, b: Paths) -> Bool {
+  (actual, expected) = (a.flat_map(path => path), b.flat_map(path => path))
+  size = max(expected.map(value => value.abs()).max() else 0.0, 1.0)
   a.map(path => path.size) == b.map(path => path.size)
-    and are_close(a.flat_map(path => path), b.flat_map(path => path))
+    and are_close(actual, expected, tolerance: 1e-9 * size)
 }

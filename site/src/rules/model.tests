@@ -29,6 +29,12 @@ test "the fit and the forecasts of any economy match the reference" (
   expect_as_reference(random_economy(Int(seed), count, rows), lags)
 }
 
+test "a short economy whose forecast runs away matches the reference, and exact fractions" {
+  history = random_economy(10, 6, 27)
+  expect_as_reference(history, 1)
+  expect are_close(Model(history, 1).forecast(24)[1][23..], [-7488.365812922218])
+}
+
 test "the reference also fits the small economy, whose figures below are from exact fractions" {
   expect_as_reference(small_economy, 2)
 }
