@@ -1,4 +1,4 @@
-import test_tabs { css, open_tab }
+import test_tabs { BrowserTab, css, open_tab }
 import ./helpers { curves, order, paste_series, small_csv }
 
 with test_tabs
@@ -59,4 +59,29 @@ test "the board still works when nothing can be saved" {
   paste_series(tab, small_csv(24))
   tab.click("Swap GDP and Prices")
   expect order(tab) == ["Prices", "GDP", "Rate"]
+}
+
+// Pastes series as another tab would while this one is frozen, or in the back/forward cache.
+fn paste_unheard(tab: BrowserTab, text: Str) {
+  other = open_tab("/", browser: "other")
+  paste_series(other, text)
+  tab.store(:local, "desk", other.stored(:local, "desk"), is_heard: false)
+}
+
+test "a tab that missed a paste doesn't erase it by choosing a shock" {
+  tab = open_tab("/")
+  paste_series(tab, small_csv(24))
+  paste_unheard(tab, "a,b,c\n1,2,3")
+  tab.click("Shock Rate")
+  tab.reload()
+  expect order(tab) == ["a", "b", "c"]
+}
+
+test "Undo doesn't erase what another tab has pasted since" {
+  (first, second) = (open_tab("/"), open_tab("/"))
+  paste_series(first, small_csv(24))
+  paste_series(first, "x,y\n1,2")
+  paste_series(second, "a,b\n1,2")
+  first.click("Undo")
+  expect order(first) == ["a", "b"] and order(second) == ["a", "b"]
 }
