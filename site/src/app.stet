@@ -1,5 +1,6 @@
 import widgets/toasts
 import widgets/tooltips
+import ./rules/desk { Desk }
 import ./state
 import ./views/cards { Cards }
 import ./views/data_bar { DataBar }
@@ -21,6 +22,9 @@ claim never uses Storage.set except [
   cards.ShockButton,
   overview.ShockTable,
 ]
+
+// `Desk.show` can put one set of pasted series in the place of another. Only a paste may do that.
+claim never uses Desk.show except [state.use_sheet]
 
 view Page() {
   <div class="page">

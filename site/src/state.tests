@@ -85,3 +85,47 @@ test "Undo doesn't erase what another tab has pasted since" {
   first.click("Undo")
   expect order(first) == ["a", "b"] and order(second) == ["a", "b"]
 }
+
+type Control = bolt | map_row | lags | frequency | treatment | swap | sample | history | own_data
+
+fn use_control(tab: BrowserTab, control: Control) {
+  match control {
+    :bolt => tab.click("Shock Rate")
+    :map_row => {
+      tab.click("All shocks")
+      tab.click("See the responses to Rate")
+    }
+    :lags => tab.type("Lags", "Look back 3 quarters")
+    :frequency => tab.type("Each row is a", "year")
+    :treatment => tab.type("Use Rate", "Left out")
+    :swap => tab.click("Swap Prices and Rate")
+    :sample => tab.type("Data", "Taxes and spending")
+    :history => tab.click("Invent another history")
+    :own_data => tab.type("Data", "Your own series")
+  }
+}
+
+test "whichever control is used in a tab that missed a paste, the pasted numbers are kept" {
+  set_time_limit(120s)
+  (control, numbers) = (each(Control.all), each("7,8", "7,8,9,10"))
+  tab = open_tab("/")
+  paste_series(tab, small_csv(24))
+  if control is :history | :own_data { tab.type("Data", "The oil market") }
+  tab.click("Data and fit")
+  paste_unheard(tab, numbers)
+  use_control(tab, control)
+
+  tab.reload()
+  tab.type("Data", "Your own series")
+  tab.click("Data and fit")
+  tab.click("The numbers, as given")
+  expect tab.texts(css(".numbers tbody tr")) == ["1 {numbers.replace(",", " ")}"]
+}
+
+test "a tab that missed a paste offers it back after replacing it" {
+  tab = open_tab("/")
+  paste_unheard(tab, "a,b\n1,2")
+  paste_series(tab, small_csv(24))
+  tab.click("Undo")
+  expect order(tab) == ["a", "b"]
+}
