@@ -23,8 +23,8 @@ claim never uses Storage.set except [
   overview.ShockTable,
 ]
 
-// `Desk.show` can put one set of pasted series in the place of another. Only a paste may do that.
-claim never uses Desk.show except [state.use_sheet]
+// Only a paste, or its Undo, puts one set of pasted series in the place of another.
+claim never uses Desk.replace_own except [state.use_sheet]
 
 view Page() {
   <div class="page">

@@ -5,7 +5,7 @@ import widgets/toasts
 import ./rules/board { Board }
 import ./rules/calendar { Frequency }
 import ./rules/conclusions { Findings }
-import ./rules/desk { Desk }
+import ./rules/desk { Choice, Desk }
 import ./rules/model { Lags }
 import ./rules/samples { Sample }
 import ./rules/setup { Treatment }
@@ -60,41 +60,41 @@ pub fn has_to_wait(series: Int, shock: Int) -> Bool {
   @ranking.place_of(series) < @ranking.place_of(shock)
 }
 
-fn show(next: Board) { @saved.change(it => it.show(next)) }
+fn choose(choice: Choice) { @saved.change(it => it.choose(choice)) }
 
 // Only one set of someone's own data is kept, so they're offered the last one back.
 pub action use_sheet(sheet: Sheet) {
   restart if running
 
-  previous = @desk.own_board()
-  show(Board.pasted(sheet))
-  replaced = previous else return
-  if await toasts.show_with_button("Your earlier series were replaced.", "Undo") { show(replaced) }
+  replaced = @saved.change(it => it.replace_own(Board.pasted(sheet))) else return
+  if not await toasts.show_with_button("Your earlier series were replaced.", "Undo") { return }
+  if not @saved.change(it => it.undo_paste(sheet.columns, replaced)) {
+    toasts.show("Nothing was undone, since another tab has pasted newer series.", kind: :warning)
+  }
 }
 
-pub fn show_own_data() {
-  if @desk.own_board() is some(own) { show(own) }
-}
+pub fn show_own_data() { choose(:own_data) }
 
-pub fn choose_sample(sample: Sample) { show(Board.invented(sample, sample.seed)) }
+pub fn choose_sample(sample: Sample) { choose(:sample(sample)) }
 
-pub fn invent_again() { show(@board.reinvented(Random.below(1_000_000_000))) }
+pub fn invent_again() { choose(:history(Random.below(1_000_000_000))) }
 
-pub fn choose_shock(series: Int) { show(@board.with_shock(series)) }
+pub fn choose_shock(series: Int) { choose(:shock(series)) }
 
 fn move_card(from: Int, to: Int) {
   // Short of replacing the desk, that leaves `Desk.move_card`, which changes only the ranking.
-  claim never uses Desk.show
+  claim never uses Desk.choose
+  claim never uses Desk.replace_own
 
   @saved.change(it => it.move_card(from, to))
 }
 
 pub fn swap(seam: Int) { move_card(seam, seam + 1) }
 
-pub fn set_lags(lags: Lags) { show(@board.with_lags(lags)) }
+pub fn set_lags(lags: Lags) { choose(:lags(lags)) }
 
-pub fn set_frequency(frequency: Frequency) { show(@board.with_frequency(frequency)) }
+pub fn set_frequency(frequency: Frequency) { choose(:frequency(frequency)) }
 
-pub fn treat(column: Int, treatment: Treatment) { show(@board.with_treatment(column, treatment)) }
+pub fn treat(column: Int, treatment: Treatment) { choose(:treatment(column, treatment)) }
 
 pub fn leave_out(series: Int) { treat(@setup.used()[series], :left_out) }

@@ -1,5 +1,7 @@
+import json
 import test_tabs { BrowserTab, css, open_tab }
 import ./helpers { curves, order, paste_series, small_csv }
+import ./rules/pasting
 
 with test_tabs
 
@@ -63,9 +65,9 @@ test "the board still works when nothing can be saved" {
 
 // Pastes series as another tab would while this one is frozen, or in the back/forward cache.
 fn paste_unheard(tab: BrowserTab, text: Str) {
-  other = open_tab("/", browser: "other")
-  paste_series(other, text)
-  tab.store(:local, "desk", other.stored(:local, "desk"), is_heard: false)
+  var theirs = Desk()
+  _ = theirs.replace_own(Board.pasted(pasting.read(text).sheet))
+  tab.store(:local, "desk", json.encode(theirs), is_heard: false)
 }
 
 test "a tab that missed a paste doesn't erase it by choosing a shock" {
@@ -84,6 +86,7 @@ test "Undo doesn't erase what another tab has pasted since" {
   paste_series(second, "a,b\n1,2")
   first.click("Undo")
   expect order(first) == ["a", "b"] and order(second) == ["a", "b"]
+  expect first.is_visible("Nothing was undone, since another tab has pasted newer series.")
 }
 
 type Control = bolt | map_row | lags | frequency | treatment | swap | sample | history | own_data

@@ -47,20 +47,20 @@ pub fn Board.with_card_moved(take self, from: Int, to: Int) -> Board {
   Board { ..self, ranking: @ranking.moved(from, to) }
 }
 
-pub fn Board.with_shock(self, series: Int) -> Board {
+pub fn Board.with_shock(take self, series: Int) -> Board {
   require 0 <= series < @ranking.order.size
   claim identical(result, Board { ..self, shock: series })
 
   Board { ..self, shock: series }
 }
 
-pub fn Board.with_lags(self, lags: Lags) -> Board {
+pub fn Board.with_lags(take self, lags: Lags) -> Board {
   claim result.sample == @sample and identical(result.setup.sheet, @setup.sheet)
 
   Board { ..self, setup: Setup { ..@setup, lags } }
 }
 
-pub fn Board.with_frequency(self, frequency: Frequency) -> Board {
+pub fn Board.with_frequency(take self, frequency: Frequency) -> Board {
   claim result.sample == @sample
   claim identical(result.setup.sheet, Sheet { ..@setup.sheet, frequency })
 
@@ -68,7 +68,7 @@ pub fn Board.with_frequency(self, frequency: Frequency) -> Board {
 }
 
 // Gives an invented economy another history, and keeps the choices that have been made about it.
-pub fn Board.reinvented(self, seed: Int) -> Board {
+pub fn Board.reinvented(take self, seed: Int) -> Board {
   claim result.sample == @sample
   claim if @sample is none { identical(result, self) }
 
@@ -86,7 +86,7 @@ pub fn Board.reinvented(self, seed: Int) -> Board {
 
 // The cards that stay keep their order, and a new one comes last. A treatment that isn't allowed
 // changes nothing.
-pub fn Board.with_treatment(self, column: Int, treatment: Treatment) -> Board {
+pub fn Board.with_treatment(take self, column: Int, treatment: Treatment) -> Board {
   claim result.sample == @sample and identical(result.setup.sheet, @setup.sheet)
 
   var setup = copy @setup

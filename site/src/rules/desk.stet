@@ -1,11 +1,28 @@
 // The board that's showing, and someone's own data for as long as they're looking at a sample.
 import json { Json }
 import ./board { Board }
+import ./calendar { Frequency }
+import ./model { Lags }
 import ./samples { Sample }
+import ./setup { Treatment }
+import ./sheet { Column }
 
-// Other files can't write its fields, so `show` and `move_card` are the only ways to change it.
+// Other files can't write its fields, so `choose`, `move_card` and `replace_own` are the only ways
+// to change it.
 pub type Desk { pub readonly board: Board, set_aside: Board? = none }
+  claim if @set_aside is some(own) { own.sample is none }
+
 pub Desk is Json
+
+// What a control asks for. It holds no board, since a tab's own copy may be out of date.
+pub type Choice =
+  | sample(Sample)
+  | own_data
+  | history(seed: Int)
+  | shock(series: Int)
+  | lags(Lags)
+  | frequency(Frequency)
+  | treatment(column: Int, treatment: Treatment)
 
 // The desk of a first visit.
 pub fn Desk.new() -> Desk {
@@ -17,17 +34,58 @@ pub fn Desk.own_board(self) -> Board? {
   claim if @board.sample is none { identical(result, some(@board)) }
   claim if @board.sample is not none { identical(result, @set_aside) }
 
-  if @board.sample is none { @board } else { @set_aside }
+  if @board.sample is none { copy @board } else { copy @set_aside }
 }
 
-pub fn Desk.show(edit self, board: Board) {
-  claim identical(@board, board)
+// The names and numbers of someone's own series.
+pub fn Desk.own_columns(self) -> List<Column>? { (try @own_board()).setup.sheet.columns }
 
-  // Looking at a sample never loses what was pasted.
-  claim if board.sample is not none { identical(@own_board(), (old self).own_board()) }
+// Another tab may have taken a series away since it was chosen, and then nothing changes.
+pub fn Desk.choose(edit self, choice: Choice) {
+  // No choice loses or alters the series that were pasted.
+  claim identical(@own_columns(), (old self).own_columns())
 
-  @set_aside = if board.sample is none { none } else { @own_board() }
-  @board = board
+  // Going to a sample and back keeps their order and their settings too.
+  claim if choice is :sample(_) | :own_data or (old @board).sample is not none {
+    identical(@own_board(), (old self).own_board())
+  }
+
+  match choice {
+    :sample(sample) => {
+      self = Desk { board: Board.invented(sample, sample.seed), set_aside: @own_board() }
+    }
+    :own_data => if @own_board() is some(own) { self = Desk { board: own } }
+    :history(seed) => @board = @board.reinvented(seed)
+    :shock(series) => if 0 <= series < @board.ranking.order.size {
+      @board = @board.with_shock(series)
+    }
+    :lags(lags) => @board = @board.with_lags(lags)
+    :frequency(frequency) => @board = @board.with_frequency(frequency)
+    :treatment(column, treatment) => if 0 <= column < @board.setup.treatments.size {
+      @board = @board.with_treatment(column, treatment)
+    }
+  }
+}
+
+// Shows a board of someone's own series, and returns the one that it takes the place of.
+pub fn Desk.replace_own(edit self, board: Board) -> Board? {
+  require board.sample is none
+  claim identical(@board, board) and identical(result, (old self).own_board())
+
+  replaced = @own_board()
+  self = Desk { board }
+  replaced
+}
+
+// Puts back the board that a paste replaced, unless other series have been pasted since.
+pub fn Desk.undo_paste(edit self, pasted: List<Column>, replaced: Board) -> Bool {
+  require replaced.sample is none
+  claim result == ((old self).own_columns() == pasted)
+  claim if result { identical(@board, replaced) } else { identical(self, old self) }
+
+  if @own_columns() != pasted { return false }
+  _ = @replace_own(replaced)
+  true
 }
 
 // Another tab may have taken cards away since these places were seen, and then nothing moves.
