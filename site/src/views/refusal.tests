@@ -64,6 +64,27 @@ test "a rate beside itself rounded gets an explanation and no curves, until one 
   expect order(tab) == ["GDP", "Rate"] and curves(tab).size == 2
 }
 
+test "a copy gets no curves when it's taken as a change or a growth rate" {
+  rate = numbers.noise(4, 160).map(surprise => (4.0 + 0.8 * surprise).round_to(2))
+  (twin, use_of_a, use_of_b, title) = each(
+    (
+      rate.map(value => value.round_to(1)),
+      "Its change",
+      "Its change",
+      "B (change) is a rounded copy of A (change)",
+    ),
+    (rate, "As given", "Its % growth", "B (% growth) duplicates A"),
+  )
+
+  tab = open_tab("/")
+  paste_series(tab, csv_of([rate, twin]))
+  tab.click("See the data")
+  tab.type("Use A", use_of_a)
+  tab.type("Use B", use_of_b)
+  tab.click("Responses")
+  expect tab.count(css(".curve")) == 0 and tab.texts(css(".refusal h2")) == [title]
+}
+
 test "a series that keeps growing comes with a caution, until its growth rate is used" {
   (a, b) = (numbers.noise(1, 60), numbers.noise(2, 60))
   lines = List.filled_by(60, row => "{100.0 * 1.05.powi(row) + a[row]},{b[row]}")
