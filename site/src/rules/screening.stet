@@ -73,7 +73,7 @@ pub spec fn has_rounded_copy(history: Paths) -> Bool {
   }
 }
 
-spec fn is_rounding(twin: [F64], source: [F64], places: Int) -> Bool {
+pub spec fn is_rounding(twin: [F64], source: [F64], places: Int) -> Bool {
   0 <= places <= 15
     and twin.size == source.size
     and every row, value in source { twin[row] == value.round_to(places) }

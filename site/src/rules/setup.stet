@@ -73,4 +73,19 @@ pub fn Setup.allows(self, column: Int, treatment: Treatment) -> Bool {
   if treatment == :left_out { others > 0 } else { others < max_series }
 }
 
-pub fn Setup.fit(self) -> Outcome { screening.screen(@history(), @lags) }
+pub fn Setup.fit(self) -> Outcome {
+  // No treatment gets curves from a column that's on the board twice, exactly or rounded.
+  claim every a, twin in @sheet.columns {
+    every b, source in @sheet.columns {
+      if a != b and @treatments[a] != :left_out and @treatments[b] != :left_out {
+        result is :refused(_) or not is_copy(twin.values, source.values)
+      }
+    }
+  }
+
+  screening.screen(@history(), @lags)
+}
+
+spec fn is_copy(twin: [F64], source: [F64]) -> Bool {
+  twin == source or any places in 0..=15 { screening.is_rounding(twin, source, places) }
+}
