@@ -99,8 +99,7 @@ pub fn screen(history: Paths, lags: Lags) -> Outcome {
     return :refused(:constant(series))
   }
 
-  if find_copy(history) is some((later, earlier)) { return :refused(:duplicate(later, [earlier])) }
-  if find_rounded_copy(history) is some((twin, source)) { return :refused(:rounded(twin, source)) }
+  if find_twin(history) is some(problem) { return :refused(problem) }
 
   model = Model(history, lags)
   if find_flaw(model) is some(problem) { :refused(problem) } else { :ready(model) }
@@ -110,6 +109,16 @@ pub fn screen(history: Paths, lags: Lags) -> Outcome {
 fn is_constant(values: [F64]) -> Bool {
   values.all(value => (value - values[0]).abs() <= 1e-11 * values[0].abs())
     or variation(values) < 1e-100
+}
+
+// Looks for a series that's another one, exactly or rounded.
+pub fn find_twin(history: Paths) -> Problem? {
+  claim if has_copy(history) or has_rounded_copy(history) { result is not none }
+  claim result is not some(:too_short(_, _))
+
+  if find_copy(history) is some((later, earlier)) { return :duplicate(later, [earlier]) }
+  (twin, source) = try find_rounded_copy(history)
+  :rounded(twin, source)
 }
 
 fn find_copy(history: Paths) -> (Int, Int)? {

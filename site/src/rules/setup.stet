@@ -33,6 +33,8 @@ pub fn Setup.new(sheet: Sheet) -> Setup {
 
 // The column that each series comes from.
 pub fn Setup.used(self) -> List<Int> {
+  claim every column, treatment in @treatments { result.has(column) == (treatment != :left_out) }
+
   List
     .filled_by(@treatments.size, column => column)
     .filter(column => @treatments[column] != :left_out)
@@ -83,7 +85,12 @@ pub fn Setup.fit(self) -> Outcome {
     }
   }
 
-  screening.screen(@history(), @lags)
+  outcome = screening.screen(@history(), @lags)
+  if outcome is :refused(_) { return outcome }
+
+  // A change or a growth rate would hide that one column was copied from another.
+  given = @used().map(column => @sheet.columns[column].values)
+  if screening.find_twin(given) is some(problem) { :refused(problem) } else { outcome }
 }
 
 spec fn is_copy(twin: [F64], source: [F64]) -> Bool {
