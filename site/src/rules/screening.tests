@@ -78,9 +78,26 @@ test "a coarse series that only keeps close to another is accepted" {
   expect problem_with([rate, twin]) is none
 }
 
-// README.md tells of this limit.
-test "a coarsely rounded copy in other units is judged only by the 99.9% line" {
-  expect problem_with([rate, rate.map(value => 100.0 * value.round())]) is none
+test "a rounded copy is refused in other units, in quarter points, and however it's delayed" {
+  twin = each(
+    rate.map(value => 100.0 * value.round()),
+    rate.map(value => (value * 4.0).round() / 4.0),
+    ([4.0] + rate[..159]).map(value => (value / 3.0).round_to(4)),
+    rate[156..] + rate[..156],
+  )
+
+  expect problem_with([rate, twin], lags: 2) is not none
+}
+
+test "a price index beside itself with another base year is refused" {
+  var level = 100.0
+  prices = noise(1, 160).map(surprise => {
+    level += 0.25 + 0.25 * surprise
+    level
+  })
+
+  history = [1.0, 1.37].map(base => prices.map(price => (price / base).round_to(1)))
+  expect problem_with(history, lags: 2) is not none
 }
 
 test "a total is refused, and its parts are named" {
