@@ -1,3 +1,4 @@
+import random
 import ./helpers { SeriesCount, noise, random_economy, small_economy }
 import ./reference { Reference }
 
@@ -98,6 +99,40 @@ test "a price index beside itself with another base year is refused" {
 
   history = [1.0, 1.37].map(base => prices.map(price => (price / base).round_to(1)))
   expect problem_with(history, lags: 2) is not none
+}
+
+type Delay = Int where 0 <= it <= 12
+
+// Writes a series down in other units, from another zero, and in whole steps. `coarseness` is the
+// size of a step in the series' own units, in which its surprises are about 1.7.
+fn recorded(values: [F64], coarseness: F64, seed: Int) -> List<F64> {
+  var rng = random.new(seed)
+  step = [1.0, 2.5, 4.0, 5.0][rng.below(4)] * 10.0.powi(rng.below(12) - 6)
+  (sign, zero) = (if rng.below(2) == 0 { 1.0 } else { -1.0 }, 100.0 * rng.normal())
+  values.map(value => (sign * value / coarseness + zero).round() * step)
+}
+
+test "any series that's recorded twice is refused, and both are named" (
+  seed: u16,
+  delay: Delay,
+  lags: Lags,
+  is_first: Bool,
+) {
+  (fine, coarse) = each((0.0001, 0.001), (0.01, 1.7), (0.4, 0.5))
+  (economy, blur) = (random_economy(Int(seed), 2, 172), noise(Int(seed) + 1, 172))
+  truth = List.filled_by(172, row => economy[0][row] + 0.01 * blur[row])
+  source = recorded(truth[12..], fine, Int(seed) + 2)
+  twin = recorded(truth[12 - delay..172 - delay], coarse, Int(seed) + 3)
+  other = economy[1][12..].list()
+  history = if is_first { [twin, other, source] } else { [source, other, twin] }
+  suspects = problem_with(history, lags: lags)?.suspects() else []
+  expect suspects.sorted() == [0, 2]
+}
+
+test "different series are accepted, however they're recorded" (seed: u16, count: SeriesCount) {
+  (economy, coarseness) = (random_economy(Int(seed), count, 160), each(0.1, 0.5, 1.0))
+  history = List.filled_by(count, it => recorded(economy[it], coarseness, Int(seed) + it + 1))
+  expect problem_with(history) is none
 }
 
 test "a total is refused, and its parts are named" {
