@@ -32,6 +32,12 @@ pub fn explain(problem: Problem, setup: Setup) -> Explanation {
       reason: "Only the rounding sets them apart, so whichever is ranked last would have no real shock of its own.",
       remedy: "Leave one of them out.",
     }
+    :repeated(repeat) => Explanation {
+      title: "{names[repeat.series]} repeats {names[repeat.source]}"
+        + if repeat.delay == 0 { "" } else { ", {repeat.delay.with_noun("row", "rows")} later" },
+      reason: "Once their units are matched, they never differ by more than rounding could explain. So they can't each have a shock of their own.",
+      remedy: "Leave one of them out. If they really are different, give them to more decimal places.",
+    }
     :predictable(series) => Explanation {
       title: "{names[series]} has no surprises",
       reason: "It follows exactly from the recent past, as a steady trend or a delayed copy of another series does.",

@@ -2,6 +2,7 @@
 // so data is accepted in every order or in none.
 import ./model { Lags, Model, Paths, max_lags, weight_count }
 import ./regression { Predictors, variation }
+import ./repeats { Repeat, find_repeat }
 
 // The rows that have to be left over once the weights are fitted, to measure the surprises by.
 pub const spare_rows = 10
@@ -23,6 +24,7 @@ pub type Problem =
   | constant(series: Int)
   | duplicate(series: Int, of: List<Int>)
   | rounded(series: Int, from: Int)
+  | repeated(Repeat)
   | predictable(series: Int)
   | entangled(series: Int)
   | explosive
@@ -33,6 +35,7 @@ pub fn Problem.suspects(self) -> List<Int> {
     :constant(series) | :predictable(series) | :entangled(series) => [series]
     :duplicate(series, sources) => [series] + sources
     :rounded(series, source) => [series, source]
+    :repeated(repeat) => [repeat.series, repeat.source]
     :too_few_series | :too_short(_, _) | :explosive => []
   }
 }
@@ -179,6 +182,7 @@ fn find_flaw(model: Model) -> Problem? {
   }
 
   if model.entangled.first() is some(series) { return :entangled(series) }
+  if find_repeat(model.history) is some(repeat) { return :repeated(repeat) }
   if not stays_within(model, 0, explosion_periods, explosion_size) { return :explosive }
   none
 }

@@ -75,8 +75,14 @@ test "a rounded copy is refused whichever way its halves went, in any units" {
 }
 
 test "a coarse series that only keeps close to another is accepted" {
-  twin = rate.map(value => (value + 0.06).round())
-  expect problem_with([rate, twin]) is none
+  own = noise(5, 160)
+  neighbor = List.filled_by(160, row => (rate[row] + 0.2 * own[row]).round())
+  expect problem_with([rate, neighbor]) is none
+}
+
+test "a copy that's shifted before it's rounded is a repeat, and isn't called a plain rounding" {
+  expect problem_with([rate, rate.map(value => (value + 0.06).round())])
+    == :repeated(Repeat { series: 1, source: 0, delay: 0 })
 }
 
 test "a rounded copy is refused in other units, in quarter points, and however it's delayed" {

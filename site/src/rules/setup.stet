@@ -1,6 +1,7 @@
 // All that the fit, and so the forecasts, depend on. The ranking is no part of it.
 import json { Json }
 import ./model { Lags, Paths }
+import ./repeats { find_repeat }
 import ./screening { Outcome }
 import ./sheet { Sheet }
 
@@ -90,7 +91,8 @@ pub fn Setup.fit(self) -> Outcome {
 
   // A change or a growth rate would hide that one column was copied from another.
   given = @used().map(column => @sheet.columns[column].values)
-  if screening.find_twin(given) is some(problem) { :refused(problem) } else { outcome }
+  if screening.find_twin(given) is some(problem) { return :refused(problem) }
+  if find_repeat(given) is some(repeat) { :refused(:repeated(repeat)) } else { outcome }
 }
 
 spec fn is_copy(twin: [F64], source: [F64]) -> Bool {

@@ -74,6 +74,12 @@ test "a copy gets no curves when it's taken as a change or a growth rate" {
       "B (change) is a rounded copy of A (change)",
     ),
     (rate, "As given", "Its % growth", "B (% growth) duplicates A"),
+    (
+      rate.map(value => 25.0 * (4.0 * value).round()),
+      "As given",
+      "Its change",
+      "B (change) repeats A",
+    ),
   )
 
   tab = open_tab("/")
@@ -104,6 +110,8 @@ test "each flawed series is named in place of any curves, and can be left out" {
     (List.filled(40, 7.5), "D never moves"),
     (c, "D duplicates C"),
     (List.filled_by(40, row => b[row] + c[row]), "D duplicates B and C"),
+    (c.map(value => (3.0 * value).round()), "D repeats C"),
+    (c[36..] + c[..36], "D repeats C, 4 rows later"),
     (List.filled_by(40, row => 0.5 * F64(row)), "D has no surprises"),
     (c[..39] + [9.0], "D adds nothing to the past"),
   )
