@@ -75,3 +75,23 @@ test "up to 2,000 dated rows are all kept, oldest first, and give their frequenc
   expect pasted.sheet.frequency == frequency
   expect values(pasted) == [periods.map(it => F64(it)), periods.map(it => F64(-it))]
 }
+
+// A table whose series both count its rows.
+fn dated(labels: [Text]) -> Text {
+  "date,a,b\n" + List.filled_by(labels.size, row => "{labels[row]},{row},{row}").join("\n")
+}
+
+const out_of_order = "The dates are out of order. Sort the rows by date."
+const uneven = "Some dates are missing or repeated, but the rows are taken as evenly spaced."
+
+test "rows that are out of order within their years are refused" {
+  years_backward = List.filled_by(8, row => "{2020 - row / 4} Q{row % 4 + 1}")
+  sorted_as_text = List.filled_by(24, row => "{2019 + row / 12}M{row % 12 + 1}").sorted()
+  expect complaint(dated(each(years_backward, sorted_as_text))) == out_of_order
+}
+
+test "a missing quarter is noted, though it's in the first year or another is repeated" {
+  quarters = List.filled_by(12, row => "{2019 + row / 4} Q{row % 4 + 1}")
+  labels = each(quarters[..1] + quarters[2..], quarters[..6] + quarters[5..6] + quarters[7..])
+  expect read(dated(labels)).notes == [uneven]
+}
