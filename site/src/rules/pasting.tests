@@ -95,3 +95,66 @@ test "a missing quarter is noted, though it's in the first year or another is re
   labels = each(quarters[..1] + quarters[2..], quarters[..6] + quarters[5..6] + quarters[7..])
   expect read(dated(labels)).notes == [uneven]
 }
+
+const months: List<Text> = [
+  "January", "February", "March", "April", "May", "June", "July", "August", "September", "October",
+  "November", "December",
+]
+
+// The usual ways to write the period that begins in this month, counting from the year 0.
+fn forms_of(period: Int, frequency: Frequency) -> List<Text> {
+  (year, month) = (period / 12, period % 12 + 1)
+  (digits, name, day) = (month.zero_pad(2), months[month - 1], 1 + period % 5 / 2)
+  short = if frequency == :quarter { "Q{month / 3 + 1}" } else { "M{month}" }
+  [
+    "{year} {short}",
+    "{short}-{year}",
+    "{year}{short}",
+    "{year}-{digits}",
+    "{year}{digits}",
+    "{year}{digits}01",
+    "{year}-{digits}-28",
+    "{month}/{day}/{year}",
+    "0{day}.{digits}.{year}",
+    "{28 + day}/{month}/{year}",
+    "{name} {year}",
+    "{year} {name.upper_ascii().utf8_lossy()}",
+    "{day}-{name.first_bytes(3)}-{year}",
+  ]
+}
+
+test "dated rows are read oldest first, or else refused or noted, in any form" (
+  start: u8,
+  from: u8,
+  to: u8,
+  is_backward: Bool,
+) {
+  (frequency, form) = (each(Frequency.month, Frequency.quarter), each(0..13))
+  periods = List.filled_by(40, row => 1990 * 12 + (Int(start) + row) * 12 / frequency.per_year)
+  in_order = periods.map(period => forms_of(period, frequency)[form])
+  given = if is_backward { in_order.reversed() } else { in_order }
+  pasted = read(dated(given))
+  expect pasted.sheet.labels == in_order and pasted.sheet.frequency == frequency
+  expect pasted.notes.size == if is_backward { 1 } else { 0 }
+
+  var exchanged = copy given
+  exchanged.swap(Int(from) % 40, Int(to) % 40)
+  expect exchanged == given or complaint(dated(exchanged)) == out_of_order
+
+  var shorter = copy given
+  _ = shorter.remove(1 + Int(from) % 38)
+  expect read(dated(shorter)).notes.any(note => note.contains("missing"))
+}
+
+test "dates in a form that isn't known are still put in order by their years" {
+  parts: List<Text> = each(
+    ["", ".25", ".5", ".75"],
+    [" I", " II", " III", " IV"],
+    [" 1 Januar", " 1 April", " 1 Juli", " 1 Oktober"],
+    ["-21 Apr", "-21 Jul", "-21 Oct", "-21 Jan"],
+  )
+
+  labels = List.filled_by(12, row => "{2019 + row / 4}{parts[row % 4]}")
+  pasted = read(dated(labels.reversed()))
+  expect pasted.sheet.labels == labels and pasted.notes.size == 1
+}
