@@ -1,6 +1,8 @@
 // What the labels of some rows say about time. Dates come in too many forms to read in full, but
-// nearly all of them have a four-digit year, and that's enough.
+// nearly all of them have a four-digit year, and the usual ones have a month or a quarter beside
+// it.
 import ./calendar { Frequency }
+import ./numerals { is_number }
 
 pub type Flow = oldest_first | newest_first | jumbled
 
@@ -8,7 +10,14 @@ pub data Timeline {
   flow: Flow,
   // It's none if the years don't all have 1, 4 or 12 rows, as when a row is missing.
   frequency: Frequency?,
+  // Whether there's a frequency, but a month or a quarter is missing or repeated all the same.
+  is_uneven: Bool = false,
 }
+
+const month_names: List<Text> = [
+  "january", "february", "march", "april", "may", "june", "july", "august", "september", "october",
+  "november", "december",
+]
 
 // Finds the year in a label such as "2019 Q4", "Q4 2019", "01/10/2019" or "201910".
 fn year_of(label: Str) -> Int? {
@@ -31,21 +40,80 @@ fn year_of(label: Str) -> Int? {
   none
 }
 
+// Splits "2019M10" into "2019", "m" and "10".
+fn words_of(label: Str) -> List<Text> {
+  var spaced = "", was_digit = false
+  for letter in label.lower_ascii().chars {
+    if letter.is_digit() != was_digit { spaced += " " }
+    was_digit = letter.is_digit()
+    spaced.push_char(if letter is '-' | '/' | '.' | ',' | ':' | '_' { ' ' } else { letter })
+  }
+
+  spaced.split(' ').list().filter(word => word != "").map(word => Text(word))
+}
+
+fn month_named(word: Str) -> Int? {
+  if word.size < 3 { return none }
+  1 + try month_names.find_where(name => name.starts_with(word))
+}
+
+// A label's month or quarter, if it's in a known form. `is_day_first` says how to read
+// "01/10/2019".
+fn part_of(label: Str, is_day_first: Bool) -> Int? {
+  // In "2019.5", that may be a half or May.
+  if is_number(label) and label.to_int() is none { return none }
+
+  words = words_of(label).filter(word => word != "q" and word != "m")
+  at = try words.find_where(word => year_of(word) is not none)
+  if words[at].size > 4 { return words[at].bytes[4..6].utf8()?.to_int() }
+  match if at == 0 { words[1..min(words.size, 2)] } else { words[..at] } {
+    [word] => month_named(word) else word.to_int()
+    [first, second] => {
+      if (month_named(second) else month_named(first)) is some(month) { return month }
+      (one, other) = (try first.to_int(), try second.to_int())
+      if is_day_first { other } else { one }
+    }
+    else => none
+  }
+}
+
+// Every label's month or quarter. If they can be read two ways, the months vary more than the days.
+fn parts_of(labels: [Text]) -> List<Int>? {
+  [false, true]
+    .map(is_day_first => labels.filter_map(label => part_of(label, is_day_first)))
+    .filter(parts => parts.size == labels.size and parts.all(part => 1 <= part <= 12))
+    .max_by(parts => (parts.max() else 0) - (parts.min() else 0))
+}
+
 // Returns none unless every label has a year, and they aren't all the same.
 pub fn timeline(labels: [Text]) -> Timeline? {
   years = labels.filter_map(year_of)
   if years.size < labels.size or years.min() == years.max() { return none }
 
-  ascending = years.sorted()
-  flow: Flow = if years == ascending {
+  // Without months or quarters, the rows of one year may be in any order.
+  parts = parts_of(labels) else List.filled(labels.size, 0)
+  dates = List.filled_by(labels.size, row => (years[row], parts[row]))
+  ascending = dates.sorted()
+  flow: Flow = if dates == ascending {
     :oldest_first
-  } else if years == ascending.reversed() {
+  } else if dates == ascending.reversed() {
     :newest_first
   } else {
     :jumbled
   }
 
-  Timeline { flow, frequency: Frequency.all.first_where(it => has_frequency(ascending, it)) }
+  frequency = Frequency.all.first_where(it => has_frequency(years.sorted(), it))
+  is_uneven = frequency is some(found) and found != :year and not recurs(ascending, found.per_year)
+  Timeline { flow, frequency, is_uneven }
+}
+
+// Whether each month or quarter comes round again after `rows` rows.
+fn recurs(dates: [(Int, Int)], rows: Size) -> Bool {
+  for row in rows..dates.size {
+    if dates[row].1 != dates[row - rows].1 { return false }
+  }
+
+  true
 }
 
 // The first and last years may be incomplete, but some year has to be whole.

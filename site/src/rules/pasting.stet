@@ -65,6 +65,10 @@ fn put_in_order(edit rows: List<Row>, edit notes: List<Text>) -> Frequency {
     :jumbled => fail Unreadable { message: "The dates are out of order. Sort the rows by date." }
   }
 
+  if timeline.is_uneven {
+    notes.push("Some dates are missing or repeated, but the rows are taken as evenly spaced.")
+  }
+
   timeline.frequency else {
     notes.push(
       "The years don't all have 1, 4 or 12 rows, so some may be missing. They're taken as quarters."
