@@ -158,3 +158,20 @@ test "dates in a form that isn't known are still put in order by their years" {
   pasted = read(dated(labels.reversed()))
   expect pasted.sheet.labels == labels and pasted.notes.size == 1
 }
+
+test "a row of averages or of codes isn't taken for a period" {
+  expect complaint("year,a,b\n2021,1,2\n2020,3,4\n2019,5,6\nAverage,3,4")
+    == "Line 5 has “Average” where the other rows have a date. Remove it, or give it a date."
+  expect complaint("sasdate,a,b\nTransform:,5,2\n12/1/1959,1,2\n1/1/1960,1,2").starts_with("Line 2")
+}
+
+test "nor is a row of names that are numbers, such as maturities" {
+  pasted = read("date,2,10\n2020 Q1,1.5,2.5\n2019 Q4,1.6,2.6")
+  expect values(pasted) == [[1.6, 1.5], [2.6, 2.5]]
+  expect pasted.sheet.columns.map(column => column.name) == ["2", "10"]
+}
+
+test "an empty row isn't closed up, unless the dates show that nothing is missing" {
+  expect complaint("a\tb\n1\t2\n\t\n3\t4") == "Line 3 has no values. A series can't have gaps."
+  expect values(read("year,a,b\n2001,1,2\n,,\n2002,3,4")) == [[1.0, 3.0], [2.0, 4.0]]
+}
