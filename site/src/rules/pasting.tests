@@ -175,3 +175,32 @@ test "an empty row isn't closed up, unless the dates show that nothing is missin
   expect complaint("a\tb\n1\t2\n\t\n3\t4") == "Line 3 has no values. A series can't have gaps."
   expect values(read("year,a,b\n2001,1,2\n,,\n2002,3,4")) == [[1.0, 3.0], [2.0, 4.0]]
 }
+
+test "wherever an odd row is put, the periods are read as they were, or its line is named" (
+  place: u8,
+  is_backward: Bool,
+) {
+  (frequency, form) = (each(Frequency.month, Frequency.quarter), each(0, 4, 7, 10))
+  odd = each("Total,5,5", "date,2,10", ",5,5", "Source: BEA", "date,a,b", ",,", "")
+  labels =
+    List.filled_by(30, row => forms_of(1990 * 12 + row * 12 / frequency.per_year, frequency)[form])
+  text = dated(if is_backward { labels.reversed() } else { labels })
+  var lines = text.lines().map(line => Text(line))
+  at = 1 + Int(place) % 31
+  lines.insert(at, odd)
+  changed = lines.join("\n")
+  expect complaint(changed).starts_with("Line {at + 1} ") or read(changed).sheet == read(text).sheet
+}
+
+test "with no dates, a row that lacks any values is refused, unless it's at an end" (place: u8) {
+  (separator, cells) = (each(",", "\t", ";"), each(["", ""], ["", "5"], ["NA", "NA"], [" ", " "]))
+  var lines = List.filled_by(9, row => "{row * row}{separator}7")
+  at = Int(place) % 10
+  lines.insert(at, cells.join(separator))
+  text = "a{separator}b\n{lines.join("\n")}"
+  if at == 0 or at == 9 {
+    expect read(text).sheet.labels.size == 9
+  } else {
+    expect complaint(text).starts_with("Line {at + 2} has no value")
+  }
+}
