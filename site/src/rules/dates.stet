@@ -40,6 +40,13 @@ fn year_of(label: Str) -> Int? {
   none
 }
 
+// Finds a label such as "Total" among labels that are mostly dates. Row numbers may look like
+// years, so a number doesn't count.
+pub fn find_stray(labels: [Text]) -> Int? {
+  if labels.count(label => year_of(label) is not none) * 2 <= labels.size { return none }
+  labels.find_where(label => year_of(label) is none and not is_number(label))
+}
+
 // Splits "2019M10" into "2019", "m" and "10".
 fn words_of(label: Str) -> List<Text> {
   var spaced = "", was_digit = false

@@ -12,8 +12,13 @@ pub data Unreadable { message: Text }
 // `line` counts from 1, and `label` is empty if the rows have none.
 pub data Row { line: Int, label: Text = "", cells: List<Text> }
 
-// Each row has a cell for each name.
-pub data Grid { names: List<Text>, rows: List<Row>, usual_mark: DecimalMark }
+// Each row has a cell for each name. `empty_lines` are those that had separators and nothing else.
+pub data Grid {
+  names: List<Text>,
+  rows: List<Row>,
+  empty_lines: List<Int>,
+  usual_mark: DecimalMark,
+}
 
 const time_words: List<Text> = [
   "", "date", "observation_date", "time", "time_period", "period", "year", "quarter", "month",
@@ -25,7 +30,8 @@ pub fn read(text: Str) -> Grid {
   }
 
   separator = csv.guess_separator(text)
-  var rows = split_cells(text, separator)
+  var empty_lines = List<Int>()
+  var rows = split_cells(text, separator, edit empty_lines)
   if rows.is_empty() { fail Unreadable { message: "There's nothing here to read." } }
 
   var names: List<Text> = if is_header(rows[0].cells) {
@@ -53,20 +59,24 @@ pub fn read(text: Str) -> Grid {
 
   // Semicolons are mostly used where the comma is taken, as the decimal mark.
   usual_mark: DecimalMark = if separator == ';' and has_commas(rows) { :comma } else { :point }
-  Grid { names: distinct(names), rows, usual_mark }
+  Grid { names: distinct(names), rows, empty_lines, usual_mark }
 }
 
 pub fn has_commas(rows: [Row]) -> Bool { rows.any(row => row.cells.any(cell => cell.has(','))) }
 
 // Leaves out blank lines. If no line has a separator, the cells are taken to be between spaces.
-fn split_cells(text: Str, separator: csv.Separator) -> List<Row> {
+fn split_cells(text: Str, separator: csv.Separator, edit empty_lines: List<Int>) -> List<Row> {
   var rows = List<Row>()
   repaired = csv.repair(text, separator, csv.Leniency { quotes: :allow_bare })
   var reader = csv.reader(repaired, separator)
   {
     while reader.next() {
       cells = reader.row.map(cell => Text(cell.trim()))
-      if cells.any(cell => not cell.is_empty()) { rows.push(Row { line: reader.line, cells }) }
+      if cells.any(cell => not cell.is_empty()) {
+        rows.push(Row { line: reader.line, cells })
+      } else if cells.size > 1 {
+        empty_lines.push(reader.line)
+      }
     }
   } catch error {
     fail Unreadable { message: "Line {error.line} can't be read. Check its quotation marks." }
@@ -81,8 +91,10 @@ fn split_cells(text: Str, separator: csv.Separator) -> List<Row> {
   rows
 }
 
-// A row of data may begin with a label, so the first cell only counts if it's the only one.
+// A row of data may begin with a label, so the first cell only counts if it's the only one, or if
+// it's a word such as "date".
 fn is_header(cells: [Text]) -> Bool {
+  if cells[0] != "" and time_words.has(cells[0].lower_ascii()) { return true }
   cells[min(1, cells.size - 1)..].any(cell => not is_number(cell) and not is_gap(cell))
 }
 

@@ -12,6 +12,7 @@ pub fn read(text: Str) -> Pasted {
   given = grid.read(text)
   var notes = List<Text>()
   var rows = complete_rows(given, edit notes)
+  check_periods(rows, given.empty_lines)
   frequency = put_in_order(edit rows, edit notes)
 
   mark = numerals.likeliest_mark(rows.flat_map(row => row.cells), given.usual_mark)
@@ -48,6 +49,22 @@ fn complete_rows(given: Grid, edit notes: List<Text>) -> List<Row> {
 }
 
 fn is_complete(row: Row) -> Bool { not row.cells.any(cell => is_gap(cell)) }
+
+// Every row has to be a period. Without labels, nothing shows whether an empty row was one too.
+fn check_periods(rows: [Row], empty_lines: [Int]) {
+  if dates.find_stray(rows.map(row => row.label)) is some(stray) {
+    Row { line, label, .. } = rows[stray]
+    fail Unreadable {
+      message: "Line {line} has “{label.first_bytes(30)}” where the other rows have a date. Remove it, or give it a date.",
+    }
+  }
+
+  if rows.any(row => row.label != "") { return }
+  (first, last) = (rows[0].line, rows[rows.size - 1].line)
+  if empty_lines.first_where(line => first < line < last) is some(line) {
+    fail Unreadable { message: "Line {line} has no values. A series can't have gaps." }
+  }
+}
 
 // Makes the rows run from the oldest to the newest, and returns how long each one is.
 fn put_in_order(edit rows: List<Row>, edit notes: List<Text>) -> Frequency {

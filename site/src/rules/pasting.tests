@@ -204,3 +204,11 @@ test "with no dates, a row that lacks any values is refused, unless it's at an e
     expect complaint(text).starts_with("Line {at + 2} has no value")
   }
 }
+
+test "row numbers that look like years aren't strays, nor are quarters under their year" {
+  numbered = List.filled_by(40, row => "{1190 + row}")
+  grouped =
+    List.filled_by(40, row => if row % 4 == 0 { "{1990 + row / 4} Q1" } else { "Q{row % 4 + 1}" })
+  labels = each(numbered, grouped)
+  expect read(dated(labels)).sheet.labels == labels
+}
