@@ -212,3 +212,8 @@ test "row numbers that look like years aren't strays, nor are quarters under the
   labels = each(numbered, grouped)
   expect read(dated(labels)).sheet.labels == labels
 }
+
+test "a plus sign or an exponent doesn't make a decimal mark into a thousands separator" {
+  expect values(read("a\tb\n+0,125\t+1,250")) == [[0.125], [1.25]]
+  expect complaint("a;b\n1.5e3;0,5\n1,5;0,5").starts_with("Line 2 has “1.5e3”")
+}
