@@ -55,6 +55,19 @@ test "what isn't plainly a number isn't read" {
   expect read(cell, :point) is none
 }
 
+test "a mark groups thousands just where it could have been written for that" (last: u8) {
+  (sign, whole) = (each("", "+", "-", "−"), each(0, 7, 70, 700, 7000))
+  digit = last % 10
+  rest = each("{digit}", "5{digit}", "25{digit}", "125{digit}", "5e{digit}")
+  (mark, grouping) = each((DecimalMark.point, ","), (DecimalMark.comma, "."))
+  found = read("{sign}{whole}{grouping}{rest}", mark)
+  if 1 <= whole <= 999 and rest == "25{digit}" {
+    expect found?.abs() == F64(1000 * whole + 250 + Int(digit))
+  } else {
+    expect found is none
+  }
+}
+
 test "the decimal mark goes by the cells that can only be read one way" {
   expect likeliest_mark(["1,250", "0,5"], :point) == :comma
   expect likeliest_mark(["1.250", "0.5"], :comma) == :point
