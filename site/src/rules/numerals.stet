@@ -31,9 +31,10 @@ pub fn is_number(cell: Str) -> Bool {
 fn without_grouping(whole: Str, grouping: Str) -> Text? {
   groups = whole.split_text(grouping).list()
   if groups.size == 1 { return whole }
-  leading = groups[0].strip_prefix("-") else groups[0]
+  leading = groups[0].strip_prefix("-") else groups[0].strip_prefix("+") else groups[0]
   if not (1 <= leading.size <= 3) or leading.starts_with("0") { return none }
-  if groups[1..].all(group => group.size == 3) { groups.join("") } else { none }
+  are_thousands = groups[1..].all(group => group.size == 3 and group.parse_digits(10) is not none)
+  if are_thousands { groups.join("") } else { none }
 }
 
 // The mark under which more of these cells are numbers. A tie, as for "1,250", goes to `usual`.
