@@ -1,3 +1,5 @@
+import tasks
+
 // Writes the names, and then each row as its label and its cells.
 fn outline(text: Str) -> Text {
   grid = read(text) catch problem { return problem.message }
@@ -43,4 +45,11 @@ test "any text gives full rows or an explanation" (picks: List<u8>) {
   pieces = [",", "\t", ";", "\n", "\n", " ", "1", "2.5", "date", "x", "\""]
   grid = read(picks.map(pick => pieces[Int(pick) % pieces.size]).join("")) catch _ { return }
   expect grid.rows.all(row => row.cells.size == grid.names.size)
+}
+
+test "a wide first line above many short ones is explained, in little memory" {
+  (cell, start) = each((",c", "This has 20002 series"), (",", "This has 20,000 rows"))
+  text = "a,b" + cell.repeat(20_000) + "\n" + "1,2\n".repeat(20_000)
+  limits = tasks.Limits { memory: 64 << 20 }
+  expect tasks.isolated(limits: limits, () => outline(text)).starts_with(start)
 }
