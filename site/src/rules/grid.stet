@@ -100,6 +100,9 @@ fn is_header(cells: [Text]) -> Bool {
 
 // Gives every row a cell for each name, and drops any empty columns at the end.
 fn square_up(edit names: List<Text>, edit rows: List<Row>) {
+  // This takes a cell for every name in every row, however little text there was.
+  proved require names.size <= max_columns + 1 and rows.size <= max_rows
+
   for edit row in rows {
     if row.cells[min(names.size, row.cells.size)..].any(cell => not cell.is_empty()) {
       fail Unreadable {
