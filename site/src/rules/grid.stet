@@ -49,13 +49,14 @@ pub fn read(text: Str) -> Grid {
     names.insert(0, "")
   }
 
-  square_up(edit names, edit rows)
+  names.truncate(width_of(names, rows))
   if has_labels(names, rows) {
     _ = names.remove(0)
     for edit row in rows { row.label = row.cells.remove(0) }
   }
 
   check_size(names.size, rows.size)
+  square_up(edit rows, names.size)
 
   // Semicolons are mostly used where the comma is taken, as the decimal mark.
   usual_mark: DecimalMark = if separator == ';' and has_commas(rows) { :comma } else { :point }
@@ -98,24 +99,31 @@ fn is_header(cells: [Text]) -> Bool {
   cells[min(1, cells.size - 1)..].any(cell => not is_number(cell) and not is_gap(cell))
 }
 
-// Gives every row a cell for each name, and drops any empty columns at the end.
-fn square_up(edit names: List<Text>, edit rows: List<Row>) {
-  // This takes a cell for every name in every row, however little text there was.
-  proved require names.size <= max_columns + 1 and rows.size <= max_rows
-
-  for edit row in rows {
-    if row.cells[min(names.size, row.cells.size)..].any(cell => not cell.is_empty()) {
+// The number of columns, leaving out any empty ones at the end.
+fn width_of(names: [Text], rows: [Row]) -> Size {
+  var width = filled_width(names)
+  for row in rows {
+    filled = filled_width(row.cells)
+    if filled > names.size {
       fail Unreadable {
         message: "Line {row.line} has {row.cells.size} cells, but the first line has only {names.size}.",
       }
     }
 
-    row.cells = List.filled_by(names.size, column => row.cells.get(column) else "")
+    width = max(width, filled)
   }
 
-  while names.last() == "" and rows.all(row => row.cells[names.size - 1].is_empty()) {
-    _ = names.pop()
-    for edit row in rows { _ = row.cells.pop() }
+  width
+}
+
+fn filled_width(cells: [Text]) -> Size { 1 + (cells.find_last_where(cell => cell != "") else -1) }
+
+fn square_up(edit rows: List<Row>, width: Size) {
+  // This takes a cell for every column of every row, however little text there was.
+  proved require width <= max_columns and rows.size <= max_rows
+
+  for edit row in rows {
+    row.cells = List.filled_by(width, column => row.cells.get(column) else "")
   }
 }
 
