@@ -77,6 +77,14 @@ pub fn Setup.allows(self, column: Int, treatment: Treatment) -> Bool {
 }
 
 pub fn Setup.fit(self) -> Outcome {
+  // The page gets its model from here, so whatever screening refuses has to stay refused.
+  spec screened = screening.screen(@history(), @lags)
+  claim identical(result, screened) or (screened is :ready(_) and result is :refused(_))
+  claim (result is :refused(:too_short(_, _))) == (screened is :refused(:too_short(_, _)))
+
+  // A model is never fitted to a sheet that's too short for the columns on the board.
+  claim if result is :ready(_) { @sheet.labels.size >= @lags + @used().size * @lags + 1 + 10 }
+
   // No treatment gets curves from a column that's on the board twice, exactly or rounded.
   claim every a, twin in @sheet.columns {
     every b, source in @sheet.columns {
