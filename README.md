@@ -20,6 +20,20 @@ It's written in Stet, whose pages are experimental. It has been tried only in Ch
 In site/src, rules/ has the arithmetic and its claims, display/ turns results into words and
 shapes, state.stet has what the page knows, and views/ draws it.
 
+## Questions for the owner
+
+1. **Does a series that's worked out from others count as a duplicate?** A log of another series, a
+   coarsely rounded total, or a copy with one mistyped row is judged only by the 99.9% line, and can
+   get curves. Lowering that line would catch more of them, and refuse some real pairs too.
+2. **Is it right to refuse two real series that rounding can't tell apart?** A target rate in quarter
+   points is refused beside a market rate that always stays within an eighth of it. The alternative
+   is curves with a caution.
+3. **Should a missing or repeated date be refused?** It's noted before the paste is accepted, and the
+   rows are then fitted as if they were evenly spaced. Monthly data with a month missing from a
+   middle year is also taken as quarters, until that's changed under "Data and fit".
+4. **Should more be kept?** One set of pasted series is kept, and Undo for the one before lasts ten
+   seconds. A sample's order and settings start over when other data is chosen.
+
 ## The rules, and what's proved
 
 Each of these is proved for any call that returns. No proof says what a view draws.
@@ -36,15 +50,18 @@ Each of these is proved for any call that returns. No proof says what a view dra
   desk, is only tested. So is that each control moves the right card.
 - **Too little data is refused.** Two or more series are called too short exactly when they have
   fewer rows than the formula below asks for.
-- **Two series are refused if they enter the fit exactly equal, or if one is the other rounded** to
-  0 to 15 decimal places, as Stet's `round_to` does it. That halves may go either way is only tested.
-  So are the 99.9% line, which catches totals and rescaled copies, and catching an exact copy that's
-  delayed within the lags. Some coarsely rounded copies aren't caught: see "A duplicate", below.
+- **Two series are refused if they're exactly equal, or if one is the other rounded** to 0 to 15
+  decimal places, as Stet's `round_to` does it. That holds both for the columns as they were given,
+  whatever is then made of them, and for the series that enter the fit. That halves may go either
+  way is only tested. So are the 99.9% line and finding repeats: see "A duplicate", below.
 - **Every conclusion is tried under every swap of neighbors.** It's marked "reverses" exactly when a
   swap turns a rise to a fall or a fall to a rise, and "holds" exactly when no swap changes its
   direction. Averaging a curve into a conclusion, and the 2% line for flat, are only tested.
-- **Looking at a sample doesn't lose the series that you pasted,** and no setting alters their
-  numbers. Saving them is only tested.
+- **No choice of a sample, a shock or a setting loses or alters the numbers that you pasted.** Going
+  to a sample and back keeps their order and settings too. Undo changes nothing if other series have
+  been pasted since. The compiler checks that only a paste and its Undo call `replace_own`. That
+  each control edits the newest saved desk, even in a tab that's out of date, is only tested. So is
+  saving.
 
 A saved board is checked as it's read, and one that doesn't add up gives way to the first sample.
 
@@ -65,6 +82,10 @@ explanation and no curves.
   download are read back and compared with the reference.
 - **The lines** for enough data, a duplicate, flat, a thin fit and an explosion are each tried from
   just either side.
+- **Repeats** are tried on generated series that are recorded twice, in any units, steps and delay.
+  Different series that are recorded in the same ways have to be accepted.
+- **Pasted tables** are generated with dates in thirteen forms, with rows exchanged, missing or
+  added, and with damaged cells.
 
 ## What the brief left open
 
@@ -74,15 +95,22 @@ explanation and no curves.
   flat makes it "fragile", and isn't counted as a reversal.
 - **Enough data** is `lags + (series × lags + 1) + 10` rows. With fewer than three rows for each
   fitted weight, or a fit whose shocks don't die away, the curves come with a caution.
-- **A duplicate** is a series whose surprises are over 99.9% explained by the others', or one that
-  enters the fit as another rounded to 0 to 15 decimal places, in every row. Any other rounded copy
-  is judged by the 99.9% line alone, and can get curves if its rounding is coarse: one that's also
-  rescaled or delayed, that's taken as a change, or that's rounded to tens or to quarter points.
+- **A duplicate** is a series whose surprises are over 99.9% explained by the others', or that's
+  another rounded to 0 to 15 decimal places, or that repeats another.
+- **A repeat** is another series in any units, rounded to any fixed step, and up to 12 rows late: one
+  straight line passes within both of their roundings in every row. To keep chance out, each has to
+  span two steps or more, and one has to make ten moves that rounding can't hide. So a short or
+  sluggish pair that's very coarsely rounded can still get curves.
 - **Other refusals** are for a series that's constant or follows exactly from the past, and for a
   fit that explodes.
 - **Pasted text** may have 24 series and 2,000 rows, and 8 series can be on the board at once.
-  Incomplete rows at either end are dropped, and a gap in the middle is refused. Dates are read only
-  for their four-digit years, which give the rows' direction and frequency.
+  Incomplete rows at either end are dropped, and a gap in the middle is refused. So is a row such as
+  "Total" among dated ones. Blank lines are skipped. Any column after the first is a series, even one
+  that's headed "quarter".
+- **Dates** give the rows' direction and frequency, and rows that are out of order are refused. They
+  need four-digit years. Months and quarters are read from forms such as 2019 Q4, 2019M10,
+  2019-10-01, 1/10/2019 and Oct 2019, as parts of a calendar year. With any other form, only the
+  years are checked.
 - **The band isn't a confidence interval.** The page doesn't measure sampling error.
 
 ## Stet's parts
