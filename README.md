@@ -26,8 +26,8 @@ shapes, state.stet has what the page knows, and views/ draws it.
    coarsely rounded total, or a copy with one mistyped row is judged only by the 99.9% line, and can
    get curves. Lowering that line would catch more of them, and refuse some real pairs too.
 2. **Is it right to refuse two real series that rounding can't tell apart?** A target rate in quarter
-   points is refused beside a market rate that always stays within an eighth of it. The alternative
-   is curves with a caution.
+   points can be refused beside a market rate that always stays within an eighth of it. The
+   alternative is curves with a caution.
 3. **Should a missing or repeated date be refused?** It's noted before the paste is accepted, and the
    rows are then fitted as if they were evenly spaced. Monthly data with a month missing from a
    middle year is also taken as quarters, until that's changed under "Data and fit".
