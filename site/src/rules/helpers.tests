@@ -79,3 +79,12 @@ pub fn are_all_close(a: Paths, b: Paths) -> Bool {
   a.map(path => path.size) == b.map(path => path.size)
     and are_close(actual, expected, tolerance: 1e-9 * size)
 }
+
+// 120 whole numbers under 1,000, which any other program can make too.
+pub fn draws(seed: Int) -> List<F64> {
+  var x = seed
+  List.filled_by(120, _ => {
+    x = 16807 * x % 2147483647
+    F64(x % 1000)
+  })
+}

@@ -1,0 +1,64 @@
+// Pastes 120 dated rows, whole or with a fault in their dates, and reads what the dialog says.
+import test_tabs { css, open_tab }
+import time
+import ./rules/helpers { draws }
+
+with test_tabs
+
+const months = List.filled_by(120, row => "{1990 + row / 12}-{(row % 12 + 1).zero_pad(2)}")
+const quarters = List.filled_by(120, row => "{1990 + row / 4} Q{row % 4 + 1}")
+const years = List.filled_by(120, row => "{1900 + row}")
+
+const apart = "The rows have to be one month, one quarter or one year apart throughout."
+
+fn table_of(heading: Str, dates: [Text]) -> Text {
+  (a, b) = (draws(1), draws(7777))
+  lines = List.filled_by(dates.size, row => "{dates[row]},{a[row % 120]},{b[row % 120]}")
+  "{heading},A,B\n{lines.join("\n")}"
+}
+
+// The dialog's summary and notes, or else its refusal. Only a table with a summary can be used.
+fn report_on(heading: Str, dates: [Text]) -> List<Text> {
+  tab = open_tab("/")
+  tab.click("Paste your own")
+  tab.paste("Series to read", table_of(heading, dates))
+  expect tab.is_disabled("Use these series") == (tab.count(css(".summary")) == 0)
+  tab.texts(css(".report p"))
+}
+
+test "complete months and quarters are accepted at their frequency" {
+  ends = ["03-31", "06-30", "09-30", "12-31"]
+  (dates, span) = each(
+    (months, "120 months, from 1990-01 to 1999-12"),
+    (quarters[2..117].list(), "115 quarters, from 1990 Q3 to 2019 Q1"),
+    (quarters.map(date => date.replace(" Q", ":")), "120 quarters, from 1990:1 to 2019:4"),
+    (
+      List.filled_by(120, row => "{1990 + row / 4}-{ends[row % 4]}"),
+      "120 quarters, from 1990-03-31 to 2019-12-31",
+    ),
+  )
+
+  expect report_on("date", dates) == ["2 series over {span}: A and B."]
+}
+
+test "a hole or a repeat in the dates is refused, with its line" {
+  (heading, dates, fault) = each(
+    ("date", months[..30] + months[31..], "Line 32 has “1992-08” after “1992-06”."),
+    ("date", (months[..30] + months[31..]).reversed(), "Line 91 has “1992-06” after “1992-08”."),
+    ("date", months[..1] + months[2..], "Line 3 has “1990-03” after “1990-01”."),
+    ("date", quarters[..60] + quarters[64..], "Line 62 has “2006 Q1” after “2004 Q4”."),
+    ("date", quarters[..29] + quarters[28..], "Line 31 has “1997 Q1” again."),
+    ("year", years[..45] + years[46..], "Line 47 has “1946” after “1944”."),
+  )
+
+  expect report_on(heading, dates) == ["{fault} {apart}"]
+}
+
+test "weekly and daily rows are refused" {
+  (days, second) = each((7, "1990-01-08"), (1, "1990-01-02"))
+  first = time.Date.parse("1990-01-01") else panic("that's a date")
+  dates = List.filled_by(120, row => "{first.plus_days(days * row) else panic("it's near")}")
+  expect report_on("date", dates) == [
+    "Line 3 has “{second}” after “1990-01-01”. The page takes monthly, quarterly or yearly rows, and not daily or weekly ones.",
+  ]
+}
