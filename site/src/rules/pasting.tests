@@ -1,3 +1,5 @@
+import time
+
 fn values(pasted: Pasted) -> List<List<F64>> { pasted.sheet.columns.map(column => column.values) }
 
 fn complaint(text: Str) -> Text {
@@ -55,8 +57,9 @@ test "a bad cell and jumbled dates are refused" {
     .starts_with("The dates are out of order")
 }
 
-test "a missing year is noted" {
-  expect read("year,a,b\n2001,1,2\n2003,1,2").notes[0].contains("some may be missing")
+test "a missing year is refused, once incomplete rows are dropped from the ends" {
+  expect complaint("year,a,b\n2001,1,2\n2003,1,2").starts_with("Line 3 has “2003” after “2001”.")
+  expect read("year,a,b\n1990,,2\n2001,1,2\n2002,1,2\n2002,1,").sheet.labels == ["2001", "2002"]
 }
 
 test "each usual way to write a missing value is a gap" {
@@ -82,18 +85,26 @@ fn dated(labels: [Text]) -> Text {
 }
 
 const out_of_order = "The dates are out of order. Sort the rows by date."
-const uneven = "Some dates are missing or repeated, but the rows are taken as evenly spaced."
 
 test "rows that are out of order within their years are refused" {
   years_backward = List.filled_by(8, row => "{2020 - row / 4} Q{row % 4 + 1}")
   sorted_as_text = List.filled_by(24, row => "{2019 + row / 12}M{row % 12 + 1}").sorted()
-  expect complaint(dated(each(years_backward, sorted_as_text))) == out_of_order
+  (labels, first_break) = each(
+    (years_backward, "line 6, which has “2019 Q1” after “2020 Q4”"),
+    (sorted_as_text, "line 3, which has “2019M10” after “2019M1”"),
+  )
+
+  expect complaint(dated(labels)) == "{out_of_order} The first break is on {first_break}."
 }
 
-test "a missing quarter is noted, though it's in the first year or another is repeated" {
+test "a missing quarter is refused, though it's in the first year or another is repeated" {
   quarters = List.filled_by(12, row => "{2019 + row / 4} Q{row % 4 + 1}")
-  labels = each(quarters[..1] + quarters[2..], quarters[..6] + quarters[5..6] + quarters[7..])
-  expect read(dated(labels)).notes == [uneven]
+  (labels, fault) = each(
+    (quarters[..1] + quarters[2..], "Line 3 has “2019 Q3” after “2019 Q1”."),
+    (quarters[..6] + quarters[5..6] + quarters[7..], "Line 8 has “2020 Q2” again."),
+  )
+
+  expect complaint(dated(labels)).starts_with(fault)
 }
 
 const months: List<Text> = [
@@ -101,11 +112,11 @@ const months: List<Text> = [
   "November", "December",
 ]
 
-// The usual ways to write the period that begins in this month, counting from the year 0.
+// The usual ways to write the period that has this month, counting from the year 0.
 fn forms_of(period: Int, frequency: Frequency) -> List<Text> {
   (year, month) = (period / 12, period % 12 + 1)
   (digits, name, day) = (month.zero_pad(2), months[month - 1], 1 + period % 5 / 2)
-  short = if frequency == :quarter { "Q{month / 3 + 1}" } else { "M{month}" }
+  short = if frequency == :quarter { "Q{(month + 2) / 3}" } else { "M{month}" }
   [
     "{year} {short}",
     "{short}-{year}",
@@ -123,27 +134,122 @@ fn forms_of(period: Int, frequency: Frequency) -> List<Text> {
   ]
 }
 
-test "dated rows are read oldest first, or else refused or noted, in any form" (
+// `count` periods in a row, from any month. The fourteenth form is a bare year, or else "1990:1".
+fn run_of(count: Size, start: u8, frequency: Frequency, form: Int) -> List<Text> {
+  step = 12 / frequency.per_year
+  List.filled_by(count, row => {
+    period = 1990 * 12 + Int(start) + row * step
+    bare = if frequency == :year { "" } else { ":{period % 12 / step + 1}" }
+    (forms_of(period, frequency) + ["{period / 12}{bare}"])[form]
+  })
+}
+
+test "a run of dates is read oldest first and at its own frequency, in any form" (
   start: u8,
-  from: u8,
-  to: u8,
+  length: u8,
   is_backward: Bool,
 ) {
-  (frequency, form) = (each(Frequency.month, Frequency.quarter), each(0..13))
-  periods = List.filled_by(40, row => 1990 * 12 + (Int(start) + row) * 12 / frequency.per_year)
-  in_order = periods.map(period => forms_of(period, frequency)[form])
-  given = if is_backward { in_order.reversed() } else { in_order }
-  pasted = read(dated(given))
+  (frequency, form) = (each(Frequency.all), each(0..14))
+  in_order = run_of(5 + Int(length) % 36, start, frequency, form)
+  pasted = read(dated(if is_backward { in_order.reversed() } else { in_order }))
   expect pasted.sheet.labels == in_order and pasted.sheet.frequency == frequency
   expect pasted.notes.size == if is_backward { 1 } else { 0 }
+}
+
+test "periods that are missing, repeated or exchanged are refused at the first break" (
+  start: u8,
+  place: u8,
+  length: u8,
+  is_backward: Bool,
+) {
+  (frequency, form) = (each(Frequency.all), each(0..14))
+  in_order = run_of(40, start, frequency, form)
+  given = if is_backward { in_order.reversed() } else { in_order }
+  from = 1 + Int(place) % 38
+  to = min(from + 1 + Int(length) % 13, 39)
+  fault = "“{given[to]}” after “{given[from - 1]}”."
+  expect complaint(dated(given[..from] + given[to..])).starts_with("Line {from + 2} has {fault}")
+  expect complaint(dated(given[..from] + given[from - 1..]))
+    .starts_with("Line {from + 2} has “{given[from - 1]}” again.")
 
   var exchanged = copy given
-  exchanged.swap(Int(from) % 40, Int(to) % 40)
-  expect exchanged == given or complaint(dated(exchanged)) == out_of_order
+  exchanged.swap(from, to)
+  expect complaint(dated(exchanged))
+    == "{out_of_order} The first break is on line {from + 2}, which has {fault}"
 
-  var shorter = copy given
-  _ = shorter.remove(1 + Int(from) % 38)
-  expect read(dated(shorter)).notes.any(note => note.contains("missing"))
+  exchanged = copy given
+  exchanged.swap(0, to)
+  expect complaint(dated(exchanged)).starts_with(out_of_order)
+}
+
+test "days and weeks are refused, in any form" (start: u16, is_backward: Bool) {
+  (days, form) = (each(1, 7), each(0..5))
+  first = time.Date.parse("1990-01-01") else panic("that's a date")
+  labels = List.filled_by(30, row => {
+    date = first.plus_days(Int(start) + row * days) else panic("it's near")
+    (year, month, day) = (date.year, date.month, date.day)
+    [
+      "{date}",
+      "{date}".replace("-", ""),
+      "{month}/{day}/{year}",
+      "{day}.{month}.{year}",
+      "{day} {months[month - 1]} {year}",
+    ][form]
+  })
+
+  expect complaint(dated(if is_backward { labels.reversed() } else { labels }))
+    .contains("The page takes monthly, quarterly or yearly rows")
+}
+
+test "the first four months of each year aren't taken for its quarters" {
+  form = each(0, 1, 2, 3, 5, 6, 7, 8, 9, 10, 11, 12)
+  labels = List.filled_by(12, row => forms_of((1990 + row / 4) * 12 + row % 4, :month)[form])
+  expect complaint(dated(labels)).starts_with("Line 6 has “{labels[4]}” after “{labels[3]}”.")
+}
+
+test "rows that are evenly spaced, but by no period that the page takes, are refused" {
+  step = each(2, 4, 6, 24)
+  labels = List.filled_by(20, row => forms_of(1990 * 12 + row * step, :month)[3])
+  expect complaint(dated(labels)).starts_with("Line 3 has “{labels[1]}” after “1990-01”.")
+}
+
+test "years with a hole don't become a series, whatever they're headed" {
+  years = List.filled_by(20, row => "{1940 + row + if row < 5 { 0 } else { 1 }}")
+  (labels, fault) = each(
+    (years, "Line 7 has “1946” after “1944”."),
+    (years.reversed(), "Line 17 has “1944” after “1946”."),
+  )
+
+  expect complaint(dated(labels).replace("date", each("Jahr", "yr"))).starts_with(fault)
+}
+
+test "the day of the month doesn't matter, even where it could be a month" {
+  expect read(dated(["1/2/1990", "1/3/1991", "1/2/1992", "1/4/1993"])).sheet.frequency == :year
+  expect read(dated(["1990-01-31", "1990-02-01", "1990-03-31"])).sheet.frequency == :month
+}
+
+test "quarters may be numbered, change their form, or be of a year such as 2004-05" {
+  labels = each(
+    List.filled_by(12, row => "{1990 + row / 4}0{row % 4 + 1}"),
+    List.filled_by(12, row => "{1990 + row / 4}:0{row % 4 + 1}"),
+    List.filled_by(12, row => forms_of(1990 * 12 + row * 3, :quarter)[if row < 6 { 0 } else { 6 }]),
+    List.filled_by(12, row => "{2004 + row / 4}-0{5 + row / 4} Q{row % 4 + 1}"),
+  )
+
+  pasted = read(dated(labels))
+  expect pasted.sheet.frequency == :quarter and pasted.notes == []
+}
+
+test "a fiscal year that's written 2019 Apr to 2019 Mar is refused" {
+  labels = List.filled_by(each(12, 36), row => "{2019 + row / 12} {months[(row + 3) % 12]}")
+  expect complaint(dated(labels)).starts_with(out_of_order)
+}
+
+test "with no months or quarters to go by, a missing row is only noted" {
+  parts: List<Text> = each(["", "", "", ""], [" I", " II", " III", " IV"])
+  labels = List.filled_by(12, row => "{2019 + row / 4}{parts[row % 4]}")
+  expect read(dated(labels)).notes == []
+  expect read(dated(labels[..5] + labels[6..])).notes[0].contains("some may be missing")
 }
 
 test "dates in a form that isn't known are still put in order by their years" {
