@@ -28,10 +28,7 @@ shapes, state.stet has what the page knows, and views/ draws it.
 2. **Is it right to refuse two real series that rounding can't tell apart?** A target rate in quarter
    points can be refused beside a market rate that always stays within an eighth of it. The
    alternative is curves with a caution.
-3. **Should a missing or repeated date be refused?** It's noted before the paste is accepted, and the
-   rows are then fitted as if they were evenly spaced. Monthly data with a month missing from a
-   middle year is also taken as quarters, until that's changed under "Data and fit".
-4. **Should more be kept?** One set of pasted series is kept, and Undo for the one before lasts ten
+3. **Should more be kept?** One set of pasted series is kept, and Undo for the one before lasts ten
    seconds. A sample's order and settings start over when other data is chosen.
 
 ## The rules, and what's proved
@@ -54,6 +51,9 @@ Each of these is proved for any call that returns. No proof says what a view dra
   decimal places, as Stet's `round_to` does it. That holds both for the columns as they were given,
   whatever is then made of them, and for the series that enter the fit. That halves may go either
   way is only tested. So are the 99.9% line and finding repeats: see "A duplicate", below.
+- **Dates that the page has read are accepted only with no period missing or repeated,** and the
+  frequency that it finds is then their true spacing. Reading each date, accepting every whole run
+  of them, naming the first break, and passing that frequency on to the board are only tested.
 - **Every conclusion is tried under every swap of neighbors.** It's marked "reverses" exactly when a
   swap turns a rise to a fall or a fall to a rise, and "holds" exactly when no swap changes its
   direction. Averaging a curve into a conclusion, and the 2% line for flat, are only tested.
@@ -84,8 +84,8 @@ explanation and no curves.
   just either side.
 - **Repeats** are tried on generated series that are recorded twice, in any units, steps and delay.
   Different series that are recorded in the same ways have to be accepted.
-- **Pasted tables** are generated with dates in thirteen forms, with rows exchanged, missing or
-  added, and with damaged cells.
+- **Pasted tables** are generated with dates in fourteen forms, with rows exchanged, missing,
+  repeated or added, and with damaged cells. Daily and weekly ones are generated in five forms.
 
 ## What the brief left open
 
@@ -109,8 +109,18 @@ explanation and no curves.
   that's headed "quarter".
 - **Dates** give the rows' direction and frequency, and rows that are out of order are refused. They
   need four-digit years. Months and quarters are read from forms such as 2019 Q4, 2019M10,
-  2019-10-01, 1/10/2019 and Oct 2019, as parts of a calendar year. With any other form, only the
-  years are checked.
+  2019-10-01, 1/10/2019 and Oct 2019, as parts of a calendar year. So a fiscal year that's written
+  "2019 Apr" to "2019 Mar" is refused.
+- **A break in the dates** is refused, if their months or quarters are read, or if they're bare years
+  with a row each. Once incomplete rows are dropped from the ends, the rest have to be one month, one
+  quarter or one year apart throughout, whatever the day of the month. The refusal names the first
+  line, from the top, that doesn't keep to the commonest spacing. Daily and weekly rows are refused.
+- **Dates that could be read two ways.** A bare number, as in 2019:4 or 201904, is a quarter if no
+  row's is over 4, but 2019-04 is always April. 1/10/2019 is read whichever way is the more evenly
+  spaced. Bare years count as a row each if at least half of the rows have a year to themselves.
+- **Other dates,** such as 2019 IV, or 2004-05 followed by 2005-06, are checked by their years alone.
+  So is a whole table if one of its dates is in such a form. If the years don't all have 1, 4 or 12
+  rows, that's noted, and the rows are taken as quarters. Undated rows are taken as quarters too.
 - **The band isn't a confidence interval.** The page doesn't measure sampling error.
 
 ## Stet's parts

@@ -3,16 +3,12 @@
 // it.
 import ./calendar { Frequency }
 import ./numerals { is_number }
+import ./spacing { regularity }
 
 pub type Flow = oldest_first | newest_first | jumbled
 
-pub data Timeline {
-  flow: Flow,
-  // It's none if the years don't all have 1, 4 or 12 rows, as when a row is missing.
-  frequency: Frequency?,
-  // Whether there's a frequency, but a month or a quarter is missing or repeated all the same.
-  is_uneven: Bool = false,
-}
+// What a label has beside its year. A bare number, as in "1990:1", may be a month or a quarter.
+type Part = month(Int) | quarter(Int) | bare(Int)
 
 const month_names: List<Text> = [
   "january", "february", "march", "april", "may", "june", "july", "august", "september", "october",
@@ -20,7 +16,7 @@ const month_names: List<Text> = [
 ]
 
 // Finds the year in a label such as "2019 Q4", "Q4 2019", "01/10/2019" or "201910".
-fn year_of(label: Str) -> Int? {
+pub fn year_of(label: Str) -> Int? {
   var digits = ""
   for byte in label.bytes + [' '] {
     if byte is '0'..='9' {
@@ -66,61 +62,122 @@ fn month_named(word: Str) -> Int? {
 
 // A label's month or quarter, if it's in a known form. `is_day_first` says how to read
 // "01/10/2019".
-fn part_of(label: Str, is_day_first: Bool) -> Int? {
+fn part_of(label: Str, is_day_first: Bool) -> Part? {
   // In "2019.5", that may be a half or May.
   if is_number(label) and label.to_int() is none { return none }
 
   words = words_of(label).filter(word => word != "q" and word != "m")
   at = try words.find_where(word => year_of(word) is not none)
-  if words[at].size > 4 { return words[at].bytes[4..6].utf8()?.to_int() }
+  if words[at].size > 4 {
+    number = try words[at].bytes[4..6].utf8()?.to_int()
+    return if words[at].size == 6 { :bare(number) } else { :month(number) }
+  }
+
   match if at == 0 { words[1..min(words.size, 2)] } else { words[..at] } {
-    [word] => month_named(word) else word.to_int()
+    [word] => {
+      if month_named(word) is some(month) { return :month(month) }
+      numbered_part(label, try word.to_int())
+    }
     [first, second] => {
-      if (month_named(second) else month_named(first)) is some(month) { return month }
+      if (month_named(second) else month_named(first)) is some(month) { return :month(month) }
       (one, other) = (try first.to_int(), try second.to_int())
-      if is_day_first { other } else { one }
+      :month(if is_day_first { other } else { one })
     }
     else => none
   }
 }
 
-// Every label's month or quarter. If they can be read two ways, the months vary more than the days.
-fn parts_of(labels: [Text]) -> List<Int>? {
+// A Q marks a number as a quarter. An M, a day or the form 2019-04 marks it as a month.
+fn numbered_part(label: Str, number: Int) -> Part {
+  match words_of(label)[..] {
+    ["q", ..] | [_, "q", ..] => :quarter(number)
+    ["m", ..] | [_, "m", ..] | [_, _, "m"] => :month(number)
+    [_, _, day, ..] if day.to_int() is not none => :month(number)
+    [year, _, ..] if label.starts_with("{year}-0") => :month(number)
+    else => :bare(number)
+  }
+}
+
+fn Part.number(self) -> Int {
+  match self {
+    :month(number) | :quarter(number) | :bare(number) => number
+  }
+}
+
+// Each label's date as a count of months since the year 0, where a quarter or a year counts from
+// its first month. Returns none unless there are several labels, and all are in known forms.
+pub fn months_of(labels: [Text]) -> List<Int>? {
+  years = labels.filter_map(year_of)
+  if years.size < max(labels.size, 2) { return none }
+  if are_split_years(labels, years) or has_day_after_year(labels) { return none }
+  if are_bare_years(labels, years) { return years.map(year => 12 * year) }
+
+  // If days and months could be either way round, the months are the more regular.
   [false, true]
     .map(is_day_first => labels.filter_map(label => part_of(label, is_day_first)))
-    .filter(parts => parts.size == labels.size and parts.all(part => 1 <= part <= 12))
-    .max_by(parts => (parts.max() else 0) - (parts.min() else 0))
+    .filter(parts => parts.size == labels.size and parts.all(part => 1 <= part.number() <= 12))
+    .map(parts => in_months(years, parts))
+    .max_by(months => regularity(months))
+}
+
+fn in_months(years: [Int], parts: [Part]) -> List<Int> {
+  may_be_quarters = parts.all(part => part.number() <= 4)
+  List.filled_by(years.size, row => {
+    is_quarter = parts[row] is :quarter(_) or (parts[row] is :bare(_) and may_be_quarters)
+    12 * years[row] + (parts[row].number() - 1) * if is_quarter { 3 } else { 1 }
+  })
+}
+
+// Whether these are years with a row each. A few repeats are faults, and not a shorter period.
+fn are_bare_years(labels: [Text], years: [Int]) -> Bool {
+  var rows_in = Map<Int, Int>()
+  for year in years { rows_in.get_or_insert(year, 0) += 1 }
+  labels.all(label => label.size == 4) and rows_in.count((_, rows) => rows == 1) * 2 >= years.size
+}
+
+// In "2004-05, 2005-06" and so on, the second number is the next year and not a month.
+fn are_split_years(labels: [Text], years: [Int]) -> Bool {
+  for row, label in labels {
+    if words_of(label).get(1)?.to_int() != (years[row] + 1) % 100 { return false }
+  }
+
+  years.min() != years.max()
+}
+
+// In "2019 1 April, 2019 1 Juli" and so on, it's a day, since only the word after it changes.
+fn has_day_after_year(labels: [Text]) -> Bool {
+  first = words_of(labels[0])
+  if first.size < 3 or first[2].to_int() is not none { return false }
+  rows = labels.map(label => words_of(label))
+  rows.all(words => words.size > 2 and words[1] == first[1])
+    and rows.any(words => words[2] != first[2])
 }
 
 // Returns none unless every label has a year, and they aren't all the same.
-pub fn timeline(labels: [Text]) -> Timeline? {
+pub fn years_of(labels: [Text]) -> List<Int>? {
   years = labels.filter_map(year_of)
-  if years.size < labels.size or years.min() == years.max() { return none }
-
-  // Without months or quarters, the rows of one year may be in any order.
-  parts = parts_of(labels) else List.filled(labels.size, 0)
-  dates = List.filled_by(labels.size, row => (years[row], parts[row]))
-  ascending = dates.sorted()
-  flow: Flow = if dates == ascending {
-    :oldest_first
-  } else if dates == ascending.reversed() {
-    :newest_first
-  } else {
-    :jumbled
-  }
-
-  frequency = Frequency.all.first_where(it => has_frequency(years.sorted(), it))
-  is_uneven = frequency is some(found) and found != :year and not recurs(ascending, found.per_year)
-  Timeline { flow, frequency, is_uneven }
+  if years.size < labels.size or years.min() == years.max() { none } else { years }
 }
 
-// Whether each month or quarter comes round again after `rows` rows.
-fn recurs(dates: [(Int, Int)], rows: Size) -> Bool {
-  for row in rows..dates.size {
-    if dates[row].1 != dates[row - rows].1 { return false }
+pub fn flow_of(dates: [Int]) -> Flow {
+  ascending = dates.sorted()
+  if dates == ascending { return :oldest_first }
+  if dates == ascending.reversed() { :newest_first } else { :jumbled }
+}
+
+// Whether the dates mostly go on from day to day or week to week, and so stay in one month.
+pub fn are_days(labels: [Text], months: [Int]) -> Bool {
+  var within_a_month = 0
+  for row in 1..labels.size {
+    if months[row] == months[row - 1] and labels[row] != labels[row - 1] { within_a_month += 1 }
   }
 
-  true
+  within_a_month * 2 >= labels.size - 1
+}
+
+// Returns none if the years don't all have 1, 4 or 12 rows, as when a row is missing.
+pub fn frequency_of(years: [Int]) -> Frequency? {
+  Frequency.all.first_where(it => has_frequency(years.sorted(), it))
 }
 
 // The first and last years may be incomplete, but some year has to be whole.
@@ -139,10 +196,11 @@ test "years are found in the usual forms of date" {
 }
 
 test "the rows' direction and frequency come from their years" {
-  quarters = List.filled_by(11, row => "{2000 + (row + 2) / 4}")
-  expect timeline(quarters) == Timeline { flow: :oldest_first, frequency: :quarter }
-  expect timeline(quarters.reversed()) == Timeline { flow: :newest_first, frequency: :quarter }
-  expect timeline(quarters[..3] + quarters[4..])?.frequency is none
-  expect timeline(["2001", "2003", "2002"]) == Timeline { flow: :jumbled, frequency: :year }
-  expect timeline(["2001", "total"]) is none and timeline([]) is none
+  quarters = List.filled_by(11, row => 2000 + (row + 2) / 4)
+  expect flow_of(quarters) == :oldest_first and frequency_of(quarters) == :quarter
+  expect flow_of(quarters.reversed()) == :newest_first
+  expect frequency_of(quarters.reversed()) == :quarter
+  expect frequency_of(quarters[..3] + quarters[4..]) is none
+  expect flow_of([2001, 2003, 2002]) == :jumbled and frequency_of([2001, 2003, 2002]) == :year
+  expect years_of(["2001", "total"]) is none and years_of([]) is none
 }

@@ -1,5 +1,6 @@
 // Splits pasted text into cells, and works out which of them are names, labels and values.
 import csv
+import ./dates { year_of }
 import ./numerals { DecimalMark, is_gap, is_number }
 
 pub const max_columns = 24
@@ -135,12 +136,14 @@ fn has_labels(names: [Text], rows: [Row]) -> Bool {
   is_named_for_time or is_mostly_words or counts_by_one(cells)
 }
 
-// Whether these are row numbers or years.
+// Whether these are row numbers or years. Years may have a few breaks, so that those are reported.
 fn counts_by_one(cells: [Text]) -> Bool {
   numbers = cells.filter_map(cell => cell.to_int().map(number => F64(number)))
   if numbers.size < max(cells.size, 5) { return false }
   steps = List.filled_by(numbers.size - 1, i => numbers[i + 1] - numbers[i])
-  steps.all(step => step == 1.0) or steps.all(step => step == -1.0)
+  by_one = max(steps.count(step => step == 1.0), steps.count(step => step == -1.0))
+  are_years = cells.all(cell => cell.size == 4 and year_of(cell) is not none)
+  by_one == steps.size or (are_years and by_one * 2 > steps.size)
 }
 
 fn check_size(columns: Size, rows: Size) {

@@ -5,6 +5,9 @@ import ./grid { Grid, Row, Unreadable }
 import ./numerals { DecimalMark, is_gap }
 import ./setup { max_series }
 import ./sheet { Column, Sheet }
+import ./spacing { Pace, runs_evenly, spacing_of }
+
+const out_of_order = "The dates are out of order. Sort the rows by date."
 
 pub data Pasted { sheet: Sheet, notes: List<Text> }
 
@@ -13,7 +16,11 @@ pub fn read(text: Str) -> Pasted {
   var notes = List<Text>()
   var rows = complete_rows(given, edit notes)
   check_periods(rows, given.empty_lines)
-  frequency = put_in_order(edit rows, edit notes)
+  Pace { frequency, is_newest_first } = pace_of(rows, edit notes)
+  if is_newest_first {
+    rows.reverse()
+    notes.push("The newest row came first, so the rows were turned round.")
+  }
 
   mark = numerals.likeliest_mark(rows.flat_map(row => row.cells), given.usual_mark)
   if grid.has_commas(rows) {
@@ -66,32 +73,51 @@ fn check_periods(rows: [Row], empty_lines: [Int]) {
   }
 }
 
-// Makes the rows run from the oldest to the newest, and returns how long each one is.
-fn put_in_order(edit rows: List<Row>, edit notes: List<Text>) -> Frequency {
-  timeline = dates.timeline(rows.map(row => row.label)) else {
+// Works out which way the rows run, and how long each one is.
+fn pace_of(rows: [Row], edit notes: List<Text>) -> Pace {
+  // Dates that can be read are accepted only without a break, and then at their true frequency.
+  claim if succeeds and dates.months_of(rows.map(row => row.label)) is some(months) {
+    runs_evenly(months, result)
+  }
+
+  labels = rows.map(row => row.label)
+  months = dates.months_of(labels) else return pace_by_years(labels, edit notes)
+  match spacing_of(months) {
+    :even(pace) => pace
+    :broken(at) => fail Unreadable { message: explain_break(rows, months, at) }
+  }
+}
+
+fn explain_break(rows: [Row], months: [Int], at: Int) -> Text {
+  labels = rows.map(row => row.label)
+  (line, date, above) = (rows[at].line, labels[at].first_bytes(30), labels[at - 1].first_bytes(30))
+  fault = if date == above { "“{date}” again" } else { "“{date}” after “{above}”" }
+  if dates.are_days(labels, months) {
+    "Line {line} has {fault}. The page takes monthly, quarterly or yearly rows, and not daily or weekly ones."
+  } else if dates.flow_of(months) == :jumbled {
+    "{out_of_order} The first break is on line {line}, which has {fault}."
+  } else {
+    "Line {line} has {fault}. The rows have to be one month, one quarter or one year apart throughout."
+  }
+}
+
+// Without months or quarters, the rows of one year may be in any order, and a hole may not show.
+fn pace_by_years(labels: [Text], edit notes: List<Text>) -> Pace {
+  years = dates.years_of(labels) else {
     notes.push("With no years to go by, the rows are taken as quarters, oldest first.")
-    return :quarter
+    return Pace { frequency: :quarter, is_newest_first: false }
   }
 
-  match timeline.flow {
-    :oldest_first => {}
-    :newest_first => {
-      rows.reverse()
-      notes.push("The newest row came first, so the rows were turned round.")
-    }
-    :jumbled => fail Unreadable { message: "The dates are out of order. Sort the rows by date." }
-  }
-
-  if timeline.is_uneven {
-    notes.push("Some dates are missing or repeated, but the rows are taken as evenly spaced.")
-  }
-
-  timeline.frequency else {
+  flow = dates.flow_of(years)
+  if flow == :jumbled { fail Unreadable { message: out_of_order } }
+  frequency = dates.frequency_of(years)
+  if frequency is none {
     notes.push(
       "The years don't all have 1, 4 or 12 rows, so some may be missing. They're taken as quarters."
     )
-    return :quarter
   }
+
+  Pace { frequency: frequency else :quarter, is_newest_first: flow == :newest_first }
 }
 
 fn value_in(row: Row, column: Int, name: Str, mark: DecimalMark) -> F64 {

@@ -84,7 +84,7 @@ fn dated(labels: [Text]) -> Text {
   "date,a,b\n" + List.filled_by(labels.size, row => "{labels[row]},{row},{row}").join("\n")
 }
 
-const out_of_order = "The dates are out of order. Sort the rows by date."
+const unsorted = "The dates are out of order. Sort the rows by date."
 
 test "rows that are out of order within their years are refused" {
   years_backward = List.filled_by(8, row => "{2020 - row / 4} Q{row % 4 + 1}")
@@ -94,7 +94,7 @@ test "rows that are out of order within their years are refused" {
     (sorted_as_text, "line 3, which has “2019M10” after “2019M1”"),
   )
 
-  expect complaint(dated(labels)) == "{out_of_order} The first break is on {first_break}."
+  expect complaint(dated(labels)) == "{unsorted} The first break is on {first_break}."
 }
 
 test "a missing quarter is refused, though it's in the first year or another is repeated" {
@@ -175,11 +175,11 @@ test "periods that are missing, repeated or exchanged are refused at the first b
   var exchanged = copy given
   exchanged.swap(from, to)
   expect complaint(dated(exchanged))
-    == "{out_of_order} The first break is on line {from + 2}, which has {fault}"
+    == "{unsorted} The first break is on line {from + 2}, which has {fault}"
 
   exchanged = copy given
   exchanged.swap(0, to)
-  expect complaint(dated(exchanged)).starts_with(out_of_order)
+  expect complaint(dated(exchanged)).starts_with(unsorted)
 }
 
 test "days and weeks are refused, in any form" (start: u16, is_backward: Bool) {
@@ -242,7 +242,7 @@ test "quarters may be numbered, change their form, or be of a year such as 2004-
 
 test "a fiscal year that's written 2019 Apr to 2019 Mar is refused" {
   labels = List.filled_by(each(12, 36), row => "{2019 + row / 12} {months[(row + 3) % 12]}")
-  expect complaint(dated(labels)).starts_with(out_of_order)
+  expect complaint(dated(labels)).starts_with(unsorted)
 }
 
 test "with no months or quarters to go by, a missing row is only noted" {
