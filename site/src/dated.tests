@@ -1,7 +1,8 @@
 // Pastes 120 dated rows, whole or with a fault in their dates, and reads what the dialog says.
 import test_tabs { css, open_tab }
 import time
-import ./rules/helpers { draws }
+import ./helpers { order, paste_series }
+import ./rules/helpers as numbers
 
 with test_tabs
 
@@ -12,7 +13,7 @@ const years = List.filled_by(120, row => "{1900 + row}")
 const apart = "The rows have to be one month, one quarter or one year apart throughout."
 
 fn table_of(heading: Str, dates: [Text]) -> Text {
-  (a, b) = (draws(1), draws(7777))
+  (a, b) = (numbers.draws(1), numbers.draws(7777))
   lines = List.filled_by(dates.size, row => "{dates[row]},{a[row % 120]},{b[row % 120]}")
   "{heading},A,B\n{lines.join("\n")}"
 }
@@ -61,4 +62,36 @@ test "weekly and daily rows are refused" {
   expect report_on("date", dates) == [
     "Line 3 has “{second}” after “1990-01-01”. The page takes monthly, quarterly or yearly rows, and not daily or weekly ones.",
   ]
+}
+
+test "a year and a quarter in two columns are the date, and get no cards" {
+  joint = each(",", ",Q")
+  dates = quarters.map(date => date.replace(" Q", joint))
+  expect report_on("year,quarter", dates)
+    == ["2 series over 120 quarters, from 1990 Q1 to 2019 Q4: A and B."]
+
+  tab = open_tab("/")
+  paste_series(tab, table_of("year,quarter", dates))
+  expect order(tab) == ["A", "B"]
+  expect tab.texts(css("[data-series='0'] .reading"))[..2] == ["rises +288", "falls −6"]
+  expect tab.texts(css("[data-series='1'] .reading"))[..2] == ["rises +14", "rises +7"]
+}
+
+test "so are a year and a month" {
+  dates = List.filled_by(120, row => "{1990 + row / 12},{row % 12 + 1}")
+  expect report_on("Year,Month", dates)
+    == ["2 series over 120 months, from 1990-01 to 1999-12: A and B."]
+
+  tab = open_tab("/")
+  paste_series(tab, table_of("Year,Month", dates))
+  expect order(tab) == ["A", "B"]
+  expect tab.texts(css("[data-series='0'] .reading"))[..2] == ["rises +288", "flat −2"]
+}
+
+test "a quarter that's missing from two columns, or that doesn't exist, is refused with its line" {
+  dates = quarters.map(date => date.replace(" Q", ","))
+  expect report_on("year,quarter", dates[..29] + dates[30..])
+    == ["Line 31 has “1997 Q3” after “1997 Q1”. {apart}"]
+  expect report_on("year,quarter", ["1990,5"] + dates[1..])
+    == ["Line 2 has “5” for the quarter, which has to be 1 to 4 or Q1 to Q4."]
 }
