@@ -323,3 +323,77 @@ test "a plus sign or an exponent doesn't make a decimal mark into a thousands se
   expect values(read("a\tb\n+0,125\t+1,250")) == [[0.125], [1.25]]
   expect complaint("a;b\n1.5e3;0,5\n1,5;0,5").starts_with("Line 2 has “1.5e3”")
 }
+
+// All that the dialog shows of some text.
+fn outcome_of(text: Str) -> (Pasted?, Text) {
+  (read(text) catch problem { return (none, problem.message) }, "")
+}
+
+// Any rows may be left out, repeated or exchanged, or lack a value.
+type Slip = drop(u8) | repeat(u8) | exchange(u8, u8) | blank(u8)
+
+test "a date in two columns gets just the answer that it would in one" (
+  start: u8,
+  slips: List<Slip>,
+  is_backward: Bool,
+) {
+  (heading, form) = (each("year,quarter", "YEAR,Quarter", "year,month", "Year,MONTH"), each(0..4))
+  is_quarterly = heading.lower_ascii().ends_with("quarter")
+  var rows = List.filled_by(20, row => (Int(start) + row, "{row}"))
+  for slip in slips[..min(slips.size, 2)] {
+    match slip {
+      :drop(at) => _ = rows.remove(Int(at) % rows.size)
+      :repeat(at) => rows.insert(Int(at) % rows.size, copy rows[Int(at) % rows.size])
+      :exchange(one, other) => rows.swap(Int(one) % rows.size, Int(other) % rows.size)
+      :blank(at) => rows[Int(at) % rows.size].1 = ""
+    }
+  }
+
+  if is_backward { rows.reverse() }
+  var joined = "date,a,b", split = "{heading},a,b"
+  for (period, value) in rows {
+    if is_quarterly {
+      (year, quarter) = (1990 + period / 4, period % 4 + 1)
+      joined += "\n{year} Q{quarter},{value},7"
+      split += "\n{year},{["", "Q", "q", "0"][form]}{quarter},{value},7"
+    } else {
+      (year, month, name) = (1990 + period / 12, period % 12 + 1, months[period % 12])
+      written: List<Text> = ["{month}", month.zero_pad(2), name, "{name.first_bytes(3)}."]
+      joined += "\n{year}-{month.zero_pad(2)},{value},7"
+      split += "\n{year},{written[form]},{value},7"
+    }
+  }
+
+  expect outcome_of(split) == outcome_of(joined)
+}
+
+test "anything else in those two columns is refused, with its line" (place: u8) {
+  (heading, per_year, wrong) = each(
+    ("quarter", 4, ["0", "5", "Q0", "Q5", "-1", "1.5", "QQ1", "Q", "Jan", "IV", "NA", ""]),
+    ("month", 12, ["0", "13", "Q1", "M1", "-1", "1.5", "Ja", "Jan 1", "Mai", "x", "NA", ""]),
+  )
+
+  at = Int(place) % 24
+  for odd in wrong.map(it => "1990,{it}") + ["90,1", "199001,1", "1990a,1", "Total,1", ",1"] {
+    var lines = List.filled_by(24, row => "{1990 + row / per_year},{row % per_year + 1},{row},7")
+    lines[at] = "{odd},0,7"
+    message = complaint("year,{heading},a,b\n{lines.join("\n")}")
+    expect message.starts_with("Line {at + 2} has ") and message.contains("” for the ")
+  }
+}
+
+test "incomplete rows are dropped from the ends before those columns are read" {
+  pasted = read("year,quarter,a,b\n1989,Annual,,1\n1990,1,1,2\n1990,2,3,4\nSource: BEA")
+  expect pasted.sheet.labels == ["1990 Q1", "1990 Q2"]
+    and values(pasted) == [[1.0, 3.0], [2.0, 4.0]]
+}
+
+test "neither column counts as a series, toward the fewest or the most" {
+  expect complaint("year,quarter,a\n1990,1,5").starts_with("It takes at least two series")
+  expect read("year,month{",a".repeat(24)}\n1990,1{",5".repeat(24)}").sheet.columns.size == 24
+}
+
+test "a quarter or a month anywhere else is still a series" {
+  heading = each("date,quarter,a", "year,a,month", "year,quarterly,a")
+  expect values(read("{heading}\n1990,1,2\n1991,3,4")) == [[1.0, 3.0], [2.0, 4.0]]
+}
