@@ -85,7 +85,8 @@ explanation and no curves.
 - **Repeats** are tried on generated series that are recorded twice, in any units, steps and delay.
   Different series that are recorded in the same ways have to be accepted.
 - **Pasted tables** are generated with dates in fourteen forms, with rows exchanged, missing,
-  repeated or added, and with damaged cells. Daily and weekly ones are generated in five forms.
+  repeated or added, and with damaged cells. Daily and weekly ones are generated in five forms. A
+  date in two columns has to get just the answer that it would in one.
 
 ## What the brief left open
 
@@ -105,8 +106,12 @@ explanation and no curves.
   fit that explodes.
 - **Pasted text** may have 24 series and 2,000 rows, and 8 series can be on the board at once.
   Incomplete rows at either end are dropped, and a gap in the middle is refused. So is a row such as
-  "Total" among dated ones. Blank lines are skipped. Any column after the first is a series, even one
-  that's headed "quarter".
+  "Total" among dated ones. Blank lines are skipped.
+- **A date in two columns.** If the first column is headed "year" and the second "quarter" or
+  "month", in any case of letters, the two are the date, which is shown as 1990 Q1 or 1990-01. Every
+  rule for dates applies. The year has four digits, a quarter is 1 to 4 or Q1 to Q4, and a month is 1
+  to 12, or three or more letters of its English name. Anything else is refused with its line, even
+  an empty cell. Any other column after the first is a series.
 - **Dates** give the rows' direction and frequency, and rows that are out of order are refused. They
   need four-digit years. Months and quarters are read from forms such as 2019 Q4, 2019M10,
   2019-10-01, 1/10/2019 and Oct 2019, as parts of a calendar year. So a fiscal year that's written

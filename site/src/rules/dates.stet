@@ -7,6 +7,12 @@ import ./spacing { regularity }
 
 pub type Flow = oldest_first | newest_first | jumbled
 
+// What a column that follows the year may hold. Its heading is the case's name.
+pub table Subdivision | choices: Str {
+  quarter             | "1 to 4 or Q1 to Q4"
+  month               | "1 to 12 or a month's name"
+}
+
 // What a label has beside its year. A bare number, as in "1990:1", may be a month or a quarter.
 type Part = month(Int) | quarter(Int) | bare(Int)
 
@@ -16,7 +22,7 @@ const month_names: List<Text> = [
 ]
 
 // Finds the year in a label such as "2019 Q4", "Q4 2019", "01/10/2019" or "201910".
-pub fn year_of(label: Str) -> Int? {
+fn year_of(label: Str) -> Int? {
   var digits = ""
   for byte in label.bytes + [' '] {
     if byte is '0'..='9' {
@@ -35,6 +41,8 @@ pub fn year_of(label: Str) -> Int? {
 
   none
 }
+
+pub fn is_bare_year(cell: Str) -> Bool { cell.size == 4 and year_of(cell) is not none }
 
 // Finds a label such as "Total" among labels that are mostly dates. Row numbers may look like
 // years, so a number doesn't count.
@@ -58,6 +66,20 @@ fn words_of(label: Str) -> List<Text> {
 fn month_named(word: Str) -> Int? {
   if word.size < 3 { return none }
   1 + try month_names.find_where(name => name.starts_with(word))
+}
+
+// Joins a year and the cell after it, as in "1990 Q1" or "1990-01".
+pub fn Subdivision.date(self, year: Str, cell: Str) -> Text? {
+  match self {
+    :quarter => {
+      quarter = try (cell.strip_prefix("Q") else cell.strip_prefix("q") else cell).parse_digits(10)
+      if 1 <= quarter <= 4 { "{year} Q{quarter}" } else { none }
+    }
+    :month => {
+      month = cell.parse_digits(10) else try month_named(words_of(cell).join(" "))
+      if 1 <= month <= 12 { "{year}-{month.zero_pad(2)}" } else { none }
+    }
+  }
 }
 
 // A label's month or quarter, if it's in a known form. `is_day_first` says how to read
@@ -132,7 +154,8 @@ fn in_months(years: [Int], parts: [Part]) -> List<Int> {
 fn are_bare_years(labels: [Text], years: [Int]) -> Bool {
   var rows_in = Map<Int, Int>()
   for year in years { rows_in.get_or_insert(year, 0) += 1 }
-  labels.all(label => label.size == 4) and rows_in.count((_, rows) => rows == 1) * 2 >= years.size
+  labels.all(label => is_bare_year(label))
+    and rows_in.count((_, rows) => rows == 1) * 2 >= years.size
 }
 
 // In "2004-05, 2005-06" and so on, the second number is the next year and not a month.

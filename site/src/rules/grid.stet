@@ -1,6 +1,6 @@
 // Splits pasted text into cells, and works out which of them are names, labels and values.
 import csv
-import ./dates { year_of }
+import ./dates { Subdivision, is_bare_year }
 import ./numerals { DecimalMark, is_gap, is_number }
 
 pub const max_columns = 24
@@ -10,13 +10,15 @@ pub const max_bytes = 2_000_000
 // Why some text can't be used, in words for the person who pasted it.
 pub data Unreadable { message: Text }
 
-// `line` counts from 1, and `label` is empty if the rows have none.
-pub data Row { line: Int, label: Text = "", cells: List<Text> }
+// `line` counts from 1, and `label` is empty if the rows have none. If the grid has a subdivision,
+// `label` is the year and `part` is the cell after it.
+pub data Row { line: Int, label: Text = "", part: Text = "", cells: List<Text> }
 
 // Each row has a cell for each name. `empty_lines` are those that had separators and nothing else.
 pub data Grid {
   names: List<Text>,
   rows: List<Row>,
+  subdivision: Subdivision?,
   empty_lines: List<Int>,
   usual_mark: DecimalMark,
 }
@@ -51,9 +53,17 @@ pub fn read(text: Str) -> Grid {
   }
 
   names.truncate(width_of(names, rows))
+  subdivision = subdivision_in(names)
   if has_labels(names, rows) {
     _ = names.remove(0)
     for edit row in rows { row.label = row.cells.remove(0) }
+  }
+
+  if subdivision is not none {
+    _ = names.remove(0)
+    for edit row in rows {
+      if not row.cells.is_empty() { row.part = row.cells.remove(0) }
+    }
   }
 
   check_size(names.size, rows.size)
@@ -61,7 +71,7 @@ pub fn read(text: Str) -> Grid {
 
   // Semicolons are mostly used where the comma is taken, as the decimal mark.
   usual_mark: DecimalMark = if separator == ';' and has_commas(rows) { :comma } else { :point }
-  Grid { names: distinct(names), rows, empty_lines, usual_mark }
+  Grid { names: distinct(names), rows, subdivision, empty_lines, usual_mark }
 }
 
 pub fn has_commas(rows: [Row]) -> Bool { rows.any(row => row.cells.any(cell => cell.has(','))) }
@@ -128,6 +138,12 @@ fn square_up(edit rows: List<Row>, width: Size) {
   }
 }
 
+// A date takes two columns if they're headed "year" and then "quarter" or "month".
+fn subdivision_in(names: [Text]) -> Subdivision? {
+  if names[0].lower_ascii() != "year" { return none }
+  Subdivision.from_name((try names.get(1)).lower_ascii())
+}
+
 // A first column with a mistyped number or two is still a series, so that the mistake is reported.
 fn has_labels(names: [Text], rows: [Row]) -> Bool {
   cells = rows.map(row => row.cells[0])
@@ -142,7 +158,7 @@ fn counts_by_one(cells: [Text]) -> Bool {
   if numbers.size < max(cells.size, 5) { return false }
   steps = List.filled_by(numbers.size - 1, i => numbers[i + 1] - numbers[i])
   by_one = max(steps.count(step => step == 1.0), steps.count(step => step == -1.0))
-  are_years = cells.all(cell => cell.size == 4 and year_of(cell) is not none)
+  are_years = cells.all(cell => is_bare_year(cell))
   by_one == steps.size or (are_years and by_one * 2 > steps.size)
 }
 

@@ -1,6 +1,6 @@
 // Turns pasted text into a sheet. It never fills in a value, and it notes whatever it assumed.
 import ./calendar { Frequency }
-import ./dates
+import ./dates { Subdivision }
 import ./grid { Grid, Row, Unreadable }
 import ./numerals { DecimalMark, is_gap }
 import ./setup { max_series }
@@ -15,6 +15,10 @@ pub fn read(text: Str) -> Pasted {
   given = grid.read(text)
   var notes = List<Text>()
   var rows = complete_rows(given, edit notes)
+  if given.subdivision is some(subdivision) {
+    for edit row in rows { row.label = date_in(row, subdivision) }
+  }
+
   check_periods(rows, given.empty_lines)
   Pace { frequency, is_newest_first } = pace_of(rows, edit notes)
   if is_newest_first {
@@ -56,6 +60,18 @@ fn complete_rows(given: Grid, edit notes: List<Text>) -> List<Row> {
 }
 
 fn is_complete(row: Row) -> Bool { not row.cells.any(cell => is_gap(cell)) }
+
+fn date_in(row: Row, subdivision: Subdivision) -> Text {
+  if not dates.is_bare_year(row.label) {
+    fail Unreadable {
+      message: "Line {row.line} has “{row.label.first_bytes(30)}” for the year, which has to be one such as 1990.",
+    }
+  }
+
+  subdivision.date(row.label, row.part) else fail Unreadable {
+    message: "Line {row.line} has “{row.part.first_bytes(30)}” for the {subdivision.name}, which has to be {subdivision.choices}.",
+  }
+}
 
 // Every row has to be a period. Without labels, nothing shows whether an empty row was one too.
 fn check_periods(rows: [Row], empty_lines: [Int]) {
