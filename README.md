@@ -51,6 +51,9 @@ Each of these is proved for any call that returns. No proof says what a view dra
   decimal places, as Stet's `round_to` does it. That holds both for the columns as they were given,
   whatever is then made of them, and for the series that enter the fit. That halves may go either
   way is only tested. So are the 99.9% line and finding repeats: see "A duplicate", below.
+- **Two columns on the board are refused if one passes the check for being the other's log,** in
+  either column order, whatever is made of them, and in any ranking. That the check finds every log
+  to within its rounding is only tested. See "A log", below.
 - **Dates that the page has read are accepted only with no period missing or repeated,** and the
   frequency that it finds is then their true spacing. Reading each date, accepting every whole run
   of them, naming the first break, and passing that frequency on to the board are only tested.
@@ -84,6 +87,8 @@ explanation and no curves.
   just either side.
 - **Repeats** are tried on generated series that are recorded twice, in any units, steps and delay.
   Different series that are recorded in the same ways have to be accepted.
+- **Logs** are tried on generated series, with each kind of log, 0 to 16 decimal places in either
+  column, and every treatment. The edge of the rounding is tried from just either side.
 - **Pasted tables** are generated with dates in fourteen forms, with rows exchanged, missing,
   repeated or added, and with damaged cells. Daily and weekly ones are generated in five forms. A
   date in two columns has to get just the answer that it would in one.
@@ -97,11 +102,15 @@ explanation and no curves.
 - **Enough data** is `lags + (series × lags + 1) + 10` rows. With fewer than three rows for each
   fitted weight, or a fit whose shocks don't die away, the curves come with a caution.
 - **A duplicate** is a series whose surprises are over 99.9% explained by the others', or that's
-  another rounded to 0 to 15 decimal places, or that repeats another.
+  another rounded to 0 to 15 decimal places, or that repeats another, or that's another's log.
 - **A repeat** is another series in any units, rounded to any fixed step, and up to 12 rows late: one
   straight line passes within both of their roundings in every row. To keep chance out, each has to
   span two steps or more, and one has to make ten moves that rounding can't hide. So a short or
   sluggish pair that's very coarsely rounded can still get curves.
+- **A log** is a column that, in every row as given, is another's natural log, 100 times that, or its
+  base-10 log, to within the rounding of both. A column's rounding is half a unit in the last decimal
+  place that any of its values uses, so trailing zeros don't count. Nor does a difference in a log's
+  thirteenth digit or so. Too little data, or a series that never moves, is explained first.
 - **Other refusals** are for a series that's constant or follows exactly from the past, and for a
   fit that explodes.
 - **Pasted text** may have 24 series and 2,000 rows, and 8 series can be on the board at once.

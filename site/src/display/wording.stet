@@ -38,6 +38,15 @@ pub fn explain(problem: Problem, setup: Setup) -> Explanation {
       reason: "Once their units are matched, they never differ by more than rounding could explain. So they can't each have a shock of their own.",
       remedy: "Leave one of them out. If they really are different, give them to more decimal places.",
     }
+    :logged(series, source) => {
+      // It's the columns that are related, so their names go without "(change)" or "(% growth)".
+      given = setup.used().map(column => setup.sheet.columns[column].name)
+      Explanation {
+        title: "{given[series]} is the log of {given[source]}",
+        reason: "As they were given, they're one series on two scales, apart from rounding. So they can't each have a shock of their own.",
+        remedy: "Leave one of them out.",
+      }
+    }
     :predictable(series) => Explanation {
       title: "{names[series]} has no surprises",
       reason: "It follows exactly from the recent past, as a steady trend or a delayed copy of another series does.",

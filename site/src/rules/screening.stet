@@ -25,6 +25,7 @@ pub type Problem =
   | duplicate(series: Int, of: List<Int>)
   | rounded(series: Int, from: Int)
   | repeated(Repeat)
+  | logged(series: Int, of: Int)
   | predictable(series: Int)
   | entangled(series: Int)
   | explosive
@@ -34,7 +35,7 @@ pub fn Problem.suspects(self) -> List<Int> {
   match self {
     :constant(series) | :predictable(series) | :entangled(series) => [series]
     :duplicate(series, sources) => [series] + sources
-    :rounded(series, source) => [series, source]
+    :rounded(series, source) | :logged(series, source) => [series, source]
     :repeated(repeat) => [repeat.series, repeat.source]
     :too_few_series | :too_short(_, _) | :explosive => []
   }

@@ -1,5 +1,6 @@
 // All that the fit, and so the forecasts, depend on. The ranking is no part of it.
 import json { Json }
+import ./logs { find_log, is_log }
 import ./model { Lags, Paths }
 import ./repeats { find_repeat }
 import ./screening { Outcome }
@@ -77,9 +78,13 @@ pub fn Setup.allows(self, column: Int, treatment: Treatment) -> Bool {
 }
 
 pub fn Setup.fit(self) -> Outcome {
-  // The page gets its model from here, so whatever screening refuses has to stay refused.
+  // The page gets its model from here, so whatever screening refuses has to stay refused. Only
+  // a real log may take the place of its reason.
   spec screened = screening.screen(@history(), @lags)
-  claim identical(result, screened) or (screened is :ready(_) and result is :refused(_))
+  claim identical(result, screened)
+    or (screened is :ready(_) and result is :refused(_))
+    or (result is :refused(:logged(log, source))
+      and is_log(@sheet.columns[@used()[log]].values, @sheet.columns[@used()[source]].values))
   claim (result is :refused(:too_short(_, _))) == (screened is :refused(:too_short(_, _)))
 
   // A model is never fitted to a sheet that's too short for the columns on the board.
@@ -94,11 +99,23 @@ pub fn Setup.fit(self) -> Outcome {
     }
   }
 
-  outcome = screening.screen(@history(), @lags)
-  if outcome is :refused(_) { return outcome }
+  // Nor from a column and its log.
+  claim every a, log in @sheet.columns {
+    every b, source in @sheet.columns {
+      if a != b and @treatments[a] != :left_out and @treatments[b] != :left_out {
+        result is :refused(_) or not is_log(log.values, source.values)
+      }
+    }
+  }
 
-  // A change or a growth rate would hide that one column was copied from another.
+  outcome = screening.screen(@history(), @lags)
+  if outcome is :refused(:too_short(_, _) | :constant(_)) { return outcome }
+
+  // A change or a growth rate would hide that one column was worked out from another. A log may
+  // also pass for a plain duplicate, so it's named before the fit's own flaws.
   given = @used().map(column => @sheet.columns[column].values)
+  if find_log(given) is some((log, source)) { return :refused(:logged(log, source)) }
+  if outcome is :refused(_) { return outcome }
   if screening.find_twin(given) is some(problem) { return :refused(problem) }
   if find_repeat(given) is some(repeat) { :refused(:repeated(repeat)) } else { outcome }
 }
