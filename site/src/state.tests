@@ -132,3 +132,21 @@ test "a tab that missed a paste offers it back after replacing it" {
   tab.click("Undo")
   expect order(tab) == ["a", "b"]
 }
+
+test "a saved board opens with its numbers, even if they couldn't be pasted that way now" {
+  columns = `[{"name":"quarter","values":[4,1]},{"name":"A","values":[1.5,2.25]}]`
+  sheet = `{"labels":["2004","2006"],"columns":` + columns + `,"frequency":"quarter"}`
+  chosen = `{"sheet":` + sheet + `,"treatments":["as_given","as_given"],"lags":2}`
+  tab = open_tab("/")
+  tab.store(
+    :local,
+    "desk",
+    `{"board":{"setup":` + chosen + `,"ranking":{"order":[1,0]},"shock":0}}`,
+  )
+  tab.reload()
+  expect order(tab) == ["A", "quarter"]
+
+  tab.click("Data and fit")
+  tab.click("The numbers, as given")
+  expect tab.texts(css(".numbers tbody tr")) == ["2004 4 1.5", "2006 1 2.25"]
+}
