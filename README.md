@@ -20,17 +20,6 @@ It's written in Stet, whose pages are experimental. It has been tried only in Ch
 In site/src, rules/ has the arithmetic and its claims, display/ turns results into words and
 shapes, state.stet has what the page knows, and views/ draws it.
 
-## Questions for the owner
-
-1. **Does a series that's worked out from others count as a duplicate?** A log of another series, a
-   coarsely rounded total, or a copy with one mistyped row is judged only by the 99.9% line, and can
-   get curves. Lowering that line would catch more of them, and refuse some real pairs too.
-2. **Is it right to refuse two real series that rounding can't tell apart?** A target rate in quarter
-   points can be refused beside a market rate that always stays within an eighth of it. The
-   alternative is curves with a caution.
-3. **Should more be kept?** One set of pasted series is kept, and Undo for the one before lasts ten
-   seconds. A sample's order and settings start over when other data is chosen.
-
 ## The rules, and what's proved
 
 Each of these is proved for any call that returns. No proof says what a view draws.
@@ -102,11 +91,15 @@ explanation and no curves.
 - **Enough data** is `lags + (series × lags + 1) + 10` rows. With fewer than three rows for each
   fitted weight, or a fit whose shocks don't die away, the curves come with a caution.
 - **A duplicate** is a series whose surprises are over 99.9% explained by the others', or that's
-  another rounded to 0 to 15 decimal places, or that repeats another, or that's another's log.
+  another rounded to 0 to 15 decimal places, or that repeats another, or that's another's log. A
+  coarsely rounded total, or a copy with a mistyped row, is judged by the 99.9% line alone, and so can
+  get curves.
 - **A repeat** is another series in any units, rounded to any fixed step, and up to 12 rows late: one
   straight line passes within both of their roundings in every row. To keep chance out, each has to
   span two steps or more, and one has to make ten moves that rounding can't hide. So a short or
-  sluggish pair that's very coarsely rounded can still get curves.
+  sluggish pair that's very coarsely rounded can still get curves. Rounded copies and repeats are
+  refused even if they're two real series that rounding can't tell apart, such as a target rate in
+  quarter points and a market rate that always stays within an eighth of it.
 - **A log** is a column that, in every row as given, is another's natural log, 100 times that, or its
   base-10 log, to within the rounding of both. A column's rounding is half a unit in the last decimal
   place that any of its values uses, so trailing zeros don't count. Nor does a difference in a log's
@@ -132,9 +125,14 @@ explanation and no curves.
 - **Dates that could be read two ways.** A bare number, as in 2019:4 or 201904, is a quarter if no
   row's is over 4, but 2019-04 is always April. 1/10/2019 is read whichever way is the more evenly
   spaced. Bare years count as a row each if at least half of the rows have a year to themselves.
+  Under any heading, a first column of years is the date if it mostly goes by one year a row.
 - **Other dates,** such as 2019 IV, or 2004-05 followed by 2005-06, are checked by their years alone.
   So is a whole table if one of its dates is in such a form. If the years don't all have 1, 4 or 12
   rows, that's noted, and the rows are taken as quarters. Undated rows are taken as quarters too.
+- **What's kept** is the board that's showing, and one set of pasted series. Undo for the set before
+  lasts ten seconds. A sample's order and settings start over when other data is chosen. Dates are
+  checked only as they're pasted, so a saved board opens with its rows and cards as they were.
+  Duplicates are looked for whenever it's fitted.
 - **The band isn't a confidence interval.** The page doesn't measure sampling error.
 
 ## Stet's parts
