@@ -82,6 +82,32 @@ explanation and no curves.
   repeated or added, and with damaged cells. Daily and weekly ones are generated in five forms. A
   date in two columns has to get just the answer that it would in one.
 
+## Margins
+
+**Margins are approximate, and apply to one conclusion at a time.** At 90%, about one in ten effects
+that are truly zero will still be called clear, and a board has dozens of conclusions. With a thin
+fit, or shocks that don't die away, the margins may be too narrow, and the page says so.
+
+- **A margin** is a standard error times 0.9945, 1.6449 or 1.9600, for a level of 68%, 90% or 95%.
+  Each conclusion has one, and so does each point of your order's curves. A year's is the margin of
+  its average. Refused data gets none.
+- **The standard error** is the delta method's, with the weights and the surprises' covariance S
+  taken as independent. The weights' covariance is S ⊗ (X′X)⁻¹, and cov(Sij, Skl) is
+  (Sik Sjl + Sil Sjk) / n, where X is the predictors and n is the number of rows fitted.
+- **The level** starts at 90%, and is one choice for the whole page. It's kept apart from the board,
+  so it outlasts a reload, other data and an Undo.
+- **A conclusion** is *assumed* if your order holds it at zero, and otherwise *flat*, *clear* or
+  *may be noise*. It's clear if it rises or falls, and is further from zero than its margin. That's
+  judged before rounding, so +0.05 ±0.05 can be either.
+- **A reversal is clear** if the conclusion is, and a swap of neighbors gives the opposite direction,
+  clear by that order's own margin. The headline's example is the starkest clear reversal, or else
+  the starkest of all, which it says may be noise.
+- **Green** is for a conclusion that holds and is clear, and **solid red** for a clear reversal. The
+  count between two cards is solid if any of its reversals is clear.
+- **A chart's scale** has room for every order's margin at 95%, so it stays still when a card moves
+  or the level changes.
+- **The download** has each series' margin after the curves, headed as in `Output ±90%`.
+
 ## What the brief left open
 
 - **A conclusion** is the direction of one series after one shock: at once, averaged over the first
@@ -133,7 +159,7 @@ explanation and no curves.
   lasts ten seconds. A sample's order and settings start over when other data is chosen. Dates are
   checked only as they're pasted, so a saved board opens with its rows and cards as they were.
   Duplicates are looked for whenever it's fitted.
-- **The band isn't a confidence interval.** The page doesn't measure sampling error.
+- **The band isn't a confidence interval.** It's the doubt that comes from the order alone.
 
 ## Stet's parts
 
