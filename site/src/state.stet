@@ -56,9 +56,7 @@ pub live slower_seam: Int? = if @shock_place > 0 { @shock_place - 1 } else { non
 pub live faster_seam: Int? = if @shock_place < @names.size - 1 { @shock_place } else { none }
 
 // Whether the ranking stops this series from reacting to that shock at once.
-pub fn has_to_wait(series: Int, shock: Int) -> Bool {
-  @ranking.place_of(series) < @ranking.place_of(shock)
-}
+pub fn has_to_wait(series: Int, shock: Int) -> Bool { @ranking.is_slower(series, shock) }
 
 fn choose(choice: Choice) { @saved.change(it => it.choose(choice)) }
 

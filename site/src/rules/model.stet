@@ -18,6 +18,8 @@ pub type Model {
   pub readonly equations: List<Fit>,
   // How the surprises move together.
   pub readonly covariance: List<List<F64>>,
+  // The independent ways in which a unit of noise could have moved any equation's weights.
+  pub readonly weight_shifts: List<List<F64>>,
   // The series whose past values tell nothing that the rest of the past doesn't.
   pub readonly entangled: List<Int>,
 }
@@ -44,7 +46,14 @@ pub fn Model.new(history: Paths, lags: Lags) -> Model {
   })
 
   entangled = predictors.redundant.map(predictor => predictor % history.size)
-  Model { lags, history, equations, covariance, entangled }
+  Model {
+    lags,
+    history,
+    equations,
+    covariance,
+    weight_shifts: predictors.weight_shifts(),
+    entangled,
+  }
 }
 
 pub fn Model.size(self) -> Size { @equations.size }

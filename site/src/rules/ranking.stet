@@ -38,6 +38,16 @@ pub fn Ranking.place_of(self, series: Int) -> Int {
   @order.find(series) else panic("every series has a place")
 }
 
+// Whether this series is ranked before that one, and so can't react to its shock at once.
+pub fn Ranking.is_slower(self, series: Int, than: Int) -> Bool {
+  require 0 <= series < @order.size, 0 <= than < @order.size
+  claim every later, source in @order {
+    if source == than { result == @order[..later].has(series) }
+  }
+
+  @place_of(series) < @place_of(than)
+}
+
 // Exchanges the neighbors at `seam` and `seam + 1`.
 pub fn Ranking.swapped(self, seam: Int) -> Ranking {
   require 0 <= seam < @order.size - 1

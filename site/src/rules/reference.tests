@@ -66,6 +66,109 @@ pub fn Reference.direction(self, series: Int, response: F64) -> Text {
   if share > 0.02 { "rises" } else if share < -0.02 { "falls" } else { "flat" }
 }
 
+// Standard errors, by series and then by period, or by span.
+pub data ReferenceErrors { periods: Series, spans: Series }
+
+// The delta method, just as it's defined. Each slope is found by nudging one weight or covariance.
+pub fn Reference.errors(
+  self,
+  order: [Int],
+  shock: Int,
+  periods: Size,
+  per_year: Int,
+) -> ReferenceErrors {
+  count = @history.size
+  covariance = List.filled_by(count, a => List.filled_by(count, b => @covariance(a, b)))
+  question = Question {
+    slower: order[..order.find(shock) else panic("it's ranked")],
+    shock,
+    periods,
+    per_year,
+  }
+
+  rows = List.filled_by(@surprises[0].size, row => past_of(@history, @lags + row, @lags))
+  inverse = inverse_of_products(rows)
+
+  by_weight = List.filled_by(count, series => List.filled_by(inverse.size, weight => {
+    step = 1e-5 * (covariance[series][series] * inverse[weight][weight]).sqrt()
+    var up = copy @weights, down = copy @weights
+    up[series][weight] += step
+    down[series][weight] -= step
+    slopes(question.figures(up, covariance), question.figures(down, covariance), step)
+  }))
+
+  var pairs = List<(Int, Int)>()
+  for a in 0..count {
+    for b in 0..=a { pairs.push((a, b)) }
+  }
+
+  by_pair = pairs.map(((a, b)) => {
+    step = 1e-7 * (covariance[a][a] * covariance[b][b]).sqrt()
+    var up = copy covariance, down = copy covariance
+    (up[a][b], down[a][b]) = (covariance[a][b] + step, covariance[a][b] - step)
+    (up[b][a], down[b][a]) = (covariance[a][b] + step, covariance[a][b] - step)
+    slopes(question.figures(@weights, up), question.figures(@weights, down), step)
+  })
+
+  errors = List.filled_by(by_pair[0].size, figure => {
+    var variance = 0.0
+    gradient = by_weight.map(equation => equation.map(slope => slope[figure]))
+    for a, of_a in gradient {
+      spread = inverse.map(row => sum_of_products(row, of_a))
+      for b, of_b in gradient { variance += covariance[a][b] * sum_of_products(spread, of_b) }
+    }
+
+    for first, (i, j) in pairs {
+      for second, (k, l) in pairs {
+        together = covariance[i][k] * covariance[j][l] + covariance[i][l] * covariance[j][k]
+        variance += by_pair[first][figure] * by_pair[second][figure] * together / F64(rows.size)
+      }
+    }
+
+    variance.sqrt()
+  })
+
+  by_series = errors.chunks(periods + 4).list()
+  ReferenceErrors {
+    periods: by_series.map(figures => figures[..periods + 1].list()),
+    spans: by_series.map(figures => figures[periods + 1..].list()),
+  }
+}
+
+data Question { slower: List<Int>, shock: Int, periods: Size, per_year: Int }
+
+// Each series' responses and then its three averages, for any weights and covariance.
+fn Question.figures(self, weights: Series, covariance: Series) -> List<F64> {
+  equations = @slower.map(a => @slower.map(b => covariance[a][b]) + [covariance[a][@shock]])
+  explained = solved(equations).map(cells => cells[@slower.size])
+  shared = covariance.map(row => row[@shock] - sum_of_products(explained, @slower.map(b => row[b])))
+
+  lags = (weights[0].size - 1) / weights.size
+  var paths = shared.map(value => List.filled(lags, 0.0) + [value / shared[@shock].sqrt()])
+  for _ in 0..@periods {
+    past = past_of(paths, paths[0].size, lags)
+    for series, edit path in paths { path.push(sum_of_products(weights[series][1..], past[1..])) }
+  }
+
+  paths.flat_map(path => path[lags..] + averages(path[lags..], @per_year))
+}
+
+fn slopes(up: [F64], down: [F64], step: F64) -> List<F64> {
+  List.filled_by(up.size, i => (up[i] - down[i]) / (2.0 * step))
+}
+
+// (X′X)⁻¹, for the rows of X.
+fn inverse_of_products(rows: [List<F64>]) -> Series {
+  count = rows[0].size
+  columns = List.filled_by(count, column => rows.map(row => row[column]))
+  equations = List.filled_by(count, a => {
+    columns.map(other => sum_of_products(columns[a], other))
+      + List.filled_by(count, b => if a == b { 1.0 } else { 0.0 })
+  })
+
+  solved(equations).map(cells => cells[count..].list())
+}
+
 // The share of a series' surprises that all the others' explain.
 pub fn Reference.explained_share(self, series: Int) -> F64 {
   others = List.filled_by(@history.size, other => other).filter(other => other != series)
@@ -108,13 +211,19 @@ fn left_over(target: [F64], rows: [List<F64>], weights: [F64]) -> List<F64> {
   List.filled_by(target.size, row => target[row] - sum_of_products(weights, rows[row]))
 }
 
-// The weights for each target, from the normal equations by Gauss-Jordan elimination.
+// The weights for each target, from the normal equations.
 fn least_squares(rows: [List<F64>], targets: Series) -> List<List<F64>> {
   count = rows[0].size
   columns = List.filled_by(count, column => rows.map(row => row[column]))
   sides = columns + targets
-  var equations = columns.map(column => sides.map(other => sum_of_products(column, other)))
-  for pivot in 0..count {
+  equations = solved(columns.map(column => sides.map(other => sum_of_products(column, other))))
+  List.filled_by(targets.size, target => equations.map(cells => cells[count + target]))
+}
+
+// Gauss-Jordan elimination, which leaves the solutions in place of the right-hand sides.
+fn solved(take system: Series) -> Series {
+  var equations = system
+  for pivot in 0..equations.size {
     scaled = equations[pivot].map(cell => cell / equations[pivot][pivot])
     equations = equations.map(cells => {
       List.filled_by(cells.size, at => cells[at] - cells[pivot] * scaled[at])
@@ -123,7 +232,7 @@ fn least_squares(rows: [List<F64>], targets: Series) -> List<List<F64>> {
     equations[pivot] = scaled
   }
 
-  List.filled_by(targets.size, target => equations.map(cells => cells[count + target]))
+  equations
 }
 
 fn sum_of_products(a: [F64], b: [F64]) -> F64 {

@@ -26,6 +26,11 @@ pub fn dot(a: [F64], b: [F64]) -> F64 {
   total
 }
 
+// A list of zeros, with a 1 at one position.
+pub fn unit(position: Int, size: Size) -> List<F64> {
+  List.filled_by(size, i => if i == position { 1.0 } else { 0.0 })
+}
+
 // Returns the sum of the squared distances from the mean.
 pub fn variation(values: [F64]) -> F64 {
   deviations = centered(values)
@@ -67,7 +72,17 @@ fn Predictors.project(self, column: [F64]) -> (List<F64>, List<F64>) {
 
 pub fn Predictors.fit(self, target: [F64]) -> Fit {
   (coordinates, residuals) = @project(target)
+  weights = @weights_for(coordinates)
+  Fit { intercept: mean(target) - dot(weights, @means), weights, residuals }
+}
 
+// How the weights move when a target moves by 1 along each axis. Noise is independent from axis to
+// axis, so the outer products of these add up to the weights' part of (X′X)⁻¹.
+pub fn Predictors.weight_shifts(self) -> List<List<F64>> {
+  List.filled_by(@axes.size, axis => @weights_for(unit(axis, @axes.size)))
+}
+
+fn Predictors.weights_for(self, coordinates: List<F64>) -> List<F64> {
   // Only the last predictor reaches along the last axis, so the weights are found backward.
   var remaining = copy coordinates, weights = List.filled(@means.size, 0.0)
   for i, axis in reverse @axes {
@@ -76,5 +91,5 @@ pub fn Predictors.fit(self, target: [F64]) -> Fit {
     for earlier, along in axis.coordinates { remaining[earlier] -= weight * along }
   }
 
-  Fit { intercept: mean(target) - dot(weights, @means), weights, residuals }
+  weights
 }

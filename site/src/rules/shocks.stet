@@ -23,7 +23,7 @@ fn cholesky(matrix: [List<F64>]) -> List<List<F64>> {
 }
 
 // How each series moves in the very period of a shock, of one standard deviation, to `shock`.
-fn impact(model: Model, ranking: Ranking, shock: Int) -> List<F64> {
+pub fn impact(model: Model, ranking: Ranking, shock: Int) -> List<F64> {
   require ranking.order.size == model.size(), 0 <= shock < model.size()
 
   order = ranking.order
