@@ -5,6 +5,7 @@ import ./rules/board { Board }
 import ./rules/conclusions
 import ./rules/helpers as numbers
 import ./rules/pasting
+import ./rules/sampling { Sampling }
 import ./rules/setup { Treatment }
 
 fn sample_cells() -> List<List<Text>> {
@@ -29,7 +30,7 @@ const scraps: List<Text> = [
 
 data Damage { row: u8, rows: u8, column: u8, scrap: u8 }
 
-test "a damaged table gets an explanation, or else curves and forecasts that are all numbers" (
+test "a damaged table gets an explanation, or else curves, margins and forecasts that are all numbers" (
   damages: List<Damage>,
   column: u8,
   treatment: Treatment,
@@ -53,9 +54,10 @@ test "a damaged table gets an explanation, or else curves and forecasts that are
       expect not damages.is_empty() and not wording.explain(problem, board.setup).title.is_empty()
     }
     :ready(model) => {
-      found = conclusions.findings(model, board.ranking, board.shock, sheet.frequency)
+      found = conclusions.findings(Sampling(model, sheet.frequency), board.ranking, board.shock)
       paths = model.forecast(24) + found.curves + found.swapped.flat_map(curves => curves)
-      expect paths.all(path => path.all(value => value.is_finite()))
+      errors = found.errors.map(it => it.by_period + it.by_span)
+      expect (paths + errors).all(path => path.all(value => value.is_finite()))
     }
   }
 }

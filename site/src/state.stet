@@ -8,6 +8,7 @@ import ./rules/conclusions { Findings }
 import ./rules/desk { Choice, Desk }
 import ./rules/model { Lags }
 import ./rules/samples { Sample }
+import ./rules/sampling { Sampling }
 import ./rules/setup { Treatment }
 import ./rules/sheet { Sheet }
 
@@ -22,6 +23,12 @@ pub live setup = @board.setup
 pub live names = @setup.names()
 pub live frequency = @setup.sheet.frequency
 pub live outcome = @setup.fit()
+
+pub live sampling: Sampling? = if @outcome is :ready(model) {
+  Sampling(model, @frequency)
+} else {
+  none
+}
 
 pub live cards = sortable.board(
   [@board.ranking.order],
@@ -43,11 +50,11 @@ pub live can_swap = @ranking == @board.ranking
 pub live shock = @board.shock
 
 // The findings for each series' shock. There are none if the data was refused.
-pub live findings: List<Findings> = match @outcome {
-  :ready(model) => List.filled_by(model.size(), shock => {
-    conclusions.findings(model, @ranking, shock, @frequency)
+pub live findings: List<Findings> = match @sampling {
+  some(sampling) => List.filled_by(sampling.model.size(), shock => {
+    conclusions.findings(sampling, @ranking, shock)
   })
-  :refused(_) => []
+  none => []
 }
 
 // Only the two swaps that move the shocked series can change its shock.

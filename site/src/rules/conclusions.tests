@@ -4,7 +4,7 @@ import ./reference { Reference, averages }
 
 fn found(order: [Int], shock: Int) -> Findings {
   ranking = Ranking.by(List.filled_by(3, series => order.find(series) else panic("it's ranked")))
-  findings(Model(small_economy, 2), ranking, shock, :quarter)
+  findings(Sampling(Model(small_economy, 2), :quarter), ranking, shock)
 }
 
 fn named(conclusions: [Conclusion]) -> List<Text> {
@@ -52,7 +52,7 @@ test "any economy's conclusions match the reference, in its order and under each
   (frequency, per_year) = each((Frequency.month, 12), (Frequency.quarter, 4), (Frequency.year, 1))
   history = random_economy(Int(seed), count, 160)
   (ranking, shock) = (random_ranking(Int(seed), count), Int(seed) % count)
-  actual = findings(Model(history, lags), ranking, shock, frequency)
+  actual = findings(Sampling(Model(history, lags), frequency), ranking, shock)
 
   var orders = List.filled(count, ranking.order)
   for seam in 0..count - 1 { orders[seam + 1].swap(seam, seam + 1) }
@@ -75,10 +75,67 @@ test "a response is flat up to 2% of its own series' typical surprise, and no fu
   model = Model(small_economy, 2)
   series = each(0..3)
   directions = [-0.020001, -0.019999, 0.019999, 0.020001].map(share => {
-    var curves: Paths = [[0.0], [0.0], [0.0]]
-    curves[series][0] = share * model.covariance[series][series].sqrt()
-    reading(model, curves, series, :at_once, :quarter).direction
+    direction(model, series, share * model.covariance[series][series].sqrt())
   })
 
   expect directions == [:falls, :flat, :flat, :rises]
+}
+
+test "each side of a conclusion has the reference's error for its own order" (seed: u16) {
+  (history, ranking) = (random_economy(Int(seed), 4, 80), random_ranking(Int(seed), 4))
+  shock = Int(seed) % 4
+  actual = findings(Sampling(Model(history, 2), :quarter), ranking, shock)
+
+  var orders = List.filled(4, ranking.order)
+  for seam in 0..3 { orders[seam + 1].swap(seam, seam + 1) }
+  errors = orders.map(order => Reference(history, 2).errors(order, shock, 8, 4).spans)
+  for series in 0..4 {
+    for span, conclusion in actual.about(series) {
+      expect are_close(
+        ([conclusion.reading] + conclusion.swapped).map(it => it.error),
+        errors.map(spans => spans[series][span]),
+        tolerance: 1e-6,
+      )
+    }
+  }
+}
+
+// A reading of a series whose flat responses go up to 0.5.
+fn measured(value: F64, error: F64) -> Reading {
+  Reading { value, direction: direction_of(value, 0.5), error, is_assumed: false }
+}
+
+test "a rise or a fall is clear only beyond its margin, and flat is flat whatever its margin" {
+  (level, margin) =
+    each((Level.sixty_eight, 0.9945), (Level.ninety, 1.6449), (Level.ninety_five, 1.96))
+  values = [-margin - 1e-9, -margin, 0.4, margin, margin + 1e-9]
+  expect values.map(value => measured(value, 1.0).standing(level))
+    == [:clear, :noise, :flat, :noise, :clear]
+  expect measured(0.4, 0.001).standing(level) == :flat
+}
+
+test "a reversal is clear only if both of its sides are, under one and the same swap" {
+  (rise, fall) = (measured(2.0, 1.0), measured(-2.0, 1.0))
+  (faint_rise, faint_fall) = (measured(2.0, 2.0), measured(-2.0, 2.0))
+  (reading, first, second, is_clear) = each(
+    (rise, faint_fall, fall, true),
+    (fall, rise, fall, true),
+    (rise, faint_fall, rise, false),
+    (faint_rise, fall, fall, false),
+    (rise, measured(-0.4, 0.001), rise, false),
+  )
+
+  conclusion = Conclusion { series: 0, span: :at_once, reading, swapped: [first, second] }
+  expect conclusion.reverses_clearly(:ninety) == is_clear
+}
+
+test "about one in ten effects that are truly zero is called clear at 90%" {
+  var effects = List<Standing>()
+  for seed in 0..500 {
+    history = List.filled_by(2, series => helpers.noise(2 * seed + series, 160))
+    about = findings(Sampling(Model(history, 2), :quarter), Ranking.as_given(2), 0).about(1)
+    effects += about[..2].map(it => it.reading.standing(:ninety))
+  }
+
+  expect 70 <= effects.count(it => it == :clear) <= 130
 }

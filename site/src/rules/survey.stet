@@ -1,7 +1,7 @@
 // The responses to one shock in every possible order. A shock depends only on which series are
 // slower than it, and not on their order, so the 40,320 orders of eight series are just 128 cases.
 import ./calendar { Frequency }
-import ./conclusions { Conclusion, reading }
+import ./conclusions { Conclusion, direction }
 import ./model { Model, Paths }
 import ./ranking { Ranking }
 import ./shocks { responses }
@@ -42,8 +42,12 @@ pub fn Survey.order_count(self) -> Int { @cases.sum(case => case.orders) }
 // How many orders, including the one that it came from, find the same direction.
 pub fn Survey.agreeing(self, model: Model, conclusion: Conclusion) -> Int {
   @cases.sum(case => {
-    found = reading(model, case.curves, conclusion.series, conclusion.span, @frequency)
-    if found.direction == conclusion.reading.direction { case.orders } else { 0 }
+    value = conclusion.span.average(case.curves[conclusion.series], @frequency)
+    if direction(model, conclusion.series, value) == conclusion.reading.direction {
+      case.orders
+    } else {
+      0
+    }
   })
 }
 

@@ -1,4 +1,5 @@
 import ./helpers { are_close, random_economy, random_model }
+import ./sampling { Sampling }
 
 // Lists every order the slow way.
 fn all_rankings(count: Size) -> List<Ranking> {
@@ -14,8 +15,8 @@ fn all_rankings(count: Size) -> List<Ranking> {
 
 fn expect_as_every_order(model: Model, shock: Int, frequency: Frequency, order_count: Int) {
   survey = Survey(model, shock, frequency)
-  tried = all_rankings(model.size())
-    .map(ranking => conclusions.findings(model, ranking, shock, frequency))
+  sampling = Sampling(model, frequency)
+  tried = all_rankings(model.size()).map(ranking => conclusions.findings(sampling, ranking, shock))
   expect survey.order_count() == order_count and tried.size == order_count
 
   for series in 0..model.size() {
