@@ -19,6 +19,7 @@ pub type Sampling {
 
 // One series' response, averaged over some periods. `echoes` has its value after a surprise of 1 in
 // each series alone, and `doubt` is the covariance that the weights' errors give to those values.
+// That's symmetric, so each of its rows stops at the diagonal.
 type Figure { echoes: List<F64>, doubt: Matrix }
 
 // The standard errors of one series' response, in each period and for the average over each span.
@@ -32,7 +33,7 @@ pub fn Sampling.new(model: Model, frequency: Frequency) -> Sampling {
   slips = echoes.map(echo => slips_along(model, echo, horizon))
 
   // How the slips in each period of one echo go with those in each period of another.
-  overlaps = slips.map(a => slips.map(b => products(a, b)))
+  overlaps = List.filled_by(count, a => slips[..a + 1].map(other => products(slips[a], other)))
 
   by_period = List.filled_by(count, series => List.filled_by(horizon + 1, period => {
     Figure(model, echoes.map(echo => echo[series]), overlaps, period, period)
@@ -121,7 +122,10 @@ pub fn Sampling.errors(self, ranking: Ranking, shock: Int) -> List<Errors> {
 
 // `own` is the shock's impact, and `faster` has the impact of each shock that's ranked after it.
 fn Figure.error(self, own: [F64], faster: Matrix, rows: F64) -> F64 {
-  from_weights = dot(own, @doubt.map(row => dot(row, own)))
+  var from_weights = 0.0
+  for i, row in @doubt {
+    from_weights += own[i] * (2.0 * dot(row, own) - row[i] * own[i])
+  }
 
   // An error in the covariance rescales the shock, with a variance of 1/2n, and mixes each faster
   // shock into it, with a variance of 1/n. Those are all independent.
