@@ -78,7 +78,8 @@ h2, h3, p { margin-block: 0; }
   .curve { transition: d 0.35s ease; }
 }
 
-/* A verdict colors whatever shows it. */
-[data-verdict="holds"] { --verdict: var(--holds); }
+/* A verdict colors whatever shows it. Green is kept for what holds and is clear. */
+[data-verdict="holds"] { --verdict: var(--muted-foreground); }
+[data-verdict="holds"].clear { --verdict: var(--holds); }
 [data-verdict="fragile"] { --verdict: var(--fragile); }
 [data-verdict="reverses"] { --verdict: var(--reverses); }

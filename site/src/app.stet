@@ -11,8 +11,8 @@ import ./views/refusal { Refusal }
 import ./views/results { Results }
 import ./views/source { Source }
 
-// These views have the controls for the data, its fit and the shock. Whatever else the page does to
-// the board is a move of a card. That covers the drag, the swap buttons and "Try that swap".
+// These views have the controls for the data, its fit, the shock and the level. Whatever else the
+// page saves is a move of a card. That covers the drag, the swap buttons and "Try that swap".
 claim never uses Storage.set except [
   state.move_card,
   DataBar,

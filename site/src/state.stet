@@ -6,6 +6,7 @@ import ./rules/board { Board }
 import ./rules/calendar { Frequency }
 import ./rules/conclusions { Findings }
 import ./rules/desk { Choice, Desk }
+import ./rules/level { Level }
 import ./rules/model { Lags }
 import ./rules/samples { Sample }
 import ./rules/sampling { Sampling }
@@ -14,6 +15,10 @@ import ./rules/sheet { Sheet }
 
 live saved = storage.slot("desk", Desk())
 live desk = @saved.value
+
+// The level is saved apart from the desk, so nothing that replaces a board can take it along.
+live saved_level = storage.slot("level", Level.ninety)
+pub live level = @saved_level.value
 
 pub live board = @desk.board
 pub live has_own_data = @desk.own_board() is not none
@@ -95,6 +100,14 @@ fn move_card(from: Int, to: Int) {
 }
 
 pub fn swap(seam: Int) { move_card(seam, seam + 1) }
+
+pub fn set_level(level: Level) {
+  claim never uses Desk.choose
+  claim never uses Desk.move_card
+  claim never uses Desk.replace_own
+
+  @saved_level.set(level)
+}
 
 pub fn set_lags(lags: Lags) { choose(:lags(lags)) }
 

@@ -28,6 +28,16 @@ pub fn signed(value: F64, places: Int) -> Text {
   if value > 0.0 { "+{text}" } else { text }
 }
 
+// Writes a value's margin, to as many places as `signed` gives the value.
+pub fn margin(value: F64, size: F64, places: Int) -> Text {
+  if size == 0.0 { return "±0" }
+  "±" + plain(size, signed(value, places).cut('.').1?.size else places)
+}
+
+pub fn with_margin(value: F64, margin_size: F64, places: Int) -> Text {
+  "{signed(value, places)} {margin(value, margin_size, places)}"
+}
+
 fn is_all_zeros(digits: Str) -> Bool { digits.bytes.all(byte => byte is '0' | '.') }
 
 // Writes a label for an axis whose ticks are `step` apart, in few characters.
@@ -46,6 +56,11 @@ pub fn tick(value: F64, step: F64) -> Text {
 expect [0.5, 0.3, 1.3, 400.0].map(places_for) == [2, 3, 2, 0]
 expect [-1234.5, -0.001, 0.126].map(value => plain(value, 2)) == ["−1,234.50", "0.00", "0.13"]
 expect [0.0, 0.001, 0.25, -0.25].map(value => signed(value, 2)) == ["0", "0.00", "+0.25", "−0.25"]
+
+expect [with_margin(0.0, 0.0, 2), with_margin(0.0, 0.126, 2), with_margin(-0.25, 0.001, 2)]
+  == ["0 ±0", "0 ±0.13", "−0.25 ±0.00"]
+
+expect [with_margin(288.4, 1234.6, 0), with_margin(0.01, 2.34, 0)] == ["+288 ±1,235", "0.0 ±2.3"]
 
 expect [tick(-0.15, 0.05), tick(1500.0, 500.0), tick(4e9, 2e9), tick(4e-7, 2e-7)]
   == ["−0.15", "1.5k", "4B", "4e−7"]

@@ -1,10 +1,12 @@
 // The page's sentences about the data and the conclusions.
-import ../rules/conclusions { Conclusion, Findings, Reversal }
+import ../rules/conclusions { Conclusion, Findings, Reading, Reversal }
+import ../rules/level { Level }
 import ../rules/model
 import ../rules/ranking { Ranking }
 import ../rules/screening { Problem, rows_needed, spare_rows }
 import ../rules/setup { Setup }
 import ../rules/sheet { Sheet }
+import ./figures
 
 pub data Explanation { title: Text, reason: Text, remedy: Text }
 
@@ -116,13 +118,27 @@ pub fn reversal(it: Reversal, ranking: Ranking, names: [Text]) -> Text {
     + "Swap {pair(it.seam, ranking, names)}, and it {found.swapped[it.seam].direction.name}."
 }
 
+// A value and its margin, as in "+0.071 ±0.079".
+pub fn estimate(reading: Reading, level: Level, places: Int) -> Text {
+  figures.with_margin(reading.value, reading.margin(level), places)
+}
+
 // Says what each swap that matters would do to a conclusion.
-pub fn consequences(found: Conclusion, ranking: Ranking, names: [Text]) -> Text {
+pub fn consequences(
+  found: Conclusion,
+  ranking: Ranking,
+  names: [Text],
+  level: Level,
+  places: Int,
+) -> Text {
   var sentences = List<Text>()
   for seam, other in found.swapped {
     if other.direction == found.reading.direction { continue }
     outcome = if other.direction == :flat { "It's flat" } else { "It {other.direction.name}" }
-    sentences.push("{outcome} if {pair(seam, ranking, names)} swap.")
+    doubt = if other.standing(level) == :noise { ", but that may be noise" } else { "" }
+    sentences.push(
+      "{outcome} ({estimate(other, level, places)}) if {pair(seam, ranking, names)} swap{doubt}."
+    )
   }
 
   if sentences.is_empty() { "No swap of neighbors changes this." } else { sentences.join(" ") }

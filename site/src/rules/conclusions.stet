@@ -129,6 +129,19 @@ pub fn Conclusion.reverses_clearly(self, level: Level) -> Bool {
   false
 }
 
+// Whether the verdict can be given its full color. A reversal takes both of its sides for that.
+pub fn Conclusion.is_verdict_clear(self, level: Level) -> Bool {
+  claim if result { is_finding(@reading, level) }
+  claim if @verdict() == :reverses { result == @reverses_clearly(level) }
+  claim if @verdict() != :reverses { result == is_finding(@reading, level) }
+
+  if @verdict() == :reverses {
+    @reverses_clearly(level)
+  } else {
+    @reading.standing(level) == :clear
+  }
+}
+
 spec fn is_clear_reversal(found: Reading, other: Reading, level: Level) -> Bool {
   is_finding(found, level) and is_finding(other, level) and found.direction != other.direction
 }

@@ -1,7 +1,8 @@
-// Where the data comes from.
+// Where the data comes from, and the level of its margins.
 import icons { Icon }
 import ../rules/samples { Sample }
 import ../state
+import ./level_choice { LevelChoice }
 import ./paste_dialog { PasteDialog }
 
 pub view DataBar() {
@@ -17,6 +18,7 @@ pub view DataBar() {
   }
 
   <div class="data-bar">
+    <LevelChoice/>
     <select
       aria-label="Data"
       value="{state.board.sample?.name else "own"}"

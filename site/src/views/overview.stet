@@ -94,9 +94,9 @@ table symbol(direction: Direction) -> Str {
 
 view Mark(model: Model, conclusion: Conclusion) {
   reading = conclusion.reading
-  value =
-    figures.signed(reading.value, figures.places_for(model.typical_surprise(conclusion.series)))
-  words = "{conclusion.span.label}: {value}. {wording.consequences(conclusion, state.ranking, state.names)}"
+  places = figures.places_for(model.typical_surprise(conclusion.series))
+  words = "{conclusion.span.label}: {wording.estimate(reading, state.level, places)}, {reading.standing(state.level).label}. "
+    + wording.consequences(conclusion, state.ranking, state.names, state.level, places)
 
   <span
     class="mark"
@@ -104,6 +104,7 @@ view Mark(model: Model, conclusion: Conclusion) {
     aria-label={words}
     data-tip={words}
     data-verdict={conclusion.verdict().name}
+    class.clear={conclusion.is_verdict_clear(state.level)}
   >
     if reading.value == 0.0 { "0" } else { {symbol(reading.direction)} }
   </span>

@@ -24,9 +24,9 @@ test "a mark says its figure, and what a swap would make of it" {
   tab = open_tab("/")
   tab.click("All shocks")
   for words in [
-    "Year 1: +0.071. It falls if Policy rate and Credit spread swap.",
-    "At once: −0.182. It's flat if Policy rate and Credit spread swap.",
-    "Year 1: −0.117. No swap of neighbors changes this.",
+    "Year 1: +0.071 ±0.079, may be noise. It falls (−0.113 ±0.066) if Policy rate and Credit spread swap.",
+    "At once: −0.182 ±0.032, clear. It's flat (0 ±0) if Policy rate and Credit spread swap.",
+    "Year 1: −0.117 ±0.040, clear. No swap of neighbors changes this.",
   ] {
     expect tab.count(css(".marks .mark[aria-label=\"{words}\"]")) == 1
   }

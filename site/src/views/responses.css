@@ -13,15 +13,19 @@
 .eyebrow { color: var(--muted-foreground); }
 
 .conclusions { display: grid; grid-template-columns: repeat(3, minmax(0, 1fr)); gap: 0.3rem; margin: 0.3rem 0 0; padding: 0; list-style: none; }
-.conclusions li { display: grid; align-content: start; margin: 0; padding: 0.3rem 0.45rem; border-radius: 6px; background: var(--paper); font-size: 0.87rem; line-height: 1.35; }
+.conclusions li { display: flex; flex-direction: column; margin: 0; padding: 0.3rem 0.45rem; border-radius: 6px; background: var(--paper); font-size: 0.87rem; line-height: 1.35; }
 .span { color: var(--muted-foreground); font-size: 0.78rem; }
-.reading { font-variant-numeric: tabular-nums; overflow-wrap: anywhere; }
+.reading, .margin { font-variant-numeric: tabular-nums; overflow-wrap: anywhere; }
+.standing { margin-bottom: 0.2rem; color: var(--muted-foreground); font-size: 0.78rem; }
+.clarity { color: var(--verdict); font-size: 0.78rem; line-height: 1.1; }
 .verdict { color: var(--verdict); font-size: 0.7rem; font-weight: 700; letter-spacing: 0.06em; text-transform: uppercase; }
-.agreement { height: 3px; margin: 0.2rem 0 0.15rem; border-radius: 2px; background: color-mix(in srgb, currentColor 20%, transparent); color: var(--muted-foreground); }
+.conclusions li > :nth-last-child(2) { margin-bottom: 0.2rem; }
+.agreement { height: 3px; margin: auto 0 0.15rem; border-radius: 2px; background: color-mix(in srgb, currentColor 20%, transparent); color: var(--muted-foreground); }
 .agreement span { display: block; height: 100%; border-radius: inherit; background: currentColor; }
 
-.conclusions li[data-verdict="reverses"] { background: var(--reverses); color: var(--sheet); }
-.conclusions li[data-verdict="reverses"] span { color: inherit; }
+.conclusions li[data-verdict="reverses"] { box-shadow: inset 0 0 0 1px var(--reverses); }
+.conclusions li[data-verdict="reverses"].clear { background: var(--reverses); color: var(--sheet); }
+.conclusions li[data-verdict="reverses"].clear span { color: inherit; }
 
 .readout { display: flex; gap: 0.45rem; font-size: 0.78rem; font-variant-numeric: tabular-nums; white-space: nowrap; }
 .readout .slower { color: var(--slower); }

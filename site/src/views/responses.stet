@@ -86,21 +86,31 @@ view Readout(found: Findings, series: Int, period: Int, places: Int) {
 
 view ConclusionTile(conclusion: Conclusion, places: Int, agreeing: Int, order_count: Int) {
   reading = conclusion.reading
+  is_clear = conclusion.is_verdict_clear(state.level)
+  consequences = wording.consequences(conclusion, state.ranking, state.names, state.level, places)
   agreement = "{agreeing.with_commas()} of all {order_count.with_commas()} orders"
 
   <li
     data-verdict={conclusion.verdict().name}
-    data-tip="{wording.consequences(conclusion, state.ranking, state.names)} You'd conclude the same in {agreement}."
+    class.clear={is_clear}
+    data-tip="{consequences} You'd conclude the same in {agreement}."
     tabindex="0"
   >
     <span class="span">{conclusion.span.label}</span>
     <span class="reading">
       <b>
-        if reading.value == 0.0 { "exactly" } else { {reading.direction.name} }
+        if reading.is_assumed { "exactly" } else { {reading.direction.name} }
       </b>
       " {figures.signed(reading.value, places)}"
     </span>
+    <span class="margin">{figures.margin(reading.value, reading.margin(state.level), places)}</span>
+    <span class="standing">{reading.standing(state.level).label}</span>
     <span class="verdict">{conclusion.verdict().name}</span>
+    if conclusion.verdict() == :reverses {
+      <span class="clarity">
+        if is_clear { "clearly" } else { "not clearly" }
+      </span>
+    }
     <span class="agreement" role="img" aria-label="The same in {agreement}">
       <span style.width="{100 * agreeing / order_count}%"></span>
     </span>

@@ -37,7 +37,7 @@ test "each conclusion has its figure and its verdict" {
   expect readings(tab, 3) == ["falls −0.182", "falls −0.117", "falls −0.045"]
   expect verdicts(tab, 3) == ["fragile", "holds", "holds"]
   expect tab.attribute(css(".panel[data-series='3'] li:first-child"), "data-tip")
-    == "It's flat if Policy rate and Credit spread swap. You'd conclude the same in 60 of all 120 orders."
+    == "It's flat (0 ±0) if Policy rate and Credit spread swap. You'd conclude the same in 60 of all 120 orders."
 }
 
 test "the band and the bars cover all 120 orders" {

@@ -1,0 +1,174 @@
+// The margins, as the page shows them. The figures are the owner's, or else the reference's.
+import test_tabs { BrowserTab, css, open_tab }
+import ./helpers { curves, number, order, paste_series, small_csv }
+import ./rules/helpers as numbers
+
+with test_tabs
+
+fn set_level(tab: BrowserTab, level: Str) { tab.type("Margins at", level) }
+
+// All that a series' three conclusions say after their spans.
+fn tiles(tab: BrowserTab, series: Int) -> List<Text> {
+  List.filled_by(3, span => {
+    tile = ".panel[data-series='{series}'] li:nth-child({span + 1})"
+    tab.texts(css("{tile} > :not(.span, .agreement)")).join(" | ")
+  })
+}
+
+// Two series that have nothing to do with each other, or with the past.
+fn unrelated(scale_of_b: F64) -> Text {
+  (a, b) = (numbers.draws(1), numbers.draws(7777))
+  lines =
+    List.filled_by(120, row => "{1990 + row / 4} Q{row % 4 + 1},{a[row]},{b[row] * scale_of_b}")
+  "date,A,B\n{lines.join("\n")}"
+}
+
+test "each conclusion has its margin at 90%, and says how it stands" {
+  tab = open_tab("/")
+  expect tiles(tab, 0) == [
+    "exactly 0 | ±0 | assumed | holds",
+    "rises +0.071 | ±0.079 | may be noise | reverses | not clearly",
+    "rises +0.072 | ±0.111 | may be noise | reverses | not clearly",
+  ]
+  expect tiles(tab, 1)[1..]
+    == ["falls −0.051 | ±0.046 | clear | holds", "falls −0.028 | ±0.059 | may be noise | holds"]
+  expect tiles(tab, 2)[0] == "rises +0.351 | ±0.032 | clear | holds"
+  expect tiles(tab, 4)[0] == "rises +0.74 | ±0.15 | clear | holds"
+
+  // Only what holds and is clear is green, and nothing is solid red.
+  expect tab.texts(css("[data-series='1'] li.clear .span")) == ["Year 1"]
+  expect tab.count(css("[data-series='0'] li.clear")) == 0
+}
+
+test "a lower level makes reversals clear, but only where the swap's side is clear too" {
+  tab = open_tab("/")
+  set_level(tab, "68%")
+  expect tiles(tab, 0)[1..] == [
+    "rises +0.071 | ±0.048 | clear | reverses | clearly",
+    "rises +0.072 | ±0.067 | clear | reverses | clearly",
+  ]
+  expect tiles(tab, 2)[2] == "rises +0.064 | ±0.052 | clear | reverses | not clearly"
+  expect tab.count(css("li.clear[data-verdict=reverses]")) == 2
+  expect tab.attribute(css("[data-series='2'] li:last-child"), "data-tip")
+    == "It falls (−0.018 ±0.041) if Policy rate and Credit spread swap, but that may be noise. You'd conclude the same in 106 of all 120 orders."
+
+  set_level(tab, "95%")
+  expect tiles(tab, 1)[1] == "falls −0.051 | ±0.054 | may be noise | holds"
+}
+
+test "the margins follow the lags, the series and their treatments" {
+  tab = open_tab("/")
+  tab.click("Data and fit")
+  tab.type("Lags", "Look back 4 quarters")
+  tab.type("Use Credit spread", "Left out")
+  tab.type("Use Currency", "Its % growth")
+  tab.click("Responses")
+  expect tiles(tab, 3)[1].starts_with("flat −0.03 | ±0.08 | flat |")
+  expect tiles(tab, 3)[2].starts_with("falls −0.10 | ±0.08 | clear |")
+}
+
+test "a year of months has the margin of its own average" {
+  tab = open_tab("/")
+  tab.click("Data and fit")
+  tab.type("Each row is a", "month")
+  tab.click("Responses")
+  expect tiles(tab, 0)[1].starts_with("rises +0.070 | ±0.085 | may be noise |")
+}
+
+test "unrelated series have effects that may be noise, in any units" {
+  tab = open_tab("/")
+  paste_series(tab, unrelated(1.0))
+  (a, b) = (tiles(tab, 0), tiles(tab, 1))
+  expect a[..2] == ["rises +288 | ±31 | clear | holds", "falls −6 | ±12 | may be noise | holds"]
+  expect b[0] == "rises +14 | ±45 | may be noise | fragile"
+
+  figures = css("[data-series='1'] :is(.reading, .margin)")
+  words = css("[data-series='1'] :is(.reading b, .standing, .verdict)")
+  (small, said) = (tab.texts(figures), tab.texts(words))
+  paste_series(tab, unrelated(1e6))
+  expect tiles(tab, 0) == a and tab.texts(words) == said
+  for i, text in tab.texts(figures) {
+    expect (last_number(text) / 1e6 - last_number(small[i])).abs() <= 0.5
+  }
+}
+
+fn last_number(text: Str) -> F64 {
+  (first, rest) = text.cut(' ')
+  number((rest else first).replace("±", "").replace(",", ""))
+}
+
+test "the level outlasts other data, an Undo and a reload" {
+  tab = open_tab("/")
+  expect tab.value("Margins at") == "ninety"
+  paste_series(tab, small_csv(24))
+  paste_series(tab, unrelated(1.0))
+  set_level(tab, "95%")
+  tab.click("Undo")
+  expect order(tab) == ["GDP", "Prices", "Rate"] and tab.value("Margins at") == "ninety_five"
+
+  paste_series(tab, unrelated(1.0))
+  tab.type("Data", "The oil market")
+  tab.reload()
+  expect order(tab)[0] == "Oil supply" and tab.value("Margins at") == "ninety_five"
+}
+
+test "a board that was saved before there were margins opens as it was, at 90%" {
+  columns = List.filled_by(2, i => {
+    values = numbers.draws([1, 7777][i]).map(value => "{value}").join(",")
+    `{"name":"` + ["A", "B"][i] + `","values":[` + values + `]}`
+  })
+
+  labels = List.filled_by(120, row => "\"{row + 1}\"").join(",")
+  sheet = `{"labels":[` + labels + `],"columns":[` + columns.join(",") + `],"frequency":"quarter"}`
+  chosen = `{"sheet":` + sheet + `,"treatments":["as_given","as_given"],"lags":2}`
+  tab = open_tab("/")
+  tab.store(
+    :local,
+    "desk",
+    `{"board":{"setup":` + chosen + `,"ranking":{"order":[0,1]},"shock":0}}`,
+  )
+  tab.reload()
+  expect tab.value("Margins at") == "ninety"
+  expect tiles(tab, 0)[0] == "rises +288 | ±31 | clear | holds"
+}
+
+test "two tabs share the level, and neither undoes the other's change" {
+  (first, second) = (open_tab("/"), open_tab("/"))
+  set_level(first, "68%")
+  second.click("Swap Output and Inflation")
+  expect second.value("Margins at") == "sixty_eight"
+  set_level(second, "95%")
+  expect first.value("Margins at") == "ninety_five" and order(first)[..2] == ["Inflation", "Output"]
+}
+
+test "the level changes no curve, verdict or forecast, and nothing else that's saved" {
+  tab = open_tab("/")
+  tab.click("Shock Inflation")
+  said = css(".reading, .verdict")
+  (drawn, verdicts, saved) = (curves(tab), tab.texts(said), tab.stored(:local, "desk"))
+  tab.click("Forecasts")
+  forecasts = tab.texts(css(".panel"))
+
+  set_level(tab, each("68%", "95%"))
+  expect forecasts.size == 5 and tab.texts(css(".panel")) == forecasts
+  tab.click("Responses")
+  expect curves(tab) == drawn
+    and tab.texts(said) == verdicts
+    and tab.stored(:local, "desk") == saved
+}
+
+test "refused data gets its explanation and no margins, at any level" {
+  (sample, title) = each(
+    ("Too little data", "Too little data: 20 rows, and 23 are needed"),
+    ("A duplicated series", "Rate in basis points duplicates Policy rate"),
+  )
+
+  tab = open_tab("/")
+  expect tab.has_text(css("main"), "±")
+  tab.type("Data", sample)
+  for level in ["68%", "90%", "95%"] {
+    set_level(tab, level)
+    expect tab.texts(css(".refusal h2")) == [title]
+    expect tab.count(css(".chart")) == 0 and not tab.has_text(css("main"), "±")
+  }
+}
