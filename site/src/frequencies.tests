@@ -58,19 +58,39 @@ fn Case.open(self, view_name: Str) -> BrowserTab {
 
 // The reference's responses under the swap at each seam.
 fn Case.swapped(self, reference: Reference, shocked: Int) -> List<List<List<F64>>> {
-  List.filled_by(@count - 1, seam => {
-    var order = @order()
-    order.swap(seam, seam + 1)
-    reference.responses(order, shocked, @horizon)
-  })
+  List.filled_by(@count - 1, seam => reference.responses(@swapped_order(seam), shocked, @horizon))
 }
 
-data Judgment { value: F64, direction: Text, verdict: Text, reversed_at: List<Int> }
+fn Case.swapped_order(self, seam: Int) -> List<Int> {
+  var order = @order()
+  order.swap(seam, seam + 1)
+  order
+}
+
+// The standard errors in a margin, at the level that the page opens with.
+const at_90 = 1.6449
+
+fn Case.span_margins(self, reference: Reference, order: [Int], shocked: Int) -> List<List<F64>> {
+  errors = reference.errors(order, shocked, 2 * @per_year, @per_year).spans
+  errors.map(spans => spans.map(error => at_90 * error))
+}
+
+data Judgment {
+  value: F64,
+  margin: F64,
+  direction: Text,
+  standing: Text,
+  verdict: Text,
+  reversed_at: List<Int>,
+  clearly_reversed_at: List<Int>,
+}
 
 // The reference's three conclusions about each series.
 fn Case.judgments(self, reference: Reference, shocked: Int) -> List<List<Judgment>> {
   curves = reference.responses(@order(), shocked, @horizon)
   swapped = @swapped(reference, shocked)
+  margins = @span_margins(reference, @order(), shocked)
+  place = @order().find(shocked) else panic("it's ranked")
   List.filled_by(@count, series => List.filled_by(3, span => {
     value = averages(curves[series], @per_year)[span]
     direction = reference.direction(series, value)
@@ -90,7 +110,24 @@ fn Case.judgments(self, reference: Reference, shocked: Int) -> List<List<Judgmen
       "reverses"
     }
 
-    Judgment { value, direction, verdict, reversed_at }
+    margin = margins[series][span]
+    standing = if span == 0 and (@order().find(series) else panic("it's ranked")) < place {
+      "assumed"
+    } else if direction == "flat" {
+      "flat"
+    } else if value.abs() > margin {
+      "clear"
+    } else {
+      "may be noise"
+    }
+
+    clearly_reversed_at = reversed_at.filter(seam => {
+      standing == "clear"
+        and averages(swapped[seam][series], @per_year)[span].abs()
+          > @span_margins(reference, @swapped_order(seam), shocked)[series][span]
+    })
+
+    Judgment { value, margin, direction, standing, verdict, reversed_at, clearly_reversed_at }
   }))
 }
 
@@ -141,12 +178,15 @@ test "the conclusions are about whole years, whatever the frequency" {
     panel = ".panel[data-series='{series}']"
     expect tab.texts(css("{panel} .span")) == ["At once", "Year 1", "Year 2"]
     expect tab.texts(css("{panel} .verdict")) == expected.map(it => it.verdict)
+    expect tab.texts(css("{panel} .standing")) == expected.map(it => it.standing)
+    margins = tab.texts(css("{panel} .margin"))
     for span, text in tab.texts(css("{panel} .reading")) {
       if span == 0 and series is 1 | 2 {
-        expect text == "exactly 0"
+        expect text == "exactly 0" and margins[span] == "±0"
       } else {
         figure = text.strip_prefix("{expected[span].direction} ") else panic("{text} is wrong")
         expect is_rounded_from(figure, expected[span].value)
+        expect is_rounded_from(margins[span].replace("±", ""), expected[span].margin)
       }
     }
 
@@ -226,7 +266,14 @@ test "each swap has its own names, correlation and reversals, once the cards hav
     expect tab.texts(css(".reversed"))[seam] == "{reversed.sum()}"
 
     // The badge between the cards counts only the chosen shock's.
-    badge: List<Text> = if reversed[shock] == 0 { [] } else { ["{reversed[shock]} reversed"] }
+    clear = judgments.map(about_shock => about_shock.count(it => it.clearly_reversed_at.has(seam)))
+    share = if clear[shock] == 0 { "none" } else { "{clear[shock]}" }
+    badge: List<Text> = if reversed[shock] == 0 {
+      []
+    } else {
+      ["{reversed[shock]} reversed, {share} clearly"]
+    }
+
     expect tab.texts(css(".seam:nth-child({seam + 1}) .count")) == badge
   }
 }

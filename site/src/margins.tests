@@ -56,6 +56,48 @@ test "a lower level makes reversals clear, but only where the swap's side is cle
   expect tiles(tab, 1)[1] == "falls −0.051 | ±0.054 | may be noise | holds"
 }
 
+test "the headline and the count between two cards say how many reversals are clear" {
+  tab = open_tab("/")
+  expect tab.count(css(".headline.clear, .count.clear")) == 0
+  set_level(tab, "68%")
+  expect tab.texts(css(".headline.clear h2"))
+    == ["3 of 15 conclusions reverse when two neighbors swap, 2 clearly"]
+  expect tab.texts(css(".count.clear")) == ["3 reversed, 2 clearly"]
+  expect tab.attribute("Swap Policy rate and Credit spread", "data-tip")
+    == "Swap Policy rate and Credit spread, which reverses 3 conclusions about this shock, 2 clearly"
+
+  // With nothing reversed, the headline isn't green, since what holds may be noise.
+  tab.click("Shock Output")
+  expect tab.texts(css(".headline:not(.clear) h2"))
+    == ["None of 15 conclusions reverses when two neighbors swap"]
+}
+
+test "the example is the starkest clear reversal, though another is starker" {
+  tab = open_tab("/")
+  tab.type("Data", "Taxes and spending")
+  for pair in ["Spending and Output", "Tax revenue and Bond yield", "Spending and Bond yield"] {
+    tab.click("Swap {pair}")
+  }
+
+  tab.click("Shock Bond yield")
+  expect order(tab) == ["Output", "Bond yield", "Spending", "Tax revenue"]
+  set_level(tab, "95%")
+  example = tab.texts(css(".example"))[0]
+  expect example.starts_with("Output ") and example.contains("over the second year")
+  expect example.ends_with("That reversal may be noise.")
+
+  set_level(tab, "68%")
+  expect tab.texts(css(".headline h2"))
+    == ["6 of 12 conclusions reverse when two neighbors swap, 1 clearly"]
+  expect tab.texts(css(".example")) == [
+    "Tax revenue falls at once (−0.05 ±0.05). Swap Output and Bond yield, and it rises (+0.11 ±0.06).",
+  ]
+
+  tab.click("Try that swap")
+  expect order(tab) == ["Bond yield", "Output", "Spending", "Tax revenue"]
+  expect tiles(tab, 2)[0] == "rises +0.11 | ±0.06 | clear | reverses | clearly"
+}
+
 test "the margins follow the lags, the series and their treatments" {
   tab = open_tab("/")
   tab.click("Data and fit")

@@ -96,13 +96,20 @@ pub fn pair(seam: Int, ranking: Ranking, names: [Text]) -> Text {
   "{names[ranking.order[seam]]} and {names[ranking.order[seam + 1]]}"
 }
 
-pub fn tally(found: Findings) -> Text {
+// What follows a count of reversals, as in ", 2 clearly".
+pub fn clear_share(reversed: Int, clear: Int) -> Text {
+  if reversed == 0 { "" } else if clear == 0 { ", none clearly" } else { ", {clear} clearly" }
+}
+
+pub fn tally(found: Findings, level: Level) -> Text {
   (reversed, total) = (found.with_verdict(:reverses).size, found.conclusions.size)
-  match reversed {
+  count = match reversed {
     0 => "None of {total} conclusions reverses when two neighbors swap"
     1 => "1 of {total} conclusions reverses when two neighbors swap"
     else => "{reversed} of {total} conclusions reverse when two neighbors swap"
   }
+
+  count + clear_share(reversed, found.clear_reversal_count(level))
 }
 
 // What there is to say when nothing reverses.
@@ -112,10 +119,11 @@ pub fn reassurance(found: Findings) -> Text {
   "That leaves {held} that no swap changes, and {fragile} that a swap takes to or from flat."
 }
 
-pub fn reversal(it: Reversal, ranking: Ranking, names: [Text]) -> Text {
-  found = it.conclusion
-  "{names[found.series]} {found.reading.direction.name} {found.span.phrase}. "
-    + "Swap {pair(it.seam, ranking, names)}, and it {found.swapped[it.seam].direction.name}."
+pub fn reversal(it: Reversal, ranking: Ranking, names: [Text], level: Level, places: Int) -> Text {
+  (found, other) = (it.conclusion, it.conclusion.swapped[it.seam])
+  "{names[found.series]} {found.reading.direction.name} {found.span.phrase} ({estimate(found.reading, level, places)}). "
+    + "Swap {pair(it.seam, ranking, names)}, and it {other.direction.name} ({estimate(other, level, places)})."
+    + if it.is_clear(level) { "" } else { " That reversal may be noise." }
 }
 
 // A value and its margin, as in "+0.071 ±0.079".

@@ -284,8 +284,12 @@ pub fn Findings.clear_reversal_count_at(self, seam: Int, level: Level) -> Int {
 // A conclusion, and a seam whose swap reverses it.
 pub data Reversal { conclusion: Conclusion, seam: Int }
 
-// The reversal whose weaker side is the furthest from flat.
-pub fn Findings.starkest_reversal(self, model: Model) -> Reversal? {
+pub fn Reversal.is_clear(self, level: Level) -> Bool {
+  @conclusion.is_clearly_reversed_at(@seam, level)
+}
+
+// The reversal whose weaker side is the furthest from flat, out of the clear ones if there are any.
+pub fn Findings.starkest_reversal(self, model: Model, level: Level) -> Reversal? {
   var reversals = List<Reversal>()
   for seam in 0..@swapped.size {
     for conclusion in @reversed_at(seam) { reversals.push(Reversal { conclusion, seam }) }
@@ -293,6 +297,6 @@ pub fn Findings.starkest_reversal(self, model: Model) -> Reversal? {
 
   reversals.max_by(it => {
     weaker = min(it.conclusion.reading.value.abs(), it.conclusion.swapped[it.seam].value.abs())
-    (weaker / model.typical_surprise(it.conclusion.series)).ordered_bits()
+    (it.is_clear(level), (weaker / model.typical_surprise(it.conclusion.series)).ordered_bits())
   })
 }

@@ -139,3 +139,12 @@ test "about one in ten effects that are truly zero is called clear at 90%" {
 
   expect 70 <= effects.count(it => it == :clear) <= 130
 }
+
+test "the starkest reversal has to be clear at its own seam, if any is" {
+  // The first swap goes further, but only the second is clear at 90%.
+  swapped: List<Reading> = [measured(-5.0, 4.0), measured(-2.0, 1.1)]
+  conclusion = Conclusion { series: 0, span: :at_once, reading: measured(9.0, 1.0), swapped }
+  only = Findings { ..found([0, 1, 2], 0), conclusions: [conclusion] }
+  expect Level.all.map(level => only.starkest_reversal(Model(small_economy, 2), level)?.seam)
+    == [some(0), some(1), some(0)]
+}

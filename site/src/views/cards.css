@@ -59,11 +59,13 @@ h2 { font-size: 1.35rem; }
   right: -0.55rem;
   min-width: 1.15rem;
   border-radius: 1rem;
-  background: var(--reverses);
-  color: var(--sheet);
+  background: var(--sheet);
+  box-shadow: inset 0 0 0 1px var(--reverses);
+  color: var(--reverses);
   font-size: 0.73rem;
   font-weight: 700;
   line-height: 1.15rem;
   text-align: center;
   pointer-events: none;
 }
+.count.clear { background: var(--reverses); color: var(--sheet); }

@@ -59,10 +59,12 @@ view Seam(seam: Int) {
 
   label = "Swap {wording.pair(seam, state.ranking, state.names)}"
   reversed = state.findings.get(state.shock)?.reversed_at(seam).size else 0
+  clear = state.findings.get(state.shock)?.clear_reversal_count_at(seam, state.level) else 0
+  share = wording.clear_share(reversed, clear)
   tip = if reversed == 0 {
     label
   } else {
-    "{label}, which reverses {reversed.with_noun("conclusion", "conclusions")} about this shock"
+    "{label}, which reverses {reversed.with_noun("conclusion", "conclusions")} about this shock{share}"
   }
 
   <div
@@ -80,7 +82,9 @@ view Seam(seam: Int) {
       <Icon name={icons.arrow_up_down}/>
     </button>
     if reversed > 0 {
-      <span class="count">"{reversed}"<span class="sr-only">" reversed"</span></span>
+      <span class="count" class.clear={clear > 0}>
+        "{reversed}"<span class="sr-only">" reversed{share}"</span>
+      </span>
     }
   </div>
 }

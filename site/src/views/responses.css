@@ -8,6 +8,7 @@
   padding-left: 0.875rem;
   border-left: 4px solid var(--verdict);
 }
+.headline[data-verdict="reverses"]:not(.clear) { border-left-style: double; }
 .headline > div { flex: 1 1 24rem; min-width: 0; overflow-wrap: anywhere; }
 .headline h2 { margin: 0.1rem 0; font-size: clamp(1.25rem, 2.2vw, 1.6rem); }
 .eyebrow { color: var(--muted-foreground); }

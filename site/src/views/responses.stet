@@ -26,15 +26,22 @@ pub view Responses(model: Model) {
 }
 
 view Headline(model: Model, found: Findings) {
-  live starkest = found.starkest_reversal(model)
+  live starkest = found.starkest_reversal(model, state.level)
 
-  <div class="headline" data-verdict={if @starkest is none { "holds" } else { "reverses" }}>
+  <div
+    class="headline"
+    data-verdict={if @starkest is none { "holds" } else { "reverses" }}
+    class.clear={found.clear_reversal_count(state.level) > 0}
+  >
     <div aria-live="polite">
       <p class="eyebrow">"After a shock that raises {state.names[found.shock]}"</p>
-      <h2>{wording.tally(found)}</h2>
+      <h2>{wording.tally(found, state.level)}</h2>
       <p class="example">
         match @starkest {
-          some(reversal) => "{wording.reversal(reversal, state.ranking, state.names)}"
+          some(reversal) => {
+            places = figures.places_for(model.typical_surprise(reversal.conclusion.series))
+            "{wording.reversal(reversal, state.ranking, state.names, state.level, places)}"
+          }
           none => "{wording.reassurance(found)}"
         }
       </p>

@@ -56,15 +56,17 @@ test "reversals are shaded over their own periods, and counted at their own swap
   expect List.filled_by(5, series => tab.count(css("[data-series='{series}'] .reversed-span")))
     == [2, 0, 1, 0, 0]
   expect tab.attribute(css("[data-series='2'] .reversed-span"), "x") == "123.9"
-  expect tab.texts(css(".count")) == ["3 reversed"]
+  expect tab.texts(css(".count")) == ["3 reversed, none clearly"]
   expect tab.count(css(".seam:nth-child(3) .count")) == 1
 }
 
 test "the swap that the headline offers does what it says" {
   tab = open_tab("/")
-  expect tab.texts(css(".headline h2")) == ["3 of 15 conclusions reverse when two neighbors swap"]
-  expect tab.texts(css(".example"))
-    == ["Output rises over the second year. Swap Policy rate and Credit spread, and it falls."]
+  expect tab.texts(css(".headline h2"))
+    == ["3 of 15 conclusions reverse when two neighbors swap, none clearly"]
+  expect tab.texts(css(".example")) == [
+    "Output rises over the second year (+0.072 ±0.111). Swap Policy rate and Credit spread, and it falls (−0.085 ±0.087). That reversal may be noise.",
+  ]
 
   tab.click("Try that swap")
   expect order(tab) == ["Output", "Inflation", "Credit spread", "Policy rate", "Currency"]
