@@ -264,9 +264,10 @@ test "each swap has its own names, correlation and reversals, once the cards hav
 
     reversed = judgments.map(about_shock => about_shock.count(it => it.reversed_at.has(seam)))
     expect tab.texts(css(".reversed"))[seam] == "{reversed.sum()}"
+    clear = judgments.map(about_shock => about_shock.count(it => it.clearly_reversed_at.has(seam)))
+    expect tab.texts(css(".clearly"))[seam] == "{clear.sum()}"
 
     // The badge between the cards counts only the chosen shock's.
-    clear = judgments.map(about_shock => about_shock.count(it => it.clearly_reversed_at.has(seam)))
     share = if clear[shock] == 0 { "none" } else { "{clear[shock]}" }
     badge: List<Text> = if reversed[shock] == 0 {
       []
@@ -291,13 +292,23 @@ test "the map of all shocks has the reference's verdicts, whatever the frequency
       == expected.count(it => it.verdict == verdict)
   }
 
-  directions = tab.texts(css(".marks .mark")).map(mark => Text(match mark {
-    "▲" => "rises"
-    "▼" => "falls"
-    else => "flat"
+  clear_reversals = expected.count(it => not it.clearly_reversed_at.is_empty())
+  expect tab.count(css(".marks .clear[data-verdict=reverses]")) == clear_reversals
+  expect tab.count(css(".marks .clear[data-verdict=holds]"))
+    == expected.count(it => it.verdict == "holds" and it.standing == "clear")
+  share = if clear_reversals == 0 { "none" } else { "{clear_reversals}" }
+  expect tab.texts(css(".overview h2"))[0].ends_with("reversed, {share} clearly")
+
+  meanings = tab.texts(css(".marks .mark")).map(mark => Text(match mark {
+    "▲" => "rises, clear"
+    "△" => "rises, may be noise"
+    "▼" => "falls, clear"
+    "▽" => "falls, may be noise"
+    "0" => "flat, assumed"
+    else => "flat, flat"
   }))
 
-  expect directions == expected.map(it => it.direction)
+  expect meanings == expected.map(it => "{it.direction}, {it.standing}")
 }
 
 test "the download has every period of every curve, whatever the frequency" {
@@ -305,20 +316,31 @@ test "the download has every period of every curve, whatever the frequency" {
   (tab, reference, ranked) = (case.open("All shocks"), case.reference(), case.order())
   tab.click("Download the curves")
   lines = csv.rows(tab.downloads()[0].text(), ',')
-  expect lines[0].join(",") == "shock,{case.name},{ranked.map(series => names[series]).join(",")}"
+  headings = ranked.map(series => names[series]) + ranked.map(series => "{names[series]} ±90%")
+  expect lines[0].join(",") == "shock,{case.name},{headings.join(",")}"
   expect lines.size == 1 + case.count * (case.horizon + 1)
 
   for place, shocked in ranked {
     curves = reference.responses(ranked, shocked, case.horizon)
+    errors = reference.errors(ranked, shocked, case.horizon, case.per_year).periods
     for period in 0..=case.horizon {
       cells = lines[1 + place * (case.horizon + 1) + period]
       expect cells[..2].join(",") == "{names[shocked]},{period}"
       expect numbers.are_close(
-        cells[2..].map(cell => number(cell)),
+        cells[2..2 + case.count].map(cell => number(cell)),
         ranked.map(series => curves[series][period]),
       )
 
-      if period == 0 { expect cells[2..2 + place].all(cell => cell == "0") }
+      margins = cells[2 + case.count..]
+      expect numbers.are_close(
+        margins.map(cell => number(cell)),
+        ranked.map(series => at_90 * errors[series][period]),
+        tolerance: 1e-6,
+      )
+
+      if period == 0 {
+        expect (cells[2..2 + place] + margins[..place]).all(cell => cell == "0")
+      }
     }
   }
 }

@@ -96,6 +96,9 @@ pub fn pair(seam: Int, ranking: Ranking, names: [Text]) -> Text {
   "{names[ranking.order[seam]]} and {names[ranking.order[seam + 1]]}"
 }
 
+// What follows the word "reverses".
+pub fn clarity(is_clear: Bool) -> Str { if is_clear { "clearly" } else { "not clearly" } }
+
 // What follows a count of reversals, as in ", 2 clearly".
 pub fn clear_share(reversed: Int, clear: Int) -> Text {
   if reversed == 0 { "" } else if clear == 0 { ", none clearly" } else { ", {clear} clearly" }

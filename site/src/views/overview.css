@@ -16,12 +16,15 @@ h3 { font-size: 1.15rem; }
   cursor: default;
 }
 .mark[data-verdict="fragile"] { outline: 1.5px dashed var(--verdict); outline-offset: -1.5px; }
-.mark[data-verdict="reverses"] { background: var(--verdict); color: var(--sheet); }
+.mark[data-verdict="reverses"] { box-shadow: inset 0 0 0 1.5px var(--verdict); }
+.mark[data-verdict="reverses"].clear { background: var(--verdict); color: var(--sheet); }
 
 .key { display: flex; flex-wrap: wrap; gap: 0.4rem 1.25rem; align-items: center; margin: 0.6rem 0 1.5rem; color: var(--muted-foreground); font-size: 0.87rem; }
 .key > span { display: flex; gap: 0.4rem; align-items: center; }
+.key > .symbols { flex-basis: 100%; }
 .key button { margin-left: auto; }
 
 .correlation { display: inline-flex; gap: 0.6rem; align-items: center; }
 .bar { height: 0.5rem; border-radius: 0.25rem; background: var(--ink); opacity: 0.6; }
-.reversed.some { color: var(--reverses); font-weight: 700; }
+.some { color: var(--reverses); }
+.clearly.some { font-weight: 700; }

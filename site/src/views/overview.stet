@@ -6,32 +6,39 @@ import extra/data_table
 import ../display/download { responses_csv }
 import ../display/figures
 import ../display/wording
-import ../rules/conclusions { Conclusion, Direction }
+import ../rules/conclusions { Conclusion, Direction, Standing }
 import ../rules/model { Model }
 import ../state
 
 data ShockRow { shock: Int, name: Text }
 ShockRow is fields.Fields
 
-data SwapRow { seam: Int, pair: Text, correlation: F64, reversed: Int }
+data SwapRow { seam: Int, pair: Text, correlation: F64, reversed: Int, clearly: Int }
 SwapRow is fields.Fields
 
 pub view Overview(model: Model, on.open) {
   live total = state.findings.sum(found => found.conclusions.size)
   live reversed = state.findings.sum(found => found.with_verdict(:reverses).size)
+  live clear = state.findings.sum(found => found.clear_reversal_count(state.level))
 
   <div class="intro overview">
-    <h2>"Across every shock, {@reversed} of {@total} conclusions can be reversed"</h2>
+    <h2>
+      "Across every shock, {@reversed} of {@total} conclusions can be reversed{wording.clear_share(@reversed, @clear)}"
+    </h2>
     <p>
-      "Each cell shows the direction at once, in year 1 and in year 2. The zeros below the diagonal aren't findings: your order puts them there."
+      "Each cell shows the direction at once, in year 1 and in year 2. The zeros below the diagonal aren't findings: your order assumes them. Point at a mark for its value and its {state.level.percent}% margin."
     </p>
   </div>
   <div class="sheet"><ShockTable model={model} on.open={on.open()}/></div>
   <p class="key">
-    <span>"▲ rises, ▼ falls, – flat"</span>
-    <span><span class="mark" data-verdict="reverses">"▲"</span>"reverses"</span>
+    <span class="symbols">
+      "▲ ▼ a clear rise or fall, △ ▽ one that may be noise, – flat, 0 assumed"
+    </span>
+    <span><span class="mark clear" data-verdict="reverses">"▲"</span>"reverses clearly"</span>
+    <span><span class="mark" data-verdict="reverses">"△"</span>"reverses, not clearly"</span>
     <span><span class="mark" data-verdict="fragile">"▲"</span>"fragile"</span>
-    <span><span class="mark" data-verdict="holds">"▲"</span>"holds"</span>
+    <span><span class="mark clear" data-verdict="holds">"▲"</span>"holds, and is clear"</span>
+    <span><span class="mark" data-verdict="holds">"△"</span>"holds, but isn't clear"</span>
     <button class="small" on.click={download_curves()}>
       <Icon name={icons.download}/>"Download the curves"
     </button>
@@ -46,7 +53,7 @@ pub view Overview(model: Model, on.open) {
 }
 
 fn download_curves() {
-  text = responses_csv(state.findings, state.ranking, state.names, state.frequency)
+  text = responses_csv(state.findings, state.ranking, state.names, state.frequency, state.level)
   Files.download(File([text], "responses.csv"))
 }
 
@@ -86,16 +93,27 @@ view ShockTable(model: Model, on.open) {
   </data_table.Table>
 }
 
-table symbol(direction: Direction) -> Str {
-  :rises => "▲"
-  :falls => "▼"
-  :flat  => "–"
+table symbol(direction: Direction, standing: Standing) -> Str {
+  _      | :assumed => "0"
+  :flat  | _        => "–"
+  :rises | :clear   => "▲"
+  :rises | _        => "△"
+  :falls | :clear   => "▼"
+  :falls | _        => "▽"
 }
 
 view Mark(model: Model, conclusion: Conclusion) {
   reading = conclusion.reading
   places = figures.places_for(model.typical_surprise(conclusion.series))
-  words = "{conclusion.span.label}: {wording.estimate(reading, state.level, places)}, {reading.standing(state.level).label}. "
+  standing = reading.standing(state.level)
+  is_clear = conclusion.is_verdict_clear(state.level)
+  reversal = if conclusion.verdict() == :reverses {
+    "Reverses, {wording.clarity(is_clear)}. "
+  } else {
+    ""
+  }
+
+  words = "{conclusion.span.label}: {wording.estimate(reading, state.level, places)}, {standing.label}. {reversal}"
     + wording.consequences(conclusion, state.ranking, state.names, state.level, places)
 
   <span
@@ -104,9 +122,9 @@ view Mark(model: Model, conclusion: Conclusion) {
     aria-label={words}
     data-tip={words}
     data-verdict={conclusion.verdict().name}
-    class.clear={conclusion.is_verdict_clear(state.level)}
+    class.clear={is_clear}
   >
-    if reading.value == 0.0 { "0" } else { {symbol(reading.direction)} }
+    {symbol(reading.direction, standing)}
   </span>
 }
 
@@ -114,6 +132,7 @@ const swap_columns: List<data_table.Column> = [
   data_table.column("pair", "Neighbors", sortable: false),
   data_table.column("correlation", "Correlation of surprises", sortable: false),
   data_table.column("reversed", "Conclusions reversed", sortable: false),
+  data_table.column("clearly", "Clearly reversed", sortable: false),
 ]
 
 view SwapTable(model: Model) {
@@ -122,6 +141,7 @@ view SwapTable(model: Model) {
     pair: wording.pair(seam, state.ranking, state.names),
     correlation: model.correlation(state.ranking.order[seam], state.ranking.order[seam + 1]),
     reversed: state.findings.sum(found => found.reversed_at(seam).size),
+    clearly: state.findings.sum(found => found.clear_reversal_count_at(seam, state.level)),
   })
 
   live table = data_table.table(@rows, row => "{row.seam}", swap_columns)
@@ -134,7 +154,8 @@ view SwapTable(model: Model) {
           <span class="bar" style.width="{(row.correlation.abs() * 8.0).round_to(2)}rem"></span>
           {figures.signed(row.correlation, 2)}
         </span>
-        else => <span class="reversed" class.some={row.reversed > 0}>"{row.reversed}"</span>
+        "reversed" => <span class="reversed" class.some={row.reversed > 0}>"{row.reversed}"</span>
+        else => <span class="clearly" class.some={row.clearly > 0}>"{row.clearly}"</span>
       }
     }
   </data_table.Table>

@@ -115,7 +115,7 @@ view ConclusionTile(conclusion: Conclusion, places: Int, agreeing: Int, order_co
     <span class="verdict">{conclusion.verdict().name}</span>
     if conclusion.verdict() == :reverses {
       <span class="clarity">
-        if is_clear { "clearly" } else { "not clearly" }
+        {wording.clarity(is_clear)}
       </span>
     }
     <span class="agreement" role="img" aria-label="The same in {agreement}">
