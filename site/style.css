@@ -69,13 +69,16 @@ h2, h3, p { margin-block: 0; }
 .curve.slower { stroke: var(--slower); stroke-dasharray: 1 4; stroke-width: 2; }
 .curve.faster { stroke: var(--faster); stroke-dasharray: 6 5; stroke-width: 1.75; }
 .band { fill: var(--ink); opacity: 0.1; }
+.margin-edge { fill: none; stroke: var(--ink); stroke-linejoin: round; stroke-width: 0.9; }
+.margin-bars { stroke: var(--ink); stroke-width: 0.9; opacity: 0.35; }
 .crosshair { stroke: var(--muted-foreground); }
 .point { fill: var(--ink); }
 .pin { fill: var(--sheet); stroke: var(--ink); stroke-width: 2; }
-.reversed-span { fill: var(--reverses); opacity: 0.1; }
+.reversed-span { fill: var(--reverses); opacity: 0.3; }
+.reversed-span.clear { opacity: 0.14; }
 
 @media (prefers-reduced-motion: no-preference) {
-  .curve { transition: d 0.35s ease; }
+  .curve, .margin-edge, .margin-bars { transition: d 0.35s ease; }
 }
 
 /* A verdict colors whatever shows it. Green is kept for what holds and is clear. */

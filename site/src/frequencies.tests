@@ -155,11 +155,15 @@ test "the forecasts are for one and two years ahead, whatever the frequency" {
   }
 }
 
-test "the curves are the reference's, for as long as the frequency asks" {
+test "the curves and their margins are the reference's, for as long as the frequency asks" {
   case = each(Case.all)
   (tab, reference, last) = (case.open("Responses"), case.reference(), case.horizon)
   swapped = case.swapped(reference, shock)
+  errors = reference.errors(case.order(), shock, last, case.per_year).periods
   for series, path in reference.responses(case.order(), shock, last) {
+    highest = List.filled_by(path.size, period => path[period] + at_90 * errors[series][period])
+    lowest = List.filled_by(path.size, period => path[period] - at_90 * errors[series][period])
+    expect is_within_a_pixel(tab, series, ".margin-edge", highest + lowest.reversed())
     expect is_drawn(tab, series, ".yours", path, 0, last)
     expect is_drawn(tab, series, ".slower", swapped[1][series], 0, last)
     expect is_drawn(tab, series, ".faster", swapped[2][series], 0, last)
@@ -353,5 +357,8 @@ test "the pointer reads off the last period, whatever the frequency" {
   expect shown[0] == "{case.name} {case.horizon}"
 
   curves = case.reference().responses(case.order(), shock, case.horizon)
-  expect is_rounded_from(shown[1], curves[3][case.horizon])
+  errors = case.reference().errors(case.order(), shock, case.horizon, case.per_year).periods
+  (value, margin) = shown[1].cut_text(" ±")
+  expect is_rounded_from(value, curves[3][case.horizon])
+  expect is_rounded_from(margin else "", at_90 * errors[3][case.horizon])
 }

@@ -1,6 +1,6 @@
 // The margins, as the page shows them. The figures are the owner's, or else the reference's.
 import test_tabs { BrowserTab, css, open_tab }
-import ./helpers { curves, number, order, paste_series, small_csv }
+import ./helpers { curves, number, order, paste_series, small_csv, values_drawn, x_of }
 import ./rules/helpers as numbers
 
 with test_tabs
@@ -96,6 +96,36 @@ test "the example is the starkest clear reversal, though another is starker" {
   tab.click("Try that swap")
   expect order(tab) == ["Bond yield", "Output", "Spending", "Tax revenue"]
   expect tiles(tab, 2)[0] == "rises +0.11 | ±0.06 | clear | reverses | clearly"
+}
+
+test "pointing at a period gives its margin" {
+  tab = open_tab("/")
+  chart = css("[data-series='0'] .chart")
+  tab.point_at(chart, x_of(1, 16), 40.0)
+  expect tab.texts(css("[data-series='0'] .readout > *"))[..2] == ["quarter 1", "+0.048 ±0.068"]
+  tab.point_at(chart, x_of(0, 16), 40.0)
+  expect tab.texts(css("[data-series='0'] .readout > *"))[..2] == ["quarter 0", "0 ±0"]
+}
+
+test "a chart's margin follows the level, on a scale that no level or swap moves" {
+  tab = open_tab("/")
+  rules = List.filled_by(5, series => css("[data-series='{series}'] .rule.zero"))
+  heights = rules.map(rule => tab.attribute(rule, "y1"))
+  for (level, margin) in [("68%", 0.0412), ("95%", 0.0813)] {
+    set_level(tab, level)
+    edge = values_drawn(tab, 0, ".margin-edge")
+    expect numbers.are_close(
+      [edge[1], edge[32]],
+      [0.048 + margin, 0.048 - margin],
+      tolerance: 0.0015,
+    )
+    expect tab.is_visible("Its {level} margin of sampling error")
+    expect tab.count(css(".reversed-span")) == 3
+    expect tab.count(css(".reversed-span.clear")) == if level == "68%" { 2 } else { 0 }
+  }
+
+  tab.click("Swap Policy rate and Credit spread")
+  expect rules.map(rule => tab.attribute(rule, "y1")) == heights
 }
 
 test "the margins follow the lags, the series and their treatments" {

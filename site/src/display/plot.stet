@@ -55,6 +55,12 @@ pub fn Plot.band(self, lowest: [F64], highest: [F64]) -> Text {
   "M" + (@points(highest, 0) + @points(lowest, 0).reversed()).join("L") + "Z"
 }
 
+// The SVG path of an upright bar in each period, from one line to another.
+pub fn Plot.bars(self, lowest: [F64], highest: [F64]) -> Text {
+  (bottoms, tops) = (@points(lowest, 0), @points(highest, 0))
+  List.filled_by(tops.size, period => "M{bottoms[period]}L{tops[period]}").join("")
+}
+
 fn Plot.points(self, values: [F64], from: Int) -> List<Text> {
   List.filled_by(values.size, i => "{@x(F64(from + i)).to_fixed(1)} {@y(values[i]).to_fixed(1)}")
 }
@@ -63,6 +69,7 @@ test "a line runs from edge to edge, with high values at the top" {
   plot = Plot { last_period: 2, low: -1.0, high: 3.0 }
   expect plot.line([0.0, 3.0, -1.0]) == "M44.0 116.0L186.0 8.0L328.0 152.0"
   expect plot.line([1.0], from: 1) == "M186.0 80.0"
+  expect plot.bars([0.0, -1.0], [0.0, 3.0]) == "M44.0 116.0L44.0 116.0M186.0 152.0L186.0 8.0"
   expect plot.ticks() == [-1.0, 0.0, 1.0, 2.0, 3.0]
   expect [0.0, 114.0, 116.0, 999.0].map(x => plot.period_at(x)) == [0, 0, 1, 2]
 }

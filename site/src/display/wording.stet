@@ -97,7 +97,9 @@ pub fn pair(seam: Int, ranking: Ranking, names: [Text]) -> Text {
 }
 
 // What follows the word "reverses".
-pub fn clarity(is_clear: Bool) -> Str { if is_clear { "clearly" } else { "not clearly" } }
+pub fn clarity(is_clear: Bool) -> Str {
+  if is_clear { "clearly" } else { "not clearly" }
+}
 
 // What follows a count of reversals, as in ", 2 clearly".
 pub fn clear_share(reversed: Int, clear: Int) -> Text {

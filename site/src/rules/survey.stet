@@ -2,21 +2,25 @@
 // slower than it, and not on their order, so the 40,320 orders of eight series are just 128 cases.
 import ./calendar { Frequency }
 import ./conclusions { Conclusion, direction }
+import ./level { Level }
 import ./model { Model, Paths }
 import ./ranking { Ranking }
+import ./sampling { Errors, Sampling }
 import ./shocks { responses }
 
 pub type Survey { cases: List<Case>, frequency: Frequency }
 
-// The curves that this many orders give.
-type Case { orders: Int, curves: Paths }
+// The curves that this many orders give, and their standard errors.
+type Case { orders: Int, curves: Paths, errors: List<Errors> }
 
 pub data Range { lowest: List<F64>, highest: List<F64> }
 
-pub fn Survey.new(model: Model, shock: Int, frequency: Frequency) -> Survey {
+pub fn Survey.new(sampling: Sampling, shock: Int) -> Survey {
+  (model, frequency) = (sampling.model, sampling.frequency)
   cases = placements(model.size(), shock).map(sides => Case {
     orders: factorial(sides.count(side => side < 0)) * factorial(sides.count(side => side > 0)),
     curves: responses(model, Ranking.by(sides), shock, frequency.horizon),
+    errors: sampling.errors(Ranking.by(sides), shock),
   })
 
   Survey { cases, frequency }
@@ -63,4 +67,21 @@ pub fn Survey.range(self, series: Int) -> Range {
   }
 
   range
+}
+
+// A curve with its margin on either side.
+pub fn Range.around(curve: [F64], errors: Errors, level: Level) -> Range {
+  margins = errors.by_period.map(error => level.margin(error))
+  Range {
+    lowest: List.filled_by(curve.size, period => curve[period] - margins[period]),
+    highest: List.filled_by(curve.size, period => curve[period] + margins[period]),
+  }
+}
+
+// The lowest and the highest that each order's margin reaches, at the widest level.
+pub fn Survey.extremes(self, series: Int) -> List<F64> {
+  @cases.flat_map(case => {
+    range = Range.around(case.curves[series], case.errors[series], :ninety_five)
+    [range.lowest.min(), range.highest.max()].filter_map(extreme => extreme)
+  })
 }

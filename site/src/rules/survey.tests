@@ -1,5 +1,4 @@
 import ./helpers { are_close, random_economy, random_model }
-import ./sampling { Sampling }
 
 // Lists every order the slow way.
 fn all_rankings(count: Size) -> List<Ranking> {
@@ -13,9 +12,11 @@ fn all_rankings(count: Size) -> List<Ranking> {
   orders.map(places => Ranking.by(places))
 }
 
+fn ends(values: [F64]) -> List<F64> { [values.min(), values.max()].filter_map(end => end) }
+
 fn expect_as_every_order(model: Model, shock: Int, frequency: Frequency, order_count: Int) {
-  survey = Survey(model, shock, frequency)
   sampling = Sampling(model, frequency)
+  survey = Survey(sampling, shock)
   tried = all_rankings(model.size()).map(ranking => conclusions.findings(sampling, ranking, shock))
   expect survey.order_count() == order_count and tried.size == order_count
 
@@ -26,6 +27,14 @@ fn expect_as_every_order(model: Model, shock: Int, frequency: Frequency, order_c
     )
     expect are_close(survey.range(series).lowest, columns.filter_map(values => values.min()))
     expect are_close(survey.range(series).highest, columns.filter_map(values => values.max()))
+
+    // A chart that has room for the extremes has room for any order's margins, at any level.
+    edges = tried.flat_map(found => Level.all.flat_map(level => {
+      range = Range.around(found.curves[series], found.errors[series], level)
+      range.lowest + range.highest
+    }))
+
+    expect are_close(ends(survey.extremes(series)), ends(edges))
     for i, conclusion in tried[0].about(series) {
       direction = conclusion.reading.direction
       expect survey.agreeing(model, conclusion)
@@ -45,7 +54,7 @@ test "the survey matches every order of six series, by month, quarter and year" 
 
 test "no order of eight series has a curve outside the band" (keys: [u8; 8], pick: u8) {
   (model, shock) = (Model(random_economy(1, 8, 80), 1), Int(pick) % 8)
-  survey = Survey(model, shock, :year)
+  survey = Survey(Sampling(model, :year), shock)
   for series, path in responses(model, Ranking.by(keys.map(key => Int(key))), shock, 8) {
     range = survey.range(series)
     for period, value in path {
@@ -55,5 +64,5 @@ test "no order of eight series has a curve outside the band" (keys: [u8; 8], pic
 }
 
 test "eight series have 40,320 orders" {
-  expect Survey(random_model(1, 8), 3, :quarter).order_count() == 40_320
+  expect Survey(Sampling(random_model(1, 8), :quarter), 3).order_count() == 40_320
 }

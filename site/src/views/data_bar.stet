@@ -18,7 +18,6 @@ pub view DataBar() {
   }
 
   <div class="data-bar">
-    <LevelChoice/>
     <select
       aria-label="Data"
       value="{state.board.sample?.name else "own"}"
@@ -32,6 +31,7 @@ pub view DataBar() {
     <button on.click={@is_pasting = true}>
       <Icon name={icons.clipboard_paste}/>"Paste your own"
     </button>
+    <LevelChoice/>
   </div>
   if @is_pasting {
     <PasteDialog

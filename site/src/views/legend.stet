@@ -1,4 +1,4 @@
-// The key to the response charts.
+// The key to the response charts, and to the words under them.
 import ../display/wording
 import ../state
 
@@ -10,6 +10,10 @@ pub view Legend(order_count: Int) {
     </p>
     <ul class="lines">
       <Entry label="Your order"><path class="curve yours" d="M2 7H30"/></Entry>
+      <Entry label="Its {state.level.percent}% margin of sampling error">
+        <path class="margin-bars" d="M4 1V13M12 1V13M20 1V13M28 1V13"/>
+        <path class="margin-edge" d="M1 1H31M1 13H31"/>
+      </Entry>
       if state.slower_seam is some(seam) {
         <Entry label={swapped(seam)}><path class="curve slower" d="M2 7H30"/></Entry>
       }
@@ -25,15 +29,27 @@ pub view Legend(order_count: Int) {
         <path class="share" d="M2 7H20"/>
       </Entry>
     </ul>
-    <dl>
+  </aside>
+  <div class="terms">
+    <dl aria-label="Beside sampling error">
+      <dt>"Clear"</dt>
+      <dd>"It rises or falls by more than its margin."</dd>
+      <dt>"May be noise"</dt>
+      <dd>"It rises or falls, but by no more than its margin."</dd>
+      <dt>"Flat"</dt>
+      <dd>"It's too small to count, whatever its margin."</dd>
+      <dt>"Assumed"</dt>
+      <dd>"Your order holds it at zero."</dd>
+    </dl>
+    <dl aria-label="Under a swap">
       <dt data-verdict="reverses">"Reverses"</dt>
-      <dd>"A swap flips it (shaded red)."</dd>
+      <dd>"A swap flips it: clearly if both sides are clear (shaded red), and otherwise not (a red strip)."</dd>
       <dt data-verdict="fragile">"Fragile"</dt>
       <dd>"A swap takes it to or from flat."</dd>
-      <dt data-verdict="holds">"Holds"</dt>
-      <dd>"No swap of neighbors changes it."</dd>
+      <dt class="clear" data-verdict="holds">"Holds"</dt>
+      <dd>"No swap of neighbors changes it. It's green only if it's clear."</dd>
     </dl>
-  </aside>
+  </div>
 }
 
 fn swapped(seam: Int) -> Text { "{wording.pair(seam, state.ranking, state.names)} swapped" }

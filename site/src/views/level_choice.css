@@ -1,2 +1,2 @@
-.level { display: flex; gap: 0.5rem; align-items: center; margin: 0 0.5rem 0 0; white-space: nowrap; }
+.level { display: flex; gap: 0.5rem; align-items: center; margin: 0 0 0 0.5rem; white-space: nowrap; }
 select { width: auto; }

@@ -28,6 +28,7 @@
 .conclusions li[data-verdict="reverses"].clear { background: var(--reverses); color: var(--sheet); }
 .conclusions li[data-verdict="reverses"].clear span { color: inherit; }
 
-.readout { display: flex; gap: 0.45rem; font-size: 0.78rem; font-variant-numeric: tabular-nums; white-space: nowrap; }
+/* It has two rows, within the height of the heading, so that it leaves room for the name. */
+.readout { display: grid; grid-auto-flow: column; grid-template-rows: auto auto; gap: 0 0.6rem; align-content: center; align-self: center; justify-items: end; height: 0; font-size: 0.78rem; line-height: 1.15; font-variant-numeric: tabular-nums; white-space: nowrap; }
 .readout .slower { color: var(--slower); }
 .readout .faster { color: var(--faster); }

@@ -4,16 +4,18 @@ import ../display/figures
 import ../display/wording
 import ../rules/conclusions { Conclusion, Findings }
 import ../rules/model { Model }
+import ../rules/sampling { Sampling }
 import ../rules/survey { Survey }
 import ../state
 import ./legend { Legend }
 import ./response_chart { ResponseChart }
 
-pub view Responses(model: Model) {
+pub view Responses(sampling: Sampling) {
   // The period under the pointer, which all the charts show together.
   var pointed: Int? = none
-  live survey = Survey(model, state.shock, state.frequency)
+  live survey = Survey(sampling, state.shock)
 
+  model = sampling.model
   found = state.findings.get(state.shock) else return
 
   <Headline model={model} found={found}/>
@@ -56,7 +58,6 @@ view Headline(model: Model, found: Findings) {
 
 view Panel(model: Model, found: Findings, survey: Survey, series: Int, edit pointed: Int?) {
   live places = figures.places_for(model.typical_surprise(series))
-  live range = survey.range(series)
 
   <article class="panel" data-series={series}>
     <header>
@@ -65,7 +66,7 @@ view Panel(model: Model, found: Findings, survey: Survey, series: Int, edit poin
         <Readout found={found} series={series} period={period} places={@places}/>
       }
     </header>
-    <ResponseChart found={found} series={series} range={@range} pointed={edit @pointed}/>
+    <ResponseChart found={found} survey={survey} series={series} pointed={edit @pointed}/>
     <ul class="conclusions">
       for conclusion in found.about(series) key conclusion.span {
         <ConclusionTile
@@ -79,13 +80,15 @@ view Panel(model: Model, found: Findings, survey: Survey, series: Int, edit poin
   </article>
 }
 
-// The value of each curve in one period.
+// The value of each curve in one period, with the margin of this order's.
 view Readout(found: Findings, series: Int, period: Int, places: Int) {
   live swapped = found.swapped.map(curves => figures.signed(curves[series][period], places))
 
+  margin = state.level.margin(found.errors[series].by_period[period])
+
   <p class="readout">
     <span class="muted">"{state.frequency.name} {period}"</span>
-    <b>{figures.signed(found.curves[series][period], places)}</b>
+    <b>{figures.with_margin(found.curves[series][period], margin, places)}</b>
     if state.slower_seam is some(seam) { <span class="slower">{@swapped[seam]}</span> }
     if state.faster_seam is some(seam) { <span class="faster">{@swapped[seam]}</span> }
   </p>
@@ -114,9 +117,7 @@ view ConclusionTile(conclusion: Conclusion, places: Int, agreeing: Int, order_co
     <span class="standing">{reading.standing(state.level).label}</span>
     <span class="verdict">{conclusion.verdict().name}</span>
     if conclusion.verdict() == :reverses {
-      <span class="clarity">
-        {wording.clarity(is_clear)}
-      </span>
+      <span class="clarity">{wording.clarity(is_clear)}</span>
     }
     <span class="agreement" role="img" aria-label="The same in {agreement}">
       <span style.width="{100 * agreeing / order_count}%"></span>

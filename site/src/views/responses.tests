@@ -94,7 +94,7 @@ test "pointing at one chart reads that period off them all" {
   tab.hover(css(".panel[data-series='1'] .chart"))
   expect tab.count(css(".readout")) == 5
   expect tab.texts(css(".panel[data-series='0'] .readout > *"))
-    == ["quarter 7", "+0.071", "+0.055", "−0.076"]
+    == ["quarter 7", "+0.071 ±0.115", "+0.055", "−0.076"]
 
   tab.hover(css("h1"))
   expect tab.count(css(".readout")) == 0

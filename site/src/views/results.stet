@@ -36,7 +36,7 @@ pub view Results() {
           match @tab {
             :overview => <Overview model={model} on.open={@tab = :responses}/>
             :forecasts => <Forecasts model={model}/>
-            else => <Responses model={model}/>
+            else => if state.sampling is some(sampling) { <Responses sampling={sampling}/> }
           }
         }
       }
