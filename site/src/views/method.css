@@ -1,6 +1,6 @@
 .method {
   display: grid;
-  grid-template-columns: repeat(auto-fit, minmax(min(16rem, 100%), 1fr));
+  grid-template-columns: repeat(auto-fit, minmax(min(15rem, 100%), 1fr));
   gap: 1.25rem 2rem;
   margin-top: 2.5rem;
   padding-top: 1.25rem;

@@ -22,9 +22,15 @@ pub view Method() {
       </p>
     </section>
     <section>
+      <h2>"Measure"</h2>
+      <p>
+        "Another run of history would give other curves. A margin is that sampling error, in the weights and in how the surprises go together. A rise or fall beyond its margin is clear, and a reversal is clear only if both of its sides are."
+      </p>
+    </section>
+    <section>
       <h2>"Doubt"</h2>
       <p>
-        "The shaded range is the doubt that comes from the order alone, and isn't a confidence interval. A conclusion that holds may still be noise, and if two series really move each other at once, no order is right."
+        "The shaded range is the doubt that comes from the order alone, and isn't a confidence interval. The margins are approximate, and apply to one conclusion at a time, so among many a few will be clear by chance. If two series really move each other at once, no order is right."
       </p>
     </section>
   </footer>

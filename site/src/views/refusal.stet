@@ -31,12 +31,12 @@ pub view Cautions(model: Model) {
 
   if screening.is_thin(model) {
     <p class="caution">
-      "There are fewer than three rows for each fitted weight, so much of what follows may be noise."
+      "There are fewer than three rows for each fitted weight, so much of what follows may be noise. The margins may be too narrow."
     </p>
   }
   if not @is_stable {
     <p class="caution">
-      "In this fit, shocks don't die away. If a series trends, try its change or its growth, under “Data and fit”."
+      "In this fit, shocks don't die away, and the margins may be too narrow. If a series trends, try its change or its growth, under “Data and fit”."
     </p>
   }
 }

@@ -31,6 +31,7 @@ test "a fit that only just has enough data comes with a caution" {
   tab.type("Use Inflation", "Left out")
   tab.click("Responses")
   expect tab.count(css(".caution"), showing: "fewer than three rows") == 1
+  expect tab.texts(css(".caution")).all(caution => caution.contains("margins may be too narrow"))
 }
 
 test "a duplicated series gets an explanation and no curves in any order, until it's left out" {
@@ -97,6 +98,7 @@ test "a series that keeps growing comes with a caution, until its growth rate is
   tab = open_tab("/")
   paste_series(tab, "GDP,Rate\n{lines.join("\n")}")
   expect tab.count(css(".caution"), showing: "shocks don't die away") == 1
+  expect tab.texts(css(".caution")).all(caution => caution.contains("margins may be too narrow"))
 
   tab.click("Data and fit")
   tab.type("Use GDP", "Its % growth")
