@@ -1,7 +1,7 @@
 // A conclusion says which way one series moves after one shock, over a span of time. Each is tried
 // again under every swap of two neighbors. Seam n is the swap of places n and n + 1.
 import ./calendar { Frequency, Span }
-import ./level { Level }
+import ./level { Level, margins_widen }
 import ./model { Model, Paths }
 import ./ranking { Ranking }
 import ./sampling { Errors, Sampling }
@@ -26,6 +26,7 @@ pub table Standing | label: Str {
 
 // `error` is the value's standard error. A reading is assumed if its order holds it at zero.
 pub data Reading { value: F64, direction: Direction, error: F64, is_assumed: Bool }
+  where direction == :flat or value.abs() > 0.0
 
 pub data Conclusion {
   series: Int,
@@ -155,6 +156,20 @@ pub proof fn raising_the_level_clears_nothing(found: Conclusion, lower: Level, h
   }
 
   claim if found.reverses_clearly(higher) { found.reverses_clearly(lower) }
+
+  stays_a_finding(found.reading, lower, higher)
+  prove every other in found.swapped {
+    if is_finding(other, higher) { is_finding(other, lower) }
+  } by {
+    stays_a_finding(other, lower, higher)
+  }
+}
+
+proof fn stays_a_finding(reading: Reading, lower: Level, higher: Level) {
+  require lower.percent <= higher.percent
+  claim if is_finding(reading, higher) { is_finding(reading, lower) }
+
+  if reading.direction != :flat { margins_widen(reading.value.abs(), reading.error) }
 }
 
 // What one order makes of one shock.

@@ -15,3 +15,17 @@ pub fn Level.margin(self, standard_error: F64) -> F64 {
 
   standard_error * @errors
 }
+
+// Whatever is beyond a margin is beyond the margin at every lower level too.
+pub proof fn margins_widen(size: F64, error: F64) {
+  require size > 0.0
+  claim if size > error * 1.9600 { size > error * 1.6449 }
+  claim if size > error * 1.6449 { size > error * 0.9945 }
+
+  if error >= 0.0 {
+    prove error * 0.9945 <= error
+    prove error <= error * 1.6449
+  } else if error < 0.0 {
+    prove error * 0.9945 <= 0.0
+  }
+}

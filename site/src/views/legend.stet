@@ -43,7 +43,9 @@ pub view Legend(order_count: Int) {
     </dl>
     <dl aria-label="Under a swap">
       <dt data-verdict="reverses">"Reverses"</dt>
-      <dd>"A swap flips it: clearly if both sides are clear (shaded red), and otherwise not (a red strip)."</dd>
+      <dd>
+        "A swap flips it: clearly if both sides are clear (shaded red), and otherwise not (a red strip)."
+      </dd>
       <dt data-verdict="fragile">"Fragile"</dt>
       <dd>"A swap takes it to or from flat."</dd>
       <dt class="clear" data-verdict="holds">"Holds"</dt>
