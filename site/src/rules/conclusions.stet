@@ -158,11 +158,6 @@ pub proof fn raising_the_level_clears_nothing(found: Conclusion, lower: Level, h
   claim if found.reverses_clearly(higher) { found.reverses_clearly(lower) }
 
   stays_a_finding(found.reading, lower, higher)
-  prove every other in found.swapped {
-    if is_finding(other, higher) { is_finding(other, lower) }
-  } by {
-    stays_a_finding(other, lower, higher)
-  }
 }
 
 proof fn stays_a_finding(reading: Reading, lower: Level, higher: Level) {
