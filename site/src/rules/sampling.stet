@@ -127,6 +127,9 @@ fn Figure.error(self, own: [F64], faster: Matrix, rows: F64) -> F64 {
     from_weights += own[i] * (2.0 * dot(row, own) - row[i] * own[i])
   }
 
+  // Where an echo dies out exactly, those terms cancel, and may round to just below zero.
+  if from_weights < 0.0 { from_weights = 0.0 }
+
   // An error in the covariance rescales the shock, with a variance of 1/2n, and mixes each faster
   // shock into it, with a variance of 1/n. Those are all independent.
   from_covariance =

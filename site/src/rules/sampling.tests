@@ -69,3 +69,13 @@ test "whatever data is accepted has finite errors" (cells: [[i8; 18]; 3], keys: 
     }
   }
 }
+
+test "a variance that's truly zero doesn't round to a negative one" {
+  // The second series owes exactly nothing to the past, and one order's shock leaves no echo.
+  history: Paths = ["10111100000100001", "11101101000001101"].map(digits => {
+    digits.bytes.map(digit => F64(digit - '0'))
+  })
+
+  expect screening.screen(history, 1) is :ready(_)
+  expect_as_reference(history, 1, :quarter, Ranking.by(each([0, 1], [1, 0])), each(0, 1))
+}
