@@ -7,8 +7,9 @@ Pick an invented economy, or paste your own series. Drag the cards from slow to 
 card's bolt to shock it. The page fits each series to the recent past of them all, separates the
 surprises in your order by a Cholesky factorization, and draws the responses. Conclusions that
 reverse when two neighbors swap are marked in red, and a band shows the range of every possible
-order. The other tabs map all the shocks, show the forecasts, and let you set the lags, take
-changes or growth rates, and leave series out. There's no server. The board is kept in the browser.
+order. Each conclusion and curve has a margin of sampling error, to tell a finding from noise. The
+other tabs map all the shocks, show the forecasts, and let you set the lags, take changes or growth
+rates, and leave series out. There's no server. The board is kept in the browser.
 
 It's written in Stet, whose pages are experimental. It has been tried only in Chromium.
 
@@ -49,11 +50,21 @@ Each of these is proved for any call that returns. No proof says what a view dra
 - **Every conclusion is tried under every swap of neighbors.** It's marked "reverses" exactly when a
   swap turns a rise to a fall or a fall to a rise, and "holds" exactly when no swap changes its
   direction. Averaging a curve into a conclusion, and the 2% line for flat, are only tested.
+- **A conclusion is called clear exactly when it rises or falls by more than its margin,** and isn't
+  assumed. A reversal is called clear exactly when both of its sides are, each by its own order's
+  margin. Raising the level never makes either clear. That the standard errors are right is only
+  tested, and so are the counts of clear reversals and the choice of the headline's example.
+- **A response that your order holds at zero has a margin of exactly zero,** at every level. It's
+  called assumed, and so never clear, and nothing else is called assumed.
 - **No choice of a sample, a shock or a setting loses or alters the numbers that you pasted.** Going
   to a sample and back keeps their order and settings too. Undo changes nothing if other series have
   been pasted since. The compiler checks that only a paste and its Undo call `replace_own`. That
   each control edits the newest saved desk, even in a tab that's out of date, is only tested. So is
   saving.
+
+The level is no input to the fit, the curves or the verdicts, and the compiler checks that setting it
+calls none of the desk's edits. That it changes no curve, verdict, forecast or refusal on the page
+is only tested.
 
 A saved board is checked as it's read, and one that doesn't add up gives way to the first sample.
 
@@ -68,10 +79,13 @@ explanation and no curves.
   and the conclusions, on generated economies of 2 to 8 series with 1 to 12 lags. Use it for any new
   expected figure. The figures that are written out in the tests came from a program in exact
   fractions, which wasn't kept. The reference agrees with them on the small economy.
+- **The standard errors** are compared with the same reference, which builds the two covariances as
+  they're defined, and finds each slope by nudging. At 90%, 7% to 13% of the effects at once and in
+  the first year have to come out clear, on 500 pairs of unrelated series.
 - **The band** is compared with trying each order in turn, for up to six series. With eight, random
   orders have to stay inside it.
-- **The page** is given monthly, quarterly and yearly data. Its forecasts, curves, conclusions and
-  download are read back and compared with the reference.
+- **The page** is given monthly, quarterly and yearly data. Its forecasts, curves, conclusions,
+  margins and download are read back and compared with the reference.
 - **The lines** for enough data, a duplicate, flat, a thin fit and an explosion are each tried from
   just either side.
 - **Repeats** are tried on generated series that are recorded twice, in any units, steps and delay.
@@ -84,9 +98,9 @@ explanation and no curves.
 
 ## Margins
 
-**Margins are approximate, and apply to one conclusion at a time.** At 90%, about one in ten effects
-that are truly zero will still be called clear, and a board has dozens of conclusions. With a thin
-fit, or shocks that don't die away, the margins may be too narrow, and the page says so.
+**Margins are approximate, and apply to one conclusion at a time.** At 90%, an effect that's truly
+zero has about a one in ten chance of being called clear, and a board has dozens of conclusions.
+With a thin fit, or shocks that don't die away, the margins may be too narrow, and the page says so.
 
 - **A margin** is a standard error times 0.9945, 1.6449 or 1.9600, for a level of 68%, 90% or 95%.
   Each conclusion has one, and so does each point of your order's curves. A year's is the margin of
@@ -102,11 +116,15 @@ fit, or shocks that don't die away, the margins may be too narrow, and the page 
 - **A reversal is clear** if the conclusion is, and a swap of neighbors gives the opposite direction,
   clear by that order's own margin. The headline's example is the starkest clear reversal, or else
   the starkest of all, which it says may be noise.
-- **Green** is for a conclusion that holds and is clear, and **solid red** for a clear reversal. The
-  count between two cards is solid if any of its reversals is clear.
+- **Green** is for a conclusion that holds and is clear, and **solid red** for a clear reversal. Other
+  reversals are outlined, and get a strip along the top of their chart in place of shading. The
+  count between two cards is solid if any of its reversals is clear. In "All shocks", a rise or a
+  fall that may be noise is a hollow triangle.
 - **A chart's scale** has room for every order's margin at 95%, so it stays still when a card moves
   or the level changes.
 - **The download** has each series' margin after the curves, headed as in `Output ±90%`.
+- **Speed.** With 8 series, 12 lags and 2,000 months, a swap took about 0.05 s in Chromium, and a new
+  fit about 0.2 s. That was timed by hand.
 
 ## What the brief left open
 
@@ -155,10 +173,10 @@ fit, or shocks that don't die away, the margins may be too narrow, and the page 
 - **Other dates,** such as 2019 IV, or 2004-05 followed by 2005-06, are checked by their years alone.
   So is a whole table if one of its dates is in such a form. If the years don't all have 1, 4 or 12
   rows, that's noted, and the rows are taken as quarters. Undated rows are taken as quarters too.
-- **What's kept** is the board that's showing, and one set of pasted series. Undo for the set before
-  lasts ten seconds. A sample's order and settings start over when other data is chosen. Dates are
-  checked only as they're pasted, so a saved board opens with its rows and cards as they were.
-  Duplicates are looked for whenever it's fitted.
+- **What's kept** is the board that's showing, the level, and one set of pasted series. Undo for the
+  set before lasts ten seconds. A sample's order and settings start over when other data is chosen.
+  Dates are checked only as they're pasted, so a saved board opens with its rows and cards as they
+  were. Duplicates are looked for whenever it's fitted.
 - **The band isn't a confidence interval.** It's the doubt that comes from the order alone.
 
 ## Stet's parts
