@@ -21,7 +21,7 @@ h3 { font-size: 1.15rem; }
 
 .key { display: flex; flex-wrap: wrap; gap: 0.4rem 1.25rem; align-items: center; margin: 0.6rem 0 1.5rem; color: var(--muted-foreground); font-size: 0.87rem; }
 .key > span { display: flex; gap: 0.4rem; align-items: center; }
-.key > .symbols { flex-basis: 100%; }
+.key > .symbols { flex-basis: 100%; flex-wrap: wrap; gap: 0.2rem 1.25rem; }
 .key button { margin-left: auto; }
 
 .correlation { display: inline-flex; gap: 0.6rem; align-items: center; }

@@ -32,7 +32,10 @@ pub view Overview(model: Model, on.open) {
   <div class="sheet"><ShockTable model={model} on.open={on.open()}/></div>
   <p class="key">
     <span class="symbols">
-      "▲ ▼ a clear rise or fall, △ ▽ one that may be noise, – flat, 0 assumed"
+      <span>"▲ rises, ▼ falls, clearly"</span>
+      <span>"△ ▽ may be noise"</span>
+      <span>"– flat"</span>
+      <span>"0 assumed"</span>
     </span>
     <span><span class="mark clear" data-verdict="reverses">"▲"</span>"reverses clearly"</span>
     <span><span class="mark" data-verdict="reverses">"△"</span>"reverses, not clearly"</span>
