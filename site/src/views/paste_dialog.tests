@@ -16,7 +16,9 @@ test "pasted series are summed up, and then give the reference's conclusions" {
   expect order(tab) == ["GDP", "Prices", "Rate"]
   expect tab.texts(css("[data-series='2'] .reading"))
     == ["falls −0.14", "rises +0.13", "falls −0.02"]
-  expect tab.texts(css(".example")) == ["Rate falls at once. Swap GDP and Prices, and it rises."]
+  expect tab.texts(css(".example")) == [
+    "Rate falls at once (−0.14 ±0.10). Swap GDP and Prices, and it rises (+0.25 ±0.30). That reversal may be noise.",
+  ]
 }
 
 test "a mistake is pointed out, and the text outlasts closing the dialog" {
