@@ -9,7 +9,8 @@ surprises in your order by a Cholesky factorization, and draws the responses. Co
 reverse when two neighbors swap are marked in red, and a band shows the range of every possible
 order. Each conclusion and curve has a margin of sampling error, to tell a finding from noise. The
 other tabs map all the shocks, show the forecasts, and let you set the lags, take changes or growth
-rates, and leave series out. There's no server. The board is kept in the browser.
+rates, leave series out, and skip a stretch of rows. There's no server. The board is kept in the
+browser.
 
 It's written in Stet, whose pages are experimental. It has been tried only in Chromium.
 
@@ -125,6 +126,26 @@ With a thin fit, or shocks that don't die away, the margins may be too narrow, a
 - **The download** has each series' margin after the curves, headed as in `Output ±90%`.
 - **Speed.** With 8 series, 12 lags and 2,000 months, a swap took about 0.05 s in Chromium, and a new
   fit about 0.2 s. That was timed by hand.
+
+## Skipping a stretch
+
+**No number in the stretch affects a response, a margin or a verdict. With no stretch, every answer
+is as it was before there were stretches.**
+
+- **A stretch** is chosen under "Data and fit" by its first and last rows, and includes both. The
+  first end that's chosen makes a stretch of that one row, and choosing one end past the other moves
+  the other to match. If any labels repeat, each is offered with its row's number. Every tab names
+  the stretch, even if the data is refused. It's kept with its board, as the lags are.
+- **A row isn't fitted** if it or any of its lags is in the stretch, or has a change or a growth rate
+  that's taken from a row in it. The weights, surprises and margins come from the other rows.
+- **Refusals and cautions go by the rows outside the stretch,** or a skipped number could decide
+  whether there are curves. So two series that differ only in the stretch are duplicates, and one
+  that moves only there never moves. Enough data is ten more fitted rows than weights, and a fit is
+  thin if it would be for an unbroken table with as many fitted rows.
+- **Forecasts** start from the table's latest rows, even skipped ones. And a growth rate is still
+  offered only for a column that's above zero in every row.
+- **Skipped rows are still shown.** They're hatched in the histories and the forecast charts, and say
+  "skipped" in "The numbers, as given". The fitted line has a gap wherever rows aren't fitted.
 
 ## What the brief left open
 
