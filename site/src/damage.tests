@@ -55,7 +55,9 @@ test "a damaged table gets an explanation, or else curves, margins and forecasts
     }
     :ready(model) => {
       found = conclusions.findings(Sampling(model, sheet.frequency), board.ranking, board.shock)
-      paths = model.forecast(24) + found.curves + found.swapped.flat_map(curves => curves)
+      paths = model.forecast(board.setup.history(), 24)
+        + found.curves
+        + found.swapped.flat_map(curves => curves)
       errors = found.errors.map(it => it.by_period + it.by_span)
       expect (paths + errors).all(path => path.all(value => value.is_finite()))
     }

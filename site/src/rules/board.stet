@@ -108,6 +108,9 @@ pub proof fn reordering_keeps_forecasts(before: Board, from: Int, to: Int, perio
   spec after = before.with_card_moved(from, to)
   claim identical(after.setup.fit(), before.setup.fit())
   claim if before.setup.fit() is :ready(was) and after.setup.fit() is :ready(now) {
-    identical(now.forecast(periods), was.forecast(periods))
+    identical(
+      now.forecast(after.setup.history(), periods),
+      was.forecast(before.setup.history(), periods),
+    )
   }
 }

@@ -1,5 +1,6 @@
 // A vector autoregression, which fits each series to the recent past of them all. Nothing here
 // knows of rankings. A series is always at its position in the data.
+import ./gap { Gap }
 import ./regression { Fit, Predictors }
 
 pub const max_lags = 12
@@ -12,7 +13,9 @@ pub type Paths = List<List<F64>>
 
 pub type Model {
   pub readonly lags: Lags,
+  // What it was fitted to. Skipped rows were cut out first, so a model knows nothing of them.
   pub readonly history: Paths,
+  pub readonly gap: Gap,
   // There's one for each series. Its residuals are that series' surprises, and its weights go by
   // lag and then by series.
   pub readonly equations: List<Fit>,
@@ -29,18 +32,18 @@ pub type Model {
 pub fn weight_count(series_count: Int, lags: Lags) -> Int { series_count * lags + 1 }
 
 // Fits any data that has more rows than weights. See ./screening for what's fit to be shown.
-pub fn Model.new(history: Paths, lags: Lags) -> Model {
-  claim identical(result.history, history) and result.lags == lags
+pub fn Model.new(history: Paths, lags: Lags, gap: Gap = Gap {}) -> Model {
+  claim identical(result.history, history) and result.lags == lags and result.gap == gap
 
-  rows = history[0].size
+  rows = gap.fitted_rows(history[0].size, lags)
   var pasts = Paths()
   for lag in 1..=lags {
-    for values in history { pasts.push(values[lags - lag..rows - lag]) }
+    for values in history { pasts.push(rows.map(row => values[row - lag])) }
   }
 
   predictors = Predictors(pasts)
-  equations = history.map(values => predictors.fit(values[lags..]))
-  freedom = F64(rows - lags - weight_count(history.size, lags))
+  equations = history.map(values => predictors.fit(rows.map(row => values[row])))
+  freedom = F64(rows.size - weight_count(history.size, lags))
   covariance = equations.map(a => {
     equations.map(b => regression.dot(a.residuals, b.residuals) / freedom)
   })
@@ -49,6 +52,7 @@ pub fn Model.new(history: Paths, lags: Lags) -> Model {
   Model {
     lags,
     history,
+    gap,
     equations,
     covariance,
     weight_shifts: predictors.weight_shifts(),
@@ -65,15 +69,16 @@ pub fn Model.correlation(self, a: Int, b: Int) -> F64 {
   @covariance[a][b] / (@typical_surprise(a) * @typical_surprise(b))
 }
 
-// What the model expected of a series, one period ahead, in each row after the first `lags`.
+// What the model expected of a series, one period ahead, in each row that was fitted.
 pub fn Model.fitted(self, series: Int) -> List<F64> {
-  surprises = @equations[series].residuals
-  List.filled_by(surprises.size, row => @history[series][@lags + row] - surprises[row])
+  (values, surprises) = (@history[series], @equations[series].residuals)
+  rows = @gap.fitted_rows(values.size, @lags)
+  List.filled_by(rows.size, i => values[rows[i]] - surprises[i])
 }
 
-// What the model expects in the periods after the data ends.
-pub fn Model.forecast(self, periods: Size) -> Paths {
-  paths = @continued(@history, @equations.map(equation => equation.intercept), periods)
+// What the model expects in the periods after `past` ends.
+pub fn Model.forecast(self, past: Paths, periods: Size) -> Paths {
+  paths = @continued(past, @equations.map(equation => equation.intercept), periods)
   paths.map(path => path[path.size - periods..].list())
 }
 

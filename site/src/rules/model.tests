@@ -1,8 +1,9 @@
 import ./helpers { SeriesCount, are_all_close, are_close, random_economy, small_economy }
 import ./reference { Reference }
 
-fn expect_as_reference(history: Paths, lags: Lags) {
-  (model, reference) = (Model(history, lags), Reference(history, lags))
+fn expect_as_reference(history: Paths, lags: Lags, gap: Gap = Gap {}) {
+  model = Model(history.map(values => gap.cut_from(values)), lags, gap: gap)
+  reference = Reference(history, lags, skipped: List.filled_by(gap.size, i => gap.at + i))
   for series, equation in model.equations {
     expect are_close([equation.intercept] + equation.weights, reference.weights[series])
     expect are_close(model.fitted(series), reference.fitted(series))
@@ -12,7 +13,7 @@ fn expect_as_reference(history: Paths, lags: Lags) {
     )
   }
 
-  expect are_all_close(model.forecast(24), reference.forecast(24))
+  expect are_all_close(model.forecast(history, 24), reference.forecast(24))
 }
 
 test "the fit and the forecasts match the reference, with every number of lags" {
@@ -29,10 +30,15 @@ test "the fit and the forecasts of any economy match the reference" (
   expect_as_reference(random_economy(Int(seed), count, rows), lags)
 }
 
+test "they match it with a gap anywhere, even at an end or within the lags of one" {
+  (at, size) = (each(0, 1, 3, 4, 30, 52, 53, 55, 56), each(1, 4))
+  expect_as_reference(random_economy(1, 3, 56 + size), each(1, 3), gap: Gap { at, size })
+}
+
 test "a short economy whose forecast runs away matches the reference, and exact fractions" {
   history = random_economy(10, 6, 27)
   expect_as_reference(history, 1)
-  expect are_close(Model(history, 1).forecast(24)[1][23..], [-7488.365812922218])
+  expect are_close(Model(history, 1).forecast(history, 24)[1][23..], [-7488.365812922218])
 }
 
 test "the reference also fits the small economy, whose figures below are from exact fractions" {
@@ -57,18 +63,27 @@ test "the fitted values and the forecasts match the exact figures" {
   fitted = model.fitted(0)
   expect fitted.size == 22
   expect are_close([fitted[0], fitted[21]], [2.452796, 0.786451], tolerance: 1e-6)
-  expect are_close(model.forecast(3)[0], [1.229003, 1.832927, 2.161485], tolerance: 1e-6)
-  expect are_close(model.forecast(3)[2], [4.198213, 4.029291, 4.029701], tolerance: 1e-6)
+  expect are_close(
+    model.forecast(small_economy, 3)[0],
+    [1.229003, 1.832927, 2.161485],
+    tolerance: 1e-6,
+  )
+  expect are_close(
+    model.forecast(small_economy, 3)[2],
+    [4.198213, 4.029291, 4.029701],
+    tolerance: 1e-6,
+  )
 }
 
 test "an echo is the change that a disturbance would make to the forecast" {
   model = Model(small_economy, 2)
   impact = [1.0, -2.0, 0.5]
-  var disturbed = copy model
-  for series, size in impact { disturbed.history[series][23] += size }
+  var disturbed = copy small_economy
+  for series, size in impact { disturbed[series][23] += size }
 
   for series, path in model.echo(impact, 5) {
-    (with_it, without_it) = (disturbed.forecast(5)[series], model.forecast(5)[series])
+    with_it = model.forecast(disturbed, 5)[series]
+    without_it = model.forecast(small_economy, 5)[series]
     expect are_close(path[1..], List.filled_by(5, i => with_it[i] - without_it[i]))
   }
 }

@@ -8,19 +8,25 @@ type Series = List<List<F64>>
 pub data Reference {
   history: Series,
   lags: Int,
+  // The periods that are fitted.
+  periods: List<Int>,
   // Each series' intercept, and then its weights by lag and by series.
   weights: List<List<F64>>,
   surprises: Series,
 }
 
-pub fn Reference.new(history: Series, lags: Int) -> Reference {
-  rows = List.filled_by(history[0].size - lags, row => past_of(history, lags + row, lags))
-  targets = history.map(values => values[lags..].list())
+// A period isn't fitted if it's one of the `skipped`, or if any of its lags is.
+pub fn Reference.new(history: Series, lags: Int, skipped: List<Int> = []) -> Reference {
+  periods = List
+    .filled_by(history[0].size - lags, row => lags + row)
+    .filter(period => not skipped.any(other => period - lags <= other <= period))
+  rows = periods.map(period => past_of(history, period, lags))
+  targets = history.map(values => periods.map(period => values[period]))
   weights = least_squares(rows, targets)
   surprises =
     List.filled_by(history.size, series => { left_over(targets[series], rows, weights[series]) })
 
-  Reference { history, lags, weights, surprises }
+  Reference { history, lags, periods, weights, surprises }
 }
 
 pub fn Reference.covariance(self, a: Int, b: Int) -> F64 {
@@ -33,9 +39,7 @@ fn Reference.covariance_of(self, a: [F64], b: [F64]) -> F64 {
 }
 
 pub fn Reference.fitted(self, series: Int) -> List<F64> {
-  List.filled_by(@history[0].size - @lags, row => {
-    sum_of_products(@weights[series], past_of(@history, @lags + row, @lags))
-  })
+  @periods.map(period => sum_of_products(@weights[series], past_of(@history, period, @lags)))
 }
 
 pub fn Reference.forecast(self, periods: Size) -> Series {
@@ -86,7 +90,7 @@ pub fn Reference.errors(
     per_year,
   }
 
-  rows = List.filled_by(@surprises[0].size, row => past_of(@history, @lags + row, @lags))
+  rows = @periods.map(period => past_of(@history, period, @lags))
   inverse = inverse_of_products(rows)
 
   by_weight = List.filled_by(count, series => List.filled_by(inverse.size, weight => {

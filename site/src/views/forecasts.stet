@@ -9,7 +9,7 @@ import ./axes { PeriodTick, ValueAxis }
 const rows_shown = 40
 
 pub view Forecasts(model: Model) {
-  live forecast = model.forecast(2 * state.frequency.per_year)
+  live forecast = model.forecast(state.setup.history(), 2 * state.frequency.per_year)
 
   <div class="intro">
     <h2>"Move any card. Nothing here changes."</h2>

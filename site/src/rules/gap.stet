@@ -1,0 +1,17 @@
+// Where some rows have been cut out of a history. The rest are closed up, and a row's number here
+// is its place among them.
+
+// `size` rows are missing from just before the row `at`. `Gap {}` is for a history that's whole.
+pub data Gap { at: Size = 0, size: Size = 0 } where size > 0 or at == 0
+
+pub fn Gap.cut_from(self, values: [F64]) -> List<F64> { values[..@at] + values[@at + @size..] }
+
+// The number that a row had before the cut.
+pub fn Gap.uncut(self, row: Int) -> Int {
+  if row < @at { row } else { row + @size }
+}
+
+// The rows that can be fitted, which are those with none of their lags missing.
+pub fn Gap.fitted_rows(self, rows: Size, lags: Size) -> List<Int> {
+  List.filled_by(rows, row => row).filter(row => row >= lags and not (@at <= row < @at + lags))
+}
