@@ -15,3 +15,17 @@ pub fn Gap.uncut(self, row: Int) -> Int {
 pub fn Gap.fitted_rows(self, rows: Size, lags: Size) -> List<Int> {
   List.filled_by(rows, row => row).filter(row => row >= lags and not (@at <= row < @at + lags))
 }
+
+// The length of a whole history that would have as many rows to fit.
+pub fn Gap.usable_rows(self, rows: Size, lags: Size) -> Int {
+  require @at <= rows
+
+  rows - min(lags, min(@at, rows - @at))
+}
+
+// The row that was `delay` before this one, unless that's missing.
+pub fn Gap.row_before(self, row: Int, delay: Size) -> Int? {
+  earlier = @uncut(row) - delay
+  if earlier >= @at + @size { return earlier - @size }
+  if 0 <= earlier < @at { earlier } else { none }
+}

@@ -1,5 +1,6 @@
 // Finds a series that's another one written down again: in other units, rounded to another step, or
 // a few rows late. The fit would take the difference in their rounding for a shock.
+import ./gap { Gap }
 import ./model { Paths, max_lags }
 
 // Two slow or coarse series can keep to one line by chance. So one of them also has to make this
@@ -9,14 +10,19 @@ const least_jolts = 10
 // `series` repeats what `source` was `delay` rows before.
 pub data Repeat { series: Int, source: Int, delay: Int }
 
-pub fn find_repeat(history: Paths) -> Repeat? {
+pub fn find_repeat(history: Paths, gap: Gap = Gap {}) -> Repeat? {
   counts = history.map(values => in_steps(values))
-  rows = history[0].size
-  for delay in 0..=min(max_lags, rows - least_jolts) {
+  rows = List.filled_by(history[0].size, row => row)
+  for delay in 0..=max_lags {
+    pairs = rows.filter_map(row => (row, try gap.row_before(row, delay)))
+    if pairs.size < least_jolts { continue }
+    later = counts.map(values => pairs.map(pair => values[pair.0]))
+    earlier = counts.map(values => pairs.map(pair => values[pair.1]))
+
     // A copy usually comes after its source, so the last series is the first suspect.
-    for series, twin in reverse counts {
-      for source, original in counts {
-        if series != source and is_repeat(twin[delay..], original[..rows - delay]) {
+    for series, twin in reverse later {
+      for source, original in earlier {
+        if series != source and is_repeat(twin, original) {
           return Repeat { series, source, delay }
         }
       }

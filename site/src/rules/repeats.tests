@@ -62,3 +62,11 @@ test "a slope is found just when some line passes every point" (
   slopes = List.filled_by(13 * 9, it => F64(it / 9) / F64(it % 9 + 1))
   expect found == slopes.filter(slope => allows(points, slope)).min()
 }
+
+test "a late repeat is found across a gap, whether that's shorter or longer than the delay" {
+  // These leave just twelve pairs of rows at a delay of 12. In the first, all but one span the gap.
+  (size, rows) = each((1, 26), (4, 32), (13, 49))
+  (values, delay, gap) = (noise(1, 61), each(1, 4, 12), Gap { at: 12, size })
+  history = [0, delay].map(from => gap.cut_from(values[from..from + rows]))
+  expect find_repeat(history, gap: gap) == Repeat { series: 0, source: 1, delay }
+}

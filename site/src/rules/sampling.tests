@@ -1,3 +1,4 @@
+import ./gap { Gap }
 import ./helpers { SeriesCount, are_close, draws, random_economy, random_ranking }
 import ./model { Lags }
 import ./reference { Reference }
@@ -10,10 +11,12 @@ fn expect_as_reference(
   frequency: Frequency,
   ranking: Ranking,
   shock: Int,
+  gap: Gap = Gap {},
 ) {
-  expected =
-    Reference(history, lags).errors(ranking.order, shock, frequency.horizon, frequency.per_year)
-  for series, errors in Sampling(Model(history, lags), frequency).errors(ranking, shock) {
+  model = Model(history.map(values => gap.cut_from(values)), lags, gap: gap)
+  reference = Reference(history, lags, skipped: List.filled_by(gap.size, i => gap.at + i))
+  expected = reference.errors(ranking.order, shock, frequency.horizon, frequency.per_year)
+  for series, errors in Sampling(model, frequency).errors(ranking, shock) {
     tolerance = 1e-6 * (expected.periods[series].max() else panic("there are periods"))
     expect are_close(errors.by_period, expected.periods[series], tolerance: tolerance)
     expect are_close(errors.by_span, expected.spans[series], tolerance: tolerance)
@@ -78,4 +81,12 @@ test "a variance that's truly zero doesn't round to a negative one" {
 
   expect screening.screen(history, 1) is :ready(_)
   expect_as_reference(history, 1, :quarter, Ranking.by(each([0, 1], [1, 0])), each(0, 1))
+}
+
+test "the standard errors across a gap match the reference" {
+  (history, ranking) = (random_economy(1, 3, 80), random_ranking(1, 3))
+  expect_as_reference(history, 3, :quarter, ranking, each(0..3), gap: Gap {
+    at: each(2, 40),
+    size: 5,
+  })
 }

@@ -1,5 +1,6 @@
 // Decides whether some data can support response curves, and if not, why. No ranking is involved,
 // so data is accepted in every order or in none.
+import ./gap { Gap }
 import ./model { Lags, Model, Paths, max_lags, weight_count }
 import ./regression { Predictors, variation }
 import ./repeats { Repeat, find_repeat }
@@ -17,7 +18,8 @@ const most_places = 15
 const explosion_size = 1e6
 const explosion_periods = 48
 
-// The numbers in these cases are series, apart from those in `too_short`.
+// The numbers in these cases are series, apart from those in `too_short`, whose `rows` are the
+// usable ones.
 pub type Problem =
   | too_few_series
   | too_short(rows: Int, needed: Int)
@@ -50,13 +52,14 @@ pub fn rows_needed(series_count: Int, lags: Lags) -> Int {
 }
 
 // The most lags that these rows are enough for.
-pub fn most_lags(series_count: Size, rows: Int) -> Lags? {
+pub fn most_lags(series_count: Size, rows: Size, gap: Gap) -> Lags? {
+  require gap.at <= rows
   claim every lags: Lags {
-    (rows >= rows_needed(series_count, lags)) == (lags <= (result else 0))
+    (gap.usable_rows(rows, lags) >= rows_needed(series_count, lags)) == (lags <= (result else 0))
   }
 
   for lags in reverse 1..=max_lags {
-    if rows >= rows_needed(series_count, lags) { return lags }
+    if gap.usable_rows(rows, lags) >= rows_needed(series_count, lags) { return lags }
   }
 
   none
@@ -84,28 +87,32 @@ pub spec fn is_rounding(twin: [F64], source: [F64], places: Int) -> Bool {
 }
 
 // The series all have to be of one length.
-pub fn screen(history: Paths, lags: Lags) -> Outcome {
+pub fn screen(history: Paths, lags: Lags, gap: Gap = Gap {}) -> Outcome {
+  require history.is_empty() or gap.at <= history[0].size
   claim (result is :refused(:too_short(_, _)))
-    == (history.size >= 2 and history[0].size < rows_needed(history.size, lags))
+    == (history.size >= 2
+      and gap.usable_rows(history[0].size, lags) < rows_needed(history.size, lags))
   claim if history.size < 2 or has_copy(history) { result is :refused(_) }
   claim if has_rounded_copy(history) { result is :refused(_) }
-  claim if result is :ready(model) { identical(model.history, history) and model.lags == lags }
+  claim if result is :ready(model) {
+    identical(model.history, history) and model.lags == lags and model.gap == gap
+  }
 
   // With fewer rows to spare than series, some of the shocks would be made of rounding errors.
   claim if result is :ready(_) and history.size <= 10 {
-    history[0].size - lags - (history.size * lags + 1) >= history.size
+    gap.usable_rows(history[0].size, lags) - lags - (history.size * lags + 1) >= history.size
   }
 
   if history.size < 2 { return :refused(:too_few_series) }
-  needed = rows_needed(history.size, lags)
-  if history[0].size < needed { return :refused(:too_short(history[0].size, needed)) }
+  (rows, needed) = (gap.usable_rows(history[0].size, lags), rows_needed(history.size, lags))
+  if rows < needed { return :refused(:too_short(rows, needed)) }
   if history.find_where(values => is_constant(values)) is some(series) {
     return :refused(:constant(series))
   }
 
   if find_twin(history) is some(problem) { return :refused(problem) }
 
-  model = Model(history, lags)
+  model = Model(history, lags, gap: gap)
   if find_flaw(model) is some(problem) { :refused(problem) } else { :ready(model) }
 }
 
@@ -183,7 +190,7 @@ fn find_flaw(model: Model) -> Problem? {
   }
 
   if model.entangled.first() is some(series) { return :entangled(series) }
-  if find_repeat(model.history) is some(repeat) { return :repeated(repeat) }
+  if find_repeat(model.history, gap: model.gap) is some(repeat) { return :repeated(repeat) }
   if not stays_within(model, 0, explosion_periods, explosion_size) { return :explosive }
   none
 }
@@ -206,7 +213,8 @@ fn sources_of(model: Model, series: Int) -> List<Int>? {
 
 // Whether there's enough data for a fit, but not for a good one.
 pub fn is_thin(model: Model) -> Bool {
-  model.history[0].size < 3 * weight_count(model.size(), model.lags)
+  rows = model.gap.usable_rows(model.history[0].size, model.lags)
+  rows < 3 * weight_count(model.size(), model.lags)
 }
 
 // Whether every surprise's echo is smaller in the long run than it was at the start.

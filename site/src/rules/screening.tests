@@ -225,3 +225,22 @@ test "data is thin below exactly three rows for each weight" {
   expect is_thin(Model(random_economy(1, count, rows - 1), lags))
   expect not is_thin(Model(random_economy(1, count, rows), lags))
 }
+
+test "a gap costs the rows that look back into it, so more are needed" {
+  // Three series with two lags need 17 rows to fit.
+  (at, needed) = each((0, 19), (1, 20), (2, 21), (9, 21), (18, 21), (19, 19))
+  gap = Gap { at, size: 3 }
+  enough = small_economy.map(values => values[..needed].list())
+  expect gap.fitted_rows(needed, 2).size == 17 and screen(enough, 2, gap: gap) is :ready(_)
+  if at < needed {
+    fewer = enough.map(values => values[..needed - 1].list())
+    expect screen(fewer, 2, gap: gap) is :refused(:too_short(_, 19))
+    expect most_lags(3, needed - 1, gap) == 1
+  }
+}
+
+test "a gap makes data thin that wouldn't be without one" {
+  gap = Gap { at: 10, size: 1 }
+  expect is_thin(Model(random_economy(1, 2, 30), 4, gap: gap))
+  expect not is_thin(Model(random_economy(1, 2, 31), 4, gap: gap))
+}

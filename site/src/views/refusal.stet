@@ -1,6 +1,7 @@
 // What's shown in place of curves that would be meaningless, and above those that are doubtful.
 import icons { Icon }
 import ../display/wording
+import ../rules/gap { Gap }
 import ../rules/model { Model }
 import ../rules/screening { Problem }
 import ../state
@@ -18,7 +19,7 @@ pub view Refusal(problem: Problem, on.see_data) {
         <button on.click={state.leave_out(series)}>"Leave out {state.names[series]}"</button>
       }
       if problem is :too_short(rows, _)
-          and screening.most_lags(state.names.size, rows) is some(lags) {
+          and screening.most_lags(state.names.size, rows, Gap {}) is some(lags) {
         <button on.click={state.set_lags(lags)}>"Use {lags.with_noun("lag", "lags")}"</button>
       }
       <button class="ghost" on.click={on.see_data()}>"See the data"</button>
