@@ -6,6 +6,7 @@ import ./ranking { Ranking }
 import ./samples { Sample }
 import ./setup { Setup, Treatment }
 import ./sheet { Sheet }
+import ./stretch { Stretch }
 
 pub type Board {
   // The invented economy that the data is from, if it's from one.
@@ -35,6 +36,7 @@ pub fn Board.invented(sample: Sample, seed: Int) -> Board {
 
 pub fn Board.pasted(sheet: Sheet) -> Board {
   claim result.sample is none and identical(result.setup.sheet, sheet)
+  claim result.setup.stretch is none
 
   Board(sheet, none, 0)
 }
@@ -58,6 +60,13 @@ pub fn Board.with_lags(take self, lags: Lags) -> Board {
   claim result.sample == @sample and identical(result.setup.sheet, @setup.sheet)
 
   Board { ..self, setup: Setup { ..@setup, lags } }
+}
+
+pub fn Board.with_stretch(take self, stretch: Stretch?) -> Board {
+  require stretch is not some(skipped) or skipped.last < @setup.sheet.labels.size
+  claim result.sample == @sample and identical(result.setup.sheet, @setup.sheet)
+
+  Board { ..self, setup: Setup { ..@setup, stretch } }
 }
 
 pub fn Board.with_frequency(take self, frequency: Frequency) -> Board {

@@ -42,9 +42,13 @@ test "a treatment that isn't allowed changes nothing" {
   expect board.with_treatment(0, :growth) == board
 }
 
-test "another history keeps the lags, the frequency and the treatments" {
+test "another history keeps the lags, the frequency, the treatments and the stretch" {
   chosen = [1, 2].map(seed => {
-    Board.invented(:oil, seed).with_lags(5).with_frequency(:month).with_treatment(1, :change)
+    Board.invented(:oil, seed)
+      .with_lags(5)
+      .with_frequency(:month)
+      .with_treatment(1, :change)
+      .with_stretch(Stretch { first: 3, last: 159 })
   })
 
   expect chosen[0].reinvented(2) == chosen[1]

@@ -6,6 +6,7 @@ import ./model { Lags }
 import ./samples { Sample }
 import ./setup { Treatment }
 import ./sheet { Column }
+import ./stretch { End }
 
 // Other files can't write its fields, so `choose`, `move_card` and `replace_own` are the only ways
 // to change it.
@@ -21,6 +22,8 @@ pub type Choice =
   | history(seed: Int)
   | shock(series: Int)
   | lags(Lags)
+  | stretch_end(End, row: Int)
+  | no_stretch
   | frequency(Frequency)
   | treatment(column: Int, treatment: Treatment)
 
@@ -40,7 +43,7 @@ pub fn Desk.own_board(self) -> Board? {
 // The names and numbers of someone's own series.
 pub fn Desk.own_columns(self) -> List<Column>? { (try @own_board()).setup.sheet.columns }
 
-// Another tab may have taken a series away since it was chosen, and then nothing changes.
+// Another tab may have taken a series or a row away since it was chosen, and then nothing changes.
 pub fn Desk.choose(edit self, choice: Choice) {
   // No choice loses or alters the series that were pasted.
   claim identical(@own_columns(), (old self).own_columns())
@@ -60,6 +63,10 @@ pub fn Desk.choose(edit self, choice: Choice) {
       @board = @board.with_shock(series)
     }
     :lags(lags) => @board = @board.with_lags(lags)
+    :stretch_end(end, row) => if 0 <= row < @board.setup.sheet.labels.size {
+      @board = @board.with_stretch(stretch.with_end(@board.setup.stretch, end, row))
+    }
+    :no_stretch => @board = @board.with_stretch(none)
     :frequency(frequency) => @board = @board.with_frequency(frequency)
     :treatment(column, treatment) => if 0 <= column < @board.setup.treatments.size {
       @board = @board.with_treatment(column, treatment)

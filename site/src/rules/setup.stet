@@ -1,10 +1,12 @@
 // All that the fit, and so the forecasts, depend on. The ranking is no part of it.
 import json { Json }
+import ./gap { Gap }
 import ./logs { find_log, is_log }
 import ./model { Lags, Paths }
 import ./repeats { find_repeat }
 import ./screening { Outcome }
 import ./sheet { Sheet }
+import ./stretch { Stretch }
 
 // More cards than this wouldn't fit on the board, and their orders would be slow to survey.
 pub const max_series = 8
@@ -20,8 +22,9 @@ pub table Treatment | label: Str     | suffix: Str {
 pub Treatment is Json
 
 // There's a treatment for each column. The columns that aren't left out are the model's series.
-pub data Setup { sheet: Sheet, treatments: List<Treatment>, lags: Lags }
+pub data Setup { sheet: Sheet, treatments: List<Treatment>, lags: Lags, stretch: Stretch? = none }
   where treatments.size == sheet.columns.size
+    and (stretch is not some(skipped) or skipped.last < sheet.labels.size)
 
 pub Setup is Json
 
@@ -51,6 +54,7 @@ fn Setup.first_row(self) -> Int {
   if @treatments.any(it => it is :change | :growth) { min(1, @sheet.labels.size) } else { 0 }
 }
 
+// The series in every row, skipped or not. It's what the forecasts start from.
 pub fn Setup.history(self) -> Paths {
   first = @first_row()
   @used().map(column => {
@@ -67,6 +71,33 @@ fn Treatment.value_at(self, values: [F64], row: Int) -> F64 {
   }
 }
 
+// What the stretch takes out of values that are each worked out from a row and the `reach` rows
+// before it, and so begin that far down the sheet.
+fn Setup.gap_in(self, reach: Int) -> Gap {
+  stretch = @stretch else return Gap {}
+  at = max(stretch.first - reach, 0)
+  Gap { at, size: min(stretch.last + 1, @sheet.labels.size - reach) - at }
+}
+
+// What the stretch takes out of the history.
+pub fn Setup.gap(self) -> Gap { @gap_in(@first_row()) }
+
+// How many rows of the history it leaves.
+pub fn Setup.kept_rows(self) -> Size { @sheet.labels.size - @first_row() - @gap().size }
+
+fn Setup.kept_history(self) -> Paths { @history().map(values => @gap().cut_from(values)) }
+
+// The columns on the board, as they were given, less the stretch.
+fn Setup.kept_columns(self) -> Paths {
+  @used().map(column => @gap_in(0).cut_from(@sheet.columns[column].values))
+}
+
+// The rows of the sheet that are fitted, if the data isn't refused.
+pub fn Setup.fitted_rows(self) -> List<Int> {
+  (first, gap) = (@first_row(), @gap())
+  gap.fitted_rows(@kept_rows(), @lags).map(row => first + gap.uncut(row))
+}
+
 // Whether a column may be given this treatment. Only what's above zero has a growth rate.
 pub fn Setup.allows(self, column: Int, treatment: Treatment) -> Bool {
   if treatment == :growth and not @sheet.columns[column].values.all(value => value > 1e-12) {
@@ -77,14 +108,15 @@ pub fn Setup.allows(self, column: Int, treatment: Treatment) -> Bool {
   if treatment == :left_out { others > 0 } else { others < max_series }
 }
 
+// The stretch is cut out before anything is fitted or judged.
 pub fn Setup.fit(self) -> Outcome {
   // The page gets its model from here, so whatever screening refuses has to stay refused. Only
   // a real log may take the place of its reason.
-  spec screened = screening.screen(@history(), @lags)
+  spec screened = screening.screen(@kept_history(), @lags, gap: @gap())
   claim identical(result, screened)
     or (screened is :ready(_) and result is :refused(_))
     or (result is :refused(:logged(log, source))
-      and is_log(@sheet.columns[@used()[log]].values, @sheet.columns[@used()[source]].values))
+      and is_log(@kept_columns()[log], @kept_columns()[source]))
   claim (result is :refused(:too_short(_, _))) == (screened is :refused(:too_short(_, _)))
 
   // A model is never fitted to a sheet that's too short for the columns on the board.
@@ -99,25 +131,39 @@ pub fn Setup.fit(self) -> Outcome {
     }
   }
 
-  // Nor from a column and its log.
+  // Nor from one that's a copy everywhere but in the stretch, nor from a column and its log there.
   claim every a, log in @sheet.columns {
     every b, source in @sheet.columns {
       if a != b and @treatments[a] != :left_out and @treatments[b] != :left_out {
-        result is :refused(_) or not is_log(log.values, source.values)
+        result is :refused(_)
+          or not (is_copy(outside(log.values, @stretch), outside(source.values, @stretch))
+            or is_log(outside(log.values, @stretch), outside(source.values, @stretch)))
       }
     }
   }
 
-  outcome = screening.screen(@history(), @lags)
+  outcome = screening.screen(@kept_history(), @lags, gap: @gap())
   if outcome is :refused(:too_short(_, _) | :constant(_)) { return outcome }
 
   // A change or a growth rate would hide that one column was worked out from another. A log may
   // also pass for a plain duplicate, so it's named before the fit's own flaws.
-  given = @used().map(column => @sheet.columns[column].values)
+  given = @kept_columns()
   if find_log(given) is some((log, source)) { return :refused(:logged(log, source)) }
   if outcome is :refused(_) { return outcome }
   if screening.find_twin(given) is some(problem) { return :refused(problem) }
-  if find_repeat(given) is some(repeat) { :refused(:repeated(repeat)) } else { outcome }
+  if find_repeat(given, gap: @gap_in(0)) is some(repeat) {
+    :refused(:repeated(repeat))
+  } else {
+    outcome
+  }
+}
+
+spec fn outside(values: [F64], stretch: Stretch?) -> [F64] {
+  if stretch is some(skipped) {
+    values[..skipped.first] + values[skipped.last + 1..]
+  } else {
+    values
+  }
 }
 
 spec fn is_copy(twin: [F64], source: [F64]) -> Bool {
