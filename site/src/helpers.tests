@@ -12,6 +12,14 @@ pub fn curves(tab: BrowserTab) -> List<Text?> {
   })
 }
 
+// All that a series' three conclusions say after their spans.
+pub fn tiles(tab: BrowserTab, series: Int) -> List<Text> {
+  List.filled_by(3, span => {
+    tile = ".panel[data-series='{series}'] li:nth-child({span + 1})"
+    tab.texts(css("{tile} > :not(.span, .agreement)")).join(" | ")
+  })
+}
+
 pub fn number(text: Str) -> F64 {
   text.replace("−", "-").to_float() else panic("{text} isn't a number")
 }

@@ -1,19 +1,11 @@
 // The margins, as the page shows them. The figures are the owner's, or else the reference's.
 import test_tabs { BrowserTab, css, open_tab }
-import ./helpers { curves, number, order, paste_series, small_csv, values_drawn, x_of }
+import ./helpers { curves, number, order, paste_series, small_csv, tiles, values_drawn, x_of }
 import ./rules/helpers as numbers
 
 with test_tabs
 
 fn set_level(tab: BrowserTab, level: Str) { tab.type("Margins at", level) }
-
-// All that a series' three conclusions say after their spans.
-fn tiles(tab: BrowserTab, series: Int) -> List<Text> {
-  List.filled_by(3, span => {
-    tile = ".panel[data-series='{series}'] li:nth-child({span + 1})"
-    tab.texts(css("{tile} > :not(.span, .agreement)")).join(" | ")
-  })
-}
 
 // Two series that have nothing to do with each other, or with the past.
 fn unrelated(scale_of_b: F64) -> Text {
@@ -202,6 +194,10 @@ test "a board that was saved before there were margins opens as it was, at 90%" 
   tab.reload()
   expect tab.value("Margins at") == "ninety"
   expect tiles(tab, 0)[0] == "rises +288 | ±31 | clear | holds"
+
+  // That was before there were stretches too.
+  tab.click("Data and fit")
+  expect tab.is_visible("118 rows are fitted.") and tab.is_disabled("Clear the stretch")
 }
 
 test "two tabs share the level, and neither undoes the other's change" {

@@ -12,6 +12,7 @@ import ./rules/samples { Sample }
 import ./rules/sampling { Sampling }
 import ./rules/setup { Treatment }
 import ./rules/sheet { Sheet }
+import ./rules/stretch { End }
 
 live saved = storage.slot("desk", Desk())
 live desk = @saved.value
@@ -27,6 +28,7 @@ pub live has_own_data = @desk.own_board() is not none
 pub live setup = @board.setup
 pub live names = @setup.names()
 pub live frequency = @setup.sheet.frequency
+pub live stretch = @setup.stretch
 pub live outcome = @setup.fit()
 
 pub live sampling: Sampling? = if @outcome is :ready(model) {
@@ -110,6 +112,10 @@ pub fn set_level(level: Level) {
 }
 
 pub fn set_lags(lags: Lags) { choose(:lags(lags)) }
+
+pub fn set_stretch_end(end: End, row: Int) { choose(:stretch_end(end, row)) }
+
+pub fn clear_stretch() { choose(:no_stretch) }
 
 pub fn set_frequency(frequency: Frequency) { choose(:frequency(frequency)) }
 

@@ -89,7 +89,7 @@ test "Undo doesn't erase what another tab has pasted since" {
   expect first.is_visible("Nothing was undone, since another tab has pasted newer series.")
 }
 
-type Control = bolt | map_row | lags | frequency | treatment | swap | sample | history | own_data
+type Control = bolt | map_row | lags | frequency | skip | treatment | swap | sample | history | own_data
 
 fn use_control(tab: BrowserTab, control: Control) {
   match control {
@@ -100,6 +100,7 @@ fn use_control(tab: BrowserTab, control: Control) {
     }
     :lags => tab.type("Lags", "Look back 3 quarters")
     :frequency => tab.type("Each row is a", "year")
+    :skip => tab.type("Last row to skip", "2001 Q2")
     :treatment => tab.type("Use Rate", "Left out")
     :swap => tab.click("Swap Prices and Rate")
     :sample => tab.type("Data", "Taxes and spending")

@@ -50,6 +50,21 @@ pub fn Plot.line(self, values: [F64], from: Int = 0) -> Text {
   "M" + @points(values, from).join("L")
 }
 
+// The SVG path through a value for each of some periods, with a gap wherever periods are missing.
+pub fn Plot.broken_line(self, periods: [Int], values: [F64]) -> Text {
+  var path = "", start = 0
+  for i, period in periods {
+    if periods.get(i + 1) == period + 1 { continue }
+    path += @line(values[start..i + 1], from: periods[start])
+
+    // A lone point is drawn only if it has a line to itself.
+    if start == i { path += "L" + @points([values[i]], period)[0] }
+    start = i + 1
+  }
+
+  path
+}
+
 // The SVG path round the area between two lines.
 pub fn Plot.band(self, lowest: [F64], highest: [F64]) -> Text {
   "M" + (@points(highest, 0) + @points(lowest, 0).reversed()).join("L") + "Z"
@@ -72,6 +87,13 @@ test "a line runs from edge to edge, with high values at the top" {
   expect plot.bars([0.0, -1.0], [0.0, 3.0]) == "M44.0 116.0L44.0 116.0M186.0 152.0L186.0 8.0"
   expect plot.ticks() == [-1.0, 0.0, 1.0, 2.0, 3.0]
   expect [0.0, 114.0, 116.0, 999.0].map(x => plot.period_at(x)) == [0, 0, 1, 2]
+}
+
+test "a broken line has a gap where periods are missing, and shows a lone point" {
+  plot = Plot { last_period: 4, low: -1.0, high: 3.0 }
+  expect plot.broken_line([0, 1, 4], [0.0, 3.0, -1.0])
+    == "M44.0 116.0L115.0 8.0M328.0 152.0L328.0 152.0"
+  expect plot.broken_line([], []) == ""
 }
 
 test "any values fit, and get at least two ticks" (a: i32, b: i32, power: i8) {

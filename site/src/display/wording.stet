@@ -6,6 +6,7 @@ import ../rules/ranking { Ranking }
 import ../rules/screening { Problem, rows_needed, spare_rows }
 import ../rules/setup { Setup }
 import ../rules/sheet { Sheet }
+import ../rules/stretch { Stretch }
 import ./figures
 
 pub data Explanation { title: Text, reason: Text, remedy: Text }
@@ -89,6 +90,19 @@ pub fn summary(sheet: Sheet) -> Text {
   (rows, period) = (sheet.labels.size, sheet.frequency.name)
   "{sheet.columns.size} series over {rows.with_noun(period, "{period}s")}, from {sheet.labels[0]} to {sheet.labels[rows - 1]}: "
     + "{listed(sheet.columns.map(column => column.name))}."
+}
+
+// The rows' labels, with their numbers too if any are alike, as when each has only its year.
+pub fn row_names(labels: [Text]) -> List<Text> {
+  if Set.of(labels).size == labels.size { return labels }
+  List.filled_by(labels.size, row => "{labels[row]} (row {row + 1})")
+}
+
+// Names a stretch, as in "2020 Q1 to 2020 Q4".
+pub fn stretch_name(stretch: Stretch, labels: [Text]) -> Text {
+  names = row_names(labels)
+  if stretch.first == stretch.last { return names[stretch.first] }
+  "{names[stretch.first]} to {names[stretch.last]}"
 }
 
 // Names the two series at a seam, as in "Output and Inflation".

@@ -2,10 +2,12 @@
 import fields
 import extra/data_table
 import ../display/plot { Plot }
+import ../display/wording
 import ../rules/calendar { Frequency }
 import ../rules/model { Lags, max_lags }
 import ../rules/screening { rows_needed }
 import ../rules/setup { Treatment, max_series }
+import ../rules/stretch { End }
 import ../state
 
 data SeriesRow { column: Int, name: Text }
@@ -17,16 +19,18 @@ PeriodRow is fields.Fields
 pub view DataSheet() {
   live rows = state.setup.history()[0].size
   live needed = rows_needed(state.names.size, state.setup.lags)
+  live least = if state.stretch is none { "{@needed} rows" } else { "{@needed - state.setup.lags} rows that can be fitted" }
 
   <div class="intro">
     <h2>
       "{state.names.size} series over {@rows.with_commas()} {state.frequency.name}{if @rows == 1 { "" } else { "s" }}"
     </h2>
     <p class="needs">
-      "The fit needs at least {@needed} rows, and can take up to {max_series} series. If one keeps growing, try its change or its growth."
+      "The fit needs at least {@least}, and can take up to {max_series} series. If one keeps growing, try its change or its growth."
     </p>
   </div>
   <Settings/>
+  <StretchChoice/>
   <div class="sheet"><SeriesTable/></div>
   <details>
     <summary>"The numbers, as given"</summary>
@@ -60,6 +64,39 @@ view Settings() {
       </select>
     </label>
   </div>
+}
+
+view StretchChoice() {
+  live names = wording.row_names(state.setup.sheet.labels)
+  live fitted = state.setup.fitted_rows().size
+  live count = "{@fitted.with_commas()} {if @fitted == 1 { "row is" } else { "rows are" }}"
+
+  <div class="settings">
+    <EndChoice end={:first} label="First row to skip" names={@names}/>
+    <EndChoice end={:last} label="Last row to skip" names={@names}/>
+    <button disabled={state.stretch is none} on.click={state.clear_stretch()}>
+      "Clear the stretch"
+    </button>
+  </div>
+  <p class="fitted-rows">
+    <b role="status">
+      if state.outcome is :ready(_) { "{@count} fitted." } else { "{@count} left to fit, but the data is refused." }
+    </b>
+    " A row isn't fitted if it's skipped, or if it looks back to a skipped row or to before the first."
+  </p>
+}
+
+view EndChoice(end: End, label: Str, names: List<Text>) {
+  <label>
+    {label}
+    <select
+      value={if state.stretch is some(stretch) { "{stretch.row_at(end)}" } else { "" }}
+      on.change={if value.to_int() is some(row) { state.set_stretch_end(end, row) }}
+    >
+      if state.stretch is none { <option value="">"None"</option> }
+      for row, name in names key row { <option value="{row}">{name}</option> }
+    </select>
+  </label>
 }
 
 const series_columns: List<data_table.Column> = [

@@ -9,7 +9,8 @@ import ./axes { PeriodTick, ValueAxis }
 const rows_shown = 40
 
 pub view Forecasts(model: Model) {
-  live forecast = model.forecast(state.setup.history(), 2 * state.frequency.per_year)
+  live history = state.setup.history()
+  live forecast = model.forecast(@history, 2 * state.frequency.per_year)
 
   <div class="intro">
     <h2>"Move any card. Nothing here changes."</h2>
@@ -33,12 +34,12 @@ pub view Forecasts(model: Model) {
   </ul>
   <div class="panels">
     for series, path in @forecast key series {
-      <Panel model={model} series={series} forecast={path}/>
+      <Panel model={model} series={series} actual={@history[series]} forecast={path}/>
     }
   </div>
 }
 
-view Panel(model: Model, series: Int, forecast: List<F64>) {
+view Panel(model: Model, series: Int, actual: List<F64>, forecast: List<F64>) {
   name = state.names.get(series) else return
   surprise = model.typical_surprise(series)
   places = figures.places_for(surprise * 10.0)
@@ -50,13 +51,13 @@ view Panel(model: Model, series: Int, forecast: List<F64>) {
     </header>
     <Chart
       name={name}
-      actual={model.history[series]}
+      actual={actual}
       fitted={model.fitted(series)}
       forecast={forecast}
     />
     <dl>
       <div>
-        <dt>"Latest"</dt><dd>{figures.plain(latest(model.history[series], 1)[0], places)}</dd>
+        <dt>"Latest"</dt><dd>{figures.plain(latest(actual, 1)[0], places)}</dd>
       </div>
       for years, label in ["In a year", "In two years"] key years {
         value = forecast[(years + 1) * state.frequency.per_year - 1]
@@ -69,10 +70,12 @@ view Panel(model: Model, series: Int, forecast: List<F64>) {
 fn latest(values: [F64], count: Size) -> List<F64> { values[values.size - count..].list() }
 
 view Chart(name: Str, actual: List<F64>, fitted: List<F64>, forecast: List<F64>) {
-  count = min(fitted.size, rows_shown)
-  (seen, expected, now) = (latest(actual, count), latest(fitted, count), count - 1)
-  area = Plot.around(seen + expected + forecast, now + forecast.size)
   labels = state.setup.sheet.labels
+  count = min(actual.size - state.setup.lags, rows_shown)
+  first_row = labels.size - count
+  periods = state.setup.fitted_rows().filter(row => row >= first_row).map(row => row - first_row)
+  (seen, expected, now) = (latest(actual, count), latest(fitted, periods.size), count - 1)
+  area = Plot.around(seen + expected + forecast, now + forecast.size)
 
   <svg
     class="chart"
@@ -92,11 +95,11 @@ view Chart(name: Str, actual: List<F64>, fitted: List<F64>, forecast: List<F64>)
       <PeriodTick
         area={area}
         period={period}
-        label={labels[labels.size - count + period].first_bytes(12)}
+        label={labels[first_row + period].first_bytes(12)}
       />
     }
     <path class="curve actual" d={area.line(seen)}/>
-    <path class="curve fitted" d={area.line(expected)}/>
+    <path class="curve fitted" d={area.broken_line(periods, expected)}/>
     <path class="curve ahead" d={area.line([seen[now]] + forecast, from: now)}/>
   </svg>
 }

@@ -1,5 +1,6 @@
 // The tabs beside the board.
 import widgets/tabs
+import ../display/wording
 import ../state
 import ./data_sheet { DataSheet }
 import ./forecasts { Forecasts }
@@ -28,6 +29,11 @@ pub view Results() {
       view label(item) { {item.label} }
     </tabs.Tabs>
     <tabs.Panel id="results">
+      if state.stretch is some(stretch) {
+        <p class="skipping">
+          "The fit skips "<b>{wording.stretch_name(stretch, state.setup.sheet.labels)}</b>"."
+        </p>
+      }
       match state.outcome {
         _ if @tab == :data_sheet => <DataSheet/>
         :refused(problem) => <Refusal problem={problem} on.see_data={@tab = :data_sheet}/>
