@@ -144,8 +144,8 @@ is as it was before there were stretches.**
   thin if it would be for an unbroken table with as many fitted rows.
 - **Forecasts** start from the table's latest rows, even skipped ones. And a growth rate is still
   offered only for a column that's above zero in every row.
-- **Skipped rows are still shown.** They're hatched in the histories and the forecast charts, and say
-  "skipped" in "The numbers, as given". The fitted line has a gap wherever rows aren't fitted.
+- **Skipped rows are still shown.** They have a dashed box in the histories and the forecast charts,
+  and say "skipped" in "The numbers, as given". The fitted line has a gap wherever rows aren't fitted.
 
 ## What the brief left open
 

@@ -71,6 +71,7 @@ h2, h3, p { margin-block: 0; }
 .band { fill: var(--ink); opacity: 0.1; }
 .margin-edge { fill: none; stroke: var(--ink); stroke-linejoin: round; stroke-width: 0.9; }
 .margin-bars { stroke: var(--ink); stroke-width: 0.9; opacity: 0.35; }
+.skipped { fill: var(--muted-foreground); fill-opacity: 0.14; stroke: var(--foreground); stroke-dasharray: 3 2; stroke-width: 0.75; vector-effect: non-scaling-stroke; }
 .crosshair { stroke: var(--muted-foreground); }
 .point { fill: var(--ink); }
 .pin { fill: var(--sheet); stroke: var(--ink); stroke-width: 2; }

@@ -1,7 +1,7 @@
 // Skipping a stretch, as the page shows it. The figures are the owner's.
 import csv
 import test_tabs { BrowserTab, css, open_tab }
-import ./helpers { curves, number, order, paste_series, small_csv, tiles, x_of }
+import ./helpers { curves, number, order, paste_series, small_csv, tiles, values_drawn, x_of }
 import ./rules/helpers as numbers
 
 with test_tabs
@@ -184,6 +184,49 @@ test "every tab names the stretch, even if the data is refused" {
     tab.click(name)
     expect named(tab) == ["2020 Q1 to 2020 Q4"]
   }
+}
+
+// Where the box round the skipped rows begins and ends, in periods of a chart that ends with
+// `last`.
+fn boxed(tab: BrowserTab, chart: Str, last: Int) -> List<F64> {
+  path = tab.attribute(css("{chart} .skipped"), "d") else panic("a path has steps")
+  edges = [path[1..].cut(' ').0, (path.cut('H').1 else "").cut('V').0]
+  edges.map(x => ((number(x) - x_of(0, last)) / (x_of(1, last) - x_of(0, last))).round_to(1))
+}
+
+test "skipped rows stay in the forecast charts, in a box" {
+  (first, last, edges) = each(
+    ("2020 Q1", "2020 Q4", [15.5, 19.5]),
+    ("2000 Q1", "2016 Q1", [0.0, 0.5]),
+    ("2025 Q4", "2025 Q4", [38.5, 39.0]),
+  )
+
+  tab = open_tab("/")
+  skip(tab, first, last)
+  tab.type("Use Currency", each("As given", "Its change"))
+  tab.click("Forecasts")
+  expect tab.count(css(".chart .skipped")) == 5 and boxed(tab, "[data-series='0']", 47) == edges
+  expect numbers.are_close(values_drawn(tab, 0, ".actual")[38..], [-1.17, -0.69], tolerance: 0.015)
+
+  skip(tab, "2000 Q1", "2015 Q4")
+  tab.click("Forecasts")
+  expect tab.count(css(".chart .skipped")) == 0
+}
+
+test "skipped rows stay in the histories and the numbers, and are marked there" {
+  tab = open_tab("/")
+  paste_series(tab, small_csv(24))
+  tab.click("Data and fit")
+  tab.click("The numbers, as given")
+  (rows, history) = (css(".numbers tbody tr"), css("tr:first-of-type .sparkline .values"))
+  (given, line) = (tab.texts(rows), tab.attribute(history, "d"))
+  expect tab.count(css(".skipped, .skipped-row")) == 0
+
+  skip(tab, "2000 Q2", "2000 Q3")
+  expect tab.count(css(".sparkline .skipped")) == 3 and tab.attribute(history, "d") == line
+  expect boxed(tab, "tr:first-of-type", 23) == [0.5, 2.5]
+  expect tab.texts(rows)
+    == given[..1] + ["2000 Q2 skipped 0.8 1.7 3.6", "2000 Q3 skipped 2.1 2.8 3"] + given[3..]
 }
 
 test "rows that have the same label are told apart by their numbers" {

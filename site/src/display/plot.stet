@@ -76,6 +76,13 @@ pub fn Plot.bars(self, lowest: [F64], highest: [F64]) -> Text {
   List.filled_by(tops.size, period => "M{bottoms[period]}L{tops[period]}").join("")
 }
 
+// The SVG path of a box round some periods, of the chart's full height. It reaches half a period
+// beyond them, but not before period 0 nor after `limit`.
+pub fn Plot.box(self, first: Int, last: Int, limit: Int) -> Text {
+  (from, to) = (@x(max(F64(first) - 0.5, 0.0)), @x(min(F64(last) + 0.5, F64(limit))))
+  "M{from.to_fixed(1)} {top}V{bottom}H{to.to_fixed(1)}V{top}Z"
+}
+
 fn Plot.points(self, values: [F64], from: Int) -> List<Text> {
   List.filled_by(values.size, i => "{@x(F64(from + i)).to_fixed(1)} {@y(values[i]).to_fixed(1)}")
 }

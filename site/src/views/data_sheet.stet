@@ -19,7 +19,11 @@ PeriodRow is fields.Fields
 pub view DataSheet() {
   live rows = state.setup.history()[0].size
   live needed = rows_needed(state.names.size, state.setup.lags)
-  live least = if state.stretch is none { "{@needed} rows" } else { "{@needed - state.setup.lags} rows that can be fitted" }
+  live least = if state.stretch is none {
+    "{@needed} rows"
+  } else {
+    "{@needed - state.setup.lags} rows that can be fitted"
+  }
 
   <div class="intro">
     <h2>
@@ -80,9 +84,14 @@ view StretchChoice() {
   </div>
   <p class="fitted-rows">
     <b role="status">
-      if state.outcome is :ready(_) { "{@count} fitted." } else { "{@count} left to fit, but the data is refused." }
+      if state.outcome is :ready(_) {
+        "{@count} fitted."
+      } else {
+        "{@count} left to fit, but the data is refused."
+      }
     </b>
-    " A row isn't fitted if it's skipped, or if it looks back to a skipped row or to before the first."
+    " A row isn't fitted if it's skipped, or if it looks back to a skipped row or past the start of the table."
+    if state.stretch is not none { " The histories have a dashed box round the skipped rows." }
   </p>
 }
 
@@ -126,6 +135,8 @@ view SeriesTable() {
 }
 
 view Sparkline(values: List<F64>, is_used: Bool) {
+  area = Plot.around(values, max(values.size - 1, 1))
+
   <svg
     class="sparkline"
     class.unused={not is_used}
@@ -133,7 +144,10 @@ view Sparkline(values: List<F64>, is_used: Bool) {
     preserveAspectRatio="none"
     aria-hidden="true"
   >
-    <path d={Plot.around(values, max(values.size - 1, 1)).line(values)}/>
+    if state.stretch is some(stretch) {
+      <path class="skipped" d={area.box(stretch.first, stretch.last, area.last_period)}/>
+    }
+    <path class="values" d={area.line(values)}/>
   </svg>
 }
 
@@ -167,6 +181,9 @@ view PeriodTable() {
         "{value.without_exponent()}"
       } else {
         {row.label}
+        if state.stretch is some(stretch) and stretch.has(row.row) {
+          " "<span class="badge skipped-row">"skipped"</span>
+        }
       }
     }
   </data_table.Table>

@@ -5,7 +5,7 @@
 
 .key { display: flex; flex-wrap: wrap; gap: 0.25rem 1.25rem; margin: 0 0 0.75rem; padding: 0; font-size: 0.87rem; list-style: none; }
 .key li { display: flex; gap: 0.4rem; align-items: center; margin: 0; }
-.key svg { width: 32px; height: 14px; }
+.key svg { flex: none; width: 32px; height: 14px; }
 
 .panel > header { flex-wrap: wrap; row-gap: 0; }
 .surprise { color: var(--muted-foreground); white-space: nowrap; }

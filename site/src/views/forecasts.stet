@@ -31,6 +31,12 @@ pub view Forecasts(model: Model) {
       <svg viewBox="0 0 32 14" aria-hidden="true"><path class="curve ahead" d="M2 7H30"/></svg>
       "Forecast"
     </li>
+    if state.stretch is not none {
+      <li>
+        <svg viewBox="0 0 32 14" aria-hidden="true"><path class="skipped" d="M2 1V13H30V1Z"/></svg>
+        "Skipped by the fit. Forecasts still start from the latest rows."
+      </li>
+    }
   </ul>
   <div class="panels">
     for series, path in @forecast key series {
@@ -49,12 +55,7 @@ view Panel(model: Model, series: Int, actual: List<F64>, forecast: List<F64>) {
       <h3>{name}</h3>
       <small class="surprise">"typical surprise ±{figures.plain(surprise, places)}"</small>
     </header>
-    <Chart
-      name={name}
-      actual={actual}
-      fitted={model.fitted(series)}
-      forecast={forecast}
-    />
+    <Chart name={name} actual={actual} fitted={model.fitted(series)} forecast={forecast}/>
     <dl>
       <div>
         <dt>"Latest"</dt><dd>{figures.plain(latest(actual, 1)[0], places)}</dd>
@@ -90,13 +91,12 @@ view Chart(name: Str, actual: List<F64>, fitted: List<F64>, forecast: List<F64>)
       y={plot.top}
       height={plot.bottom - plot.top}
     />
+    if state.stretch is some(stretch) and stretch.last >= first_row {
+      <path class="skipped" d={area.box(stretch.first - first_row, stretch.last - first_row, now)}/>
+    }
     <ValueAxis area={area}/>
     for period in [0, now / 2, now] {
-      <PeriodTick
-        area={area}
-        period={period}
-        label={labels[first_row + period].first_bytes(12)}
-      />
+      <PeriodTick area={area} period={period} label={labels[first_row + period].first_bytes(12)}/>
     }
     <path class="curve actual" d={area.line(seen)}/>
     <path class="curve fitted" d={area.broken_line(periods, expected)}/>
