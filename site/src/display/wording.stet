@@ -71,17 +71,36 @@ pub fn explain(problem: Problem, setup: Setup) -> Explanation {
 fn explain_shortage(rows: Int, needed: Int, setup: Setup) -> Explanation {
   (count, lags) = (setup.names().size, setup.lags)
   weights = model.weight_count(count, lags)
+  opening =
+    "With {count} series and {lags.with_noun("lag", "lags")}, each equation has {weights} weights to fit. "
+  remedy = shortage_remedy(count, needed, setup)
+  if setup.stretch is not none {
+    return Explanation {
+      title: "Too little data: {setup.fitted_rows().size.with_noun("row", "rows")} to fit, and {needed - lags} are needed",
+      reason: opening
+        + "That takes a row for each weight and {spare_rows} more to measure the surprises by. Rows in the stretch don't count, nor do those that look back into it.",
+      remedy,
+    }
+  }
+
   Explanation {
     title: "Too little data: {rows.with_noun("row", "rows")}, and {needed} are needed",
-    reason: "With {count} series and {lags.with_noun("lag", "lags")}, each equation has {weights} weights to fit. "
+    reason: opening
       + "That takes a row for each weight, {lags} to start from and {spare_rows} more to measure the surprises by.",
-    remedy: if rows >= rows_needed(count, 1) {
-      "Add rows, leave a series out, or use fewer lags."
-    } else if rows >= rows_needed(2, 1) {
-      "Add rows, or try fewer series and a single lag."
-    } else {
-      "Add rows."
-    },
+    remedy,
+  }
+}
+
+// Only what could work is advised.
+fn shortage_remedy(count: Int, needed: Int, setup: Setup) -> Text {
+  more_rows = if setup.history()[0].size >= needed { "Skip fewer rows" } else { "Add rows" }
+  with_one_lag = setup.gap().usable_rows(setup.kept_rows(), 1)
+  if with_one_lag >= rows_needed(count, 1) {
+    "{more_rows}, leave a series out, or use fewer lags."
+  } else if with_one_lag >= rows_needed(2, 1) {
+    "{more_rows}, or try fewer series and a single lag."
+  } else {
+    "{more_rows}."
   }
 }
 

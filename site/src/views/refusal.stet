@@ -1,7 +1,6 @@
 // What's shown in place of curves that would be meaningless, and above those that are doubtful.
 import icons { Icon }
 import ../display/wording
-import ../rules/gap { Gap }
 import ../rules/model { Model }
 import ../rules/screening { Problem }
 import ../state
@@ -13,13 +12,17 @@ pub view Refusal(problem: Problem, on.see_data) {
     <Icon name={icons.circle_slash}/>
     <h2>{@explanation.title}</h2>
     <p>{@explanation.reason}</p>
+    if state.stretch is not none and problem is not (:too_short(_, _) | :too_few_series) {
+      <p>"That's judged without the skipped rows."</p>
+    }
     <p class="remedy">{@explanation.remedy}</p>
     <div class="fixes">
       for series in problem.suspects() {
         <button on.click={state.leave_out(series)}>"Leave out {state.names[series]}"</button>
       }
-      if problem is :too_short(rows, _)
-          and screening.most_lags(state.names.size, rows, Gap {}) is some(lags) {
+      if problem is :too_short(_, _)
+          and screening.most_lags(state.names.size, state.setup.kept_rows(), state.setup.gap())
+            is some(lags) {
         <button on.click={state.set_lags(lags)}>"Use {lags.with_noun("lag", "lags")}"</button>
       }
       <button class="ghost" on.click={on.see_data()}>"See the data"</button>
