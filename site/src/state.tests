@@ -89,7 +89,17 @@ test "Undo doesn't erase what another tab has pasted since" {
   expect first.is_visible("Nothing was undone, since another tab has pasted newer series.")
 }
 
-type Control = bolt | map_row | lags | frequency | skip | treatment | swap | sample | history | own_data
+type Control =
+  | bolt
+  | map_row
+  | lags
+  | frequency
+  | skip
+  | treatment
+  | swap
+  | sample
+  | history
+  | own_data
 
 fn use_control(tab: BrowserTab, control: Control) {
   match control {

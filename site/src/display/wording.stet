@@ -71,8 +71,7 @@ pub fn explain(problem: Problem, setup: Setup) -> Explanation {
 fn explain_shortage(rows: Int, needed: Int, setup: Setup) -> Explanation {
   (count, lags) = (setup.names().size, setup.lags)
   weights = model.weight_count(count, lags)
-  opening =
-    "With {count} series and {lags.with_noun("lag", "lags")}, each equation has {weights} weights to fit. "
+  opening = "With {count} series and {lags.with_noun("lag", "lags")}, each equation has {weights} weights to fit. "
   remedy = shortage_remedy(count, needed, setup)
   if setup.stretch is not none {
     return Explanation {

@@ -13,7 +13,25 @@ pub fn Gap.uncut(self, row: Int) -> Int {
 
 // The rows that can be fitted, which are those with none of their lags missing.
 pub fn Gap.fitted_rows(self, rows: Size, lags: Size) -> List<Int> {
-  List.filled_by(rows, row => row).filter(row => row >= lags and not (@at <= row < @at + lags))
+  require @at <= rows
+  claim result.size == max(@usable_rows(rows, lags) - lags, 0)
+  claim every row: Int {
+    result.has(row) == (lags <= row < @at or @at + lags <= row < rows)
+  }
+
+  // No row is fitted to a past that's from the far side of the gap.
+  claim every row in result { row >= lags and @uncut(row - lags) == @uncut(row) - lags }
+
+  rows_from(lags, @at) + rows_from(@at + lags, rows)
+}
+
+fn rows_from(first: Int, end: Int) -> List<Int> {
+  claim result.size == max(end - first, 0)
+  claim every row: Int { result.has(row) == (first <= row < end) }
+
+  rows = List.filled_by(max(end - first, 0), i => first + i)
+  prove every row in first..end { rows[row - first] == row }
+  rows
 }
 
 // The length of a whole history that would have as many rows to fit.

@@ -89,13 +89,33 @@ fn Setup.kept_history(self) -> Paths { @history().map(values => @gap().cut_from(
 
 // The columns on the board, as they were given, less the stretch.
 fn Setup.kept_columns(self) -> Paths {
+  claim result.size == @used().size
+  claim every series, column in @used() {
+    identical(result[series], outside(@sheet.columns[column].values, @stretch))
+  }
+
   @used().map(column => @gap_in(0).cut_from(@sheet.columns[column].values))
 }
 
 // The rows of the sheet that are fitted, if the data isn't refused.
 pub fn Setup.fitted_rows(self) -> List<Int> {
+  // A row is worked out from its lags, and from one more row if there's a change or a growth rate.
+  spec reach = @lags + if any it in @treatments { it is :change | :growth } { 1 } else { 0 }
+  claim every row: Int {
+    result.has(row)
+      == (reach <= row < @sheet.labels.size
+        and (@stretch is not some(skipped) or row < skipped.first or row - reach > skipped.last))
+  }
+
   (first, gap) = (@first_row(), @gap())
-  gap.fitted_rows(@kept_rows(), @lags).map(row => first + gap.uncut(row))
+  prove reach == @lags + first or @sheet.labels.size == 0
+  kept = gap.fitted_rows(@kept_rows(), @lags)
+  prove every row in reach..first + gap.at { kept.has(row - first) }
+  prove every row in reach + gap.at + gap.size..@sheet.labels.size {
+    kept.has(row - first - gap.size)
+  }
+
+  kept.map(row => first + gap.uncut(row))
 }
 
 // Whether a column may be given this treatment. Only what's above zero has a growth rate.
@@ -118,6 +138,15 @@ pub fn Setup.fit(self) -> Outcome {
     or (result is :refused(:logged(log, source))
       and is_log(@kept_columns()[log], @kept_columns()[source]))
   claim (result is :refused(:too_short(_, _))) == (screened is :refused(:too_short(_, _)))
+
+  // With a stretch or without, it's the fitted rows that have to outnumber the weights by ten.
+  claim (result is :refused(:too_short(_, _)))
+    == (@used().size >= 2 and @fitted_rows().size < @used().size * @lags + 1 + 10)
+
+  // With no stretch, the fit is given every row.
+  claim if @stretch is none and result is :ready(model) {
+    identical(model.history, @history()) and model.gap == Gap {}
+  }
 
   // A model is never fitted to a sheet that's too short for the columns on the board.
   claim if result is :ready(_) { @sheet.labels.size >= @lags + @used().size * @lags + 1 + 10 }
@@ -142,19 +171,76 @@ pub fn Setup.fit(self) -> Outcome {
     }
   }
 
-  outcome = screening.screen(@kept_history(), @lags, gap: @gap())
+  prove every twin in @sheet.columns {
+    every source in @sheet.columns {
+      if is_copy(twin.values, source.values) {
+        is_copy(outside(twin.values, @stretch), outside(source.values, @stretch))
+      }
+    }
+  } by {
+    copies_stay_copies(twin.values, source.values, @stretch)
+  }
+
+  judge(@kept_history(), @gap(), @kept_columns(), @gap_in(0), @lags)
+}
+
+// `given` has the columns that the history was worked out from.
+fn judge(history: Paths, gap: Gap, given: Paths, given_gap: Gap, lags: Lags) -> Outcome {
+  require history.is_empty() or gap.at <= history[0].size
+  spec screened = screening.screen(history, lags, gap: gap)
+  claim identical(result, screened)
+    or (screened is :ready(_) and result is :refused(_))
+    or (result is :refused(:logged(log, source))
+      and 0 <= log < given.size
+      and 0 <= source < given.size
+      and is_log(given[log], given[source]))
+  claim (result is :refused(:too_short(_, _))) == (screened is :refused(:too_short(_, _)))
+  claim every a, twin in given {
+    every b, source in given {
+      a == b or result is :refused(_) or not (is_copy(twin, source) or is_log(twin, source))
+    }
+  }
+
+  outcome = screening.screen(history, lags, gap: gap)
   if outcome is :refused(:too_short(_, _) | :constant(_)) { return outcome }
 
   // A change or a growth rate would hide that one column was worked out from another. A log may
   // also pass for a plain duplicate, so it's named before the fit's own flaws.
-  given = @kept_columns()
   if find_log(given) is some((log, source)) { return :refused(:logged(log, source)) }
   if outcome is :refused(_) { return outcome }
   if screening.find_twin(given) is some(problem) { return :refused(problem) }
-  if find_repeat(given, gap: @gap_in(0)) is some(repeat) {
-    :refused(:repeated(repeat))
-  } else {
-    outcome
+  if find_repeat(given, gap: given_gap) is some(repeat) { return :refused(:repeated(repeat)) }
+  outcome
+}
+
+// No number in the stretch changes the model, nor whether or why the data is refused. The
+// responses, their margins and the verdicts are all worked out from that model.
+pub proof fn skipped_numbers_change_nothing(one: Setup, other: Setup) {
+  require identical(one.treatments, other.treatments), one.lags == other.lags
+  require one.stretch == other.stretch, one.sheet.labels.size == other.sheet.labels.size
+  require every column, given in one.sheet.columns {
+    every row, value in given.values {
+      (one.stretch is some(skipped) and skipped.first <= row <= skipped.last)
+        or identical(other.sheet.columns[column].values[row], value)
+    }
+  }
+
+  claim if one.fit() returns outcome and other.fit() returns same { identical(outcome, same) }
+
+  prove identical(one.used(), other.used()) and one.first_row() == other.first_row()
+  prove one.gap() == other.gap() and one.gap_in(0) == other.gap_in(0)
+  prove identical(one.kept_columns(), other.kept_columns())
+  prove identical(one.kept_history(), other.kept_history())
+}
+
+proof fn copies_stay_copies(twin: [F64], source: [F64], stretch: Stretch?) {
+  require stretch is not some(skipped) or skipped.last < source.size
+  claim if is_copy(twin, source) { is_copy(outside(twin, stretch), outside(source, stretch)) }
+
+  prove every places in 0..=15 {
+    if screening.is_rounding(twin, source, places) {
+      screening.is_rounding(outside(twin, stretch), outside(source, stretch), places)
+    }
   }
 }
 
