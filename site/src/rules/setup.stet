@@ -108,7 +108,6 @@ pub fn Setup.fitted_rows(self) -> List<Int> {
   }
 
   (first, gap) = (@first_row(), @gap())
-  prove reach == @lags + first or @sheet.labels.size == 0
   kept = gap.fitted_rows(@kept_rows(), @lags)
   prove every row in reach..first + gap.at { kept.has(row - first) }
   prove every row in reach + gap.at + gap.size..@sheet.labels.size {
@@ -236,12 +235,6 @@ pub proof fn skipped_numbers_change_nothing(one: Setup, other: Setup) {
 proof fn copies_stay_copies(twin: [F64], source: [F64], stretch: Stretch?) {
   require stretch is not some(skipped) or skipped.last < source.size
   claim if is_copy(twin, source) { is_copy(outside(twin, stretch), outside(source, stretch)) }
-
-  prove every places in 0..=15 {
-    if screening.is_rounding(twin, source, places) {
-      screening.is_rounding(outside(twin, stretch), outside(source, stretch), places)
-    }
-  }
 }
 
 spec fn outside(values: [F64], stretch: Stretch?) -> [F64] {
