@@ -34,13 +34,31 @@ test "every tab fits a phone, even with long names" {
   }
 }
 
+test "every tab fits a phone with a stretch that has long labels and wild numbers" {
+  tab = open_tab("/")
+  tab.resize(360, 740)
+  label = "The_last_quarter_before_the_series_were_all_revised"
+  labeled = List.filled_by(
+    24,
+    row => "{label}_{Char(u8(97 + row))},{numbers.small_economy[0][row]},{numbers.small_economy[1][row]}",
+  )
+  paste_series(tab, "when,A,B\n{labeled.join("\n")}\n{label},1e18,-1e18")
+  tab.click("Data and fit")
+  tab.type("First row to skip", label)
+  for name in ["Responses", "All shocks", "Forecasts", "Data and fit"] {
+    tab.click(name)
+    expect tab.texts(css(".skipping b")) == [label] and tab.count(css(".refusal")) == 0
+    expect not tab.overflows_horizontally(css("html"))
+  }
+}
+
 test "random use never breaks the page" {
   set_time_limit(120s)
   tab = open_tab("/")
   tab.run_random_steps(120)
 }
 
-test "the largest sheet can be pasted, fitted with the most lags and reordered" {
+test "the largest sheet can be pasted, fitted with the most lags, reordered and given a stretch" {
   set_time_limit(120s)
   columns = List.filled_by(24, column => numbers.noise(column, 2000))
   lines = List.filled_by(2000, row => columns.map(values => values[row].to_fixed(4)).join(","))
@@ -51,4 +69,10 @@ test "the largest sheet can be pasted, fitted with the most lags and reordered" 
   tab.click("Responses")
   tab.click("Swap Series 7 and Series 8")
   expect curves(tab).size == 8 and tab.is_visible("The range of all 40,320 orders")
+
+  tab.click("Data and fit")
+  tab.type("First row to skip", "1980")
+  expect tab.is_visible("1,975 rows are fitted.")
+  tab.click("Forecasts")
+  expect tab.count(css(".chart .skipped")) == 8
 }
