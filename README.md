@@ -36,15 +36,23 @@ Each of these is proved for any call that returns. No proof says what a view dra
   that they can save only through `move_card` in state.stet, and the one edit that it can make to the
   desk is proved to change only the ranking. That it makes that edit, rather than replacing the whole
   desk, is only tested. So is that each control moves the right card.
-- **Too little data is refused.** Two or more series are called too short exactly when they have
-  fewer rows than the formula below asks for.
+- **No number in a skipped stretch changes the fitted model, nor whether or why the data is
+  refused.** The responses, margins and verdicts are worked out from that model. That the page shows
+  them from it is only tested.
+- **The rows that are counted as fitted are exactly those that don't reach into the stretch,** by
+  themselves, their lags, or a change or a growth rate. With no stretch, the model is given every
+  row. That the arithmetic uses just those rows is only tested. Choosing one end of the stretch moves
+  the other only if it would be passed, and a new paste has no stretch.
+- **Too little data is refused.** Two or more series are called too short exactly when the rows that
+  can be fitted don't outnumber an equation's weights by ten.
 - **Two series are refused if they're exactly equal, or if one is the other rounded** to 0 to 15
   decimal places, as Stet's `round_to` does it. That holds both for the columns as they were given,
-  whatever is then made of them, and for the series that enter the fit. That halves may go either
-  way is only tested. So are the 99.9% line and finding repeats: see "A duplicate", below.
+  whatever is then made of them, and for the series that enter the fit, and even if they differ in a
+  skipped stretch. That halves may go either way is only tested. So are the 99.9% line and finding
+  repeats: see "A duplicate", below.
 - **Two columns on the board are refused if one passes the check for being the other's log,** in
-  either column order, whatever is made of them, and in any ranking. That the check finds every log
-  to within its rounding is only tested. See "A log", below.
+  the rows that aren't skipped, in either column order, whatever is made of them, and in any ranking.
+  That the check finds every log to within its rounding is only tested. See "A log", below.
 - **Dates that the page has read are accepted only with no period missing or repeated,** and the
   frequency that it finds is then their true spacing. Reading each date, accepting every whole run
   of them, naming the first break, and passing that frequency on to the board are only tested.
@@ -83,6 +91,9 @@ explanation and no curves.
 - **The standard errors** are compared with the same reference, which builds the two covariances as
   they're defined, and finds each slope by nudging. At 90%, 7% to 13% of the effects at once and in
   the first year have to come out clear, on 500 pairs of unrelated series.
+- **Stretches** are generated anywhere in a table, with any lags and treatment, and the fit and the
+  forecasts are compared with the reference. One at either end has to give just the fit of a table
+  that stops short of it.
 - **The band** is compared with trying each order in turn, for up to six series. With eight, random
   orders have to stay inside it.
 - **The page** is given monthly, quarterly and yearly data. Its forecasts, curves, conclusions,
@@ -153,8 +164,8 @@ is as it was before there were stretches.**
   year after it, or averaged over the second. A shock is one standard deviation, upward.
 - **Flat** is within 2% of the series' typical surprise. A swap that takes a conclusion to or from
   flat makes it "fragile", and isn't counted as a reversal.
-- **Enough data** is `lags + (series × lags + 1) + 10` rows. With fewer than three rows for each
-  fitted weight, or a fit whose shocks don't die away, the curves come with a caution.
+- **Enough data** is `lags + (series × lags + 1) + 10` rows, if none are skipped. With fewer than three
+  rows for each fitted weight, or a fit whose shocks don't die away, the curves come with a caution.
 - **A duplicate** is a series whose surprises are over 99.9% explained by the others', or that's
   another rounded to 0 to 15 decimal places, or that repeats another, or that's another's log. A
   coarsely rounded total, or a copy with a mistyped row, is judged by the 99.9% line alone, and so can
@@ -165,10 +176,11 @@ is as it was before there were stretches.**
   sluggish pair that's very coarsely rounded can still get curves. Rounded copies and repeats are
   refused even if they're two real series that rounding can't tell apart, such as a target rate in
   quarter points and a market rate that always stays within an eighth of it.
-- **A log** is a column that, in every row as given, is another's natural log, 100 times that, or its
-  base-10 log, to within the rounding of both. A column's rounding is half a unit in the last decimal
-  place that any of its values uses, so trailing zeros don't count. Nor does a difference in a log's
-  thirteenth digit or so. Too little data, or a series that never moves, is explained first.
+- **A log** is a column that, in every unskipped row as given, is another's natural log, 100 times
+  that, or its base-10 log, to within the rounding of both. A column's rounding is half a unit in the
+  last decimal place that any of those values uses, so trailing zeros don't count. Nor does a
+  difference in a log's thirteenth digit or so. Too little data, or a series that never moves, is
+  explained first.
 - **Other refusals** are for a series that's constant or follows exactly from the past, and for a
   fit that explodes.
 - **Pasted text** may have 24 series and 2,000 rows, and 8 series can be on the board at once.
@@ -205,4 +217,6 @@ is as it was before there were stretches.**
 The page uses the look, extra/sortable, extra/data_table, icons, uploads' file button, and the
 dialog, tabs, toasts and tooltips widgets. It leaves out data_table's editable grid, since the numbers
 are only shown, and extra/undo, since only replacing pasted data loses anything, and a toast undoes
-that. This copy of Stet has no charts or matrices, so those are written here.
+that. It leaves out combobox too: the stretch's ends are plain selects, like the settings beside
+them, since their rows are in order and typing a year jumps to it. This copy of Stet has no charts or
+matrices, so those are written here.
