@@ -24,64 +24,74 @@ shapes, state.stet has what the page knows, and views/ draws it.
 
 ## The rules, and what's proved
 
-Each of these is proved for any call that returns. No proof says what a view draws.
+The rules below are proved, except where a part is called only tested. They share three gaps:
 
-- **A series' immediate response to a shock from anything ranked after it is exactly zero.** That the
-  other responses are right is only tested.
-- **Reordering the cards never changes the forecasts,** nor the fit, nor whether the data is
-  refused. A move puts the card where it was sent, keeps the others in order, and never loses or
-  repeats one. That the page draws its forecasts from that fit is only tested.
-- **The drag, the swap buttons and "Try that swap" change nothing but the ranking.** They leave the
-  data, its settings, the shock and any series that are set aside as they were. The compiler checks
-  that they can save only through `move_card` in state.stet, and the one edit that it can make to the
-  desk is proved to change only the ranking. That it makes that edit, rather than replacing the whole
-  desk, is only tested. So is that each control moves the right card.
-- **No number in a skipped stretch changes the fitted model, nor whether or why the data is
-  refused.** The responses, margins and verdicts are worked out from that model. That the page shows
-  them from it is only tested.
-- **The rows that are counted as fitted are exactly those that don't reach into the stretch,** by
-  themselves, their lags, or a change or a growth rate. With no stretch, the model is given every
-  row. That the arithmetic uses just those rows is only tested. Choosing one end of the stretch moves
-  the other only if it would be passed, and a new paste has no stretch.
-- **Too little data is refused.** Two or more series are called too short exactly when the rows that
-  can be fitted don't outnumber an equation's weights by ten.
-- **Two series are refused if they're exactly equal, or if one is the other rounded** to 0 to 15
-  decimal places, as Stet's `round_to` does it. That holds both for the columns as they were given,
-  whatever is then made of them, and for the series that enter the fit, and even if they differ in a
-  skipped stretch. That halves may go either way is only tested. So are the 99.9% line and finding
-  repeats: see "A duplicate", below.
-- **Two columns on the board are refused if one passes the check for being the other's log,** in
-  the rows that aren't skipped, in either column order, whatever is made of them, and in any ranking.
-  That the check finds every log to within its rounding is only tested. See "A log", below.
-- **Dates that the page has read are accepted only with no period missing or repeated,** and the
-  frequency that it finds is then their true spacing. Reading each date, accepting every whole run
-  of them, naming the first break, and passing that frequency on to the board are only tested.
+- The proofs are about what's worked out. That the page shows it, and that each control asks for the
+  right change, is only tested.
+- They assume that the work finishes, and don't rule out a crash or a hang.
+- They don't show that good data is accepted. That's only tested.
+
+### The order
+
+- **A series' immediate response to a shock from anything ranked after it is exactly zero.** Its margin
+  is exactly zero too, at every level. It's called assumed, and nothing else is. That the other
+  responses are right is only tested.
+- **Reordering the cards never changes the forecasts,** nor the fit, nor whether the data is refused.
+- **Moving a card changes nothing but the ranking.** The card goes where it was sent, the others keep
+  their order, and none is lost or repeated. The compiler checks that the drag, the swap buttons and
+  "Try that swap" can save only through the code for a move. That this code saves the move and nothing
+  else is only tested.
+
+### Conclusions
+
 - **Every conclusion is tried under every swap of neighbors.** It's marked "reverses" exactly when a
   swap turns a rise to a fall or a fall to a rise, and "holds" exactly when no swap changes its
   direction. Averaging a curve into a conclusion, and the 2% line for flat, are only tested.
 - **A conclusion is called clear exactly when it rises or falls by more than its margin,** and isn't
   assumed. A reversal is called clear exactly when both of its sides are, each by its own order's
-  margin. Raising the level never makes either clear. That the standard errors are right is only
+  margin. Raising the level never makes either clear. That the margins are the right size is only
   tested, and so are the counts of clear reversals and the choice of the headline's example.
-- **A response that your order holds at zero has a margin of exactly zero,** at every level. It's
-  called assumed, and so never clear, and nothing else is called assumed.
+
+### A skipped stretch
+
+- **With the same settings, no number in the stretch changes the fitted model, nor whether or why the
+  data is refused.** The responses, margins and verdicts come from that model. A skipped number can
+  still change the forecasts, and one that's zero or less rules out "% growth".
+- **A row is counted as fitted exactly when it has all the earlier rows that it needs, and neither it
+  nor they are skipped.** It needs its lags, and one more if any series is a change or a growth rate.
+  With no stretch, the model is given every row. That the arithmetic uses just the counted rows is
+  only tested.
+- **A new paste has no stretch.** How choosing one end changes a board's stretch is only tested.
+
+### Refusals
+
+- **Too little data is refused.** Two or more series are called too short exactly when the rows that
+  can be fitted are fewer than an equation's weights plus ten.
+- **Two series are refused if they're exactly equal, or if one is the other rounded** to 0 to 15
+  decimal places, in the rows that aren't skipped. That holds for the columns as they were given, and
+  for the changes or growth rates that are fitted. It's proved for one way of rounding halves. The
+  other ways are only tested, and so are the 99.9% line and repeats: see "A duplicate", below.
+- **A column is refused once it's found to be another's log,** whatever their order or treatment.
+  Finding every log is only tested: see "A log", below.
+- **Dates pass their check only if no period is missing or repeated,** and it then finds their true
+  frequency. That holds only if every row's date is in a form that the page reads in full. One label
+  in another form turns this check off for the whole table: see "Other dates", below. Reading the
+  dates, putting every pasted row through the check, turning newest-first rows round, and giving the
+  board that frequency are only tested.
+
+### Your own series
+
 - **No choice of a sample, a shock or a setting loses or alters the numbers that you pasted.** Going
   to a sample and back keeps their order and settings too. Undo changes nothing if other series have
-  been pasted since. The compiler checks that only a paste and its Undo call `replace_own`. That
-  each control edits the newest saved desk, even in a tab that's out of date, is only tested. So is
-  saving.
-
-The level is no input to the fit, the curves or the verdicts, and the compiler checks that setting it
-calls none of the desk's edits. That it changes no curve, verdict, forecast or refusal on the page
-is only tested.
-
-A saved board is checked as it's read, and one that doesn't add up gives way to the first sample.
+  been pasted since. The compiler checks that only a paste and its Undo use the code that replaces
+  them. Saving is only tested, and so is that a tab that's out of date edits the newest saved board.
 
 ## What's only tested
 
 Everything else is only tested. That includes the arithmetic, the band, accepting good data, reading
 pasted text, turning its columns into the series that enter the fit, and that a refusal shows an
-explanation and no curves.
+explanation and no curves. It also includes that the level changes no curve, verdict, forecast or
+refusal, and that a saved board that doesn't add up gives way to the first sample.
 
 - **The arithmetic** is compared with site/src/rules/reference.tests, a plain version that shares no
   code with it and uses no Cholesky factorization. That covers the fit, the forecasts, the responses
