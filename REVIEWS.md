@@ -87,3 +87,89 @@ Each of these was seen, and gives curves. Most follow from a limit that README.m
 6. **Should a skipped zero rule out "% growth"?** A 0 that stands in for 2005 Q2 keeps that treatment
    off even once the row is skipped. The ticket left the treatments unchanged, but it's a way in which
    a skipped number limits the answers.
+
+## 2027-01-09, a second look, at 7833773
+
+Four more bugs, of which the first can change a conclusion unnoticed. The code hasn't changed since
+the review above, so its five still stand. A, B and the quarters are as they are there, and C starts
+from x = 42.
+
+**What I tried,** on the built page in Chromium, where that review hadn't looked:
+
+- About 2,400 random uses of the buttons, selects and pastes. After every third, the text, charts
+  and controls matched those of a freshly loaded tab. Nothing panicked or showed NaN.
+- All 24 orders and every shock of "Taxes and spending" and "The oil market". Each verdict, headline
+  count, "All shocks" total and count of agreeing orders matched what the other orders really showed.
+- A board saved by the page as it was before stretches, which opens as it was. A tab that still runs
+  that page doesn't overwrite a stretch. Also the Back button, blocked storage, and two pastes
+  followed by Undo.
+- About 70 pastes, mostly without dates or names, and the real clipboard. Files that are cut short,
+  empty or too large, or have a byte-order mark or another encoding. The download's bytes.
+- Moving cards by touch and by their handles, eight cards in a short window, very large and very
+  small units, and 600 pairs of unrelated but persistent series.
+
+### Bugs, worst first
+
+**1. Without dates, a first series that can't be read is left off the board.**
+
+- *Input:* tab-separated cells headed `Oil`, `B` and `C`, with no dates. Oil is A in a spreadsheet's
+  currency format: `$807`, `$249`, `$73`, …
+- *Right:* three series, or a refusal. With Oil as the second column, it says "Line 2 has “$807” for
+  Oil, which can't be read as a number". The dialog says that dates are optional.
+- *Seen:* it's accepted as "2 series over 120 quarters, from $807 to $412: B and C". No note says that
+  Oil is gone, and every response comes from a model without it. So it is with spaces between
+  thousands (`5 807`), or if most values are negatives such as `(188)`. With 1200 added to each
+  price, it says "The dates are out of order. Sort the rows by date."
+
+**2. Series with long names can't be told apart.**
+
+- *Input:* A, B and C by quarters, headed `Real Personal Consumption Expenditures: Goods`, and the
+  same with `Services` and `Energy`. Or A and B, with tabs, headed `Gross domestic product at market
+  prices, chain linked volumes, Germany`, and the same with `France`.
+- *Right:* each card shows which series it is, since ranking them is what the page is for. Neither
+  README.md nor the dialog gives a limit on names.
+- *Seen:* at 1,280 pixels, all three cards read "Real Personal Consumption…". In the second table the
+  countries are lost for good: the series are named "… chain linked volume" and "… chain linked
+  volume (2)". A name in Cyrillic is cut after about 30 letters.
+
+**3. A change that's constant can get curves, made of the computer's rounding errors.**
+
+- *Input:* `date,Trend,B` by quarters, where Trend is 20000.0, 20000.1, 20000.2, … Use Trend's change.
+- *Right:* "Trend (change) never moves", as it says if Trend starts from 200.0. Every change is 0.1,
+  and README.md says that a constant series is refused.
+- *Seen:* curves, with no caution. Trend "rises +0.00000000000117 ±0.00000000000013" at once, and all
+  three of its conclusions are clear and hold.
+
+**4. A small response is shown with a wrong decimal.**
+
+- *Input:* `date,A,B` by quarters. Shock A, and point at quarters 7 and 8 of its chart.
+- *Right:* −0.4 ±1.8 and +0.4 ±1.2, or the same in whole numbers. The download has −0.387 and 0.377.
+- *Seen:* "0.0 ±1.8" and "0.0 ±1.2". The conclusions do it too: year 2 is −0.07, and says "0.0 ±1.2".
+  It happens only to responses that count as flat.
+
+### For the owner to decide
+
+1. **Should "Paste your own" still hold a table that's been used?** Use A and B, with no names or
+   dates. Open the dialog again, and press Ctrl+V with C and the column from x = 20, each divided by
+   100. It lands after the old table, which scrolls out of sight, and only "240 quarters" shows that
+   they're joined. The first series' year 1 is "+67 ±19, clear", and alone it's flat at −0.05. With
+   names and dates, it's refused for having “date” on line 122.
+2. **Should series that wander get a caution?** README.md gives a zero effect about one chance in ten
+   of being called clear at 90%. Of 300 pairs of unrelated random walks over 120 quarters, 278 got no
+   caution. In 65 of those, or 23%, one's effect on the other in year 2 was clear. Series that keep
+   0.9 of their last value gave 12%.
+3. **Should an exact total be refused under any treatment?** X and Y are 5000 plus the running totals
+   of A and B. Beside their sum, it's "Total duplicates X and Y". Use Total's % growth, and there are
+   curves with no caution, and 2 of 9 conclusions about its shock reverse. All three as % growth get
+   curves too. Copies and logs are caught whatever the treatment.
+4. **Should a series that's left out shorten the others?** Paste nine series over 120 quarters, with
+   the ninth empty before 2015. It isn't on the board, but the other eight lose 100 rows, and get
+   "Too little data: 20 rows". The dialog notes the dropped rows, and not which series caused it.
+5. **Should a sample keep its order and stretch?** Rank "Monetary policy" and skip a row. On the
+   "Data" select, press Down and then Up. Both are gone, as README.md says, and there's no Undo.
+6. **Should a tap show what pointing does?** With touch emulated at 390 pixels, tapping a chart, a
+   conclusion or a mark in "All shocks" shows nothing. So a period's margin, and a conclusion's value
+   under each swap, can't be read there.
+7. **Should the download begin with a byte-order mark?** It has none, and its margins' headings all
+   have "±". `stet doc csv.Writer.for_people` says that Excel then garbles such characters. I had no
+   spreadsheet to try it in.
