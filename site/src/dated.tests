@@ -1,7 +1,7 @@
 // Pastes 120 dated rows, whole or with a fault in their dates, and reads what the dialog says.
 import test_tabs { css, open_tab }
 import time
-import ./helpers { order, paste_series }
+import ./helpers { order, paste_series, report, tiles }
 import ./rules/helpers as numbers
 
 with test_tabs
@@ -18,14 +18,7 @@ fn table_of(heading: Str, dates: [Text]) -> Text {
   "{heading},A,B\n{lines.join("\n")}"
 }
 
-// The dialog's summary and notes, or else its refusal. Only a table with a summary can be used.
-fn report_on(heading: Str, dates: [Text]) -> List<Text> {
-  tab = open_tab("/")
-  tab.click("Paste your own")
-  tab.paste("Series to read", table_of(heading, dates))
-  expect tab.is_disabled("Use these series") == (tab.count(css(".summary")) == 0)
-  tab.texts(css(".report p"))
-}
+fn report_on(heading: Str, dates: [Text]) -> List<Text> { report(table_of(heading, dates)) }
 
 test "complete months and quarters are accepted at their frequency" {
   ends = ["03-31", "06-30", "09-30", "12-31"]
@@ -94,4 +87,57 @@ test "a quarter that's missing from two columns, or that doesn't exist, is refus
     == ["Line 31 has “1997 Q3” after “1997 Q1”. {apart}"]
   expect report_on("year,quarter", ["1990,5"] + dates[1..])
     == ["Line 2 has “5” for the quarter, which has to be 1 to 4 or Q1 to Q4."]
+}
+
+fn stray(line: Int, label: Str) -> List<Text> {
+  ["Line {line} has “{label}” where the other rows have a date. Remove it, or give it a date."]
+}
+
+test "a total is refused, though its label has a year" {
+  (heading, dates, label) = each(
+    ("date", months, "Total 1999"),
+    ("date", months, "1999 average"),
+    ("date", months, "1999"),
+    ("year", years, "Total 2019"),
+  )
+
+  expect report(table_of(heading, dates) + "\n{label},5812,6006") == stray(122, label)
+}
+
+test "without the total, the months are fitted" {
+  tab = open_tab("/")
+  paste_series(tab, table_of("date", months))
+  expect tiles(tab, 0)[0].starts_with("rises +288 | ±31 |") and tiles(tab, 0)[1].starts_with("flat")
+}
+
+test "a row among quarters that isn't one is refused, and the first is named" {
+  expect report_on("date", quarters[..119] + ["2019 YTD"]) == stray(121, "2019 YTD")
+  expect report_on("date", quarters[..50] + ["2002 QIII"] + quarters[51..])
+    == stray(52, "2002 QIII")
+
+  var text = ""
+  for row, line in table_of("date", quarters).lines() {
+    text += "{line}\n"
+    if row > 0 and row % 4 == 0 { text += "{1989 + row / 4} total,1787,1291\n" }
+  }
+
+  expect report(text) == stray(6, "1990 total")
+}
+
+test "a provisional quarter, Roman quarters and German months are still accepted" {
+  roman = ["I", "II", "III", "IV"]
+  german = ["Jan", "Feb", "Mär", "Apr", "Mai", "Jun", "Jul", "Aug", "Sep", "Okt", "Nov", "Dez"]
+  (dates, span) = each(
+    (quarters[..119] + ["2019 Q4 (p)"], "quarters, from 1990 Q1 to 2019 Q4 (p)"),
+    (
+      List.filled_by(120, row => "{1990 + row / 4} {roman[row % 4]}"),
+      "quarters, from 1990 I to 2019 IV",
+    ),
+    (
+      List.filled_by(120, row => "{german[row % 12]} {1990 + row / 12}"),
+      "months, from Jan 1990 to Dez 1999",
+    ),
+  )
+
+  expect report_on("date", dates) == ["2 series over 120 {span}: A and B."]
 }

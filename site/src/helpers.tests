@@ -1,4 +1,4 @@
-import test_tabs { BrowserTab, css }
+import test_tabs { BrowserTab, css, open_tab }
 import ./display/plot
 import ./rules/helpers as numbers
 
@@ -110,4 +110,13 @@ pub fn paste_series(tab: BrowserTab, text: Str) {
   tab.type("Series to read", "")
   tab.paste("Series to read", text)
   tab.click("Use these series")
+}
+
+// The dialog's summary and notes, or else its refusal. Only a table with a summary can be used.
+pub fn report(text: Str) -> List<Text> {
+  tab = open_tab("/")
+  tab.click("Paste your own")
+  tab.paste("Series to read", text)
+  expect tab.is_disabled("Use these series") == (tab.count(css(".summary")) == 0)
+  tab.texts(css(".report p"))
 }
