@@ -397,3 +397,71 @@ test "a quarter or a month anywhere else is still a series" {
   heading = each("date,quarter,a", "year,a,month", "year,quarterly,a")
   expect values(read("{heading}\n1990,1,2\n1991,3,4")) == [[1.0, 3.0], [2.0, 4.0]]
 }
+
+// Labels that aren't dates, though most have a year.
+fn odd_label(pick: u8, year: Int) -> Text {
+  labels: List<Text> = [
+    "Total {year}", "{year} average", "{year} YTD", "{year} H2", "{year} QIII", "{year} Q5",
+    "{year} M13", "{year}13", "{year}-{year + 9}", "{year}.5", "5812", "Total",
+  ]
+
+  labels[Int(pick) % labels.size]
+}
+
+fn stray(labels: [Text], row: Int) -> Text {
+  "Line {row + 2} has “{labels[row]}” where the other rows have a date. Remove it, or give it a date."
+}
+
+data OddRow { place: u8, pick: u8 }
+
+test "no other row is fitted among dates, whether it's added or takes the place of one" (
+  start: u8,
+  first: OddRow,
+  rest: List<OddRow>,
+  is_backward: Bool,
+) {
+  (frequency, form, is_added) = (each(Frequency.all), each(0..14), each(true, false))
+  in_order = run_of(20, start, frequency, form)
+  var labels = if is_backward { in_order.reversed() } else { copy in_order }
+  for odd in [first] + rest[..min(rest.size, if is_added { 18 } else { 1 })] {
+    at = Int(odd.place) % (labels.size + 1)
+    label = odd_label(odd.pick, 1990 + at)
+    if is_added { labels.insert(at, label) } else { labels[at % 20] = label }
+  }
+
+  row = labels.find_where(label => not in_order.has(label)) else panic("one is odd")
+  expect complaint(dated(labels)) == stray(labels, row)
+}
+
+test "a bare year is no date among months or quarters, and they're none among bare years" (
+  place: u8,
+) {
+  (frequency, form) = (each(Frequency.month, Frequency.quarter), each(0..14))
+  (parts, years) = (run_of(20, 0, frequency, form), run_of(20, 0, :year, 13))
+  (run, odd) = each((parts, years[0]), (years, parts[0]))
+  at = Int(place) % 21
+  labels = run[..at] + [odd] + run[at..]
+  expect complaint(dated(labels)) == stray(labels, at)
+}
+
+test "that takes over half of the rows if the dates are unbroken, and otherwise nine in ten" {
+  (dates, others, has_hole, is_refused) =
+    each((11, 10, false, true), (10, 10, false, false), (27, 3, true, true), (26, 3, true, false))
+
+  var run = run_of(dates + 1, 0, :quarter, 0)
+  _ = run.remove(if has_hole { 5 } else { 0 })
+  labels = List.filled(others, Text("1989 total")) + run
+  expect complaint(dated(labels)) == if is_refused { stray(labels, 0) } else { "none" }
+}
+
+test "years such as 2004-05 aren't taken for months with a stray among them" {
+  labels = List.filled_by(13, row => "{2000 + row}-{(row + 1).zero_pad(2)}")
+  expect read(dated(labels)).sheet.frequency == :year
+}
+
+test "among row numbers that run into the years, only a word is a stray" {
+  first = each(1198, 2162)
+  labels = List.filled_by(40, row => "{first + row}")
+  expect read(dated(labels)).sheet.labels == labels
+  expect complaint(dated(labels + ["Total"])).starts_with("Line 42 has “Total”")
+}
