@@ -74,9 +74,9 @@ The rules below are proved, except where a part is called only tested. They shar
 - **A column is refused once it's found to be another's log,** whatever their order or treatment.
   Finding every log is only tested: see "A log", below.
 - **Dates pass their check only if no period is missing or repeated,** and it then finds their true
-  frequency. That holds only if every row's date is in a form that the page reads in full. One label
-  in another form turns this check off for the whole table: see "Other dates", below. Reading the
-  dates, putting every pasted row through the check, turning newest-first rows round, and giving the
+  frequency. That holds only if every row's date is in a form that the page reads in full. A label in
+  another form is either refused, or turns this check off for the whole table: see "A row that isn't a
+  period", below. Finding such a row, reading the dates, putting every pasted row through the check, turning newest-first rows round, and giving the
   board that frequency are only tested.
 
 ### Your own series
@@ -194,8 +194,14 @@ is as it was before there were stretches.**
 - **Other refusals** are for a series that's constant or follows exactly from the past, and for a
   fit that explodes.
 - **Pasted text** may have 24 series and 2,000 rows, and 8 series can be on the board at once.
-  Incomplete rows at either end are dropped, and a gap in the middle is refused. So is a row such as
-  "Total" among dated ones. Blank lines are skipped.
+  Incomplete rows at either end are dropped, and a gap in the middle is refused. Blank lines are
+  skipped.
+- **A row that isn't a period,** such as "Total 1999", "2019 YTD" or "2019 Q5", is refused with its
+  line. That takes over half of the labels to be dates that are read in full, which either run
+  unbroken or make up nine rows in ten. A bare year is no such date among months or quarters, nor are
+  they among bare years. In other tables, a label is refused only if it has no year and isn't a
+  number, while over half have a year. So "Total 1999" is still fitted among 1999 IV or Okt 1999, and
+  so is "Total" among row numbers. Words after a month or a quarter are ignored, as in "2019 Q4 (p)".
 - **A date in two columns.** If the first column is headed "year" and the second "quarter" or
   "month", in any case of letters, the two are the date, which is shown as 1990 Q1 or 1990-01. Every
   rule for dates applies. The year has four digits, a quarter is 1 to 4 or Q1 to Q4, and a month is 1
@@ -214,7 +220,8 @@ is as it was before there were stretches.**
   spaced. Bare years count as a row each if at least half of the rows have a year to themselves.
   Under any heading, a first column of years is the date if it mostly goes by one year a row.
 - **Other dates,** such as 2019 IV, or 2004-05 followed by 2005-06, are checked by their years alone.
-  So is a whole table if one of its dates is in such a form. If the years don't all have 1, 4 or 12
+  So is a whole table that has some in such a form, unless they're refused as rows that aren't
+  periods. If the years don't all have 1, 4 or 12
   rows, that's noted, and the rows are taken as quarters. Undated rows are taken as quarters too.
 - **What's kept** is the board that's showing, the level, and one set of pasted series. Undo for the
   set before lasts ten seconds. A sample's order and settings start over when other data is chosen.

@@ -3,7 +3,7 @@
 // it.
 import ./calendar { Frequency }
 import ./numerals { is_number }
-import ./spacing { regularity }
+import ./spacing { regularity, spacing_of }
 
 pub type Flow = oldest_first | newest_first | jumbled
 
@@ -44,11 +44,47 @@ fn year_of(label: Str) -> Int? {
 
 pub fn is_bare_year(cell: Str) -> Bool { cell.size == 4 and year_of(cell) is not none }
 
-// Finds a label such as "Total" among labels that are mostly dates. Row numbers may look like
-// years, so a number doesn't count.
+// Whether these are whole numbers that go up by one throughout, or down.
+fn are_row_numbers(labels: [Text]) -> Bool {
+  numbers = labels.filter_map(label => label.to_int().map(number => F64(number)))
+  if numbers.size < max(labels.size, 1) { return false }
+  steps = List.filled_by(numbers.size - 1, i => numbers[i + 1] - numbers[i])
+  steps.all(step => step == 1.0) or steps.all(step => step == -1.0)
+}
+
+// Finds the first label that's no date, such as "Total 1999", among labels that are mostly dates.
 pub fn find_stray(labels: [Text]) -> Int? {
+  if find_unread(labels) is some(row) { return row }
+
+  // Other dates are known by their years. Row numbers may look like those, so a number is no stray.
   if labels.count(label => year_of(label) is not none) * 2 <= labels.size { return none }
   labels.find_where(label => year_of(label) is none and not is_number(label))
+}
+
+// Finds a label that isn't read in full, if enough are. Months in another language are often read
+// only in part, but those that are read have breaks between them, and make up under nine in ten.
+fn find_unread(labels: [Text]) -> Int? {
+  read = read_in_full(labels)
+  if read.size * 2 <= labels.size { return none }
+  is_unbroken = spacing_of(try months_of(read)) is :even(_)
+  if not is_unbroken and read.size * 10 < labels.size * 9 { return none }
+  known = Set.of(read)
+  labels.find_where(label => not known.has(label))
+}
+
+// The bare years or else the dates with a month or a quarter, whichever there are more of.
+fn read_in_full(labels: [Text]) -> List<Text> {
+  years = labels.filter(label => is_bare_year(label))
+  numbers = labels.filter(label => label.to_int() is not none)
+
+  // Row numbers may run into the years, as from 1190 to 1229.
+  var most: List<Text> = if numbers != years and are_row_numbers(numbers) { [] } else { years }
+  for is_day_first in [false, true] {
+    dates = labels.filter(label => part_of(label, is_day_first)?.exists() == true)
+    if dates.size > most.size { most = dates }
+  }
+
+  most
 }
 
 // Splits "2019M10" into "2019", "m" and "10".
@@ -125,6 +161,9 @@ fn Part.number(self) -> Int {
     :month(number) | :quarter(number) | :bare(number) => number
   }
 }
+
+// Some offices give a year's average as its month 13, or its quarter 5.
+fn Part.exists(self) -> Bool { 1 <= @number() <= if self is :quarter(_) { 4 } else { 12 } }
 
 // Each label's date as a count of months since the year 0, where a quarter or a year counts from
 // its first month. Returns none unless there are several labels, and all are in known forms.
