@@ -465,3 +465,128 @@ test "among row numbers that run into the years, only a word is a stray" {
   expect read(dated(labels)).sheet.labels == labels
   expect complaint(dated(labels + ["Total"])).starts_with("Line 42 has “Total”")
 }
+
+// The ways in which spreadsheets write an amount. The page can read only the first four.
+fn amounts_of(value: Int) -> List<Text> {
+  (digits, sign) = (value.abs().with_commas(), if value < 0 { "-" } else { "" })
+  spaced = digits.replace(",", " ")
+  [
+    "{value}",
+    "{value}.25",
+    "{value},5%",
+    "{sign}{digits}",
+    "{sign}${digits}",
+    "£ {value}.50",
+    "{sign}R$ {spaced}",
+    "{sign}{spaced},5\u{a0}€",
+    "{sign}{spaced}",
+    "{sign}{digits.replace(",", "\u{202f}")}",
+    if value < 0 { "({digits})" } else { digits },
+    "(¥{digits})",
+    "$({spaced}.5)",
+    "[{value}]",
+  ]
+}
+
+test "a first column of amounts is read or refused just as it would be in second place" (
+  values: List<i32>,
+  gaps: u8,
+) {
+  (heading, style) = (each("Oil", ""), each(0..14))
+
+  // It may start late, and it both falls and rises.
+  cells = List.filled(Int(gaps) % 8, Text("NA"))
+    + ([1807, -2249, 2073] + values.map(value => Int(value))).map(value => amounts_of(value)[style])
+  (first, message) = outcome_of("{heading}\tB\tC\n" + cells.map(cell => "{cell}\t7\t8").join("\n"))
+  (second, other) = outcome_of("B\t{heading}\tC\n" + cells.map(cell => "7\t{cell}\t8").join("\n"))
+  expect message == other.replace("Series 2", "Series 1") and first?.notes == second?.notes
+  expect first?.sheet.columns[0].values == second?.sheet.columns[1].values
+}
+
+fn with_first(heading: Str, cells: [Text]) -> Text { dated(cells).replace_first("date", heading) }
+
+fn labels_note(heading: Str) -> Text {
+  column = if heading == "" { "The first column" } else { "The column “{heading}”" }
+  "{column} was taken for labels, and not for a series."
+}
+
+test "a first column that's neither dates nor row numbers is a series, or is noted or refused" (
+  picks: List<u8>,
+  steps: List<u8>,
+) {
+  var total = 1300, cells = List<Text>()
+  for row, step in [u8(3), 20, 7] + steps[..min(steps.size, 20)] {
+    total += 2 + Int(step) % 40
+    forms: List<Text> = ["{total}.5", "{total} kr", "${total}", "{total * 7}", "x{row}", "NA", ""]
+    cells.push(forms[Int(picks.get(row) else picks.first() else 0) % forms.size])
+  }
+
+  heading = each("Oil", "", "period")
+  pasted = read(with_first(heading, cells)) catch _ { return }
+
+  // Under a word for time, any labels that all have years are dates.
+  are_dates = heading == "period" and dates.years_of(cells) is not none
+  is_empty = heading == "" and cells.all(cell => cell == "")
+  expect pasted.sheet.columns.size == 3
+    or pasted.notes.has(labels_note(heading))
+    or are_dates
+    or is_empty
+}
+
+test "numbers under an empty heading are labels just if they never fall, or never rise" (
+  steps: List<u8>,
+  is_backward: Bool,
+) {
+  var numbers = [0.5, 3.0].list()
+  for step in steps { numbers.push(numbers[numbers.size - 1] + F64(step % 3)) }
+  if is_backward { numbers.reverse() }
+  cells = numbers.map(number => "{number}")
+  pasted = read(with_first("", cells))
+  expect pasted.sheet.labels == cells and pasted.notes.has(labels_note(""))
+  expect values(read(with_first("Oil", cells)))[0] == numbers
+  expect values(read(with_first("", cells + cells[..1])))[0] == numbers + numbers[..1]
+}
+
+test "years, and months such as 199001, get the same answer under any heading as under date" (
+  start: u8,
+  slips: List<Slip>,
+  is_backward: Bool,
+) {
+  (frequency, form) = each((Frequency.month, 4), (Frequency.year, 13))
+  var labels = run_of(24, start, frequency, form)
+  for slip in slips[..min(slips.size, 2)] {
+    match slip {
+      :drop(at) => _ = labels.remove(Int(at) % labels.size)
+      :repeat(at) => labels.insert(Int(at) % labels.size, copy labels[Int(at) % labels.size])
+      :exchange(one, other) => labels.swap(Int(one) % labels.size, Int(other) % labels.size)
+      :blank(at) => labels[Int(at) % labels.size] = ""
+    }
+  }
+
+  if is_backward { labels.reverse() }
+  (heading, footer) = (each("obs", ""), each("", "\nSource: BEA", "\nTotal 1999,5,5"))
+  expect outcome_of(with_first(heading, labels) + footer) == outcome_of(dated(labels) + footer)
+}
+
+test "numbers of six digits are a series unless they mostly go by one month" {
+  (monthly, quarterly) = (run_of(6, 9, :month, 4), run_of(4, 20, :quarter, 4))
+  expect values(read(with_first("obs", monthly[..5] + quarterly))).size == 3
+  expect complaint(with_first("obs", monthly + quarterly[..3])).starts_with("Line 8 has “199109”")
+}
+
+test "dates with brackets or spaces aren't amounts, and neither they nor row numbers get a note" {
+  labels = each(
+    List.filled_by(12, row => "{1990 + row / 4}({row % 4 + 1})"),
+    List.filled_by(12, row => "{1990 + row / 4} {row % 4 + 1}"),
+    List.filled_by(12, row => "01 {(row + 1).zero_pad(2)} 1990"),
+    List.filled_by(12, row => "{row}"),
+  )
+
+  heading = each("obs", "")
+  pasted = read(with_first(heading, labels))
+  expect pasted.sheet.labels == labels and not pasted.notes.has(labels_note(heading))
+}
+
+test "amounts aren't taken for labels whose heading was left out" {
+  expect complaint("Oil,B\n$807,39,\n$249,239,").starts_with("Line 2 has “$807” for Oil")
+}
