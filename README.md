@@ -202,6 +202,20 @@ is as it was before there were stretches.**
   they among bare years. In other tables, a label is refused only if it has no year and isn't a
   number, while over half have a year. So "Total 1999" is still fitted among 1999 IV or Okt 1999, and
   so is "Total" among row numbers. Words after a month or a quarter are ignored, as in "2019 Q4 (p)".
+- **The first column** is labels if it's headed date, observation_date, time, time_period, period,
+  year, quarter or month. Under any heading, so are five or more row numbers that go by one
+  throughout, five or more years that mostly go by one a row, and months such as 199001 that mostly
+  do. So 19900131, or 199003 followed by 199006, isn't a date for that reason. Otherwise, a column
+  whose filled cells are mostly amounts is a series, and is read or refused as it would be in second
+  place. The exception is plain numbers under an empty heading that never fall, or never rise, which
+  are labels. A table with no headings at all has no empty one. Any other first column is labels if
+  it's mostly words, or its heading is empty.
+- **An amount** is a number, perhaps with a currency sign such as € or US$, brackets, or spaces between
+  thousands. Only plain numbers are read, so a series of the others is refused. "807 kr" and "USD 807"
+  count as words.
+- **Labels that are neither dates nor row numbers** get a note in the dialog, which says that their
+  column wasn't taken for a series. To count as dates, they all need a four-digit year, and either a
+  frequency that the page can tell or a word for time above them.
 - **A date in two columns.** If the first column is headed "year" and the second "quarter" or
   "month", in any case of letters, the two are the date, which is shown as 1990 Q1 or 1990-01. Every
   rule for dates applies. The year has four digits, a quarter is 1 to 4 or Q1 to Q4, and a month is 1
@@ -218,7 +232,6 @@ is as it was before there were stretches.**
 - **Dates that could be read two ways.** A bare number, as in 2019:4 or 201904, is a quarter if no
   row's is over 4, but 2019-04 is always April. 1/10/2019 is read whichever way is the more evenly
   spaced. Bare years count as a row each if at least half of the rows have a year to themselves.
-  Under any heading, a first column of years is the date if it mostly goes by one year a row.
 - **Other dates,** such as 2019 IV, or 2004-05 followed by 2005-06, are checked by their years alone.
   So is a whole table that has some in such a form, unless they're refused as rows that aren't
   periods. If the years don't all have 1, 4 or 12

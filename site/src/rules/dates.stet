@@ -45,11 +45,45 @@ fn year_of(label: Str) -> Int? {
 pub fn is_bare_year(cell: Str) -> Bool { cell.size == 4 and year_of(cell) is not none }
 
 // Whether these are whole numbers that go up by one throughout, or down.
-fn are_row_numbers(labels: [Text]) -> Bool {
+pub fn are_row_numbers(labels: [Text]) -> Bool {
   numbers = labels.filter_map(label => label.to_int().map(number => F64(number)))
   if numbers.size < max(labels.size, 1) { return false }
   steps = List.filled_by(numbers.size - 1, i => numbers[i + 1] - numbers[i])
   steps.all(step => step == 1.0) or steps.all(step => step == -1.0)
+}
+
+// Whether these are years, or months such as 199001, that mostly go by one a row. A few breaks are
+// allowed, so that those are reported.
+pub fn are_numbered_periods(cells: [Text]) -> Bool {
+  years = cells.map(cell => if is_bare_year(cell) { year_of(cell) } else { none })
+  (cells.size >= 5 and mostly_go_by_one(years))
+    or mostly_go_by_one(cells.map(cell => numbered_month(cell)))
+}
+
+// Reads "199001" as a count of months since the year 0.
+fn numbered_month(cell: Str) -> Int? {
+  if cell.size != 6 { return none }
+  month = try cell.parse_digits(10) % 100
+  if 1 <= month <= 12 { 12 * (try year_of(cell)) + month - 1 } else { none }
+}
+
+fn mostly_go_by_one(periods: [Int?]) -> Bool {
+  var up = 0, down = 0
+  for row in 1..periods.size {
+    (some(above), some(period)) = (periods[row - 1], periods[row]) else continue
+    if period == above + 1 { up += 1 }
+    if period == above - 1 { down += 1 }
+  }
+
+  max(up, down) * 2 > periods.size - 1
+}
+
+// Whether some labels are surely dates. A price may look like a year, so unless their heading is a
+// word for time, they have to have a frequency.
+pub fn are_dates(labels: [Text], is_named_for_time: Bool) -> Bool {
+  if is_named_for_time { return labels.all(label => year_of(label) is not none) }
+  months_of(labels) is not none
+    or (years_of(labels) is some(years) and frequency_of(years) is not none)
 }
 
 // Finds the first label that's no date, such as "Total 1999", among labels that are mostly dates.

@@ -1,7 +1,7 @@
 // Splits pasted text into cells, and works out which of them are names, labels and values.
 import csv
-import ./dates { Subdivision, is_bare_year }
-import ./numerals { DecimalMark, is_gap, is_number }
+import ./dates { Subdivision }
+import ./numerals { DecimalMark, is_amount, is_gap, is_number }
 
 pub const max_columns = 24
 pub const max_rows = 2000
@@ -17,6 +17,7 @@ pub data Row { line: Int, label: Text = "", part: Text = "", cells: List<Text> }
 // Each row has a cell for each name. `empty_lines` are those that had separators and nothing else.
 pub data Grid {
   names: List<Text>,
+  label_heading: Text,
   rows: List<Row>,
   subdivision: Subdivision?,
   empty_lines: List<Int>,
@@ -24,8 +25,10 @@ pub data Grid {
 }
 
 const time_words: List<Text> = [
-  "", "date", "observation_date", "time", "time_period", "period", "year", "quarter", "month",
+  "date", "observation_date", "time", "time_period", "period", "year", "quarter", "month",
 ]
+
+pub fn is_time_word(heading: Str) -> Bool { time_words.has(heading.lower_ascii()) }
 
 pub fn read(text: Str) -> Grid {
   if text.size > max_bytes {
@@ -48,14 +51,15 @@ pub fn read(text: Str) -> Grid {
   }
 
   // R and pandas may leave out the name above the rows' labels.
-  if rows.all(row => row.cells.size == names.size + 1 and not is_number(row.cells[0])) {
+  if rows.all(row => row.cells.size == names.size + 1 and not is_amount(row.cells[0])) {
     names.insert(0, "")
   }
 
   names.truncate(width_of(names, rows))
   subdivision = subdivision_in(names)
+  var label_heading = ""
   if has_labels(names, rows) {
-    _ = names.remove(0)
+    label_heading = names.remove(0)
     for edit row in rows { row.label = row.cells.remove(0) }
   }
 
@@ -71,7 +75,7 @@ pub fn read(text: Str) -> Grid {
 
   // Semicolons are mostly used where the comma is taken, as the decimal mark.
   usual_mark: DecimalMark = if separator == ';' and has_commas(rows) { :comma } else { :point }
-  Grid { names: distinct(names), rows, subdivision, empty_lines, usual_mark }
+  Grid { names: distinct(names), label_heading, rows, subdivision, empty_lines, usual_mark }
 }
 
 pub fn has_commas(rows: [Row]) -> Bool { rows.any(row => row.cells.any(cell => cell.has(','))) }
@@ -106,7 +110,7 @@ fn split_cells(text: Str, separator: csv.Separator, edit empty_lines: List<Int>)
 // A row of data may begin with a label, so the first cell only counts if it's the only one, or if
 // it's a word such as "date".
 fn is_header(cells: [Text]) -> Bool {
-  if cells[0] != "" and time_words.has(cells[0].lower_ascii()) { return true }
+  if is_time_word(cells[0]) { return true }
   cells[min(1, cells.size - 1)..].any(cell => not is_number(cell) and not is_gap(cell))
 }
 
@@ -147,19 +151,24 @@ fn subdivision_in(names: [Text]) -> Subdivision? {
 // A first column with a mistyped number or two is still a series, so that the mistake is reported.
 fn has_labels(names: [Text], rows: [Row]) -> Bool {
   cells = rows.map(row => row.cells[0])
-  is_named_for_time = time_words.has(names[0].lower_ascii()) and names.any(name => name != "")
-  is_mostly_words = cells.count(cell => not is_number(cell) and not is_gap(cell)) * 2 > cells.size
-  is_named_for_time or is_mostly_words or counts_by_one(cells)
+  if is_time_word(names[0]) or dates.are_numbered_periods(cells) { return true }
+  if cells.size >= 5 and dates.are_row_numbers(cells) { return true }
+
+  has_empty_heading = names[0] == "" and names.any(name => name != "")
+  filled = cells.filter(cell => not is_gap(cell))
+  amounts = filled.filter(cell => is_amount(cell))
+  if amounts.size * 2 > filled.size { return has_empty_heading and run_one_way(amounts) }
+  has_empty_heading or filled.count(cell => not is_number(cell)) * 2 > cells.size
 }
 
-// Whether these are row numbers or years. Years may have a few breaks, so that those are reported.
-fn counts_by_one(cells: [Text]) -> Bool {
-  numbers = cells.filter_map(cell => cell.to_int().map(number => F64(number)))
-  if numbers.size < max(cells.size, 5) { return false }
-  steps = List.filled_by(numbers.size - 1, i => numbers[i + 1] - numbers[i])
-  by_one = max(steps.count(step => step == 1.0), steps.count(step => step == -1.0))
-  are_years = cells.all(cell => is_bare_year(cell))
-  by_one == steps.size or (are_years and by_one * 2 > steps.size)
+// Whether these are all numbers, and never fall or never rise.
+fn run_one_way(cells: [Text]) -> Bool {
+  DecimalMark.all.any(mark => {
+    numbers = cells.filter_map(cell => numerals.read(cell, mark))
+    steps = List.filled_by(max(numbers.size - 1, 0), i => numbers[i + 1] - numbers[i])
+    numbers.size == cells.size
+      and (steps.all(step => step >= 0.0) or steps.all(step => step <= 0.0))
+  })
 }
 
 fn check_size(columns: Size, rows: Size) {

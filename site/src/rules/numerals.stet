@@ -1,4 +1,5 @@
 // Numbers as spreadsheets and statistical offices write them.
+import unicode
 
 // Anything larger is more likely a mistake than an economy.
 const largest = 1e18
@@ -25,6 +26,30 @@ pub fn read(cell: Str, mark: DecimalMark) -> F64? {
 
 pub fn is_number(cell: Str) -> Bool {
   read(cell, :point) is not none or read(cell, :comma) is not none
+}
+
+// Whether a cell is a number, perhaps with a currency sign, brackets or spaces between thousands.
+// Only plain numbers are read, but the others are no labels.
+pub fn is_amount(cell: Str) -> Bool {
+  if is_number(cell) { return true }
+  if cell.count("(") != cell.count(")") { return false }
+  (before, rest) = unicode.split_prefix_where(cell, letter => not letter.is_digit() and letter != '.')
+  (number, after) = unicode.split_suffix_where(rest, letter => not letter.is_digit())
+  if not is_trimming(before) or not is_trimming(after) { return false }
+
+  spaced = unicode.words(number).join(" ")
+  (whole, fraction) = unicode.split_prefix_where(spaced, letter => letter is not ('.' | ','))
+  is_number("{without_grouping(whole, " ") else whole}{fraction}")
+}
+
+// Whether some text could stand beside an amount's digits. A dollar may have capitals, as in "US$".
+fn is_trimming(text: Str) -> Bool {
+  text.char_list().all(letter => {
+    letter is '(' | ')' | '[' | ']' | '+' | '-' | '−' | '%'
+      or letter.is_space()
+      or unicode.category(letter) == :currency_symbol
+      or (letter is 'A'..='Z' and text.has('$'))
+  })
 }
 
 // Returns none unless the groups are thousands, so that "1,5" is never taken for 15.

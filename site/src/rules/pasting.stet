@@ -20,6 +20,7 @@ pub fn read(text: Str) -> Pasted {
   }
 
   check_periods(rows, given.empty_lines)
+  note_labels(given.label_heading, rows.map(row => row.label), edit notes)
   Pace { frequency, is_newest_first } = pace_of(rows, edit notes)
   if is_newest_first {
     rows.reverse()
@@ -87,6 +88,14 @@ fn check_periods(rows: [Row], empty_lines: [Int]) {
   if empty_lines.first_where(line => first < line < last) is some(line) {
     fail Unreadable { message: "Line {line} has no values. A series can't have gaps." }
   }
+}
+
+// Labels that are neither dates nor row numbers may have been meant as a series.
+fn note_labels(heading: Str, labels: [Text], edit notes: List<Text>) {
+  if heading == "" and labels.all(label => label == "") { return }
+  if dates.are_dates(labels, grid.is_time_word(heading)) or dates.are_row_numbers(labels) { return }
+  column = if heading == "" { "The first column" } else { "The column “{heading}”" }
+  notes.push("{column} was taken for labels, and not for a series.")
 }
 
 // Works out which way the rows run, and how long each one is.

@@ -538,7 +538,10 @@ test "numbers under an empty heading are labels just if they never fall, or neve
   is_backward: Bool,
 ) {
   var numbers = [0.5, 3.0].list()
-  for step in steps { numbers.push(numbers[numbers.size - 1] + F64(step % 3)) }
+  for step in steps[..min(steps.size, grid.max_rows - 3)] {
+    numbers.push(numbers[numbers.size - 1] + F64(step % 3))
+  }
+
   if is_backward { numbers.reverse() }
   cells = numbers.map(number => "{number}")
   pasted = read(with_first("", cells))
