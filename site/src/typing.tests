@@ -1,5 +1,9 @@
 // Types rows into the stretch's ends, a key at a time and with no list open.
+import random
 import test_tabs { BrowserTab, css, open_tab, wait }
+import ./display/wording
+import ./helpers { paste_series }
+import ./rules/helpers as numbers
 
 with test_tabs
 
@@ -7,8 +11,8 @@ const first = "First row to skip"
 const last = "Last row to skip"
 
 // Asking for a box moves the test to Chromium, whose selects answer to keys by themselves.
-fn open_settings() -> BrowserTab {
-  tab = open_tab("/")
+fn open_settings(browser: Str = "tab") -> BrowserTab {
+  tab = open_tab("/", browser: browser)
   _ = tab.bounding_box(css("h1"))
   tab.click("Data and fit")
   tab
@@ -40,4 +44,32 @@ test "typing the last row moves the first only if it comes before it" {
   expect tab.is_focused(last)
   press_keys(tab, typed)
   expect named(tab) == stretch and tab.is_visible("{fitted} rows are fitted.")
+}
+
+test "any rows that are typed, one after another, end just as if they were picked" {
+  set_time_limit(120s)
+  months = ["Jan", "Feb", "Mar", "Apr", "May", "Jun", "Jul", "Aug", "Sep", "Oct", "Nov", "Dec"]
+  labels = each(
+    List.filled_by(120, row => "{1990 + row / 4} Q{row % 4 + 1}"),
+    List.filled_by(120, row => "{months[row % 12]} {1995 + row / 12}"),
+    List.filled_by(120, row => "{row + 1}"),
+    List.filled_by(120, row => "{1990 + row / 4}"),
+  )
+
+  (a, b, names) = (numbers.draws(1), numbers.draws(7777), wording.row_names(labels))
+  lines = List.filled_by(120, row => "{labels[row]},{a[row]},{b[row]}")
+  (typed, picked) = (open_settings(), open_settings("other"))
+  for tab in [typed, picked] { paste_series(tab, "date,A,B\n{lines.join("\n")}") }
+
+  // As numbers, 12 begins 120, and 11 repeats a key.
+  var rng = random.new(1)
+  for row in [118, 11, 10] + List.filled_by(7, _ => rng.below(120)) {
+    end = if rng.below(2) == 0 { first } else { last }
+    picked.type(end, names[row])
+    typed.focus(end)
+    press_keys(typed, names[row])
+    expect named(typed) == named(picked) and typed.value(end) == "{row}"
+    expect typed.stored(:local, "desk") == picked.stored(:local, "desk")
+    wait(2s)
+  }
 }
