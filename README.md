@@ -157,6 +157,10 @@ is as it was before there were stretches.**
   first end that's chosen makes a stretch of that one row, and choosing one end past the other moves
   the other to match. If any labels repeat, each is offered with its row's number. Every tab names
   the stretch, even if the data is refused. It's kept with its board, as the lags are.
+- **Typing a row** into either end, with its list closed, ends just as picking it does. Part of a name
+  goes to the first row that begins with it, and text that begins none leaves the stretch as it was.
+  Case doesn't count. After a second's pause, a key begins another name, unless it helps to finish
+  this one. Each press of an arrow key is a pick.
 - **A row isn't fitted** if it or any of its lags is in the stretch, or has a change or a growth rate
   that's taken from a row in it. The weights, surprises and margins come from the other rows.
 - **Refusals and cautions go by the rows outside the stretch,** or a skipped number could decide

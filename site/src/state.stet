@@ -12,7 +12,7 @@ import ./rules/samples { Sample }
 import ./rules/sampling { Sampling }
 import ./rules/setup { Treatment }
 import ./rules/sheet { Sheet }
-import ./rules/stretch { End }
+import ./rules/stretch { End, Stretch }
 
 live saved = storage.slot("desk", Desk())
 live desk = @saved.value
@@ -115,7 +115,13 @@ pub fn set_lags(lags: Lags) { choose(:lags(lags)) }
 
 pub fn set_stretch_end(end: End, row: Int) { choose(:stretch_end(end, row)) }
 
-pub fn clear_stretch() { choose(:no_stretch) }
+pub fn set_stretch(chosen: Stretch?) { choose(:stretch(chosen)) }
+
+// This tab may not have heard of another's change.
+pub fn newest_stretch() -> Stretch? {
+  @saved.read_again()
+  @stretch
+}
 
 pub fn set_frequency(frequency: Frequency) { choose(:frequency(frequency)) }
 

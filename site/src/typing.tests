@@ -73,3 +73,64 @@ test "any rows that are typed, one after another, end just as if they were picke
     wait(2s)
   }
 }
+
+fn open_with_2020_on() -> BrowserTab {
+  tab = open_settings()
+  tab.type(first, "2020 Q1")
+  tab.type(last, "2025 Q4")
+  tab.focus(last)
+  tab
+}
+
+test "a year goes to its first row, and text that's no row changes nothing" {
+  (typed, stretch) = each(
+    ("2022", "2020 Q1 to 2022 Q1"),
+    ("2022 q3 ", "2020 Q1 to 2022 Q3"),
+    ("2030", "2020 Q1 to 2025 Q4"),
+  )
+
+  tab = open_with_2020_on()
+  press_keys(tab, typed)
+  expect named(tab) == stretch
+}
+
+test "a row can be typed slowly" {
+  tab = open_with_2020_on()
+  for letter in "2020 Q4".chars {
+    press_keys(tab, "{letter}")
+    wait(2s)
+  }
+
+  expect named(tab) == "2020 Q1 to 2020 Q4"
+}
+
+test "an arrow key or leaving the select ends a name at once" {
+  tab = open_with_2020_on()
+  press_keys(tab, "2010 Q2")
+  tab.press("up")
+  press_keys(tab, "2012 Q1")
+  expect named(tab) == "2010 Q1 to 2012 Q1"
+
+  tab.press("shift+tab")
+  press_keys(tab, "2011 Q1")
+  tab.press("tab")
+  press_keys(tab, "2013 Q1")
+  expect named(tab) == "2011 Q1 to 2013 Q1"
+}
+
+test "typing doesn't undo another tab's change that this one missed" {
+  tab = open_with_2020_on()
+  text = tab.stored(:local, "desk") else panic("the board was saved")
+  tab.store(:local, "desk", text.replace(`"first":136`, `"first":132`), is_heard: false)
+  press_keys(tab, "2020 Q4")
+  expect named(tab) == "2019 Q1 to 2020 Q4"
+}
+
+test "typing keeps the choices that couldn't be saved" {
+  tab = open_settings()
+  tab.set_storage_full(true)
+  tab.type(first, "2020 Q1")
+  tab.focus(last)
+  press_keys(tab, "2020 Q4")
+  expect named(tab) == "2020 Q1 to 2020 Q4"
+}

@@ -6,7 +6,7 @@ import ./model { Lags }
 import ./samples { Sample }
 import ./setup { Treatment }
 import ./sheet { Column }
-import ./stretch { End }
+import ./stretch { End, Stretch }
 
 // Other files can't write its fields, so `choose`, `move_card` and `replace_own` are the only ways
 // to change it.
@@ -23,7 +23,7 @@ pub type Choice =
   | shock(series: Int)
   | lags(Lags)
   | stretch_end(End, row: Int)
-  | no_stretch
+  | stretch(Stretch?)
   | frequency(Frequency)
   | treatment(column: Int, treatment: Treatment)
 
@@ -66,7 +66,10 @@ pub fn Desk.choose(edit self, choice: Choice) {
     :stretch_end(end, row) => if 0 <= row < @board.setup.sheet.labels.size {
       @board = @board.with_stretch(stretch.with_end(@board.setup.stretch, end, row))
     }
-    :no_stretch => @board = @board.with_stretch(none)
+    :stretch(chosen) => if chosen is not some(skipped)
+        or skipped.last < @board.setup.sheet.labels.size {
+      @board = @board.with_stretch(chosen)
+    }
     :frequency(frequency) => @board = @board.with_frequency(frequency)
     :treatment(column, treatment) => if 0 <= column < @board.setup.treatments.size {
       @board = @board.with_treatment(column, treatment)

@@ -13,6 +13,12 @@ test "so is a shock, a treatment or an end of the stretch" {
   expect desk.board == Board.invented(:oil, Sample.oil.seed)
 }
 
+test "so is a whole stretch that runs past the table" {
+  var desk = Desk()
+  desk.choose(:stretch(Stretch { first: 0, last: 160 }))
+  expect desk == Desk()
+}
+
 test "one end of the stretch takes the other along only when it would pass it" {
   var desk = Desk()
   for (end, row, first, last) in [
@@ -26,6 +32,6 @@ test "one end of the stretch takes the other along only when it would pass it" {
     expect desk.board.setup.stretch?.first == first and desk.board.setup.stretch?.last == last
   }
 
-  desk.choose(:no_stretch)
+  desk.choose(:stretch(none))
   expect desk == Desk()
 }

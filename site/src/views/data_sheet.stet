@@ -8,6 +8,7 @@ import ../rules/model { Lags, max_lags }
 import ../rules/screening { rows_needed }
 import ../rules/setup { Treatment, max_series }
 import ../rules/stretch { End }
+import ../rules/typing { Typing }
 import ../state
 
 data SeriesRow { column: Int, name: Text }
@@ -78,7 +79,7 @@ view StretchChoice() {
   <div class="settings">
     <EndChoice end={:first} label="First row to skip" names={@names}/>
     <EndChoice end={:last} label="Last row to skip" names={@names}/>
-    <button disabled={state.stretch is none} on.click={state.clear_stretch()}>
+    <button disabled={state.stretch is none} on.click={state.set_stretch(none)}>
       "Clear the stretch"
     </button>
   </div>
@@ -96,11 +97,32 @@ view StretchChoice() {
 }
 
 view EndChoice(end: End, label: Str, names: List<Text>) {
+  var typing: Typing? = none
+
+  fn type_key(event: KeyEvent) {
+    if event.key.char_count() != 1 or event.ctrl or event.alt or event.meta { return }
+    if @typing?.goes_on_with(event.key, event.time_stamp, names) != true {
+      // A space on its own opens the list.
+      @typing = if event.key == " " { none } else { Typing { before: state.newest_stretch() } }
+    }
+
+    edit typed = @typing else return
+    event.prevent_default()
+    typed.text += event.key
+    typed.last_key_at = event.time_stamp
+    state.set_stretch(typed.stretch(end, names))
+  }
+
   <label>
     {label}
     <select
       value={if state.stretch is some(stretch) { "{stretch.row_at(end)}" } else { "" }}
-      on.change={if value.to_int() is some(row) { state.set_stretch_end(end, row) }}
+      on.change={
+        @typing = none
+        if value.to_int() is some(row) { state.set_stretch_end(end, row) }
+      }
+      on.keydown={type_key(event)}
+      on.blur={@typing = none}
     >
       if state.stretch is none { <option value="">"None"</option> }
       for row, name in names key row { <option value="{row}">{name}</option> }
