@@ -1,0 +1,71 @@
+// Long names, and names that are nearly alike, from the paste to the cards, charts and download.
+import csv
+import test_tabs { BoundingBox, BrowserTab, css, open_tab }
+import ./helpers { order, paste_series, report }
+import ./rules/helpers as numbers
+
+with test_tabs
+
+// Quarters of a series for each name, between tabs.
+fn table_of(names: [Text]) -> Text {
+  columns = [1, 7777, 42, 20, 5, 6, 8, 9][..names.size].map(seed => numbers.draws(seed))
+  lines = List.filled_by(120, row => {
+    "{1990 + row / 4} Q{row % 4 + 1}\t{columns.map(values => "{values[row]}").join("\t")}"
+  })
+
+  "date\t{names.join("\t")}\n{lines.join("\n")}"
+}
+
+fn is_inside(inner: BoundingBox, outer: BoundingBox) -> Bool {
+  inner.y >= outer.y - 0.5 and inner.y + inner.height <= outer.y + outer.height + 0.5
+}
+
+// A test can't ask what's cut off. So each name's box has to be within its holder's, and have room
+// for all its letters, each of which takes at least `letter_area` square pixels.
+fn expect_whole(tab: BrowserTab, holder: Str, name: Str, letter_area: F64) {
+  target = css("{holder} {name}")
+  (holders, texts) = (tab.bounding_boxes(css(holder)), tab.texts(target))
+  expect not tab.overflows_horizontally(target)
+  for i, box in tab.bounding_boxes(target) {
+    expect box.width * box.height >= letter_area * F64(texts[i].char_count())
+    expect is_inside(box, holders[i])
+  }
+}
+
+test "cards whose names differ only at the end show it, and still drag and swap" {
+  stem = "Real Personal Consumption Expenditures"
+  names: List<Text> = ["{stem}: Goods", "{stem}: Services", "{stem}: Energy"]
+  tab = open_tab("/")
+  tab.resize(each(1280, 390), 900)
+  paste_series(tab, table_of(names))
+  expect order(tab) == names
+  expect_whole(tab, ".cards > li", "strong", 125.0)
+
+  tab.drag(css(".series-card strong", text: names[2]), css(".series-card strong", text: names[0]))
+  tab.click("Swap {names[0]} and {names[1]}")
+  expect order(tab) == names.reversed()
+}
+
+test "a long name keeps its ending on the cards, the charts and the download" {
+  stem = "Gross domestic product at market prices, chain linked volumes"
+  names: List<Text> = [
+    "{stem}, Germany",
+    "{stem}, France",
+    "Валовой внутренний продукт в постоянных ценах",
+  ]
+
+  tab = open_tab("/")
+  paste_series(tab, table_of(names))
+  expect order(tab) == names and tab.texts(css(".panel h3")) == names
+  tab.click("All shocks")
+  tab.click("Download the curves")
+  expect csv.rows(tab.downloads()[0].text(), ',')[0][2..5] == names
+}
+
+test "a name may have 200 letters, but not 201" {
+  name = "ж".repeat(200)
+  expect report(table_of(["A", name]))
+    == ["2 series over 120 quarters, from 1990 Q1 to 2019 Q4: A and {name}."]
+  expect report(table_of(["A", "{name}ж"]))
+    == ["Column 3 has a name of 201 characters, and the most is 200. It begins “{"ж".repeat(30)}”."]
+}
