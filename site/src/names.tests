@@ -69,3 +69,49 @@ test "a name may have 200 letters, but not 201" {
   expect report(table_of(["A", "{name}ж"]))
     == ["Column 3 has a name of 201 characters, and the most is 200. It begins “{"ж".repeat(30)}”."]
 }
+
+test "the longest names show whole at any width, and the swaps stay between their cards" {
+  set_time_limit(120s)
+  names: List<Text> = [
+    "W".repeat(200),
+    "A",
+    "ЖШЩ ".repeat(49) + "ЖШЩЮ",
+    "W".repeat(199) + "M",
+    "B",
+    "C",
+    "D",
+    "E",
+  ]
+
+  tab = open_tab("/")
+  tab.resize(each(1280, 850, 390, 320), 900)
+  paste_series(tab, table_of(names))
+  expect_whole(tab, ".cards > li", "strong", 150.0)
+  cards = tab.bounding_boxes(css(".cards > li"))
+  for seam, button in tab.bounding_boxes(css(".seam button")) {
+    between = (cards[seam].y + cards[seam].height + cards[seam + 1].y) / 2.0
+    expect (button.y + button.height / 2.0 - between).abs() < 1.0
+  }
+
+  for view_name in ["Responses", "All shocks", "Forecasts", "Data and fit"] {
+    tab.click(view_name)
+    expect not tab.overflows_horizontally(css("html"))
+    if view_name is "Responses" | "Forecasts" { expect_whole(tab, ".panel", "h3", 150.0) }
+  }
+}
+
+test "pointing at a chart covers no name, and moves nothing" {
+  tab = open_tab("/")
+  tab.resize(each(1280, 390), 2400)
+  paste_series(tab, table_of([
+    "A",
+    "Personal Consumption: Services",
+    "Consumption ".repeat(8) + "C",
+  ]))
+  before = tab.bounding_boxes(css(".panel h3, .chart"))
+  tab.hover(css("[data-series='0'] .chart"))
+  expect tab.bounding_boxes(css(".panel h3, .chart")) == before
+  for figure in tab.bounding_boxes(css(".readout > *")) {
+    expect not tab.bounding_boxes(css(".panel h3")).any(name => name.overlaps(figure))
+  }
+}

@@ -1,4 +1,5 @@
 import time
+import ./setup { Setup, Treatment }
 
 fn values(pasted: Pasted) -> List<List<F64>> { pasted.sheet.columns.map(column => column.values) }
 
@@ -592,4 +593,58 @@ test "dates with brackets or spaces aren't amounts, and neither they nor row num
 
 test "amounts aren't taken for labels whose heading was left out" {
   expect complaint("Oil,B\n$807,39,\n$249,239,").starts_with("Line 2 has “$807” for Oil")
+}
+
+// Pieces of a heading, each with what a browser shows for it.
+const pieces: List<(Text, Text)> = [
+  ("", ""),
+  ("a", "a"),
+  ("\u{200b}", ""),
+  (" a", " a"),
+  ("  a", " a"),
+  ("\u{a0}a", " a"),
+  ("\na", " a"),
+  ("é", "é"),
+  ("e\u{301}", "é"),
+  (" (2)", " (2)"),
+  (" (change)", " (change)"),
+  ("语".repeat(60), "语".repeat(60)),
+  ("𝛑".repeat(60), "𝛑".repeat(60)),
+]
+
+data Heading { first: u8, second: u8, treatment: Treatment }
+
+test "whatever the headings and treatments, names are kept whole and no two cards read alike" (
+  one: Heading,
+  other: Heading,
+  rest: List<Heading>,
+) {
+  drawn = [one, other] + rest[..min(rest.size, 6)]
+  headings = drawn.map(it => {
+    "x{pieces[Int(it.first) % pieces.size].0}{pieces[Int(it.second) % pieces.size].0}"
+  })
+
+  sheet = read("date,\"{headings.join("\",\"")}\"\n2020 Q1{",1".repeat(drawn.size)}").sheet
+  for column, heading in headings { expect sheet.columns[column].name.starts_with(heading) }
+
+  var cards = Setup { sheet, treatments: drawn.map(it => it.treatment), lags: 1 }.names()
+  for edit card in cards {
+    for (piece, shown) in pieces[1..].reversed() { card = card.replace(piece, shown) }
+  }
+
+  expect Set.of(cards).size == cards.size
+}
+
+test "a name may have 200 characters in any alphabet, and a longer one's column is named" {
+  letter = each("a", "ж", "语", "𝛑", "e\u{301}")
+  (before, cells, column) =
+    each(("", "", 1), ("date,a,", "1990,1,", 3), ("year,month,", "1990,1,", 3))
+  name = letter.repeat(200)
+  expect read("{before}{name},b\n{cells}1,2").sheet.columns.any(it => it.name == name)
+  expect complaint("{before}{name}{letter},b\n{cells}1,2")
+    .starts_with("Column {column} has a name of 201 characters")
+}
+
+test "names that differ only in case are left as they are" {
+  expect read("r,R\n1,2").sheet.columns.map(column => column.name) == ["r", "R"]
 }
