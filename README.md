@@ -200,6 +200,11 @@ is as it was before there were stretches.**
 - **Pasted text** may have 24 series and 2,000 rows, and 8 series can be on the board at once.
   Incomplete rows at either end are dropped, and a gap in the middle is refused. Blank lines are
   skipped.
+- **A name** is kept whole, and may have 200 characters. An accented letter is one. A longer name is
+  refused with its column's number. Names wrap wherever they're shown, and every card is as tall as
+  the longest needs. One that would read like an earlier one gets its number added, as in "GDP (2)".
+  That goes for names that differ only in spacing or unseen characters, and for "A (change)" beside
+  the change in A. Letters of different alphabets that only look alike aren't noticed.
 - **A row that isn't a period,** such as "Total 1999", "2019 YTD" or "2019 Q5", is refused with its
   line. That takes over half of the labels to be dates that are read in full, which either run
   unbroken or make up nine rows in ten. A bare year is no such date among months or quarters, nor are

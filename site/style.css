@@ -50,12 +50,18 @@ h2, h3, p { margin-block: 0; }
 /* A sheet is the box round a table. */
 .sheet { padding: 0.25rem 1rem 0.5rem; border: 1px solid var(--hairline); border-radius: var(--radius); background: var(--sheet); }
 
+/* A long name wraps, so that it doesn't push a table's other columns out of sight. */
+.sheet th, .sheet th * { max-width: 14rem; overflow-wrap: break-word; white-space: normal; }
+.sheet .name { display: block; width: max-content; max-width: min(18rem, 50vw); overflow-wrap: anywhere; white-space: normal; }
+
 /* Charts, and the panels that hold them. */
 
 .panels { display: grid; grid-template-columns: repeat(auto-fill, minmax(min(19rem, 100%), 1fr)); gap: 0.875rem; }
-.panel { min-width: 0; padding: 0.75rem; border: 1px solid var(--hairline); border-radius: var(--radius); background: var(--sheet); }
-.panel > header { display: flex; gap: 0.5rem; align-items: baseline; justify-content: space-between; margin-bottom: 0.25rem; }
-.panel h3 { overflow: hidden; font-size: 1.15rem; text-overflow: ellipsis; white-space: nowrap; }
+
+/* The charts in a row line up, however many lines their names take. */
+.panel { display: grid; grid-row: span 3; grid-template: subgrid / minmax(0, 1fr); gap: 0; align-items: start; min-width: 0; padding: 0.75rem; border: 1px solid var(--hairline); border-radius: var(--radius); background: var(--sheet); }
+.panel > header { display: flex; flex-wrap: wrap; gap: 0 0.5rem; align-items: baseline; justify-content: space-between; margin-bottom: 0.25rem; }
+.panel h3 { font-size: 1.15rem; overflow-wrap: anywhere; }
 
 .chart { display: block; width: 100%; overflow: visible; }
 .chart .rule { stroke: var(--hairline); }

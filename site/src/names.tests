@@ -115,3 +115,22 @@ test "pointing at a chart covers no name, and moves nothing" {
     expect not tab.bounding_boxes(css(".panel h3")).any(name => name.overlaps(figure))
   }
 }
+
+test "long names leave room for a table's other columns" {
+  tab = open_tab("/")
+  tab.resize(1280, 900)
+  paste_series(tab, table_of(["W".repeat(200), "ЖШЩ ".repeat(49) + "Ю"]))
+  tab.click("All shocks")
+  expect tab.bounding_boxes(css("th")).all(box => box.x + box.width < 1280.0)
+  tab.click("Data and fit")
+  tab.click("The numbers, as given")
+  expect tab.bounding_boxes(css("th")).all(box => box.x + box.width < 1280.0)
+}
+
+test "a refusal that names long series fits a phone" {
+  (tab, name) = (open_tab("/"), "W".repeat(200))
+  tab.resize(320, 740)
+  paste_series(tab, "{name},B\n{numbers.draws(1).map(value => "7,{value}").join("\n")}")
+  expect tab.is_visible("Leave out {name}")
+  expect not tab.overflows_horizontally(css("html"))
+}

@@ -1,11 +1,14 @@
 // Splits pasted text into cells, and works out which of them are names, labels and values.
 import csv
+import unicode
 import ./dates { Subdivision }
+import ./naming
 import ./numerals { DecimalMark, is_amount, is_gap, is_number }
 
 pub const max_columns = 24
 pub const max_rows = 2000
 pub const max_bytes = 2_000_000
+const max_name_size = 200
 
 // Why some text can't be used, in words for the person who pasted it.
 pub data Unreadable { message: Text }
@@ -55,7 +58,8 @@ pub fn read(text: Str) -> Grid {
     names.insert(0, "")
   }
 
-  names.truncate(width_of(names, rows))
+  width = width_of(names, rows)
+  names.truncate(width)
   subdivision = subdivision_in(names)
   var label_heading = ""
   if has_labels(names, rows) {
@@ -71,11 +75,12 @@ pub fn read(text: Str) -> Grid {
   }
 
   check_size(names.size, rows.size)
+  check_names(names, width - names.size + 1)
   square_up(edit rows, names.size)
 
   // Semicolons are mostly used where the comma is taken, as the decimal mark.
   usual_mark: DecimalMark = if separator == ';' and has_commas(rows) { :comma } else { :point }
-  Grid { names: distinct(names), label_heading, rows, subdivision, empty_lines, usual_mark }
+  Grid { names: series_names(names), label_heading, rows, subdivision, empty_lines, usual_mark }
 }
 
 pub fn has_commas(rows: [Row]) -> Bool { rows.any(row => row.cells.any(cell => cell.has(','))) }
@@ -191,14 +196,22 @@ fn check_size(columns: Size, rows: Size) {
   }
 }
 
-// Gives each series a name of its own, so that no two cards look alike.
-fn distinct(names: [Text]) -> List<Text> {
-  var taken = List<Text>()
-  for column, given in names {
-    var name: Text = if given.is_empty() { "Series {column + 1}" } else { given.first_bytes(60) }
-    while taken.has(name) { name += " ({column + 1})" }
-    taken.push(name)
+// `first_column` is where the first of these stood in the text, counting from 1.
+fn check_names(names: [Text], first_column: Int) {
+  for i, name in names {
+    // An accent may come as a character of its own, and is then counted with its letter.
+    size = unicode.nfc(name).char_count()
+    if size > max_name_size {
+      fail Unreadable {
+        message: "Column {first_column + i} has a name of {size.with_commas()} characters, and the most is {max_name_size}. It begins “{name.first_chars(30)}”.",
+      }
+    }
   }
+}
 
-  taken
+// Gives each series a name of its own.
+fn series_names(headings: [Text]) -> List<Text> {
+  naming.distinct(List.filled_by(headings.size, column => {
+    if headings[column].is_empty() { "Series {column + 1}" } else { headings[column] }
+  }))
 }

@@ -3,6 +3,7 @@ import json { Json }
 import ./gap { Gap }
 import ./logs { find_log, is_log }
 import ./model { Lags, Paths }
+import ./naming
 import ./repeats { find_repeat }
 import ./screening { Outcome }
 import ./sheet { Sheet }
@@ -45,8 +46,9 @@ pub fn Setup.used(self) -> List<Int> {
     .filter(column => @treatments[column] != :left_out)
 }
 
+// A suffix could make one name into another, as with "A" and "A (change)".
 pub fn Setup.names(self) -> List<Text> {
-  @used().map(column => @sheet.columns[column].name + @treatments[column].suffix)
+  naming.distinct(@used().map(column => @sheet.columns[column].name + @treatments[column].suffix))
 }
 
 // The first row has no change, so if any series needs one, they all start from the second.

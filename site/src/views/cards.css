@@ -1,4 +1,4 @@
-.board { --card-height: 3.6rem; --card-gap: 0.5rem; }
+.board { --card-gap: 0.5rem; }
 h2 { font-size: 1.35rem; }
 .hint { margin: 0.25rem 0 0.75rem; color: var(--muted-foreground); font-size: 0.87rem; }
 
@@ -15,11 +15,13 @@ h2 { font-size: 1.35rem; }
 }
 
 .ladder { display: grid; grid-template-columns: minmax(0, 1fr) 2.6rem; }
-.cards { display: grid; gap: var(--card-gap); margin: 0; padding: 0; }
+
+/* Every card is as tall as the longest name needs, so the swaps stay still as the cards move. */
+.cards { display: grid; grid-auto-rows: 1fr; gap: var(--card-gap); margin: 0; padding: 0; }
 .cards > :global(li) {
-  height: var(--card-height);
   min-width: 0;
-  padding-block: 0;
+  min-height: 3.6rem;
+  padding-block: 0.3rem;
   border: 1px solid var(--hairline);
   background: var(--sheet);
 }
@@ -28,15 +30,16 @@ h2 { font-size: 1.35rem; }
 .series-card { display: flex; flex: 1; gap: 0.6rem; align-items: center; min-width: 0; }
 .place { color: var(--muted-foreground); font: 1.35rem var(--font-heading); }
 .words { display: grid; flex: 1; min-width: 0; line-height: 1.15; }
-.words strong { display: -webkit-box; overflow: hidden; overflow-wrap: anywhere; -webkit-box-orient: vertical; -webkit-line-clamp: 2; }
+.words strong { overflow-wrap: anywhere; }
 .words small { color: var(--muted-foreground); }
 .zap { flex: none; border-color: transparent; border-radius: 50%; background: none; box-shadow: none; color: var(--muted-foreground); }
 .zap:hover { background: var(--paper); color: var(--ink); }
 .zap[aria-pressed="true"] { background: var(--ink); color: var(--sheet); }
 
 /* Each seam is a bracket from the middle of one card to the middle of the next. */
-.seams { padding-top: calc(var(--card-height) / 2); }
-.seam { position: relative; display: grid; height: calc(var(--card-height) + var(--card-gap)); place-items: center end; }
+.seams { display: flex; flex-direction: column; margin-block: calc(var(--card-gap) / -2); }
+.seams::before, .seams::after { flex: 1 0 0; content: ""; }
+.seam { position: relative; display: grid; flex: 2 0 0; place-items: center end; }
 .seam::before {
   position: absolute;
   inset: 0.35rem 1rem 0.35rem 0;
@@ -55,7 +58,7 @@ h2 { font-size: 1.35rem; }
 .seam:is(.slower, .faster) button { border: 2px solid var(--swap); color: var(--swap); }
 .count {
   position: absolute;
-  top: 0.5rem;
+  top: calc(50% - 1.55rem);
   right: -0.55rem;
   min-width: 1.15rem;
   border-radius: 1rem;

@@ -145,7 +145,7 @@ view SeriesTable() {
     view cell(row, field) {
       column = @given.get(row.column) else return
       match field {
-        "name" => <strong>{row.name}</strong>
+        "name" => <strong class="name">{row.name}</strong>
         "history" => <Sparkline
           values={column.values}
           is_used={state.setup.used().has(row.column)}

@@ -7,7 +7,6 @@
 .key li { display: flex; gap: 0.4rem; align-items: center; margin: 0; }
 .key svg { flex: none; width: 32px; height: 14px; }
 
-.panel > header { flex-wrap: wrap; row-gap: 0; }
 .surprise { color: var(--muted-foreground); white-space: nowrap; }
 dl { display: grid; grid-template-columns: repeat(3, minmax(0, 1fr)); gap: 0.3rem; margin: 0.3rem 0 0; }
 dl > div { display: block; padding: 0.3rem 0.45rem; border-radius: 6px; background: var(--paper); }

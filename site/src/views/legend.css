@@ -1,4 +1,4 @@
-.legend { display: grid; gap: 0.5rem; align-content: start; min-width: 0; padding: 0.75rem; font-size: 0.87rem; line-height: 1.35; overflow-wrap: anywhere; }
+.legend { display: grid; grid-row: span 3; gap: 0.5rem; align-content: start; min-width: 0; padding: 0.75rem; font-size: 0.87rem; line-height: 1.35; overflow-wrap: anywhere; }
 h3 { font-size: 1.15rem; }
 p, dd { margin: 0; color: var(--muted-foreground); }
 ul { display: grid; gap: 0.2rem; margin: 0; padding: 0; list-style: none; }

@@ -1,4 +1,3 @@
-.shock-table :global(th), .shock-table :global(th *) { white-space: normal; }
 .shock-table .link { width: max-content; max-width: min(11rem, 30vw); overflow-wrap: anywhere; text-align: start; }
 h3 { font-size: 1.15rem; }
 

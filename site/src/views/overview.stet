@@ -152,7 +152,7 @@ view SwapTable(model: Model) {
   <data_table.Table table={@table} label="Swaps" class="swap-table">
     view cell(row, field) {
       match field {
-        "pair" => "{row.pair}"
+        "pair" => <span class="name">{row.pair}</span>
         "correlation" => <span class="correlation">
           <span class="bar" style.width="{(row.correlation.abs() * 8.0).round_to(2)}rem"></span>
           {figures.signed(row.correlation, 2)}

@@ -12,6 +12,6 @@ h2 { font-size: 1.6rem; overflow-wrap: anywhere; }
 p { max-width: 36rem; }
 .remedy { font-weight: 600; }
 .fixes { display: flex; flex-wrap: wrap; gap: 0.5rem; justify-content: center; }
-.fixes button { white-space: normal; }
+.fixes button { max-width: 100%; overflow-wrap: anywhere; white-space: normal; }
 
 .caution { max-width: none; margin-bottom: 0.75rem; padding: 0.4rem 0.75rem; border-radius: 6px; background: color-mix(in srgb, var(--fragile) 12%, transparent); color: var(--fragile); }

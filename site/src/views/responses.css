@@ -28,7 +28,9 @@
 .conclusions li[data-verdict="reverses"].clear { background: var(--reverses); color: var(--sheet); }
 .conclusions li[data-verdict="reverses"].clear span { color: inherit; }
 
-/* It has two rows, within the height of the heading, so that it leaves room for the name. */
-.readout { display: grid; grid-auto-flow: column; grid-template-rows: auto auto; gap: 0 0.6rem; align-content: center; align-self: center; justify-items: end; height: 0; font-size: 0.78rem; line-height: 1.15; font-variant-numeric: tabular-nums; white-space: nowrap; }
+/* Room is kept for the readout beside the name, or else under it, so that pointing moves nothing. */
+.panel > header { position: relative; }
+.panel > header::after { flex: 1 0 10rem; align-self: end; height: 1.55rem; content: ""; }
+.readout { position: absolute; right: 0; bottom: -0.25rem; display: grid; grid-auto-flow: column; grid-template-rows: auto auto; gap: 0 0.6rem; justify-items: end; background: var(--sheet); font-size: 0.78rem; line-height: 1.15; font-variant-numeric: tabular-nums; white-space: nowrap; }
 .readout .slower { color: var(--slower); }
 .readout .faster { color: var(--faster); }
