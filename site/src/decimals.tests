@@ -1,0 +1,33 @@
+// Responses that are too small for the whole numbers that their series is shown in.
+import test_tabs { BrowserTab, css, open_tab }
+import ./helpers { paste_series, tiles, x_of }
+import ./rules/helpers as numbers
+
+with test_tabs
+
+fn open_with(dates: [Text]) -> BrowserTab {
+  (a, b) = (numbers.draws(1), numbers.draws(7777))
+  lines = List.filled_by(120, row => "{dates[row]},{a[row]},{b[row]}")
+  tab = open_tab("/")
+  paste_series(tab, "date,A,B\n{lines.join("\n")}")
+  tab
+}
+
+test "a response that would round to nothing gets one true decimal, as does its margin" {
+  tab = open_with(List.filled_by(120, row => "{1990 + row / 4} Q{row % 4 + 1}"))
+  for (period, figures) in [(7, "−0.4 ±1.8"), (8, "+0.4 ±1.2")] {
+    tab.point_at(css("[data-series='0'] .chart"), x_of(period, 16), 40.0)
+    expect tab.texts(css("[data-series='0'] .readout > *"))[..2] == ["quarter {period}", figures]
+  }
+
+  expect tiles(tab, 0)[2].starts_with("flat −0.1 | ±1.2 |")
+  expect tiles(tab, 1)[2].starts_with("flat −0.1 | ±0.8 |")
+  expect tiles(tab, 0)[1].starts_with("falls −6 | ±12 |")
+}
+
+test "a bare 0 is only for exactly zero" {
+  tab = open_with(List.filled_by(120, row => "{1990 + row / 12}-{(row % 12 + 1).zero_pad(2)}"))
+  expect tiles(tab, 0)[2].starts_with("flat 0.0 | ±0.0 |")
+  tab.click("Shock B")
+  expect tiles(tab, 0)[0].starts_with("exactly 0 | ±0 |")
+}
