@@ -142,6 +142,9 @@ With a thin fit, or shocks that don't die away, the margins may be too narrow, a
   reversals are outlined, and get a strip along the top of their chart in place of shading. The
   count between two cards is solid if any of its reversals is clear. In "All shocks", a rise or a
   fall that may be noise is a hollow triangle.
+- **Figures** have enough places that a response which isn't flat never rounds to nothing. One that
+  would as a whole number gets one decimal, and so does its margin, as in −0.4 ±1.8. A margin that
+  would gets one too, as in +2 ±0.2. So a bare 0 is always exactly zero.
 - **A chart's scale** has room for every order's margin at 95%, so it stays still when a card moves
   or the level changes.
 - **The download** has each series' margin after the curves, headed as in `Output ±90%`.

@@ -20,18 +20,19 @@ pub fn plain(value: F64, places: Int) -> Text {
 // Writes a change. A bare "0" is kept for one that's exactly zero.
 pub fn signed(value: F64, places: Int) -> Text {
   if value == 0.0 { return "0" }
-  text = plain(value, places)
-  if is_all_zeros(text) {
-    return if places == 0 { "0.0" } else { text }
-  }
-
-  if value > 0.0 { "+{text}" } else { text }
+  text = plain(value, places_needed(value, places))
+  if value > 0.0 and not is_all_zeros(text) { "+{text}" } else { text }
 }
 
-// Writes a value's margin, to as many places as `signed` gives the value.
+// Writes a value's margin, to at least as many places as `signed` gives the value.
 pub fn margin(value: F64, size: F64, places: Int) -> Text {
   if size == 0.0 { return "±0" }
-  "±" + plain(size, signed(value, places).cut('.').1?.size else places)
+  "±" + plain(size, max(places_needed(value, places), places_needed(size, places)))
+}
+
+// What would round to nothing as a whole number gets one decimal.
+fn places_needed(value: F64, places: Int) -> Int {
+  if 0.0 < value.abs() < 0.5 { max(places, 1) } else { places }
 }
 
 pub fn with_margin(value: F64, margin_size: F64, places: Int) -> Text {
