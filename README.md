@@ -62,6 +62,8 @@ The rules below are proved, except where a part is called only tested. They shar
   With no stretch, the model is given every row. That the arithmetic uses just the counted rows is
   only tested.
 - **A new paste has no stretch.** How choosing one end changes a board's stretch is only tested.
+- **A row's whole name, once typed, gives the stretch that picking the row would have given** before
+  the first key. Gathering the keys into a name, and saving that stretch, are only tested.
 
 ### Refusals
 
@@ -75,9 +77,9 @@ The rules below are proved, except where a part is called only tested. They shar
   Finding every log is only tested: see "A log", below.
 - **Dates pass their check only if no period is missing or repeated,** and it then finds their true
   frequency. That holds only if every row's date is in a form that the page reads in full. A label in
-  another form is either refused, or turns this check off for the whole table: see "A row that isn't a
-  period", below. Finding such a row, reading the dates, putting every pasted row through the check, turning newest-first rows round, and giving the
-  board that frequency are only tested.
+  another form is either refused, or turns this check off for the whole table: see "A row that isn't
+  a period", below. Finding such a row, reading the dates, putting every pasted row through the
+  check, turning newest-first rows round, and giving the board that frequency are only tested.
 
 ### Your own series
 
@@ -85,6 +87,9 @@ The rules below are proved, except where a part is called only tested. They shar
   to a sample and back keeps their order and settings too. Undo changes nothing if other series have
   been pasted since. The compiler checks that only a paste and its Undo use the code that replaces
   them. Saving is only tested, and so is that a tab that's out of date edits the newest saved board.
+- **Telling names apart shortens none, and leaves no two the same,** even once spacing, unseen
+  characters and the way that accents are encoded are set aside. That those are all that a browser
+  hides, that every name goes through this step, and that a card shows all of it are only tested.
 
 ## What's only tested
 
@@ -116,13 +121,20 @@ refusal, and that a saved board that doesn't add up gives way to the first sampl
   column, and every treatment. The edge of the rounding is tried from just either side.
 - **Pasted tables** are generated with dates in fourteen forms, with rows exchanged, missing,
   repeated or added, and with damaged cells. Daily and weekly ones are generated in five forms. A
-  date in two columns has to get just the answer that it would in one.
+  date in two columns has to get just the answer that it would in one. Totals are put anywhere among
+  the dates. A first column of amounts, in fourteen styles, has to get the answer that it would in
+  second place, and other first columns have to be series, or be noted or refused.
+- **Typing a row** is done with real keys in Chromium, and compared with picking it.
+- **Long names** are measured in Chromium, at widths from 320 to 1,280 pixels.
+- **Figures** of any size are read back, and have to be right to their last digit.
 
 ## Margins
 
 **Margins are approximate, and apply to one conclusion at a time.** At 90%, an effect that's truly
 zero has about a one in ten chance of being called clear, and a board has dozens of conclusions.
 With a thin fit, or shocks that don't die away, the margins may be too narrow, and the page says so.
+Series that wander are called clear by chance more often than the level says, even with no caution:
+over 20% of the time at 90%.
 
 - **A margin** is a standard error times 0.9945, 1.6449 or 1.9600, for a level of 68%, 90% or 95%.
   Each conclusion has one, and so does each point of your order's curves. A year's is the margin of
@@ -144,7 +156,7 @@ With a thin fit, or shocks that don't die away, the margins may be too narrow, a
   fall that may be noise is a hollow triangle.
 - **Figures** have enough places that a response which isn't flat never rounds to nothing. One that
   would as a whole number gets one decimal, and so does its margin, as in −0.4 ±1.8. A margin that
-  would gets one too, as in +2 ±0.2. So a bare 0 is always exactly zero.
+  would gets one too, as in +2 ±0.2. So a response or a margin that's a bare 0 is exactly zero.
 - **A chart's scale** has room for every order's margin at 95%, so it stays still when a card moves
   or the level changes.
 - **The download** has each series' margin after the curves, headed as in `Output ±90%`.
@@ -186,7 +198,8 @@ is as it was before there were stretches.**
 - **A duplicate** is a series whose surprises are over 99.9% explained by the others', or that's
   another rounded to 0 to 15 decimal places, or that repeats another, or that's another's log. A
   coarsely rounded total, or a copy with a mistyped row, is judged by the 99.9% line alone, and so can
-  get curves.
+  get curves. So can a series beside its reciprocal, its own growth, or its log in another scale or
+  rounding, and so can a total that's used as its % growth.
 - **A repeat** is another series in any units, rounded to any fixed step, and up to 12 rows late: one
   straight line passes within both of their roundings in every row. To keep chance out, each has to
   span two steps or more, and one has to make ten moves that rounding can't hide. So a short or
@@ -201,8 +214,9 @@ is as it was before there were stretches.**
 - **Other refusals** are for a series that's constant or follows exactly from the past, and for a
   fit that explodes.
 - **Pasted text** may have 24 series and 2,000 rows, and 8 series can be on the board at once.
-  Incomplete rows at either end are dropped, and a gap in the middle is refused. Blank lines are
-  skipped.
+  Incomplete rows at either end are dropped, and a gap in the middle is refused. Rows are dropped for
+  a gap in any pasted series, even one that's left out. Blank lines are skipped. A point is a decimal
+  mark unless the table has decimal commas.
 - **A name** is kept whole, and may have 200 characters. An accented letter is one. A longer name is
   refused with its column's number. Names wrap wherever they're shown, and every card is as tall as
   the longest needs. One that would read like an earlier one gets its number added, as in "GDP (2)".
@@ -220,7 +234,8 @@ is as it was before there were stretches.**
   do. So 19900131, or 199003 followed by 199006, isn't a date for that reason. Otherwise, a column
   whose filled cells are mostly amounts is a series, and is read or refused as it would be in second
   place. The exception is plain numbers under an empty heading that never fall, or never rise, which
-  are labels. A table with no headings at all has no empty one. Any other first column is labels if
+  are labels. So a trend that never dips needs a name, and dates such as 01.1990 need a word for
+  time. In a table with no headings at all, a trend is a series. Any other first column is labels if
   it's mostly words, or its heading is empty.
 - **An amount** is a number, perhaps with a currency sign such as € or US$, brackets, or spaces between
   thousands. Only plain numbers are read, so a series of the others is refused. "807 kr" and "USD 807"
@@ -232,11 +247,12 @@ is as it was before there were stretches.**
   "month", in any case of letters, the two are the date, which is shown as 1990 Q1 or 1990-01. Every
   rule for dates applies. The year has four digits, a quarter is 1 to 4 or Q1 to Q4, and a month is 1
   to 12, or three or more letters of its English name. Anything else is refused with its line, even
-  an empty cell. Any other column after the first is a series.
+  an empty cell. Any other column after the first is a series, and "qtr" isn't a heading for a date.
 - **Dates** give the rows' direction and frequency, and rows that are out of order are refused. They
   need four-digit years. Months and quarters are read from forms such as 2019 Q4, 2019M10,
   2019-10-01, 1/10/2019 and Oct 2019, as parts of a calendar year. So a fiscal year that's written
-  "2019 Apr" to "2019 Mar" is refused.
+  "2019 Apr" to "2019 Mar" is refused. Two-digit years, weeks such as 1990-W01 and half years
+  aren't read.
 - **A break in the dates** is refused, if their months or quarters are read, or if they're bare years
   with a row each. Once incomplete rows are dropped from the ends, the rest have to be one month, one
   quarter or one year apart throughout, whatever the day of the month. The refusal names the first
@@ -246,8 +262,8 @@ is as it was before there were stretches.**
   spaced. Bare years count as a row each if at least half of the rows have a year to themselves.
 - **Other dates,** such as 2019 IV, or 2004-05 followed by 2005-06, are checked by their years alone.
   So is a whole table that has some in such a form, unless they're refused as rows that aren't
-  periods. If the years don't all have 1, 4 or 12
-  rows, that's noted, and the rows are taken as quarters. Undated rows are taken as quarters too.
+  periods. If the years don't all have 1, 4 or 12 rows, that's noted, and the rows are taken as
+  quarters. Undated rows are taken as quarters too.
 - **What's kept** is the board that's showing, the level, and one set of pasted series. Undo for the
   set before lasts ten seconds. A sample's order and settings start over when other data is chosen.
   Dates are checked only as they're pasted, so a saved board opens with its rows and cards as they
