@@ -228,6 +228,7 @@ is as it was before there were stretches.**
   they among bare years. In other tables, a label is refused only if it has no year and isn't a
   number, while over half have a year. So "Total 1999" is still fitted among 1999 IV or Okt 1999, and
   so is "Total" among row numbers. Words after a month or a quarter are ignored, as in "2019 Q4 (p)".
+  After a bare year they aren't, so "2019 (p)" is refused.
 - **The first column** is labels if it's headed date, observation_date, time, time_period, period,
   year, quarter or month. Under any heading, so are five or more row numbers that go by one
   throughout, five or more years that mostly go by one a row, and months such as 199001 that mostly
