@@ -197,7 +197,9 @@ fn Part.number(self) -> Int {
 }
 
 // Some offices give a year's average as its month 13, or its quarter 5.
-fn Part.exists(self) -> Bool { 1 <= @number() <= if self is :quarter(_) { 4 } else { 12 } }
+fn Part.exists(self) -> Bool {
+  1 <= @number() <= if self is :quarter(_) { 4 } else { 12 }
+}
 
 // Each label's date as a count of months since the year 0, where a quarter or a year counts from
 // its first month. Returns none unless there are several labels, and all are in known forms.

@@ -33,7 +33,8 @@ pub fn is_number(cell: Str) -> Bool {
 pub fn is_amount(cell: Str) -> Bool {
   if is_number(cell) { return true }
   if cell.count("(") != cell.count(")") { return false }
-  (before, rest) = unicode.split_prefix_where(cell, letter => not letter.is_digit() and letter != '.')
+  (before, rest) =
+    unicode.split_prefix_where(cell, letter => not letter.is_digit() and letter != '.')
   (number, after) = unicode.split_suffix_where(rest, letter => not letter.is_digit())
   if not is_trimming(before) or not is_trimming(after) { return false }
 
