@@ -1,6 +1,6 @@
 import test_tabs { css, open_tab }
-import ./helpers { curves, order, paste_series, small_csv }
-import ./rules/helpers as numbers
+import ./testing/page { curves, order, paste_series, small_csv }
+import ./testing/numbers
 
 with test_tabs
 

@@ -3,7 +3,7 @@
 import ./display/wording
 import ./rules/board { Board }
 import ./rules/conclusions
-import ./rules/helpers as numbers
+import ./testing/numbers
 import ./rules/pasting
 import ./rules/sampling { Sampling }
 import ./rules/setup { Treatment }

@@ -1,8 +1,8 @@
 // Pastes 120 dated rows, whole or with a fault in their dates, and reads what the dialog says.
 import test_tabs { css, open_tab }
 import time
-import ./helpers { order, paste_series, report, tiles }
-import ./rules/helpers as numbers
+import ./testing/page { order, paste_series, report, tiles }
+import ./testing/numbers
 
 with test_tabs
 

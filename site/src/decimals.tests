@@ -1,7 +1,7 @@
 // Responses that are too small for the whole numbers that their series is shown in.
 import test_tabs { BrowserTab, css, open_tab }
-import ./helpers { paste_series, tiles, x_of }
-import ./rules/helpers as numbers
+import ./testing/page { paste_series, tiles, x_of }
+import ./testing/numbers
 
 with test_tabs
 

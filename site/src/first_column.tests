@@ -1,7 +1,7 @@
 // Pastes tables whose first column may be a series, the dates or other labels.
 import test_tabs { open_tab }
-import ./helpers { order, paste_series, report, tiles }
-import ./rules/helpers as numbers
+import ./testing/page { order, paste_series, report, tiles }
+import ./testing/numbers
 
 with test_tabs
 

@@ -2,8 +2,8 @@
 // reference.
 import csv
 import test_tabs { BrowserTab, css, open_tab }
-import ./helpers { is_drawn, is_rounded_from, is_within_a_pixel, number, order, paste_series }
-import ./rules/helpers as numbers
+import ./testing/page { is_drawn, is_rounded_from, is_within_a_pixel, number, order, paste_series }
+import ./testing/numbers
 import ./rules/reference { Reference, averages }
 
 with test_tabs
@@ -211,7 +211,7 @@ fn expect_shading(tab: BrowserTab, case: Case, series: Int, expected: [Judgment]
   })
 
   for period in 0..=case.horizon {
-    x = helpers.x_of(period, case.horizon)
+    x = page.x_of(period, case.horizon)
     expect edges.any(((from, to)) => from < x < to)
       == (expected.get(period.ceil_div(case.per_year))?.verdict == "reverses")
   }
@@ -352,7 +352,7 @@ test "the download has every period of every curve, whatever the frequency" {
 test "the pointer reads off the last period, whatever the frequency" {
   case = each(Case.all)
   tab = case.open("Responses")
-  tab.point_at(css(".panel[data-series='1'] .chart"), helpers.x_of(1, 1), 80.0)
+  tab.point_at(css(".panel[data-series='1'] .chart"), page.x_of(1, 1), 80.0)
   shown = tab.texts(css(".panel[data-series='3'] .readout > *"))
   expect shown[0] == "{case.name} {case.horizon}"
 

@@ -1,7 +1,7 @@
 // Pastes a series beside a log, of itself or of another.
 import test_tabs { BrowserTab, css, open_tab }
-import ./helpers { curves, order, paste_series }
-import ./rules/helpers as numbers
+import ./testing/page { curves, order, paste_series }
+import ./testing/numbers
 
 with test_tabs
 

@@ -1,7 +1,7 @@
 // The margins, as the page shows them. The figures are the owner's, or else the reference's.
 import test_tabs { BrowserTab, css, open_tab }
-import ./helpers { curves, number, order, paste_series, small_csv, tiles, values_drawn, x_of }
-import ./rules/helpers as numbers
+import ./testing/page { curves, number, order, paste_series, small_csv, tiles, values_drawn, x_of }
+import ./testing/numbers
 
 with test_tabs
 

@@ -1,8 +1,8 @@
 // Long names, and names that are nearly alike, from the paste to the cards, charts and download.
 import csv
 import test_tabs { BoundingBox, BrowserTab, css, open_tab }
-import ./helpers { order, paste_series, report }
-import ./rules/helpers as numbers
+import ./testing/page { order, paste_series, report }
+import ./testing/numbers
 
 with test_tabs
 

@@ -1,10 +1,10 @@
 // Skipping a stretch, as the page shows it. The figures are the owner's.
 import csv
 import test_tabs { BrowserTab, css, open_tab }
-import ./helpers {
+import ./testing/page {
   csv_of, curves, number, order, paste_series, small_csv, tiles, values_drawn, x_of,
 }
-import ./rules/helpers as numbers
+import ./testing/numbers
 
 with test_tabs
 

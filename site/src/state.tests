@@ -1,6 +1,6 @@
 import json
 import test_tabs { BrowserTab, css, open_tab }
-import ./helpers { curves, order, paste_series, small_csv }
+import ./testing/page { curves, order, paste_series, small_csv }
 import ./rules/pasting
 
 with test_tabs

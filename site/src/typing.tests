@@ -2,8 +2,8 @@
 import random
 import test_tabs { BrowserTab, css, open_tab, wait }
 import ./display/wording
-import ./helpers { paste_series }
-import ./rules/helpers as numbers
+import ./testing/page { paste_series }
+import ./testing/numbers
 
 with test_tabs
 

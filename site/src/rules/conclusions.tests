@@ -1,4 +1,4 @@
-import ./helpers { SeriesCount, are_close, random_economy, random_ranking, small_economy }
+import ../testing/numbers { SeriesCount, are_close, random_economy, random_ranking, small_economy }
 import ./model { Lags }
 import ./reference { Reference, averages }
 
@@ -132,7 +132,7 @@ test "a reversal is clear only if both of its sides are, under one and the same 
 test "about one in ten effects that are truly zero is called clear at 90%" {
   var effects = List<Standing>()
   for seed in 0..500 {
-    history = List.filled_by(2, series => helpers.noise(2 * seed + series, 160))
+    history = List.filled_by(2, series => numbers.noise(2 * seed + series, 160))
     about = findings(Sampling(Model(history, 2), :quarter), Ranking.as_given(2), 0).about(1)
     effects += about[..2].map(it => it.reading.standing(:ninety))
   }

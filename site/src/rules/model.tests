@@ -1,4 +1,4 @@
-import ./helpers { SeriesCount, are_all_close, are_close, random_economy, small_economy }
+import ../testing/numbers { SeriesCount, are_all_close, are_close, random_economy, small_economy }
 import ./reference { Reference }
 
 fn expect_as_reference(history: Paths, lags: Lags, gap: Gap = Gap {}) {

@@ -1,4 +1,4 @@
-import ./helpers { are_close, noise }
+import ../testing/numbers { are_close, noise }
 
 test "a line through four points, worked out by hand" {
   fit = Predictors([[0.0, 1.0, 2.0, 3.0]]).fit([1.0, 3.0, 2.0, 6.0])

@@ -1,4 +1,4 @@
-import ./helpers { noise }
+import ../testing/numbers { noise }
 
 // Thirty rows, with `jumps` moves of two steps and then a single move of one.
 fn coarse(jumps: Int) -> List<F64> {

@@ -1,5 +1,5 @@
 import ./gap { Gap }
-import ./helpers { SeriesCount, are_close, draws, random_economy, random_ranking }
+import ../testing/numbers { SeriesCount, are_close, draws, random_economy, random_ranking }
 import ./model { Lags }
 import ./reference { Reference }
 import ./screening

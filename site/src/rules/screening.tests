@@ -1,5 +1,5 @@
 import random
-import ./helpers { SeriesCount, noise, random_economy, small_economy }
+import ../testing/numbers { SeriesCount, noise, random_economy, small_economy }
 import ./reference { Reference }
 
 fn problem_with(history: Paths, lags: Lags = 1) -> Problem? {

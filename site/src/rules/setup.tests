@@ -1,5 +1,5 @@
 import ../display/wording
-import ./helpers { are_close, noise }
+import ../testing/numbers { are_close, noise }
 import ./sheet { Column }
 
 fn setup_of(treatments: List<Treatment>) -> Setup {

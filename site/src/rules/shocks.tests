@@ -1,4 +1,4 @@
-import ./helpers {
+import ../testing/numbers {
   SeriesCount, are_all_close, are_close, random_economy, random_model, random_ranking,
   small_economy,
 }

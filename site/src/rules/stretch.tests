@@ -1,5 +1,5 @@
 // What a stretch does to the fit.
-import ./helpers { are_all_close, are_close, noise, random_economy }
+import ../testing/numbers { are_all_close, are_close, noise, random_economy }
 import ./model { Lags, Paths }
 import ./reference { Reference }
 import ./repeats { Repeat }

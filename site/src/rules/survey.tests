@@ -1,4 +1,4 @@
-import ./helpers { are_close, random_economy, random_model }
+import ../testing/numbers { are_close, random_economy, random_model }
 
 // Lists every order the slow way.
 fn all_rankings(count: Size) -> List<Ranking> {

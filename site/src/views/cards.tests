@@ -1,5 +1,5 @@
 import test_tabs { BrowserTab, css, open_tab, wait }
-import ../helpers { curves, order, paste_series, small_csv }
+import ../testing/page { curves, order, paste_series, small_csv }
 
 with test_tabs
 

@@ -1,5 +1,5 @@
 import test_tabs { css, open_tab }
-import ../helpers { order, paste_series, values_drawn }
+import ../testing/page { order, paste_series, values_drawn }
 
 with test_tabs
 

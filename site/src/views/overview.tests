@@ -2,7 +2,7 @@
 // The margins are the owner's, or else the reference's.
 import csv
 import test_tabs { BrowserTab, css, open_tab }
-import ../helpers { number }
+import ../testing/page { number }
 
 with test_tabs
 

@@ -1,5 +1,5 @@
 import test_tabs { css, open_tab }
-import ../helpers { order, paste_series, small_csv }
+import ../testing/page { order, paste_series, small_csv }
 
 with test_tabs
 

@@ -1,6 +1,6 @@
 import test_tabs { css, open_tab }
-import ../helpers { csv_of, curves, order, paste_series }
-import ../rules/helpers as numbers
+import ../testing/page { csv_of, curves, order, paste_series }
+import ../testing/numbers
 
 with test_tabs
 

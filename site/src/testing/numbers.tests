@@ -1,7 +1,8 @@
+// Series to test with, and ways to compare the answers.
 import random
-import ./model { Model, Paths }
-import ./ranking { Ranking }
-import ./setup { max_series }
+import ../rules/model { Model, Paths }
+import ../rules/ranking { Ranking }
+import ../rules/setup { max_series }
 
 // Whether two lists are the same, apart from rounding.
 pub fn are_close(a: [F64], b: [F64], tolerance: F64 = 1e-9) -> Bool {

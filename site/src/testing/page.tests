@@ -1,6 +1,7 @@
+// Ways to use the page in a test, and to read back what it shows.
 import test_tabs { BrowserTab, css, open_tab }
-import ./display/plot
-import ./rules/helpers as numbers
+import ../display/plot
+import ./numbers
 
 // The cards' names, from slow to fast.
 pub fn order(tab: BrowserTab) -> List<Text> { tab.texts(css(".cards .series-card strong")) }
