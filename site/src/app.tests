@@ -1,6 +1,7 @@
 import test_tabs { css, open_tab }
-import ./testing/page { curves, order, paste_series, small_csv }
 import ./testing/numbers
+import ./testing/page { curves, open_with, order, paste_series }
+import ./testing/tables { labeled, small_csv }
 
 with test_tabs
 
@@ -38,11 +39,11 @@ test "every tab fits a phone with a stretch that has long labels and wild number
   tab = open_tab("/")
   tab.resize(360, 740)
   label = "The_last_quarter_before_the_series_were_all_revised"
-  labeled = List.filled_by(
-    24,
-    row => "{label}_{Char(u8(97 + row))},{numbers.small_economy[0][row]},{numbers.small_economy[1][row]}",
+  labels = List.filled_by(24, row => "{label}_{Char(u8(97 + row))}")
+  paste_series(
+    tab,
+    labeled("when,A,B", labels, numbers.small_economy[..2]) + "\n{label},1e18,-1e18",
   )
-  paste_series(tab, "when,A,B\n{labeled.join("\n")}\n{label},1e18,-1e18")
   tab.click("Data and fit")
   tab.type("First row to skip", label)
   for name in ["Responses", "All shocks", "Forecasts", "Data and fit"] {
@@ -62,8 +63,7 @@ test "the largest sheet can be pasted, fitted with the most lags, reordered and 
   set_time_limit(120s)
   columns = List.filled_by(24, column => numbers.noise(column, 2000))
   lines = List.filled_by(2000, row => columns.map(values => values[row].to_fixed(4)).join(","))
-  tab = open_tab("/")
-  paste_series(tab, lines.join("\n"))
+  tab = open_with(lines.join("\n"))
   tab.click("Data and fit")
   tab.type("Lags", "Look back 12 quarters")
   tab.click("Responses")

@@ -3,10 +3,10 @@
 import ./display/wording
 import ./rules/board { Board }
 import ./rules/conclusions
-import ./testing/numbers
 import ./rules/pasting
 import ./rules/sampling { Sampling }
 import ./rules/setup { Treatment }
+import ./testing/numbers
 
 fn sample_cells() -> List<List<Text>> {
   economy = numbers.random_economy(1, 3, 24)

@@ -1,24 +1,15 @@
 // Pastes 120 dated rows, whole or with a fault in their dates, and reads what the dialog says.
-import test_tabs { css, open_tab }
+import test_tabs { css }
 import time
-import ./testing/page { order, paste_series, report, tiles }
-import ./testing/numbers
+import ./testing/labels { months, quarters, years }
+import ./testing/page { open_with, order, report, tiles }
+import ./testing/tables { a_and_b }
 
 with test_tabs
 
-const months = List.filled_by(120, row => "{1990 + row / 12}-{(row % 12 + 1).zero_pad(2)}")
-const quarters = List.filled_by(120, row => "{1990 + row / 4} Q{row % 4 + 1}")
-const years = List.filled_by(120, row => "{1900 + row}")
-
 const apart = "The rows have to be one month, one quarter or one year apart throughout."
 
-fn table_of(heading: Str, dates: [Text]) -> Text {
-  (a, b) = (numbers.draws(1), numbers.draws(7777))
-  lines = List.filled_by(dates.size, row => "{dates[row]},{a[row % 120]},{b[row % 120]}")
-  "{heading},A,B\n{lines.join("\n")}"
-}
-
-fn report_on(heading: Str, dates: [Text]) -> List<Text> { report(table_of(heading, dates)) }
+fn report_on(heading: Str, dates: [Text]) -> List<Text> { report(a_and_b(dates, heading: heading)) }
 
 test "complete months and quarters are accepted at their frequency" {
   ends = ["03-31", "06-30", "09-30", "12-31"]
@@ -63,8 +54,7 @@ test "a year and a quarter in two columns are the date, and get no cards" {
   expect report_on("year,quarter", dates)
     == ["2 series over 120 quarters, from 1990 Q1 to 2019 Q4: A and B."]
 
-  tab = open_tab("/")
-  paste_series(tab, table_of("year,quarter", dates))
+  tab = open_with(a_and_b(dates, heading: "year,quarter"))
   expect order(tab) == ["A", "B"]
   expect tab.texts(css("[data-series='0'] .reading"))[..2] == ["rises +288", "falls −6"]
   expect tab.texts(css("[data-series='1'] .reading"))[..2] == ["rises +14", "rises +7"]
@@ -75,8 +65,7 @@ test "so are a year and a month" {
   expect report_on("Year,Month", dates)
     == ["2 series over 120 months, from 1990-01 to 1999-12: A and B."]
 
-  tab = open_tab("/")
-  paste_series(tab, table_of("Year,Month", dates))
+  tab = open_with(a_and_b(dates, heading: "Year,Month"))
   expect order(tab) == ["A", "B"]
   expect tab.texts(css("[data-series='0'] .reading"))[..2] == ["rises +288", "flat −2"]
 }
@@ -101,12 +90,11 @@ test "a total is refused, though its label has a year" {
     ("year", years, "Total 2019"),
   )
 
-  expect report(table_of(heading, dates) + "\n{label},5812,6006") == stray(122, label)
+  expect report(a_and_b(dates, heading: heading) + "\n{label},5812,6006") == stray(122, label)
 }
 
 test "without the total, the months are fitted" {
-  tab = open_tab("/")
-  paste_series(tab, table_of("date", months))
+  tab = open_with(a_and_b(months))
   expect tiles(tab, 0)[0].starts_with("rises +288 | ±31 |") and tiles(tab, 0)[1].starts_with("flat")
 }
 
@@ -116,7 +104,7 @@ test "a row among quarters that isn't one is refused, and the first is named" {
     == stray(52, "2002 QIII")
 
   var text = ""
-  for row, line in table_of("date", quarters).lines() {
+  for row, line in a_and_b(quarters).lines() {
     text += "{line}\n"
     if row > 0 and row % 4 == 0 { text += "{1989 + row / 4} total,1787,1291\n" }
   }

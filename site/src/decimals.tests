@@ -1,20 +1,13 @@
 // Responses that are too small for the whole numbers that their series is shown in.
-import test_tabs { BrowserTab, css, open_tab }
-import ./testing/page { paste_series, tiles, x_of }
-import ./testing/numbers
+import test_tabs { css }
+import ./testing/labels { months, quarters }
+import ./testing/page { open_with, tiles, x_of }
+import ./testing/tables { a_and_b }
 
 with test_tabs
 
-fn open_with(dates: [Text]) -> BrowserTab {
-  (a, b) = (numbers.draws(1), numbers.draws(7777))
-  lines = List.filled_by(120, row => "{dates[row]},{a[row]},{b[row]}")
-  tab = open_tab("/")
-  paste_series(tab, "date,A,B\n{lines.join("\n")}")
-  tab
-}
-
 test "a response that would round to nothing gets one true decimal, as does its margin" {
-  tab = open_with(List.filled_by(120, row => "{1990 + row / 4} Q{row % 4 + 1}"))
+  tab = open_with(a_and_b(quarters))
   for (period, figures) in [(7, "−0.4 ±1.8"), (8, "+0.4 ±1.2")] {
     tab.point_at(css("[data-series='0'] .chart"), x_of(period, 16), 40.0)
     expect tab.texts(css("[data-series='0'] .readout > *"))[..2] == ["quarter {period}", figures]
@@ -26,7 +19,7 @@ test "a response that would round to nothing gets one true decimal, as does its 
 }
 
 test "a bare 0 is only for exactly zero" {
-  tab = open_with(List.filled_by(120, row => "{1990 + row / 12}-{(row % 12 + 1).zero_pad(2)}"))
+  tab = open_with(a_and_b(months))
   expect tiles(tab, 0)[2].starts_with("flat 0.0 | ±0.0 |")
   tab.click("Shock B")
   expect tiles(tab, 0)[0].starts_with("exactly 0 | ±0 |")

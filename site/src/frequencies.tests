@@ -1,10 +1,12 @@
 // Pastes monthly, quarterly and yearly data, and compares all that the page then shows with the
 // reference.
 import csv
-import test_tabs { BrowserTab, css, open_tab }
-import ./testing/page { is_drawn, is_rounded_from, is_within_a_pixel, number, order, paste_series }
-import ./testing/numbers
+import test_tabs { BrowserTab, css }
 import ./rules/reference { Reference, averages }
+import ./testing/labels { counting_from, months_from, quarters_from, years }
+import ./testing/numbers
+import ./testing/page { is_drawn, is_rounded_from, is_within_a_pixel, number, open_with, order }
+import ./testing/tables { labeled }
 
 with test_tabs
 
@@ -27,24 +29,17 @@ fn Case.history(self) -> List<List<F64>> { numbers.random_economy(9, @count, row
 
 fn Case.reference(self) -> Reference { Reference(@history(), @lags) }
 
-fn Case.label(self, row: Int) -> Text {
-  (year, part) = (1840 + row / @per_year, row % @per_year + 1)
+fn Case.labels(self) -> List<Text> {
   match self {
-    :month => "{year}-{part.zero_pad(2)}"
-    :quarter => "{year} Q{part}"
-    :year => "{year}"
+    :month => months_from(1840, rows)
+    :quarter => quarters_from(1840, rows)
+    :year => counting_from(1840, rows)
   }
 }
 
 // The page is left to tell the frequency from the dates.
 fn Case.open(self, view_name: Str) -> BrowserTab {
-  history = @history()
-  lines = List.filled_by(rows, row => {
-    "{@label(row)},{history.map(values => "{values[row]}").join(",")}"
-  })
-
-  tab = open_tab("/")
-  paste_series(tab, "date,{names[..@count].join(",")}\n{lines.join("\n")}")
+  tab = open_with(labeled("date,{names[..@count].join(",")}", @labels(), @history()))
   tab.click("Data and fit")
   expect tab.texts(css(".intro h2")) == ["{@count} series over {rows} {@name}s"]
 
@@ -151,7 +146,7 @@ test "the forecasts are for one and two years ahead, whatever the frequency" {
     expect is_drawn(tab, series, ".fitted", fitted[fitted.size - 40..], 0, last)
     expect is_drawn(tab, series, ".ahead", [latest] + ahead, 39, last)
     expect tab.texts(css("{panel} .period-tick"))
-      == [rows - 40, rows - 21, rows - 1].map(row => case.label(row))
+      == [rows - 40, rows - 21, rows - 1].map(row => case.labels()[row])
   }
 }
 

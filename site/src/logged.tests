@@ -1,34 +1,15 @@
 // Pastes a series beside a log, of itself or of another.
-import test_tabs { BrowserTab, css, open_tab }
-import ./testing/page { curves, order, paste_series }
+import test_tabs { BrowserTab, css }
+import ./testing/labels { quarters }
 import ./testing/numbers
+import ./testing/page { curves, open_with, order }
+import ./testing/tables { series_b, table_of, written, written_to }
 
 with test_tabs
 
-// 5,000 and a running total.
-fn level(seed: Int) -> List<F64> {
-  var total = 5000.0
-  numbers.draws(seed).map(draw => {
-    total += draw
-    total
-  })
-}
-
-fn written(values: [F64], places: Int) -> List<Text> { values.map(value => value.to_fixed(places)) }
-
-const g = level(1)
-const b = written(numbers.draws(7777), 0)
-const log_g = written(g.map(value => value.ln()), 4)
-
-fn open_with(names: Str, columns: [List<Text>]) -> BrowserTab {
-  lines = List.filled_by(120, row => {
-    "{1990 + row / 4} Q{row % 4 + 1},{columns.map(cells => cells[row]).join(",")}"
-  })
-
-  tab = open_tab("/")
-  paste_series(tab, "date,{names}\n{lines.join("\n")}")
-  tab
-}
+const g = numbers.running_total(1)
+const b = written(series_b)
+const log_g = written_to(4, g.map(value => value.ln()))
 
 fn expect_refusal(tab: BrowserTab) {
   expect tab.texts(css(".refusal h2")) == ["L is the log of G"]
@@ -37,13 +18,13 @@ fn expect_refusal(tab: BrowserTab) {
 
 test "a series beside its log gets an explanation and no curves, as given or as its growth" {
   (series, log) = each(
-    (written(g, 0), log_g),
-    (written(g, 0), written(g.map(value => 100.0 * value.ln()), 2)),
-    (written(g, 0), written(g.map(value => value.log10()), 4)),
-    (written(g.map(value => value / 7.0), 1), written(g.map(value => (value / 7.0).ln()), 6)),
+    (written(g), log_g),
+    (written(g), written_to(2, g.map(value => 100.0 * value.ln()))),
+    (written(g), written_to(4, g.map(value => value.log10()))),
+    (written_to(1, g.map(value => value / 7.0)), written_to(6, g.map(value => (value / 7.0).ln()))),
   )
 
-  tab = open_with("G,B,L", [series, b, log])
+  tab = open_with(table_of("date,G,B,L", [quarters, series, b, log]))
   expect_refusal(tab)
   expect tab.texts(css(".fixes button")) == ["Leave out L", "Leave out G", "See the data"]
 
@@ -54,14 +35,20 @@ test "a series beside its log gets an explanation and no curves, as given or as 
 }
 
 test "leaving the log out gives curves" {
-  tab = open_with("G,B,L", [written(g, 0), b, log_g])
+  tab = open_with(table_of("date,G,B,L", [quarters, written(g), b, log_g]))
   tab.click("Leave out L")
   expect tab.texts(css("[data-series='0'] .reading")) == ["rises +293", "rises +314", "rises +313"]
 }
 
 test "the log is refused in any ranking and after a reload, until the series is left out" {
   // With B left out, a series' number is no longer its column's.
-  tab = open_with("B,L,G,A", [b, log_g, written(g, 0), written(numbers.draws(5), 0)])
+  tab = open_with(table_of("date,B,L,G,A", [
+    quarters,
+    b,
+    log_g,
+    written(g),
+    written(numbers.draws(5)),
+  ]))
   tab.click("Data and fit")
   tab.type("Use B", "Left out")
   tab.click("Responses")
@@ -77,6 +64,10 @@ test "the log is refused in any ranking and after a reload, until the series is 
 }
 
 test "a series beside the log of another gets curves" {
-  tab = open_with("G,L", [written(g, 0), written(level(7777).map(value => value.ln()), 4)])
+  tab = open_with(table_of("date,G,L", [
+    quarters,
+    written(g),
+    written_to(4, numbers.running_total(7777).map(value => value.ln())),
+  ]))
   expect tab.texts(css("[data-series='0'] .reading")) == ["rises +292", "rises +314", "rises +313"]
 }

@@ -1,19 +1,13 @@
 // The margins, as the page shows them. The figures are the owner's, or else the reference's.
 import test_tabs { BrowserTab, css, open_tab }
-import ./testing/page { curves, number, order, paste_series, small_csv, tiles, values_drawn, x_of }
+import ./testing/labels { quarters }
 import ./testing/numbers
+import ./testing/page { curves, number, open_with, order, paste_series, tiles, values_drawn, x_of }
+import ./testing/tables { a_and_b, labeled, series_a, series_b, small_csv }
 
 with test_tabs
 
 fn set_level(tab: BrowserTab, level: Str) { tab.type("Margins at", level) }
-
-// Two series that have nothing to do with each other, or with the past.
-fn unrelated(scale_of_b: F64) -> Text {
-  (a, b) = (numbers.draws(1), numbers.draws(7777))
-  lines =
-    List.filled_by(120, row => "{1990 + row / 4} Q{row % 4 + 1},{a[row]},{b[row] * scale_of_b}")
-  "date,A,B\n{lines.join("\n")}"
-}
 
 test "each conclusion has its margin at 90%, and says how it stands" {
   tab = open_tab("/")
@@ -140,8 +134,7 @@ test "a year of months has the margin of its own average" {
 }
 
 test "unrelated series have effects that may be noise, in any units" {
-  tab = open_tab("/")
-  paste_series(tab, unrelated(1.0))
+  tab = open_with(a_and_b(quarters))
   (a, b) = (tiles(tab, 0), tiles(tab, 1))
   expect a[..2] == ["rises +288 | ±31 | clear | holds", "falls −6 | ±12 | may be noise | holds"]
   expect b[0] == "rises +14 | ±45 | may be noise | fragile"
@@ -149,7 +142,7 @@ test "unrelated series have effects that may be noise, in any units" {
   figures = css("[data-series='1'] :is(.reading, .margin)")
   words = css("[data-series='1'] :is(.reading b, .standing, .verdict)")
   (small, said) = (tab.texts(figures), tab.texts(words))
-  paste_series(tab, unrelated(1e6))
+  paste_series(tab, labeled("date,A,B", quarters, [series_a, series_b.map(value => value * 1e6)]))
   expect tiles(tab, 0) == a and tab.texts(words) == said
   for i, text in tab.texts(figures) {
     expect (last_number(text) / 1e6 - last_number(small[i])).abs() <= 0.5
@@ -165,12 +158,12 @@ test "the level outlasts other data, an Undo and a reload" {
   tab = open_tab("/")
   expect tab.value("Margins at") == "ninety"
   paste_series(tab, small_csv(24))
-  paste_series(tab, unrelated(1.0))
+  paste_series(tab, a_and_b(quarters))
   set_level(tab, "95%")
   tab.click("Undo")
   expect order(tab) == ["GDP", "Prices", "Rate"] and tab.value("Margins at") == "ninety_five"
 
-  paste_series(tab, unrelated(1.0))
+  paste_series(tab, a_and_b(quarters))
   tab.type("Data", "The oil market")
   tab.reload()
   expect order(tab)[0] == "Oil supply" and tab.value("Margins at") == "ninety_five"

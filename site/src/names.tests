@@ -1,19 +1,17 @@
 // Long names, and names that are nearly alike, from the paste to the cards, charts and download.
 import csv
 import test_tabs { BoundingBox, BrowserTab, css, open_tab }
-import ./testing/page { order, paste_series, report }
+import ./testing/labels { quarters }
 import ./testing/numbers
+import ./testing/page { open_with, order, paste_series, report }
+import ./testing/tables { labeled, series_a }
 
 with test_tabs
 
 // Quarters of a series for each name, between tabs.
-fn table_of(names: [Text]) -> Text {
-  columns = [1, 7777, 42, 20, 5, 6, 8, 9][..names.size].map(seed => numbers.draws(seed))
-  lines = List.filled_by(120, row => {
-    "{1990 + row / 4} Q{row % 4 + 1}\t{columns.map(values => "{values[row]}").join("\t")}"
-  })
-
-  "date\t{names.join("\t")}\n{lines.join("\n")}"
+fn series_named(names: [Text]) -> Text {
+  series = [1, 7777, 42, 20, 5, 6, 8, 9][..names.size].map(seed => numbers.draws(seed))
+  labeled("date\t{names.join("\t")}", quarters, series)
 }
 
 fn is_inside(inner: BoundingBox, outer: BoundingBox) -> Bool {
@@ -37,7 +35,7 @@ test "cards whose names differ only at the end show it, and still drag and swap"
   names: List<Text> = ["{stem}: Goods", "{stem}: Services", "{stem}: Energy"]
   tab = open_tab("/")
   tab.resize(each(1280, 390), 900)
-  paste_series(tab, table_of(names))
+  paste_series(tab, series_named(names))
   expect order(tab) == names
   expect_whole(tab, ".cards > li", "strong", 125.0)
 
@@ -54,8 +52,7 @@ test "a long name keeps its ending on the cards, the charts and the download" {
     "Валовой внутренний продукт в постоянных ценах",
   ]
 
-  tab = open_tab("/")
-  paste_series(tab, table_of(names))
+  tab = open_with(series_named(names))
   expect order(tab) == names and tab.texts(css(".panel h3")) == names
   tab.click("All shocks")
   tab.click("Download the curves")
@@ -64,9 +61,9 @@ test "a long name keeps its ending on the cards, the charts and the download" {
 
 test "a name may have 200 letters, but not 201" {
   name = "ж".repeat(200)
-  expect report(table_of(["A", name]))
+  expect report(series_named(["A", name]))
     == ["2 series over 120 quarters, from 1990 Q1 to 2019 Q4: A and {name}."]
-  expect report(table_of(["A", "{name}ж"]))
+  expect report(series_named(["A", "{name}ж"]))
     == ["Column 3 has a name of 201 characters, and the most is 200. It begins “{"ж".repeat(30)}”."]
 }
 
@@ -85,7 +82,7 @@ test "the longest names show whole at any width, and the swaps stay between thei
 
   tab = open_tab("/")
   tab.resize(each(1280, 850, 390, 320), 900)
-  paste_series(tab, table_of(names))
+  paste_series(tab, series_named(names))
   expect_whole(tab, ".cards > li", "strong", 150.0)
   cards = tab.bounding_boxes(css(".cards > li"))
   for seam, button in tab.bounding_boxes(css(".seam button")) {
@@ -103,7 +100,7 @@ test "the longest names show whole at any width, and the swaps stay between thei
 test "pointing at a chart covers no name, and moves nothing" {
   tab = open_tab("/")
   tab.resize(each(1280, 390), 2400)
-  paste_series(tab, table_of([
+  paste_series(tab, series_named([
     "A",
     "Personal Consumption: Services",
     "Consumption ".repeat(8) + "C",
@@ -119,7 +116,7 @@ test "pointing at a chart covers no name, and moves nothing" {
 test "long names leave room for a table's other columns" {
   tab = open_tab("/")
   tab.resize(1280, 900)
-  paste_series(tab, table_of(["W".repeat(200), "ЖШЩ ".repeat(49) + "Ю"]))
+  paste_series(tab, series_named(["W".repeat(200), "ЖШЩ ".repeat(49) + "Ю"]))
   tab.click("All shocks")
   expect tab.bounding_boxes(css("th")).all(box => box.x + box.width < 1280.0)
   tab.click("Data and fit")
@@ -130,7 +127,7 @@ test "long names leave room for a table's other columns" {
 test "a refusal that names long series fits a phone" {
   (tab, name) = (open_tab("/"), "W".repeat(200))
   tab.resize(320, 740)
-  paste_series(tab, "{name},B\n{numbers.draws(1).map(value => "7,{value}").join("\n")}")
+  paste_series(tab, labeled("{name},B", List.filled(120, Text("7")), [series_a]))
   expect tab.is_visible("Leave out {name}")
   expect not tab.overflows_horizontally(css("html"))
 }

@@ -1,10 +1,10 @@
 // Skipping a stretch, as the page shows it. The figures are the owner's.
 import csv
 import test_tabs { BrowserTab, css, open_tab }
-import ./testing/page {
-  csv_of, curves, number, order, paste_series, small_csv, tiles, values_drawn, x_of,
-}
+import ./testing/labels { quarters }
 import ./testing/numbers
+import ./testing/page { curves, number, open_with, order, paste_series, tiles, values_drawn, x_of }
+import ./testing/tables { csv_of, labeled, series_a, series_b, small_csv }
 
 with test_tabs
 
@@ -52,13 +52,10 @@ fn download(tab: BrowserTab) -> Text {
   tab.downloads().last()?.text() else panic("there's a file")
 }
 
-// Two unrelated series, in which A has this value in 2005 Q2.
-fn table_with(value: F64) -> Text {
-  var a = numbers.draws(1), b = numbers.draws(7777)
-  expect a[61] == 666.0
-  a[61] = value
-  lines = List.filled_by(120, row => "{1990 + row / 4} Q{row % 4 + 1},{a[row]},{b[row]}")
-  "date,A,B\n{lines.join("\n")}"
+// The two unrelated series, in which A has this value in 2005 Q2.
+fn with_value(value: F64) -> Text {
+  expect series_a[61] == 666.0
+  labeled("date,A,B", quarters, [series_a[..61] + [value] + series_a[62..], series_b])
 }
 
 test "skipping 2020 changes the conclusions and the forecasts, until it's cleared" {
@@ -133,12 +130,11 @@ test "a stretch can begin the table, and one end takes the other along" {
 }
 
 test "a wild number has no effect once its row is skipped, even through a change" {
-  tab = open_tab("/")
-  paste_series(tab, table_with(50000.0))
+  tab = open_with(with_value(50000.0))
   expect conclusions(tab, 0)[0].starts_with("rises +4,599 | ±492 |")
 
   files = [50000.0, 666.0].map(value => {
-    paste_series(tab, table_with(value))
+    paste_series(tab, with_value(value))
     skip(tab, "2005 Q2", "2005 Q2")
     expect fitted(tab) == "115 rows are fitted."
     expect conclusions(tab, 0)[0].starts_with("rises +287 | ±31 |")
@@ -157,8 +153,7 @@ test "a wild number has no effect once its row is skipped, even through a change
 }
 
 test "the stretch stays with its board" {
-  tab = open_tab("/")
-  paste_series(tab, table_with(50000.0))
+  tab = open_with(with_value(50000.0))
   skip(tab, "2005 Q2", "2005 Q2")
   tab.type("Data", "The oil market")
   expect named(tab).is_empty() and fitted(tab) == "158 rows are fitted."
@@ -216,8 +211,7 @@ test "skipped rows stay in the forecast charts, in a box" {
 }
 
 test "skipped rows stay in the histories and the numbers, and are marked there" {
-  tab = open_tab("/")
-  paste_series(tab, small_csv(24))
+  tab = open_with(small_csv(24))
   tab.click("Data and fit")
   tab.click("The numbers, as given")
   (rows, history) = (css(".numbers tbody tr"), css("tr:first-of-type .sparkline .values"))
@@ -273,8 +267,7 @@ test "skipping fewer rows isn't advised if the whole table is too short" {
 
 test "a series that moves only in the stretch is refused, and the page says why" {
   marker = List.filled_by(120, row => if 50 <= row < 54 { 1.0 } else { 0.0 })
-  tab = open_tab("/")
-  paste_series(tab, csv_of([numbers.draws(1), marker]))
+  tab = open_with(csv_of([series_a, marker]))
   expect curves(tab).size == 2
   skip(tab, "51", "54")
   tab.click("Responses")
@@ -284,9 +277,8 @@ test "a series that moves only in the stretch is refused, and the page says why"
 
 test "rows that have the same label are told apart by their numbers" {
   tab = open_tab("/")
-  var text = small_csv(24)
-  for quarter in 1..=4 { text = text.replace(" Q{quarter}", "") }
-  paste_series(tab, text)
+  labels = List.filled_by(24, row => "{2000 + row / 4}")
+  paste_series(tab, labeled("date,GDP,Prices,Rate", labels, numbers.small_economy))
   skip(tab, "2005 (row 22)", "2005 (row 24)")
   expect named(tab) == ["2005 (row 22) to 2005 (row 24)"] and fitted(tab) == "19 rows are fitted."
 }
@@ -306,8 +298,7 @@ test "two tabs each move an end, and neither undoes the other's" {
 }
 
 test "a saved stretch that's beyond its table gives way to the first sample" {
-  tab = open_tab("/")
-  paste_series(tab, small_csv(24))
+  tab = open_with(small_csv(24))
   skip(tab, "2005 Q4", "2005 Q4")
   text = tab.stored(:local, "desk") else panic("the board was saved")
   tab.store(:local, "desk", text.replace(`"last":23`, `"last":24`))

@@ -1,13 +1,13 @@
 import json
 import test_tabs { BrowserTab, css, open_tab }
-import ./testing/page { curves, order, paste_series, small_csv }
 import ./rules/pasting
+import ./testing/page { curves, open_with, order, paste_series }
+import ./testing/tables { small_csv }
 
 with test_tabs
 
 test "the data, the order and the shock are all there after a reload" {
-  tab = open_tab("/")
-  paste_series(tab, small_csv(24))
+  tab = open_with(small_csv(24))
   tab.click("Swap GDP and Prices")
   tab.click("Shock Rate")
   before = curves(tab)
@@ -16,8 +16,7 @@ test "the data, the order and the shock are all there after a reload" {
 }
 
 test "series that were replaced can be had back" {
-  tab = open_tab("/")
-  paste_series(tab, small_csv(24))
+  tab = open_with(small_csv(24))
   expect not tab.is_visible("Undo")
   tab.click("Swap GDP and Prices")
   paste_series(tab, "a,b\n1,2")
@@ -27,8 +26,7 @@ test "series that were replaced can be had back" {
 }
 
 test "series that were set aside for a sample can be had back too, even after a reload" {
-  tab = open_tab("/")
-  paste_series(tab, small_csv(24))
+  tab = open_with(small_csv(24))
   tab.type("Data", "The oil market")
   tab.click("Invent another history")
   tab.reload()
@@ -71,8 +69,7 @@ fn paste_unheard(tab: BrowserTab, text: Str) {
 }
 
 test "a tab that missed a paste doesn't erase it by choosing a shock" {
-  tab = open_tab("/")
-  paste_series(tab, small_csv(24))
+  tab = open_with(small_csv(24))
   paste_unheard(tab, "a,b,c\n1,2,3")
   tab.click("Shock Rate")
   tab.reload()
@@ -122,8 +119,7 @@ fn use_control(tab: BrowserTab, control: Control) {
 test "whichever control is used in a tab that missed a paste, the pasted numbers are kept" {
   set_time_limit(120s)
   (control, numbers) = (each(Control.all), each("7,8", "7,8,9,10"))
-  tab = open_tab("/")
-  paste_series(tab, small_csv(24))
+  tab = open_with(small_csv(24))
   if control is :history | :own_data { tab.type("Data", "The oil market") }
   tab.click("Data and fit")
   paste_unheard(tab, numbers)

@@ -2,8 +2,9 @@
 import random
 import test_tabs { BrowserTab, css, open_tab, wait }
 import ./display/wording
+import ./testing/labels { counting_from, quarters, short_month }
 import ./testing/page { paste_series }
-import ./testing/numbers
+import ./testing/tables { a_and_b }
 
 with test_tabs
 
@@ -48,18 +49,16 @@ test "typing the last row moves the first only if it comes before it" {
 
 test "any rows that are typed, one after another, end just as if they were picked" {
   set_time_limit(120s)
-  months = ["Jan", "Feb", "Mar", "Apr", "May", "Jun", "Jul", "Aug", "Sep", "Oct", "Nov", "Dec"]
   labels = each(
-    List.filled_by(120, row => "{1990 + row / 4} Q{row % 4 + 1}"),
-    List.filled_by(120, row => "{months[row % 12]} {1995 + row / 12}"),
-    List.filled_by(120, row => "{row + 1}"),
+    quarters,
+    List.filled_by(120, row => "{short_month(row)} {1995 + row / 12}"),
+    counting_from(1, 120),
     List.filled_by(120, row => "{1990 + row / 4}"),
   )
 
-  (a, b, names) = (numbers.draws(1), numbers.draws(7777), wording.row_names(labels))
-  lines = List.filled_by(120, row => "{labels[row]},{a[row]},{b[row]}")
+  names = wording.row_names(labels)
   (typed, picked) = (open_settings(), open_settings("other"))
-  for tab in [typed, picked] { paste_series(tab, "date,A,B\n{lines.join("\n")}") }
+  for tab in [typed, picked] { paste_series(tab, a_and_b(labels)) }
 
   // As numbers, 12 begins 120, and 11 repeats a key.
   var rng = random.new(1)

@@ -1,4 +1,6 @@
 import time
+import ../testing/labels { counting_from, month_names, quarters_from }
+import ../testing/tables { table_of }
 import ./setup { Setup, Treatment }
 
 fn values(pasted: Pasted) -> List<List<F64>> { pasted.sheet.columns.map(column => column.values) }
@@ -82,13 +84,14 @@ test "up to 2,000 dated rows are all kept, oldest first, and give their frequenc
 
 // A table whose series both count its rows.
 fn dated(labels: [Text]) -> Text {
-  "date,a,b\n" + List.filled_by(labels.size, row => "{labels[row]},{row},{row}").join("\n")
+  rows = counting_from(0, labels.size)
+  table_of("date,a,b", [labels, rows, rows])
 }
 
 const unsorted = "The dates are out of order. Sort the rows by date."
 
 test "rows that are out of order within their years are refused" {
-  years_backward = List.filled_by(8, row => "{2020 - row / 4} Q{row % 4 + 1}")
+  years_backward = quarters_from(2020, 4) + quarters_from(2019, 4)
   sorted_as_text = List.filled_by(24, row => "{2019 + row / 12}M{row % 12 + 1}").sorted()
   (labels, first_break) = each(
     (years_backward, "line 6, which has “2019 Q1” after “2020 Q4”"),
@@ -99,24 +102,19 @@ test "rows that are out of order within their years are refused" {
 }
 
 test "a missing quarter is refused, though it's in the first year or another is repeated" {
-  quarters = List.filled_by(12, row => "{2019 + row / 4} Q{row % 4 + 1}")
+  run = quarters_from(2019, 12)
   (labels, fault) = each(
-    (quarters[..1] + quarters[2..], "Line 3 has “2019 Q3” after “2019 Q1”."),
-    (quarters[..6] + quarters[5..6] + quarters[7..], "Line 8 has “2020 Q2” again."),
+    (run[..1] + run[2..], "Line 3 has “2019 Q3” after “2019 Q1”."),
+    (run[..6] + run[5..6] + run[7..], "Line 8 has “2020 Q2” again."),
   )
 
   expect complaint(dated(labels)).starts_with(fault)
 }
 
-const months: List<Text> = [
-  "January", "February", "March", "April", "May", "June", "July", "August", "September", "October",
-  "November", "December",
-]
-
 // The usual ways to write the period that has this month, counting from the year 0.
 fn forms_of(period: Int, frequency: Frequency) -> List<Text> {
   (year, month) = (period / 12, period % 12 + 1)
-  (digits, name, day) = (month.zero_pad(2), months[month - 1], 1 + period % 5 / 2)
+  (digits, name, day) = (month.zero_pad(2), month_names[month - 1], 1 + period % 5 / 2)
   short = if frequency == :quarter { "Q{(month + 2) / 3}" } else { "M{month}" }
   [
     "{year} {short}",
@@ -194,7 +192,7 @@ test "days and weeks are refused, in any form" (start: u16, is_backward: Bool) {
       "{date}".replace("-", ""),
       "{month}/{day}/{year}",
       "{day}.{month}.{year}",
-      "{day} {months[month - 1]} {year}",
+      "{day} {month_names[month - 1]} {year}",
     ][form]
   })
 
@@ -242,7 +240,7 @@ test "quarters may be numbered, change their form, or be of a year such as 2004-
 }
 
 test "a fiscal year that's written 2019 Apr to 2019 Mar is refused" {
-  labels = List.filled_by(each(12, 36), row => "{2019 + row / 12} {months[(row + 3) % 12]}")
+  labels = List.filled_by(each(12, 36), row => "{2019 + row / 12} {month_names[(row + 3) % 12]}")
   expect complaint(dated(labels)).starts_with(unsorted)
 }
 
@@ -358,7 +356,7 @@ test "a date in two columns gets just the answer that it would in one" (
       joined += "\n{year} Q{quarter},{value},7"
       split += "\n{year},{["", "Q", "q", "0"][form]}{quarter},{value},7"
     } else {
-      (year, month, name) = (1990 + period / 12, period % 12 + 1, months[period % 12])
+      (year, month, name) = (1990 + period / 12, period % 12 + 1, month_names[period % 12])
       written: List<Text> = ["{month}", month.zero_pad(2), name, "{name.first_bytes(3)}."]
       joined += "\n{year}-{month.zero_pad(2)},{value},7"
       split += "\n{year},{written[form]},{value},7"

@@ -1,5 +1,5 @@
-import ./gap { Gap }
 import ../testing/numbers { SeriesCount, are_close, draws, random_economy, random_ranking }
+import ./gap { Gap }
 import ./model { Lags }
 import ./reference { Reference }
 import ./screening

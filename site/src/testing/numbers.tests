@@ -89,3 +89,12 @@ pub fn draws(seed: Int) -> List<F64> {
     F64(x % 1000)
   })
 }
+
+// 5,000 plus the running total of those.
+pub fn running_total(seed: Int) -> List<F64> {
+  var total = 5000.0
+  draws(seed).map(draw => {
+    total += draw
+    total
+  })
+}

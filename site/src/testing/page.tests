@@ -89,28 +89,17 @@ pub fn is_within_a_pixel(tab: BrowserTab, series: Int, path: Str, values: [F64])
     and numbers.are_close(values_drawn(tab, series, path), values, tolerance: pixel)
 }
 
-// The small economy of the rules' tests, as quarterly CSV.
-pub fn small_csv(rows: Size) -> Text {
-  lines = List.filled_by(rows, row => {
-    cells = numbers.small_economy.map(values => "{values[row]}")
-    "{2000 + row / 4} Q{row % 4 + 1},{cells.join(",")}"
-  })
-
-  "date,GDP,Prices,Rate\n{lines.join("\n")}"
-}
-
-// Series named A, B, C and so on, as CSV with no dates.
-pub fn csv_of(history: [List<F64>]) -> Text {
-  names = List.filled_by(history.size, series => "{Char(u8(65 + series))}")
-  lines = List.filled_by(history[0].size, row => history.map(values => "{values[row]}").join(","))
-  "{names.join(",")}\n{lines.join("\n")}"
-}
-
 pub fn paste_series(tab: BrowserTab, text: Str) {
   tab.click("Paste your own")
   tab.type("Series to read", "")
   tab.paste("Series to read", text)
   tab.click("Use these series")
+}
+
+pub fn open_with(text: Str) -> BrowserTab {
+  tab = open_tab("/")
+  paste_series(tab, text)
+  tab
 }
 
 // The dialog's summary and notes, or else its refusal. Only a table with a summary can be used.

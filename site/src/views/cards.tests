@@ -1,5 +1,6 @@
-import test_tabs { BrowserTab, css, open_tab, wait }
-import ../testing/page { curves, order, paste_series, small_csv }
+import test_tabs { BrowserTab, css, open_tab }
+import ../testing/page { curves, open_with, order }
+import ../testing/tables { small_csv }
 
 with test_tabs
 
@@ -79,8 +80,7 @@ fn swap_rate_and_spread(tab: BrowserTab, control: Control) {
 }
 
 test "each way to move a card changes the saved ranking, and nothing else that's saved" {
-  tab = open_tab("/")
-  paste_series(tab, small_csv(24))
+  tab = open_with(small_csv(24))
   tab.type("Data", "Monetary policy")
   tab.click("Data and fit")
   tab.type("Lags", "Look back 3 quarters")

@@ -1,5 +1,5 @@
 import test_tabs { css, open_tab }
-import ../testing/page { order, paste_series, values_drawn }
+import ../testing/page { open_with, order, values_drawn }
 
 with test_tabs
 
@@ -43,8 +43,7 @@ test "with one series left there's nothing to rank, and that one can't be left o
 }
 
 test "each sparkline is of its own series" {
-  tab = open_tab("/")
-  paste_series(tab, "up,down\n0,9\n5,2")
+  tab = open_with("up,down\n0,9\n5,2")
   tab.click("Data and fit")
   paths =
     [1, 2].map(row => tab.attribute(css("tr:nth-of-type({row}) .sparkline path"), "d") else "")

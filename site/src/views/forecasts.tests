@@ -1,7 +1,7 @@
 // The expected figures come from a separate program, which solved the same data in exact fractions.
 import test_tabs { BrowserTab, css, open_tab }
-import ../testing/page { order, values_drawn }
 import ../testing/numbers
+import ../testing/page { order, values_drawn }
 
 with test_tabs
 

@@ -1,5 +1,6 @@
 import test_tabs { css, open_tab }
-import ../testing/page { order, paste_series, small_csv }
+import ../testing/page { open_with, order }
+import ../testing/tables { small_csv }
 
 with test_tabs
 
@@ -35,8 +36,7 @@ test "a mistake is pointed out, and the text outlasts closing the dialog" {
 }
 
 test "even a single row gets an explanation" {
-  tab = open_tab("/")
-  paste_series(tab, small_csv(1))
+  tab = open_with(small_csv(1))
   expect tab.texts(css(".refusal h2")) == ["Too little data: 1 row, and 19 are needed"]
 
   tab.click("See the data")
@@ -46,8 +46,7 @@ test "even a single row gets an explanation" {
 }
 
 test "pasted series keep their order while a sample is shown" {
-  tab = open_tab("/")
-  paste_series(tab, small_csv(24))
+  tab = open_with(small_csv(24))
   tab.click("Swap Prices and Rate")
   tab.type("Data", "The oil market")
   tab.type("Data", "Monetary policy")

@@ -1,6 +1,7 @@
 import test_tabs { css, open_tab }
-import ../testing/page { csv_of, curves, order, paste_series }
 import ../testing/numbers
+import ../testing/page { curves, open_with, order }
+import ../testing/tables { csv_of, table_of, written, written_to }
 
 with test_tabs
 
@@ -50,14 +51,9 @@ test "a duplicated series gets an explanation and no curves in any order, until 
 }
 
 test "a rate beside itself rounded gets an explanation and no curves, until one is left out" {
-  (gdp, surprises) = (numbers.noise(5, 160), numbers.noise(4, 160))
-  lines = List.filled_by(160, row => {
-    rate = (4.0 + 0.8 * surprises[row]).round_to(2)
-    "{gdp[row]},{rate},{rate.to_fixed(1)}"
-  })
-
-  tab = open_tab("/")
-  paste_series(tab, "GDP,Rate,Headline\n{lines.join("\n")}")
+  rate = numbers.noise(4, 160).map(surprise => (4.0 + 0.8 * surprise).round_to(2))
+  columns = [written(numbers.noise(5, 160)), written(rate), written_to(1, rate)]
+  tab = open_with(table_of("GDP,Rate,Headline", columns))
   expect tab.texts(css(".refusal h2")) == ["Headline is a rounded copy of Rate"]
   expect tab.count(css(".curve")) == 0 and tab.is_visible("Leave out Rate")
 
@@ -83,8 +79,7 @@ test "a copy gets no curves when it's taken as a change or a growth rate" {
     ),
   )
 
-  tab = open_tab("/")
-  paste_series(tab, csv_of([rate, twin]))
+  tab = open_with(csv_of([rate, twin]))
   tab.click("See the data")
   tab.type("Use A", use_of_a)
   tab.type("Use B", use_of_b)
@@ -94,9 +89,8 @@ test "a copy gets no curves when it's taken as a change or a growth rate" {
 
 test "a series that keeps growing comes with a caution, until its growth rate is used" {
   (a, b) = (numbers.noise(1, 60), numbers.noise(2, 60))
-  lines = List.filled_by(60, row => "{100.0 * 1.05.powi(row) + a[row]},{b[row]}")
-  tab = open_tab("/")
-  paste_series(tab, "GDP,Rate\n{lines.join("\n")}")
+  gdp = List.filled_by(60, row => 100.0 * 1.05.powi(row) + a[row])
+  tab = open_with(table_of("GDP,Rate", [written(gdp), written(b)]))
   expect tab.count(css(".caution"), showing: "shocks don't die away") == 1
   expect tab.texts(css(".caution")).all(caution => caution.contains("margins may be too narrow"))
 
@@ -119,8 +113,7 @@ test "each flawed series is named in place of any curves, and can be left out" {
   )
 
   // With A left out, a series' number is no longer its column's.
-  tab = open_tab("/")
-  paste_series(tab, csv_of([a, b, c, flawed]))
+  tab = open_with(csv_of([a, b, c, flawed]))
   tab.click("Data and fit")
   tab.type("Use A", "Left out")
   for name in ["All shocks", "Forecasts", "Responses"] {
@@ -135,8 +128,7 @@ test "each flawed series is named in place of any curves, and can be left out" {
 
 test "a fit that explodes gets an explanation and no curves" {
   (a, b) = (numbers.noise(1, 40), numbers.noise(2, 40))
-  tab = open_tab("/")
-  paste_series(tab, csv_of([List.filled_by(40, row => 1.4.powi(row) + a[row]), b]))
+  tab = open_with(csv_of([List.filled_by(40, row => 1.4.powi(row) + a[row]), b]))
   expect tab.texts(css(".refusal h2")) == ["The fitted model explodes"]
   expect tab.count(css(".curve")) == 0
 }
@@ -148,8 +140,7 @@ test "the advice on too little data is only what could work" {
     (15, "Add rows, leave a series out, or use fewer lags."),
   )
 
-  tab = open_tab("/")
-  paste_series(tab, csv_of(numbers.random_economy(1, 4, rows)))
+  tab = open_with(csv_of(numbers.random_economy(1, 4, rows)))
   tab.click("Data and fit")
   tab.type("Use A", "Left out")
   tab.click("Responses")

@@ -1,0 +1,42 @@
+// Tables to paste.
+import ./labels { quarters_from }
+import ./numbers { draws, small_economy }
+
+// Two series that have nothing to do with each other, or with the past.
+pub const series_a = draws(1)
+pub const series_b = draws(7777)
+
+pub fn written(values: [F64]) -> List<Text> { values.map(value => "{value}") }
+
+pub fn written_to(places: Int, values: [F64]) -> List<Text> {
+  values.map(value => value.to_fixed(places))
+}
+
+// A table that's as long as its first column. Its cells are between tabs if its headings are, and
+// otherwise between commas.
+pub fn table_of(headings: Str, columns: [List<Text>]) -> Text {
+  separator = if headings.has('\t') { "\t" } else { "," }
+  lines = List.filled_by(columns[0].size, row => columns.map(cells => cells[row]).join(separator))
+  "{headings}\n{lines.join("\n")}"
+}
+
+// Some series after a column of labels.
+pub fn labeled(headings: Str, labels: List<Text>, series: [List<F64>]) -> Text {
+  table_of(headings, [labels] + series.map(values => written(values)))
+}
+
+// The two unrelated series, which start again after 120 rows.
+pub fn a_and_b(labels: List<Text>, heading: Str = "date") -> Text {
+  labeled("{heading},A,B", labels, [series_a + series_a, series_b + series_b])
+}
+
+// The small economy of the rules' tests, by quarters.
+pub fn small_csv(rows: Size) -> Text {
+  labeled("date,GDP,Prices,Rate", quarters_from(2000, rows), small_economy)
+}
+
+// Series named A, B, C and so on, with no dates.
+pub fn csv_of(history: [List<F64>]) -> Text {
+  names = List.filled_by(history.size, series => "{Char(u8(65 + series))}")
+  table_of(names.join(","), history.map(values => written(values)))
+}
