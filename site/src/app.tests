@@ -1,6 +1,6 @@
 import test_tabs { css, open_tab }
 import ./testing/numbers
-import ./testing/page { curves, open_with, order, paste_series }
+import ./testing/page { curves, open_with, order, paste_series, skipped }
 import ./testing/tables { labeled, small_csv }
 
 with test_tabs
@@ -48,7 +48,7 @@ test "every tab fits a phone with a stretch that has long labels and wild number
   tab.type("First row to skip", label)
   for name in ["Responses", "All shocks", "Forecasts", "Data and fit"] {
     tab.click(name)
-    expect tab.texts(css(".skipping b")) == [label] and tab.count(css(".refusal")) == 0
+    expect skipped(tab) == [label] and tab.count(css(".refusal")) == 0
     expect not tab.overflows_horizontally(css("html"))
   }
 }

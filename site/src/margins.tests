@@ -1,8 +1,10 @@
 // The margins, as the page shows them. The figures are the owner's, or else the reference's.
 import test_tabs { BrowserTab, css, open_tab }
-import ./testing/labels { quarters }
+import ./testing/labels { counting_from, quarters }
 import ./testing/numbers
-import ./testing/page { curves, number, open_with, order, paste_series, tiles, values_drawn, x_of }
+import ./testing/page {
+  curves, number, open_saved, open_with, order, paste_series, tiles, values_drawn, x_of,
+}
 import ./testing/tables { a_and_b, labeled, series_a, series_b, small_csv }
 
 with test_tabs
@@ -170,21 +172,7 @@ test "the level outlasts other data, an Undo and a reload" {
 }
 
 test "a board that was saved before there were margins opens as it was, at 90%" {
-  columns = List.filled_by(2, i => {
-    values = numbers.draws([1, 7777][i]).map(value => "{value}").join(",")
-    `{"name":"` + ["A", "B"][i] + `","values":[` + values + `]}`
-  })
-
-  labels = List.filled_by(120, row => "\"{row + 1}\"").join(",")
-  sheet = `{"labels":[` + labels + `],"columns":[` + columns.join(",") + `],"frequency":"quarter"}`
-  chosen = `{"sheet":` + sheet + `,"treatments":["as_given","as_given"],"lags":2}`
-  tab = open_tab("/")
-  tab.store(
-    :local,
-    "desk",
-    `{"board":{"setup":` + chosen + `,"ranking":{"order":[0,1]},"shock":0}}`,
-  )
-  tab.reload()
+  tab = open_saved(counting_from(1, 120), ["A", "B"], [series_a, series_b], [0, 1])
   expect tab.value("Margins at") == "ninety"
   expect tiles(tab, 0)[0] == "rises +288 | ±31 | clear | holds"
 

@@ -3,7 +3,9 @@ import csv
 import test_tabs { BrowserTab, css, open_tab }
 import ./testing/labels { quarters }
 import ./testing/numbers
-import ./testing/page { curves, number, open_with, order, paste_series, tiles, values_drawn, x_of }
+import ./testing/page {
+  curves, number, open_with, order, paste_series, skipped, tiles, values_drawn, x_of,
+}
 import ./testing/tables { csv_of, labeled, series_a, series_b, small_csv }
 
 with test_tabs
@@ -18,8 +20,6 @@ fn fitted(tab: BrowserTab) -> Text {
   tab.click("Data and fit")
   tab.texts(css(".fitted-rows b")).join("")
 }
-
-fn named(tab: BrowserTab) -> List<Text> { tab.texts(css(".skipping b")) }
 
 fn conclusions(tab: BrowserTab, series: Int) -> List<Text> {
   tab.click("Responses")
@@ -126,7 +126,7 @@ test "a stretch can begin the table, and one end takes the other along" {
   tab.click("Data and fit")
   tab.type("First row to skip", "2005 Q2")
   expect tab.value("First row to skip") == "77" and tab.value("Last row to skip") == "77"
-  expect named(tab) == ["2005 Q2"] and fitted(tab) == "155 rows are fitted."
+  expect skipped(tab) == ["2005 Q2"] and fitted(tab) == "155 rows are fitted."
 }
 
 test "a wild number has no effect once its row is skipped, even through a change" {
@@ -156,21 +156,21 @@ test "the stretch stays with its board" {
   tab = open_with(with_value(50000.0))
   skip(tab, "2005 Q2", "2005 Q2")
   tab.type("Data", "The oil market")
-  expect named(tab).is_empty() and fitted(tab) == "158 rows are fitted."
+  expect skipped(tab).is_empty() and fitted(tab) == "158 rows are fitted."
   tab.reload()
   tab.type("Data", "Your own series")
-  expect named(tab) == ["2005 Q2"] and fitted(tab) == "115 rows are fitted."
+  expect skipped(tab) == ["2005 Q2"] and fitted(tab) == "115 rows are fitted."
 
   paste_series(tab, small_csv(24))
-  expect named(tab).is_empty() and tab.value("First row to skip") == ""
+  expect skipped(tab).is_empty() and tab.value("First row to skip") == ""
   tab.click("Undo")
-  expect order(tab) == ["A", "B"] and named(tab) == ["2005 Q2"]
+  expect order(tab) == ["A", "B"] and skipped(tab) == ["2005 Q2"]
   expect tab.value("First row to skip") == "61" and tab.value("Last row to skip") == "61"
 
   tab.type("Data", "The oil market")
   skip(tab, "2020 Q1", "2020 Q4")
   tab.click("Invent another history")
-  expect named(tab) == ["2020 Q1 to 2020 Q4"] and fitted(tab) == "152 rows are fitted."
+  expect skipped(tab) == ["2020 Q1 to 2020 Q4"] and fitted(tab) == "152 rows are fitted."
 }
 
 test "every tab names the stretch, even if the data is refused" {
@@ -179,7 +179,7 @@ test "every tab names the stretch, even if the data is refused" {
   skip(tab, "2020 Q1", "2020 Q4")
   for name in ["Responses", "All shocks", "Forecasts", "Data and fit"] {
     tab.click(name)
-    expect named(tab) == ["2020 Q1 to 2020 Q4"]
+    expect skipped(tab) == ["2020 Q1 to 2020 Q4"]
   }
 }
 
@@ -280,7 +280,7 @@ test "rows that have the same label are told apart by their numbers" {
   labels = List.filled_by(24, row => "{2000 + row / 4}")
   paste_series(tab, labeled("date,GDP,Prices,Rate", labels, numbers.small_economy))
   skip(tab, "2005 (row 22)", "2005 (row 24)")
-  expect named(tab) == ["2005 (row 22) to 2005 (row 24)"] and fitted(tab) == "19 rows are fitted."
+  expect skipped(tab) == ["2005 (row 22) to 2005 (row 24)"] and fitted(tab) == "19 rows are fitted."
 }
 
 test "two tabs each move an end, and neither undoes the other's" {
@@ -290,11 +290,11 @@ test "two tabs each move an end, and neither undoes the other's" {
   expect second.texts(css("[data-series='0'] dd")) == ["−0.69", "−0.84", "−0.43"]
   second.click("Data and fit")
   second.type("Last row to skip", "2020 Q4")
-  expect named(first) == ["2020 Q1 to 2020 Q4"]
+  expect skipped(first) == ["2020 Q1 to 2020 Q4"]
 
   first.click("Forecasts")
   paste_series(second, small_csv(24))
-  expect named(first).is_empty() and first.count(css(".panel")) == 3
+  expect skipped(first).is_empty() and first.count(css(".panel")) == 3
 }
 
 test "a saved stretch that's beyond its table gives way to the first sample" {
@@ -303,5 +303,5 @@ test "a saved stretch that's beyond its table gives way to the first sample" {
   text = tab.stored(:local, "desk") else panic("the board was saved")
   tab.store(:local, "desk", text.replace(`"last":23`, `"last":24`))
   tab.reload()
-  expect order(tab)[0] == "Output" and named(tab).is_empty()
+  expect order(tab)[0] == "Output" and skipped(tab).is_empty()
 }

@@ -1,7 +1,7 @@
 import json
 import test_tabs { BrowserTab, css, open_tab }
 import ./rules/pasting
-import ./testing/page { curves, open_with, order, paste_series }
+import ./testing/page { curves, open_saved, open_with, order, paste_series }
 import ./testing/tables { small_csv }
 
 with test_tabs
@@ -141,16 +141,7 @@ test "a tab that missed a paste offers it back after replacing it" {
 }
 
 test "a saved board opens with its numbers, even if they couldn't be pasted that way now" {
-  columns = `[{"name":"quarter","values":[4,1]},{"name":"A","values":[1.5,2.25]}]`
-  sheet = `{"labels":["2004","2006"],"columns":` + columns + `,"frequency":"quarter"}`
-  chosen = `{"sheet":` + sheet + `,"treatments":["as_given","as_given"],"lags":2}`
-  tab = open_tab("/")
-  tab.store(
-    :local,
-    "desk",
-    `{"board":{"setup":` + chosen + `,"ranking":{"order":[1,0]},"shock":0}}`,
-  )
-  tab.reload()
+  tab = open_saved(["2004", "2006"], ["quarter", "A"], [[4.0, 1.0], [1.5, 2.25]], [1, 0])
   expect order(tab) == ["A", "quarter"]
 
   tab.click("Data and fit")

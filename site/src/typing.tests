@@ -3,7 +3,7 @@ import random
 import test_tabs { BrowserTab, css, open_tab, wait }
 import ./display/wording
 import ./testing/labels { counting_from, quarters, short_month }
-import ./testing/page { paste_series }
+import ./testing/page { paste_series, skipped }
 import ./testing/tables { a_and_b }
 
 with test_tabs
@@ -25,8 +25,6 @@ fn press_keys(tab: BrowserTab, text: Str) {
   }
 }
 
-fn named(tab: BrowserTab) -> Text { tab.texts(css(".skipping b")).join("") }
-
 test "typing the last row moves the first only if it comes before it" {
   (from, to, typed, stretch, fitted) = each(
     ("2020 Q1", "2025 Q4", "2020 Q4", "2020 Q1 to 2020 Q4", 152),
@@ -44,7 +42,7 @@ test "typing the last row moves the first only if it comes before it" {
   tab.press_in(first, "tab")
   expect tab.is_focused(last)
   press_keys(tab, typed)
-  expect named(tab) == stretch and tab.is_visible("{fitted} rows are fitted.")
+  expect skipped(tab) == [stretch] and tab.is_visible("{fitted} rows are fitted.")
 }
 
 test "any rows that are typed, one after another, end just as if they were picked" {
@@ -67,7 +65,7 @@ test "any rows that are typed, one after another, end just as if they were picke
     picked.type(end, names[row])
     typed.focus(end)
     press_keys(typed, names[row])
-    expect named(typed) == named(picked) and typed.value(end) == "{row}"
+    expect skipped(typed) == skipped(picked) and typed.value(end) == "{row}"
     expect typed.stored(:local, "desk") == picked.stored(:local, "desk")
     wait(2s)
   }
@@ -90,7 +88,7 @@ test "a year goes to its first row, and text that's no row changes nothing" {
 
   tab = open_with_2020_on()
   press_keys(tab, typed)
-  expect named(tab) == stretch
+  expect skipped(tab) == [stretch]
 }
 
 test "a row can be typed slowly" {
@@ -100,7 +98,7 @@ test "a row can be typed slowly" {
     wait(2s)
   }
 
-  expect named(tab) == "2020 Q1 to 2020 Q4"
+  expect skipped(tab) == ["2020 Q1 to 2020 Q4"]
 }
 
 test "an arrow key or leaving the select ends a name at once" {
@@ -108,13 +106,13 @@ test "an arrow key or leaving the select ends a name at once" {
   press_keys(tab, "2010 Q2")
   tab.press("up")
   press_keys(tab, "2012 Q1")
-  expect named(tab) == "2010 Q1 to 2012 Q1"
+  expect skipped(tab) == ["2010 Q1 to 2012 Q1"]
 
   tab.press("shift+tab")
   press_keys(tab, "2011 Q1")
   tab.press("tab")
   press_keys(tab, "2013 Q1")
-  expect named(tab) == "2011 Q1 to 2013 Q1"
+  expect skipped(tab) == ["2011 Q1 to 2013 Q1"]
 }
 
 test "typing doesn't undo another tab's change that this one missed" {
@@ -122,7 +120,7 @@ test "typing doesn't undo another tab's change that this one missed" {
   text = tab.stored(:local, "desk") else panic("the board was saved")
   tab.store(:local, "desk", text.replace(`"first":136`, `"first":132`), is_heard: false)
   press_keys(tab, "2020 Q4")
-  expect named(tab) == "2019 Q1 to 2020 Q4"
+  expect skipped(tab) == ["2019 Q1 to 2020 Q4"]
 }
 
 test "typing keeps the choices that couldn't be saved" {
@@ -131,5 +129,5 @@ test "typing keeps the choices that couldn't be saved" {
   tab.type(first, "2020 Q1")
   tab.focus(last)
   press_keys(tab, "2020 Q4")
-  expect named(tab) == "2020 Q1 to 2020 Q4"
+  expect skipped(tab) == ["2020 Q1 to 2020 Q4"]
 }

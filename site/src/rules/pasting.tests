@@ -1,6 +1,6 @@
 import time
 import ../testing/labels { counting_from, month_names, quarters_from }
-import ../testing/tables { table_of }
+import ../testing/tables { Slip, table_of, with_slips }
 import ./setup { Setup, Treatment }
 
 fn values(pasted: Pasted) -> List<List<F64>> { pasted.sheet.columns.map(column => column.values) }
@@ -328,9 +328,6 @@ fn outcome_of(text: Str) -> (Pasted?, Text) {
   (read(text) catch problem { return (none, problem.message) }, "")
 }
 
-// Any rows may be left out, repeated or exchanged, or lack a value.
-type Slip = drop(u8) | repeat(u8) | exchange(u8, u8) | blank(u8)
-
 test "a date in two columns gets just the answer that it would in one" (
   start: u8,
   slips: List<Slip>,
@@ -338,16 +335,8 @@ test "a date in two columns gets just the answer that it would in one" (
 ) {
   (heading, form) = (each("year,quarter", "YEAR,Quarter", "year,month", "Year,MONTH"), each(0..4))
   is_quarterly = heading.lower_ascii().ends_with("quarter")
-  var rows = List.filled_by(20, row => (Int(start) + row, "{row}"))
-  for slip in slips[..min(slips.size, 2)] {
-    match slip {
-      :drop(at) => _ = rows.remove(Int(at) % rows.size)
-      :repeat(at) => rows.insert(Int(at) % rows.size, copy rows[Int(at) % rows.size])
-      :exchange(one, other) => rows.swap(Int(one) % rows.size, Int(other) % rows.size)
-      :blank(at) => rows[Int(at) % rows.size].1 = ""
-    }
-  }
-
+  var rows =
+    with_slips(List.filled_by(20, row => (Int(start) + row, "{row}")), slips, row => (row.0, ""))
   if is_backward { rows.reverse() }
   var joined = "date,a,b", split = "{heading},a,b"
   for (period, value) in rows {
@@ -555,16 +544,7 @@ test "years, and months such as 199001, get the same answer under any heading as
   is_backward: Bool,
 ) {
   (frequency, form) = each((Frequency.month, 4), (Frequency.year, 13))
-  var labels = run_of(24, start, frequency, form)
-  for slip in slips[..min(slips.size, 2)] {
-    match slip {
-      :drop(at) => _ = labels.remove(Int(at) % labels.size)
-      :repeat(at) => labels.insert(Int(at) % labels.size, copy labels[Int(at) % labels.size])
-      :exchange(one, other) => labels.swap(Int(one) % labels.size, Int(other) % labels.size)
-      :blank(at) => labels[Int(at) % labels.size] = ""
-    }
-  }
-
+  var labels = with_slips(run_of(24, start, frequency, form), slips, _ => "")
   if is_backward { labels.reverse() }
   (heading, footer) = (each("obs", ""), each("", "\nSource: BEA", "\nTotal 1999,5,5"))
   expect outcome_of(with_first(heading, labels) + footer) == outcome_of(dated(labels) + footer)

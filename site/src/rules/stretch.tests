@@ -1,24 +1,17 @@
 // What a stretch does to the fit.
 import ../testing/numbers { are_all_close, are_close, noise, random_economy }
+import ../testing/setups { setup_of }
 import ./model { Lags, Paths }
 import ./reference { Reference }
 import ./repeats { Repeat }
 import ./screening { Problem }
 import ./setup { Setup, Treatment }
-import ./sheet { Column, Sheet }
 
 const rows = 90
 
 type Row = Int where 0 <= it < rows
 
 fn between(a: Row, b: Row) -> Stretch { Stretch { first: min(a, b), last: max(a, b) } }
-
-fn setup_of(given: Paths, stretch: Stretch?, use_of_first: Treatment = :as_given) -> Setup {
-  columns = List.filled_by(given.size, i => Column { name: "S{i}", values: given[i] })
-  var setup = Setup(Sheet { labels: given[0].map(_ => ""), columns, frequency: :quarter })
-  setup.treatments[0] = use_of_first
-  Setup { ..setup, stretch }
-}
 
 // Three series that stay above zero, so that they have growth rates.
 fn economy(seed: Int) -> Paths {
@@ -40,7 +33,7 @@ test "any stretch is fitted and forecast as the reference does it, or leaves too
   treatment: Treatment,
 ) {
   stretch = between(ends.0, ends.1)
-  setup = Setup { ..setup_of(economy(Int(seed)), stretch, use_of_first: treatment), lags }
+  setup = Setup { ..setup_of(economy(Int(seed)), treatments: [treatment], stretch: stretch), lags }
 
   // The history's period p is the sheet's row p + start, and a change there is taken from row p.
   (history, start) = (setup.history(), if treatment is :change | :growth { 1 } else { 0 })
@@ -75,8 +68,8 @@ test "no number in the stretch changes the model or the refusal" (
   others =
     each(List.filled(rows, 1e18), List.filled(rows, 1e-11), noise(1, rows).map(it => it.exp()))
   altered = given.map(values => with_inside(values, stretch, others))
-  expect setup_of(altered, stretch, use_of_first: treatment).fit()
-    == setup_of(given, stretch, use_of_first: treatment).fit()
+  expect setup_of(altered, treatments: [treatment], stretch: stretch).fit()
+    == setup_of(given, treatments: [treatment], stretch: stretch).fit()
 }
 
 test "a stretch at either end is as if the table stopped short of it" (
@@ -88,8 +81,8 @@ test "a stretch at either end is as if the table stopped short of it" (
   stretch = if is_at_start { between(0, row) } else { between(row, rows - 1) }
   shorter =
     given.map(values => if is_at_start { values[row + 1..].list() } else { values[..row].list() })
-  cut = setup_of(shorter, none, use_of_first: treatment)
-  match setup_of(given, stretch, use_of_first: treatment).fit() {
+  cut = setup_of(shorter, treatments: [treatment])
+  match setup_of(given, treatments: [treatment], stretch: stretch).fit() {
     :refused(problem) => expect problem_of(cut) == problem
     :ready(model) => {
       :ready(other) = cut.fit() else panic("both are accepted")
@@ -114,18 +107,20 @@ test "a flaw in the other rows is refused, whatever the stretch has" {
   )
 
   pair: Paths = [source, with_inside(flawed, stretch, each(flawed, given[1]))]
-  expect problem_of(setup_of(pair, stretch, use_of_first: each(:as_given, :change))) == problem
+  expect problem_of(setup_of(pair, treatments: [each(:as_given, :change)], stretch: stretch))
+    == problem
 }
 
 test "a number in the stretch still rules out a growth rate" {
   (given, stretch) = (economy(1), between(40, 40))
-  setup = setup_of([with_inside(given[0], stretch, List.filled(rows, -1.0)), given[1]], stretch)
+  setup =
+    setup_of([with_inside(given[0], stretch, List.filled(rows, -1.0)), given[1]], stretch: stretch)
   expect not setup.allows(0, :growth) and setup.allows(1, :growth)
 }
 
 test "a stretch may be the whole of a table, even one with a single row" {
   (size, treatment) = (each(1, 2, rows), each(Treatment.as_given, :change))
   given = economy(1).map(values => values[..size].list())
-  setup = setup_of(given, between(0, size - 1), use_of_first: treatment)
+  setup = setup_of(given, treatments: [treatment], stretch: between(0, size - 1))
   expect setup.fitted_rows().is_empty() and problem_of(setup) == :too_short(0, 19)
 }

@@ -1,10 +1,15 @@
 // Ways to use the page in a test, and to read back what it shows.
+import json
 import test_tabs { BrowserTab, css, open_tab }
 import ../display/plot
+import ../rules/model { Paths }
 import ./numbers
 
 // The cards' names, from slow to fast.
 pub fn order(tab: BrowserTab) -> List<Text> { tab.texts(css(".cards .series-card strong")) }
+
+// The name of the stretch that the fit skips, if there is one.
+pub fn skipped(tab: BrowserTab) -> List<Text> { tab.texts(css(".skipping b")) }
 
 // The path of each series' curve, in the order of the data's columns.
 pub fn curves(tab: BrowserTab) -> List<Text?> {
@@ -99,6 +104,36 @@ pub fn paste_series(tab: BrowserTab, text: Str) {
 pub fn open_with(text: Str) -> BrowserTab {
   tab = open_tab("/")
   paste_series(tab, text)
+  tab
+}
+
+// Opens a board of quarters that was saved before there were margins or stretches. Its JSON is
+// spelled out, since that has to keep opening whatever the page's own types become.
+pub fn open_saved(
+  labels: List<Text>,
+  names: [Text],
+  series: Paths,
+  ranking: List<Int>,
+) -> BrowserTab {
+  columns = List.filled_by(names.size, i => {
+    "\{\"name\": {json.encode(names[i])}, \"values\": {json.encode(series[i])}}"
+  })
+
+  desk = """
+    \{"board": \{
+      "setup": \{
+        "sheet": \{"labels": {json.encode(labels)}, "columns": [{columns.join(",")}], "frequency": "quarter"},
+        "treatments": [{names.map(_ => `"as_given"`).join(",")}],
+        "lags": 2
+      },
+      "ranking": \{"order": {json.encode(ranking)}},
+      "shock": 0
+    }}
+    """
+
+  tab = open_tab("/")
+  tab.store(:local, "desk", desk)
+  tab.reload()
   tab
 }
 

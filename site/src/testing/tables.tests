@@ -40,3 +40,24 @@ pub fn csv_of(history: [List<F64>]) -> Text {
   names = List.filled_by(history.size, series => "{Char(u8(65 + series))}")
   table_of(names.join(","), history.map(values => written(values)))
 }
+
+// Any rows may be left out, repeated or exchanged, or have a cell emptied.
+pub type Slip = drop(u8) | repeat(u8) | exchange(u8, u8) | blank(u8)
+
+// Makes the first two slips. `blanked` empties a row's cell.
+pub fn with_slips<T: Copy + Owned>(
+  take rows: List<T>,
+  slips: [Slip],
+  blanked: fn(T) -> T,
+) -> List<T> {
+  for slip in slips[..min(slips.size, 2)] {
+    match slip {
+      :drop(at) => _ = rows.remove(Int(at) % rows.size)
+      :repeat(at) => rows.insert(Int(at) % rows.size, copy rows[Int(at) % rows.size])
+      :exchange(one, other) => rows.swap(Int(one) % rows.size, Int(other) % rows.size)
+      :blank(at) => rows[Int(at) % rows.size] = blanked(rows[Int(at) % rows.size])
+    }
+  }
+
+  rows
+}
