@@ -1,7 +1,8 @@
-import test_tabs { css, open_tab }
+import test_tabs { BrowserTab, css, open_tab }
+import ../testing/labels { quarters }
 import ../testing/numbers
 import ../testing/page { curves, open_with, order }
-import ../testing/tables { csv_of, table_of, written, written_to }
+import ../testing/tables { csv_of, series_b, table_of, written, written_to }
 
 with test_tabs
 
@@ -85,6 +86,62 @@ test "a copy gets no curves when it's taken as a change or a growth rate" {
   tab.type("Use B", use_of_b)
   tab.click("Responses")
   expect tab.count(css(".curve")) == 0 and tab.texts(css(".refusal h2")) == [title]
+}
+
+const g = numbers.running_total(1)
+const log_g = written_to(4, g.map(value => value.ln()))
+
+fn expect_log_refused(tab: BrowserTab) {
+  expect tab.texts(css(".refusal h2")) == ["L is the log of G"]
+  expect tab.count(css(".curve")) == 0 and tab.count(css(".mark")) == 0
+}
+
+test "a series beside its log gets an explanation and no curves, as given or as its growth" {
+  (series, log) = each(
+    (written(g), log_g),
+    (written(g), written_to(2, g.map(value => 100.0 * value.ln()))),
+    (written(g), written_to(4, g.map(value => value.log10()))),
+    (written_to(1, g.map(value => value / 7.0)), written_to(6, g.map(value => (value / 7.0).ln()))),
+  )
+
+  tab = open_with(table_of("date,G,B,L", [quarters, series, written(series_b), log]))
+  expect_log_refused(tab)
+  expect tab.texts(css(".fixes button")) == ["Leave out L", "Leave out G", "See the data"]
+
+  tab.click("See the data")
+  tab.type("Use G", "Its % growth")
+  tab.click("Responses")
+  expect_log_refused(tab)
+}
+
+test "leaving the log out gives curves" {
+  tab = open_with(table_of("date,G,B,L", [quarters, written(g), written(series_b), log_g]))
+  tab.click("Leave out L")
+  expect tab.texts(css("[data-series='0'] .reading")) == ["rises +293", "rises +314", "rises +313"]
+}
+
+test "the log is refused in any ranking and after a reload, until the series is left out" {
+  // With B left out, a series' number is no longer its column's.
+  columns = [quarters, written(series_b), log_g, written(g), written(numbers.draws(5))]
+  tab = open_with(table_of("date,B,L,G,A", columns))
+  tab.click("Data and fit")
+  tab.type("Use B", "Left out")
+  tab.click("Responses")
+  for seam in [1, 2, 1, 2, 1, 2] {
+    tab.click(css(".seam:nth-child({seam}) button"))
+    expect_log_refused(tab)
+  }
+
+  tab.reload()
+  expect_log_refused(tab)
+  tab.click("Leave out G")
+  expect order(tab) == ["L", "A"] and curves(tab).size == 2
+}
+
+test "a series beside the log of another gets curves" {
+  log = written_to(4, numbers.running_total(7777).map(value => value.ln()))
+  tab = open_with(table_of("date,G,L", [quarters, written(g), log]))
+  expect tab.texts(css("[data-series='0'] .reading")) == ["rises +292", "rises +314", "rises +313"]
 }
 
 test "a series that keeps growing comes with a caution, until its growth rate is used" {

@@ -1,7 +1,9 @@
 // The expected figures come from a separate program, which solved the same data in exact fractions.
 import test_tabs { BrowserTab, css, open_tab }
+import ../testing/labels { months, quarters }
 import ../testing/numbers
-import ../testing/page { order, values_drawn }
+import ../testing/page { open_with, order, tiles, values_drawn, x_of }
+import ../testing/tables { a_and_b }
 
 with test_tabs
 
@@ -108,4 +110,23 @@ test "the zeros follow the cards, and not the data's columns" {
   expect tab.texts(css(".panel:has(.pin) h3")) == ["Output", "Credit spread"]
   expect List.filled_by(5, series => readings(tab, series)[0] == "exactly 0")
     == [true, false, false, true, false]
+}
+
+test "a response that would round to nothing gets one true decimal, as does its margin" {
+  tab = open_with(a_and_b(quarters))
+  for (period, figures) in [(7, "−0.4 ±1.8"), (8, "+0.4 ±1.2")] {
+    tab.point_at(css("[data-series='0'] .chart"), x_of(period, 16), 40.0)
+    expect tab.texts(css("[data-series='0'] .readout > *"))[..2] == ["quarter {period}", figures]
+  }
+
+  expect tiles(tab, 0)[2].starts_with("flat −0.1 | ±1.2 |")
+  expect tiles(tab, 1)[2].starts_with("flat −0.1 | ±0.8 |")
+  expect tiles(tab, 0)[1].starts_with("falls −6 | ±12 |")
+}
+
+test "a bare 0 is only for exactly zero" {
+  tab = open_with(a_and_b(months))
+  expect tiles(tab, 0)[2].starts_with("flat 0.0 | ±0.0 |")
+  tab.click("Shock B")
+  expect tiles(tab, 0)[0].starts_with("exactly 0 | ±0 |")
 }

@@ -1,9 +1,8 @@
-// Pastes monthly, quarterly and yearly data, and compares all that the page then shows with the
-// reference.
+// Compares all that the page shows with the reference, for monthly, quarterly and yearly data.
 import csv
 import test_tabs { BrowserTab, css }
 import ./rules/reference { Reference, averages }
-import ./testing/labels { counting_from, months_from, quarters_from, years }
+import ./testing/labels { counting_from, months_from, quarters_from }
 import ./testing/numbers
 import ./testing/page { is_drawn, is_rounded_from, is_within_a_pixel, number, open_with, order }
 import ./testing/tables { labeled }
