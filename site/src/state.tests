@@ -1,8 +1,9 @@
 import json
 import test_tabs { BrowserTab, css, open_tab }
 import ./rules/pasting
-import ./testing/page { curves, open_saved, open_with, order, paste_series }
-import ./testing/tables { small_csv }
+import ./testing/labels { counting_from }
+import ./testing/page { curves, open_saved, open_with, order, paste_series, tiles }
+import ./testing/tables { series_a, series_b, small_csv }
 
 with test_tabs
 
@@ -147,4 +148,14 @@ test "a saved board opens with its numbers, even if they couldn't be pasted that
   tab.click("Data and fit")
   tab.click("The numbers, as given")
   expect tab.texts(css(".numbers tbody tr")) == ["2004 4 1.5", "2006 1 2.25"]
+}
+
+test "a board that was saved before there were margins opens as it was, at 90%" {
+  tab = open_saved(counting_from(1, 120), ["A", "B"], [series_a, series_b], [0, 1])
+  expect tab.value("Margins at") == "ninety"
+  expect tiles(tab, 0)[0] == "rises +288 | ±31 | clear | holds"
+
+  // That was before there were stretches too.
+  tab.click("Data and fit")
+  expect tab.is_visible("118 rows are fitted.") and tab.is_disabled("Clear the stretch")
 }

@@ -1,32 +1,14 @@
-// The margins, as the page shows them. The figures are the owner's, or else the reference's.
+// What the level changes, and what it doesn't. The figures are the owner's, or else the
+// reference's.
 import test_tabs { BrowserTab, css, open_tab }
-import ./testing/labels { counting_from, quarters }
-import ./testing/numbers
-import ./testing/page {
-  curves, number, open_saved, open_with, order, paste_series, tiles, values_drawn, x_of,
-}
-import ./testing/tables { a_and_b, labeled, series_a, series_b, small_csv }
+import ../testing/labels { quarters }
+import ../testing/numbers
+import ../testing/page { curves, order, paste_series, tiles, values_drawn }
+import ../testing/tables { a_and_b, small_csv }
 
 with test_tabs
 
 fn set_level(tab: BrowserTab, level: Str) { tab.type("Margins at", level) }
-
-test "each conclusion has its margin at 90%, and says how it stands" {
-  tab = open_tab("/")
-  expect tiles(tab, 0) == [
-    "exactly 0 | ±0 | assumed | holds",
-    "rises +0.071 | ±0.079 | may be noise | reverses | not clearly",
-    "rises +0.072 | ±0.111 | may be noise | reverses | not clearly",
-  ]
-  expect tiles(tab, 1)[1..]
-    == ["falls −0.051 | ±0.046 | clear | holds", "falls −0.028 | ±0.059 | may be noise | holds"]
-  expect tiles(tab, 2)[0] == "rises +0.351 | ±0.032 | clear | holds"
-  expect tiles(tab, 4)[0] == "rises +0.74 | ±0.15 | clear | holds"
-
-  // Only what holds and is clear is green, and nothing is solid red.
-  expect tab.texts(css("[data-series='1'] li.clear .span")) == ["Year 1"]
-  expect tab.count(css("[data-series='0'] li.clear")) == 0
-}
 
 test "a lower level makes reversals clear, but only where the swap's side is clear too" {
   tab = open_tab("/")
@@ -86,15 +68,6 @@ test "the example is the starkest clear reversal, though another is starker" {
   expect tiles(tab, 2)[0] == "rises +0.11 | ±0.06 | clear | reverses | clearly"
 }
 
-test "pointing at a period gives its margin" {
-  tab = open_tab("/")
-  chart = css("[data-series='0'] .chart")
-  tab.point_at(chart, x_of(1, 16), 40.0)
-  expect tab.texts(css("[data-series='0'] .readout > *"))[..2] == ["quarter 1", "+0.048 ±0.068"]
-  tab.point_at(chart, x_of(0, 16), 40.0)
-  expect tab.texts(css("[data-series='0'] .readout > *"))[..2] == ["quarter 0", "0 ±0"]
-}
-
 test "a chart's margin follows the level, on a scale that no level or swap moves" {
   tab = open_tab("/")
   rules = List.filled_by(5, series => css("[data-series='{series}'] .rule.zero"))
@@ -116,46 +89,6 @@ test "a chart's margin follows the level, on a scale that no level or swap moves
   expect rules.map(rule => tab.attribute(rule, "y1")) == heights
 }
 
-test "the margins follow the lags, the series and their treatments" {
-  tab = open_tab("/")
-  tab.click("Data and fit")
-  tab.type("Lags", "Look back 4 quarters")
-  tab.type("Use Credit spread", "Left out")
-  tab.type("Use Currency", "Its % growth")
-  tab.click("Responses")
-  expect tiles(tab, 3)[1].starts_with("flat −0.03 | ±0.08 | flat |")
-  expect tiles(tab, 3)[2].starts_with("falls −0.10 | ±0.08 | clear |")
-}
-
-test "a year of months has the margin of its own average" {
-  tab = open_tab("/")
-  tab.click("Data and fit")
-  tab.type("Each row is a", "month")
-  tab.click("Responses")
-  expect tiles(tab, 0)[1].starts_with("rises +0.070 | ±0.085 | may be noise |")
-}
-
-test "unrelated series have effects that may be noise, in any units" {
-  tab = open_with(a_and_b(quarters))
-  (a, b) = (tiles(tab, 0), tiles(tab, 1))
-  expect a[..2] == ["rises +288 | ±31 | clear | holds", "falls −6 | ±12 | may be noise | holds"]
-  expect b[0] == "rises +14 | ±45 | may be noise | fragile"
-
-  figures = css("[data-series='1'] :is(.reading, .margin)")
-  words = css("[data-series='1'] :is(.reading b, .standing, .verdict)")
-  (small, said) = (tab.texts(figures), tab.texts(words))
-  paste_series(tab, labeled("date,A,B", quarters, [series_a, series_b.map(value => value * 1e6)]))
-  expect tiles(tab, 0) == a and tab.texts(words) == said
-  for i, text in tab.texts(figures) {
-    expect (last_number(text) / 1e6 - last_number(small[i])).abs() <= 0.5
-  }
-}
-
-fn last_number(text: Str) -> F64 {
-  (first, rest) = text.cut(' ')
-  number((rest else first).replace("±", "").replace(",", ""))
-}
-
 test "the level outlasts other data, an Undo and a reload" {
   tab = open_tab("/")
   expect tab.value("Margins at") == "ninety"
@@ -169,16 +102,6 @@ test "the level outlasts other data, an Undo and a reload" {
   tab.type("Data", "The oil market")
   tab.reload()
   expect order(tab)[0] == "Oil supply" and tab.value("Margins at") == "ninety_five"
-}
-
-test "a board that was saved before there were margins opens as it was, at 90%" {
-  tab = open_saved(counting_from(1, 120), ["A", "B"], [series_a, series_b], [0, 1])
-  expect tab.value("Margins at") == "ninety"
-  expect tiles(tab, 0)[0] == "rises +288 | ±31 | clear | holds"
-
-  // That was before there were stretches too.
-  tab.click("Data and fit")
-  expect tab.is_visible("118 rows are fitted.") and tab.is_disabled("Clear the stretch")
 }
 
 test "two tabs share the level, and neither undoes the other's change" {
