@@ -2,8 +2,10 @@ import json
 import test_tabs { BrowserTab, css, open_tab }
 import ./rules/pasting
 import ./testing/labels { counting_from }
-import ./testing/page { curves, open_saved, open_with, order, paste_series, tiles }
-import ./testing/tables { series_a, series_b, small_csv }
+import ./testing/page {
+  curves, fitted, open_saved, open_with, order, paste_series, skip, skipped, tiles,
+}
+import ./testing/tables { series_a, series_b, small_csv, with_wild_value }
 
 with test_tabs
 
@@ -158,4 +160,48 @@ test "a board that was saved before there were margins opens as it was, at 90%" 
   // That was before there were stretches too.
   tab.click("Data and fit")
   expect tab.is_visible("118 rows are fitted.") and tab.is_disabled("Clear the stretch")
+}
+
+test "the stretch stays with its board" {
+  tab = open_with(with_wild_value(50000.0))
+  skip(tab, "2005 Q2", "2005 Q2")
+  tab.type("Data", "The oil market")
+  expect skipped(tab).is_empty() and fitted(tab) == "158 rows are fitted."
+  tab.reload()
+  tab.type("Data", "Your own series")
+  expect skipped(tab) == ["2005 Q2"] and fitted(tab) == "115 rows are fitted."
+
+  paste_series(tab, small_csv(24))
+  expect skipped(tab).is_empty() and tab.value("First row to skip") == ""
+  tab.click("Undo")
+  expect order(tab) == ["A", "B"] and skipped(tab) == ["2005 Q2"]
+  expect tab.value("First row to skip") == "61" and tab.value("Last row to skip") == "61"
+
+  tab.type("Data", "The oil market")
+  skip(tab, "2020 Q1", "2020 Q4")
+  tab.click("Invent another history")
+  expect skipped(tab) == ["2020 Q1 to 2020 Q4"] and fitted(tab) == "152 rows are fitted."
+}
+
+test "two tabs each move an end, and neither undoes the other's" {
+  (first, second) = (open_tab("/"), open_tab("/"))
+  second.click("Forecasts")
+  skip(first, "2020 Q1", "2025 Q4")
+  expect second.texts(css("[data-series='0'] dd")) == ["−0.69", "−0.84", "−0.43"]
+  second.click("Data and fit")
+  second.type("Last row to skip", "2020 Q4")
+  expect skipped(first) == ["2020 Q1 to 2020 Q4"]
+
+  first.click("Forecasts")
+  paste_series(second, small_csv(24))
+  expect skipped(first).is_empty() and first.count(css(".panel")) == 3
+}
+
+test "a saved stretch that's beyond its table gives way to the first sample" {
+  tab = open_with(small_csv(24))
+  skip(tab, "2005 Q4", "2005 Q4")
+  text = tab.stored(:local, "desk") else panic("the board was saved")
+  tab.store(:local, "desk", text.replace(`"last":23`, `"last":24`))
+  tab.reload()
+  expect order(tab)[0] == "Output" and skipped(tab).is_empty()
 }

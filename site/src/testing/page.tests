@@ -11,6 +11,18 @@ pub fn order(tab: BrowserTab) -> List<Text> { tab.texts(css(".cards .series-card
 // The name of the stretch that the fit skips, if there is one.
 pub fn skipped(tab: BrowserTab) -> List<Text> { tab.texts(css(".skipping b")) }
 
+pub fn skip(tab: BrowserTab, first: Str, last: Str) {
+  tab.click("Data and fit")
+  tab.type("First row to skip", first)
+  tab.type("Last row to skip", last)
+}
+
+// What the page says of how many rows are fitted.
+pub fn fitted(tab: BrowserTab) -> Text {
+  tab.click("Data and fit")
+  tab.texts(css(".fitted-rows b")).join("")
+}
+
 // The path of each series' curve, in the order of the data's columns.
 pub fn curves(tab: BrowserTab) -> List<Text?> {
   List.filled_by(tab.count(css(".panel .curve.yours")), series => {
@@ -71,6 +83,14 @@ pub fn values_drawn(tab: BrowserTab, series: Int, path: Str) -> List<F64> {
 // Where a period belongs across a chart that ends with the period `last`.
 pub fn x_of(period: Int, last: Int) -> F64 {
   plot.left + (plot.right - plot.left) * F64(period) / F64(last)
+}
+
+// Where the box round the skipped rows begins and ends, in periods of a chart that ends with
+// `last`.
+pub fn boxed(tab: BrowserTab, chart: Str, last: Int) -> List<F64> {
+  path = tab.attribute(css("{chart} .skipped"), "d") else panic("a path has steps")
+  edges = [path[1..].cut(' ').0, (path.cut('H').1 else "").cut('V').0]
+  edges.map(x => ((number(x) - x_of(0, last)) / (x_of(1, last) - x_of(0, last))).round_to(1))
 }
 
 // Whether a path goes through these values, of which the first is for the period `from`.

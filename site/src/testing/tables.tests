@@ -1,5 +1,5 @@
 // Tables to paste.
-import ./labels { quarters_from }
+import ./labels { quarters, quarters_from }
 import ./numbers { draws, small_economy }
 
 // Two series that have nothing to do with each other, or with the past.
@@ -28,6 +28,12 @@ pub fn labeled(headings: Str, labels: List<Text>, series: [List<F64>]) -> Text {
 // The two unrelated series, which start again after 120 rows.
 pub fn a_and_b(labels: List<Text>, heading: Str = "date") -> Text {
   labeled("{heading},A,B", labels, [series_a + series_a, series_b + series_b])
+}
+
+// Those two by quarters, where A has this value in 2005 Q2.
+pub fn with_wild_value(value: F64) -> Text {
+  expect series_a[61] == 666.0
+  labeled("date,A,B", quarters, [series_a[..61] + [value] + series_a[62..], series_b])
 }
 
 // The small economy of the rules' tests, by quarters.

@@ -1,5 +1,6 @@
 import test_tabs { css, open_tab }
-import ../testing/page { open_with, order, values_drawn }
+import ../testing/page { boxed, open_with, order, skip, values_drawn }
+import ../testing/tables { small_csv }
 
 with test_tabs
 
@@ -48,4 +49,19 @@ test "each sparkline is of its own series" {
   paths =
     [1, 2].map(row => tab.attribute(css("tr:nth-of-type({row}) .sparkline path"), "d") else "")
   expect paths[0] == "M44.0 142.1L328.0 17.9" and paths[1] == "M44.0 17.9L328.0 142.1"
+}
+
+test "skipped rows stay in the histories and the numbers, and are marked there" {
+  tab = open_with(small_csv(24))
+  tab.click("Data and fit")
+  tab.click("The numbers, as given")
+  (rows, history) = (css(".numbers tbody tr"), css("tr:first-of-type .sparkline .values"))
+  (given, line) = (tab.texts(rows), tab.attribute(history, "d"))
+  expect tab.count(css(".skipped, .skipped-row")) == 0
+
+  skip(tab, "2000 Q2", "2000 Q3")
+  expect tab.count(css(".sparkline .skipped")) == 3 and tab.attribute(history, "d") == line
+  expect boxed(tab, "tr:first-of-type", 23) == [0.5, 2.5]
+  expect tab.texts(rows)
+    == given[..1] + ["2000 Q2 skipped 0.8 1.7 3.6", "2000 Q3 skipped 2.1 2.8 3"] + given[3..]
 }

@@ -1,7 +1,7 @@
 // The expected figures come from a separate program, which solved the same data in exact fractions.
 import test_tabs { BrowserTab, css, open_tab }
 import ../testing/numbers
-import ../testing/page { order, values_drawn }
+import ../testing/page { boxed, order, skip, values_drawn }
 
 with test_tabs
 
@@ -49,4 +49,23 @@ test "reordering the cards never changes the forecasts" {
   }
 
   expect order(tab) == ["Currency", "Credit spread", "Policy rate", "Inflation", "Output"]
+}
+
+test "skipped rows stay in the forecast charts, in a box" {
+  (first, last, edges) = each(
+    ("2020 Q1", "2020 Q4", [15.5, 19.5]),
+    ("2000 Q1", "2016 Q1", [0.0, 0.5]),
+    ("2025 Q4", "2025 Q4", [38.5, 39.0]),
+  )
+
+  tab = open_tab("/")
+  skip(tab, first, last)
+  tab.type("Use Currency", each("As given", "Its change"))
+  tab.click("Forecasts")
+  expect tab.count(css(".chart .skipped")) == 5 and boxed(tab, "[data-series='0']", 47) == edges
+  expect numbers.are_close(values_drawn(tab, 0, ".actual")[38..], [-1.17, -0.69], tolerance: 0.015)
+
+  skip(tab, "2000 Q1", "2015 Q4")
+  tab.click("Forecasts")
+  expect tab.count(css(".chart .skipped")) == 0
 }

@@ -1,8 +1,8 @@
 import test_tabs { BrowserTab, css, open_tab }
 import ../testing/labels { quarters }
 import ../testing/numbers
-import ../testing/page { curves, open_with, order }
-import ../testing/tables { csv_of, series_b, table_of, written, written_to }
+import ../testing/page { curves, fitted, open_with, order, skip }
+import ../testing/tables { csv_of, series_a, series_b, table_of, written, written_to }
 
 with test_tabs
 
@@ -203,4 +203,54 @@ test "the advice on too little data is only what could work" {
   tab.click("Responses")
   expect tab.texts(css(".remedy")) == [advice]
   expect tab.is_visible("Use 1 lag") == (rows == 15)
+}
+
+test "a stretch that leaves too little gets an explanation, and only advice that could work" {
+  (first, last, left, advice, lags) = each(
+    ("1986 Q1", "2025 Q4", "0 rows", "Skip fewer rows.", 0),
+    ("1986 Q1", "2025 Q1", "1 row", "Skip fewer rows.", 0),
+    ("1988 Q1", "2023 Q3", "13 rows", "Skip fewer rows, or try fewer series and a single lag.", 0),
+    ("1988 Q1", "2023 Q2", "14 rows", "Skip fewer rows, leave a series out, or use fewer lags.", 1),
+    ("1988 Q1", "2021 Q4", "20 rows", "Skip fewer rows, leave a series out, or use fewer lags.", 1),
+  )
+
+  tab = open_tab("/")
+  skip(tab, first, last)
+  expect fitted(tab).starts_with(left)
+  expect fitted(tab).ends_with("left to fit, but the data is refused.")
+  expect tab.has_text(css(".needs"), "at least 21 rows that can be fitted")
+  tab.click("Responses")
+  expect tab.texts(css(".refusal h2")) == ["Too little data: {left} to fit, and 21 are needed"]
+  expect tab.texts(css(".remedy")) == [advice] and tab.count(css(".curve")) == 0
+  expect tab.count(css(".fixes button:not(.ghost)")) == lags
+  if lags == 1 {
+    tab.click("Use 1 lag")
+    expect curves(tab).size == 5
+  }
+}
+
+test "one more fitted row is enough, with a caution" {
+  tab = open_tab("/")
+  skip(tab, "1988 Q1", "2021 Q3")
+  expect fitted(tab) == "21 rows are fitted."
+  tab.click("Responses")
+  expect curves(tab).size == 5 and tab.count(css(".caution"), showing: "fewer than three rows") == 1
+}
+
+test "skipping fewer rows isn't advised if the whole table is too short" {
+  tab = open_tab("/")
+  tab.type("Data", "Too little data")
+  skip(tab, "2023 Q1", "2023 Q1")
+  tab.click("Responses")
+  expect tab.texts(css(".remedy")) == ["Add rows, leave a series out, or use fewer lags."]
+}
+
+test "a series that moves only in the stretch is refused, and the page says why" {
+  marker = List.filled_by(120, row => if 50 <= row < 54 { 1.0 } else { 0.0 })
+  tab = open_with(csv_of([series_a, marker]))
+  expect curves(tab).size == 2
+  skip(tab, "51", "54")
+  tab.click("Responses")
+  expect tab.texts(css(".refusal h2")) == ["B never moves"] and tab.count(css(".curve")) == 0
+  expect tab.is_visible("That's judged without the skipped rows.")
 }
