@@ -42,6 +42,29 @@ test "the headline and the count between two cards say how many reversals are cl
     == ["None of 15 conclusions reverses when two neighbors swap"]
 }
 
+test "a conclusion that two swaps reverse is counted at each, and is clear by each one's margin" {
+  tab = open_tab("/")
+  for pair in [
+    "Inflation and Policy rate",
+    "Credit spread and Currency",
+    "Inflation and Currency",
+  ] {
+    tab.click("Swap {pair}")
+  }
+
+  expect order(tab) == ["Output", "Policy rate", "Currency", "Inflation", "Credit spread"]
+  set_level(tab, "68%")
+  expect tiles(tab, 1)[1] == "falls −0.039 | ±0.029 | clear | reverses | clearly"
+  expect tab.attribute(css("[data-series='1'] li:nth-child(2)"), "data-tip")
+    == "It rises (+0.022 ±0.031) if Output and Policy rate swap, but that may be noise. It rises (+0.029 ±0.029) if Policy rate and Currency swap. You'd conclude the same in 60 of all 120 orders."
+  expect tab.texts(css(".seam:nth-child(1) .count")) == ["2 reversed, none clearly"]
+  expect tab.texts(css(".seam:nth-child(2) .count")) == ["2 reversed, 1 clearly"]
+
+  tab.click("All shocks")
+  expect tab.texts(css(".reversed")) == ["4", "6", "1", "0"]
+  expect tab.texts(css(".clearly")) == ["0", "1", "0", "0"]
+}
+
 test "the example is the starkest clear reversal, though another is starker" {
   tab = open_tab("/")
   tab.type("Data", "Taxes and spending")

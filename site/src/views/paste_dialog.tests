@@ -3,7 +3,7 @@ import time
 import ../testing/labels { counting_from, months, quarters, short_month, years }
 import ../testing/numbers
 import ../testing/page { open_with, order, report, tiles }
-import ../testing/tables { a_and_b, labeled, series_a, series_b, small_csv }
+import ../testing/tables { a_and_b, labeled, series_a, series_b, small_csv, table_of, written }
 
 with test_tabs
 
@@ -36,6 +36,19 @@ test "a mistake is pointed out, and the text outlasts closing the dialog" {
   expect order(tab).size == 5 and not tab.is_visible("Series to read")
   tab.click("Paste your own")
   expect tab.value("Series to read") == "a,b\n1,2\n3,oops"
+}
+
+test "the notes come in order: dropped rows, turned rows, commas and too many series" {
+  g = numbers.running_total(1)[..119].map(total => "{total}".with_commas()) + ["NA"]
+  columns = [quarters, g] + List.filled_by(8, i => written(numbers.draws(2 + i)))
+  text = table_of("date\tG\tb\tc\td\te\tf\tg\th\ti", columns.map(cells => cells.reversed()))
+  expect report(text) == [
+    "9 series over 119 quarters, from 1990 Q1 to 2019 Q3: G, b, c, d, e, f, g, h and i.",
+    "Dropped 1 incomplete row from the ends.",
+    "The newest row came first, so the rows were turned round.",
+    "Commas are read as thousands separators.",
+    "The first 8 series go on the board. Choose others under “Data and fit”.",
+  ]
 }
 
 test "even a single row gets an explanation" {
@@ -87,6 +100,7 @@ test "complete months and quarters are accepted at their frequency" {
     (months, "120 months, from 1990-01 to 1999-12"),
     (quarters[2..117].list(), "115 quarters, from 1990 Q3 to 2019 Q1"),
     (quarters.map(date => date.replace(" Q", ":")), "120 quarters, from 1990:1 to 2019:4"),
+    (months.map(date => "{date[5..]}.{date[..4]}"), "120 months, from 01.1990 to 12.1999"),
     (
       List.filled_by(120, row => "{1990 + row / 4}-{ends[row % 4]}"),
       "120 quarters, from 1990-03-31 to 2019-12-31",
@@ -179,6 +193,31 @@ test "a row among quarters that isn't one is refused, and the first is named" {
   }
 
   expect report(text) == stray(6, "1990 total")
+}
+
+test "a row that isn't a period is refused first, then a break in the dates, and then a bad cell" {
+  (a, b) = (written(series_a[..1]) + ["n.a."] + written(series_a[2..]), written(series_b))
+  repeated = quarters[..50] + ["2002 Q2"] + quarters[51..]
+  (dates, refusal) = each(
+    (repeated[..98] + ["Total"] + repeated[99..], stray(100, "Total")[0]),
+    (repeated, "Line 52 has “2002 Q2” again. {apart}"),
+    (quarters, "Line 3 has “n.a.” for A, which can't be read as a number."),
+  )
+
+  expect report(table_of("date,A,B", [dates, a, b])) == [refusal]
+}
+
+test "only the start of a long label is quoted, in whole letters" {
+  (label, quoted) = each(
+    ("Average of all the quarters since 1990", "Average of all the quarters si"),
+    ("Среднемесячное значение", "Среднемесячное "),
+  )
+
+  expect report(a_and_b(quarters + [label])) == stray(122, quoted)
+}
+
+test "a provisional mark after a bare year is refused" {
+  expect report(a_and_b(years[..119] + ["2019 (p)"], heading: "year")) == stray(121, "2019 (p)")
 }
 
 test "a provisional quarter, Roman quarters and German months are still accepted" {

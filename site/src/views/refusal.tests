@@ -183,6 +183,26 @@ test "each flawed series is named in place of any curves, and can be left out" {
   expect order(tab) == ["B", "C"] and curves(tab).size == 2
 }
 
+test "of several flaws, a constant comes first, then a log, a trend, and a copy in the columns" {
+  (k, t) = (List.filled(120, 7.0), List.filled_by(120, row => 3.0 * F64(row + 1)))
+  columns = [quarters, written(g), log_g] + [k, series_b, series_b, t].map(it => written(it))
+  tab = open_with(table_of("date,G,L,K,X,Y,T", columns))
+  tab.click("See the data")
+  tab.type("Use Y", "Its change")
+  tab.click("Responses")
+  for (title, name) in [
+    ("K never moves", "K"),
+    ("L is the log of G", "L"),
+    ("T has no surprises", "T"),
+    ("Y (change) duplicates X", "Y (change)"),
+  ] {
+    expect tab.texts(css(".refusal h2")) == [title] and tab.count(css(".curve")) == 0
+    tab.click("Leave out {name}")
+  }
+
+  expect order(tab) == ["G", "X"] and curves(tab).size == 2
+}
+
 test "a fit that explodes gets an explanation and no curves" {
   (a, b) = (numbers.noise(1, 40), numbers.noise(2, 40))
   tab = open_with(csv_of([List.filled_by(40, row => 1.4.powi(row) + a[row]), b]))

@@ -92,6 +92,14 @@ test "the slowest shock holds nothing at zero, and the fastest holds all the res
   for series in 0..4 { expect readings(tab, series)[0] == "exactly 0" }
 }
 
+test "the headline says so when every conclusion holds" {
+  tab = open_with(labeled("date,A,B", quarters, [series_a, numbers.draws(29)]))
+  expect tiles(tab, 1)[0] == "flat +4 | ±43 | flat | holds"
+  expect tab.texts(css(".headline h2"))
+    == ["None of 6 conclusions reverses when two neighbors swap"]
+  expect tab.texts(css(".example")) == ["Every one of them holds under every swap."]
+}
+
 test "pointing at one chart reads that period off them all" {
   tab = open_tab("/")
   tab.hover(css(".panel[data-series='1'] .chart"))

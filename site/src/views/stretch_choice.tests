@@ -17,23 +17,24 @@ fn conclusions(tab: BrowserTab, series: Int) -> List<Text> {
   tiles(tab, series)
 }
 
-// Output's latest value, and its two forecasts.
+// The first series' latest value, and its two forecasts.
 fn outlook(tab: BrowserTab) -> List<Text> {
   tab.click("Forecasts")
   tab.texts(css("[data-series='0'] dd"))
 }
 
-// The first and last period of each piece of Output's fitted line. Period 0 is 2016 Q1.
-fn fitted_pieces(tab: BrowserTab) -> List<(Int, Int)> {
+// The first and last period of each piece of the first series' fitted line, in a chart that ends
+// with the period `last`. For a sample, period 0 is 2016 Q1.
+fn fitted_pieces(tab: BrowserTab, last: Int = 47) -> List<(Int, Int)> {
   path = tab.attribute(css("[data-series='0'] .fitted"), "d") else panic("a path has steps")
   path.split('M').list()[1..].map(piece => {
-    periods = piece.split('L').list().map(point => period_at(number(point.cut(' ').0)))
+    periods = piece.split('L').list().map(point => period_at(number(point.cut(' ').0), last))
     (periods[0], periods[periods.size - 1])
   })
 }
 
-fn period_at(x: F64) -> Int {
-  List.filled_by(48, period => x_of(period, 47)).find_where(it => (it - x).abs() < 0.1)
+fn period_at(x: F64, last: Int) -> Int {
+  List.filled_by(last + 1, period => x_of(period, last)).find_where(it => (it - x).abs() < 0.1)
     else panic("it's at a period")
 }
 
@@ -87,6 +88,24 @@ test "more lags and a growth rate cost more rows" {
   expect conclusions(tab, 1)[2].starts_with("rises +0.010 | ±0.067 | may be noise | reverses")
   tab.click("Forecasts")
   expect fitted_pieces(tab) == [(0, 15), (25, 39)]
+}
+
+test "in a short table with a change, one skipped row costs four, and a skipped year is too much" {
+  tab = open_with(a_and_b(quarters[..24]))
+  skip(tab, "1992 Q1", "1992 Q1")
+  tab.type("Use A", "Its change")
+  expect fitted(tab) == "17 rows are fitted."
+  expect outlook(tab) == ["−552", "−28", "119"] and tab.count(css(".caution")) == 0
+  expect tab.texts(css("[data-series='1'] dd")) == ["297", "347", "431"]
+  expect tab.texts(css("[data-series='0'] .period-tick")) == ["1990 Q4", "1993 Q2", "1995 Q4"]
+
+  // The gap is the four quarters of 1992.
+  expect fitted_pieces(tab, last: 28) == [(0, 4), (9, 20)]
+
+  skip(tab, "1992 Q1", "1992 Q4")
+  tab.click("Responses")
+  expect tab.texts(css(".refusal h2")) == ["Too little data: 14 rows to fit, and 15 are needed"]
+  expect tab.is_visible("Use 1 lag")
 }
 
 test "forecasts start from the latest rows, even if they're skipped" {
