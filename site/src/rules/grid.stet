@@ -1,7 +1,8 @@
 // Splits pasted text into cells, and works out which of them are names, labels and values.
 import csv
 import unicode
-import ./dates { Subdivision }
+import ./dates
+import ./label { month_named, words_of }
 import ./naming
 import ./numerals { DecimalMark, is_amount, is_gap, is_number }
 
@@ -12,6 +13,12 @@ const max_name_size = 200
 
 // Why some text can't be used, in words for the person who pasted it.
 pub data Unreadable { message: Text }
+
+// What a column that follows the year may hold. Its heading is the case's name.
+pub table Subdivision | choices: Str {
+  quarter             | "1 to 4 or Q1 to Q4"
+  month               | "1 to 12 or a month's name"
+}
 
 // `line` counts from 1, and `label` is empty if the rows have none. If the grid has a subdivision,
 // `label` is the year and `part` is the cell after it.
@@ -153,11 +160,25 @@ fn subdivision_in(names: [Text]) -> Subdivision? {
   Subdivision.from_name((try names.get(1)).lower_ascii())
 }
 
+// Joins a year and the cell after it, as in "1990 Q1" or "1990-01".
+pub fn Subdivision.date(self, year: Str, cell: Str) -> Text? {
+  match self {
+    :quarter => {
+      quarter = try (cell.strip_prefix("Q") else cell.strip_prefix("q") else cell).parse_digits(10)
+      if 1 <= quarter <= 4 { "{year} Q{quarter}" } else { none }
+    }
+    :month => {
+      month = cell.parse_digits(10) else try month_named(words_of(cell).join(" "))
+      if 1 <= month <= 12 { "{year}-{month.zero_pad(2)}" } else { none }
+    }
+  }
+}
+
 // A first column with a mistyped number or two is still a series, so that the mistake is reported.
 fn has_labels(names: [Text], rows: [Row]) -> Bool {
   cells = rows.map(row => row.cells[0])
   if is_time_word(names[0]) or dates.are_numbered_periods(cells) { return true }
-  if cells.size >= 5 and dates.are_row_numbers(cells) { return true }
+  if cells.size >= 5 and numerals.are_row_numbers(cells) { return true }
 
   has_empty_heading = names[0] == "" and names.any(name => name != "")
   filled = cells.filter(cell => not is_gap(cell))

@@ -28,6 +28,14 @@ pub fn is_number(cell: Str) -> Bool {
   read(cell, :point) is not none or read(cell, :comma) is not none
 }
 
+// Whether these are whole numbers that go up by one throughout, or down.
+pub fn are_row_numbers(cells: [Text]) -> Bool {
+  numbers = cells.filter_map(cell => cell.to_int().map(number => F64(number)))
+  if numbers.size < max(cells.size, 1) { return false }
+  steps = List.filled_by(numbers.size - 1, i => numbers[i + 1] - numbers[i])
+  steps.all(step => step == 1.0) or steps.all(step => step == -1.0)
+}
+
 // Whether a cell is a number, perhaps with a currency sign, brackets or spaces between thousands.
 // Only plain numbers are read, but the others are no labels.
 pub fn is_amount(cell: Str) -> Bool {

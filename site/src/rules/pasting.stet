@@ -1,7 +1,7 @@
 // Turns pasted text into a sheet. It never fills in a value, and it notes whatever it assumed.
-import ./calendar { Frequency }
-import ./dates { Subdivision }
-import ./grid { Grid, Row, Unreadable }
+import ./dates { Dating }
+import ./grid { Grid, Row, Subdivision, Unreadable }
+import ./label { form_of }
 import ./numerals { DecimalMark, is_gap }
 import ./setup { max_series }
 import ./sheet { Column, Sheet }
@@ -19,9 +19,8 @@ pub fn read(text: Str) -> Pasted {
     for edit row in rows { row.label = date_in(row, subdivision) }
   }
 
-  check_periods(rows, given.empty_lines)
-  note_labels(given.label_heading, rows.map(row => row.label), edit notes)
-  Pace { frequency, is_newest_first } = pace_of(rows, edit notes)
+  check_empty_lines(rows, given.empty_lines)
+  Pace { frequency, is_newest_first } = pace_of(rows, given.label_heading, edit notes)
   if is_newest_first {
     rows.reverse()
     notes.push("The newest row came first, so the rows were turned round.")
@@ -63,7 +62,7 @@ fn complete_rows(given: Grid, edit notes: List<Text>) -> List<Row> {
 fn is_complete(row: Row) -> Bool { not row.cells.any(cell => is_gap(cell)) }
 
 fn date_in(row: Row, subdivision: Subdivision) -> Text {
-  if not dates.is_bare_year(row.label) {
+  if form_of(row.label) is not :year(_) {
     fail Unreadable {
       message: "Line {row.line} has “{row.label.first_bytes(30)}” for the year, which has to be one such as 1990.",
     }
@@ -74,15 +73,8 @@ fn date_in(row: Row, subdivision: Subdivision) -> Text {
   }
 }
 
-// Every row has to be a period. Without labels, nothing shows whether an empty row was one too.
-fn check_periods(rows: [Row], empty_lines: [Int]) {
-  if dates.find_stray(rows.map(row => row.label)) is some(stray) {
-    Row { line, label, .. } = rows[stray]
-    fail Unreadable {
-      message: "Line {line} has “{label.first_bytes(30)}” where the other rows have a date. Remove it, or give it a date.",
-    }
-  }
-
+// Without labels, nothing shows whether an empty row was a period.
+fn check_empty_lines(rows: [Row], empty_lines: [Int]) {
   if rows.any(row => row.label != "") { return }
   (first, last) = (rows[0].line, rows[rows.size - 1].line)
   if empty_lines.first_where(line => first < line < last) is some(line) {
@@ -91,25 +83,37 @@ fn check_periods(rows: [Row], empty_lines: [Int]) {
 }
 
 // Labels that are neither dates nor row numbers may have been meant as a series.
-fn note_labels(heading: Str, labels: [Text], edit notes: List<Text>) {
+fn note_labels(heading: Str, labels: [Text], dating: Dating, edit notes: List<Text>) {
   if heading == "" and labels.all(label => label == "") { return }
-  if dates.are_dates(labels, grid.is_time_word(heading)) or dates.are_row_numbers(labels) { return }
+  if grid.is_time_word(heading) and dating != :undated { return }
+  if dating.has_frequency() or numerals.are_row_numbers(labels) { return }
   column = if heading == "" { "The first column" } else { "The column “{heading}”" }
   notes.push("{column} was taken for labels, and not for a series.")
 }
 
 // Works out which way the rows run, and how long each one is.
-fn pace_of(rows: [Row], edit notes: List<Text>) -> Pace {
+fn pace_of(rows: [Row], heading: Str, edit notes: List<Text>) -> Pace {
   // Dates that can be read are accepted only without a break, and then at their true frequency.
-  claim if succeeds and dates.months_of(rows.map(row => row.label)) is some(months) {
-    runs_evenly(months, result)
-  }
+  spec read = dates.dating_of(rows.map(row => row.label))
+  claim if succeeds { read is not :stray(_) }
+  claim if succeeds and read is :in_full(months) { runs_evenly(months, result) }
 
   labels = rows.map(row => row.label)
-  months = dates.months_of(labels) else return pace_by_years(labels, edit notes)
-  match spacing_of(months) {
-    :even(pace) => pace
-    :broken(at) => fail Unreadable { message: explain_break(rows, months, at) }
+  dating = dates.dating_of(labels)
+  note_labels(heading, labels, dating, edit notes)
+  match dating {
+    :stray(row) => fail Unreadable {
+      message: "Line {rows[row].line} has “{labels[row].first_bytes(30)}” where the other rows have a date. Remove it, or give it a date.",
+    }
+    :in_full(months) => match spacing_of(months) {
+      :even(pace) => pace
+      :broken(at) => fail Unreadable { message: explain_break(rows, months, at) }
+    }
+    :by_year(years) => pace_by_years(years, edit notes)
+    :one_year | :undated => {
+      notes.push("With no years to go by, the rows are taken as quarters, oldest first.")
+      Pace { frequency: :quarter, is_newest_first: false }
+    }
   }
 }
 
@@ -127,12 +131,7 @@ fn explain_break(rows: [Row], months: [Int], at: Int) -> Text {
 }
 
 // Without months or quarters, the rows of one year may be in any order, and a hole may not show.
-fn pace_by_years(labels: [Text], edit notes: List<Text>) -> Pace {
-  years = dates.years_of(labels) else {
-    notes.push("With no years to go by, the rows are taken as quarters, oldest first.")
-    return Pace { frequency: :quarter, is_newest_first: false }
-  }
-
+fn pace_by_years(years: [Int], edit notes: List<Text>) -> Pace {
   flow = dates.flow_of(years)
   if flow == :jumbled { fail Unreadable { message: out_of_order } }
   frequency = dates.frequency_of(years)

@@ -2,6 +2,8 @@ import time
 import ../testing/labels { counting_from, month_names, quarters_from }
 import ../testing/tables { Slip, table_of, with_slips }
 import ./setup { Setup, Treatment }
+import ./calendar { Frequency }
+import ./label { Label }
 
 fn values(pasted: Pasted) -> List<List<F64>> { pasted.sheet.columns.map(column => column.values) }
 
@@ -513,7 +515,8 @@ test "a first column that's neither dates nor row numbers is a series, or is not
   pasted = read(with_first(heading, cells)) catch _ { return }
 
   // Under a word for time, any labels that all have years are dates.
-  are_dates = heading == "period" and dates.years_of(cells) is not none
+  found = cells.filter_map(cell => Label(cell).year())
+  are_dates = heading == "period" and found.size == cells.size and found.min() != found.max()
   is_empty = heading == "" and cells.all(cell => cell == "")
   expect pasted.sheet.columns.size == 3
     or pasted.notes.has(labels_note(heading))
