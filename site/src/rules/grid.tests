@@ -3,7 +3,10 @@ import tasks
 // Writes the names, and then each row as its label and its cells.
 fn outline(text: Str) -> Text {
   grid = read(text) catch problem { return problem.message }
-  ([grid.names.join("|")] + grid.rows.map(row => "{row.label}:{row.cells.join("|")}")).join(" ")
+  (
+    [grid.names.join("|")]
+      + grid.rows.map(row => "{row.label_cells.join("|")}:{row.cells.join("|")}")
+  ).join(" ")
 }
 
 test "cells can be between commas, tabs, semicolons or spaces" {
