@@ -1,5 +1,5 @@
 // Tables to paste.
-import ./labels { quarters, quarters_from }
+import ./labels { counting_from, quarters, quarters_from }
 import ./numbers { draws, small_economy }
 
 // Two series that have nothing to do with each other, or with the past.
@@ -34,6 +34,12 @@ pub fn a_and_b(labels: List<Text>, heading: Str = "date") -> Text {
 pub fn with_wild_value(value: F64) -> Text {
   expect series_a[61] == 666.0
   labeled("date,A,B", quarters, [series_a[..61] + [value] + series_a[62..], series_b])
+}
+
+// A table whose series both count its rows.
+pub fn dated(labels: [Text]) -> Text {
+  rows = counting_from(0, labels.size)
+  table_of("date,a,b", [labels, rows, rows])
 }
 
 // The small economy of the rules' tests, by quarters.
