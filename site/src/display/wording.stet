@@ -1,9 +1,10 @@
 // The page's sentences about the data and the conclusions.
 import ../rules/conclusions { Conclusion, Findings, Reading, Reversal }
+import ../rules/gap { Gap }
 import ../rules/level { Level }
 import ../rules/model
 import ../rules/ranking { Ranking }
-import ../rules/screening { Problem, rows_needed, spare_rows }
+import ../rules/screening { Problem, fitted_rows_needed, spare_rows }
 import ../rules/setup { Setup }
 import ../rules/sheet { Sheet }
 import ../rules/stretch { Stretch }
@@ -19,7 +20,7 @@ pub fn explain(problem: Problem, setup: Setup) -> Explanation {
       reason: "An order needs at least two series.",
       remedy: "Bring in another series.",
     }
-    :too_short(rows, needed) => explain_shortage(rows, needed, setup)
+    :too_short => explain_shortage(setup)
     :constant(series) => Explanation {
       title: "{names[series]} never moves",
       reason: "A series that stays the same has no surprises, so it can't have a shock.",
@@ -68,14 +69,33 @@ pub fn explain(problem: Problem, setup: Setup) -> Explanation {
   }
 }
 
-fn explain_shortage(rows: Int, needed: Int, setup: Setup) -> Explanation {
-  (count, lags) = (setup.names().size, setup.lags)
+// The rows that there are, and the rows that are needed. With a stretch, those are rows to fit.
+// With none it's plainer to count the whole table, which also has the lags that the fit starts
+// from.
+fn rows_as_told(setup: Setup) -> (Int, Int) {
+  needed = fitted_rows_needed(setup.used().size, setup.lags)
+  if setup.stretch is none {
+    (setup.history_size(), needed + setup.lags)
+  } else {
+    (setup.fitted_count(setup.lags), needed)
+  }
+}
+
+// What the fit needs at least, as in "23 rows".
+pub fn least_rows(setup: Setup) -> Text {
+  (_, needed) = rows_as_told(setup)
+  if setup.stretch is none { "{needed} rows" } else { "{needed} rows that can be fitted" }
+}
+
+fn explain_shortage(setup: Setup) -> Explanation {
+  (count, lags) = (setup.used().size, setup.lags)
+  (rows, needed) = rows_as_told(setup)
   weights = model.weight_count(count, lags)
   opening = "With {count} series and {lags.with_noun("lag", "lags")}, each equation has {weights} weights to fit. "
-  remedy = shortage_remedy(count, needed, setup)
+  remedy = shortage_remedy(setup)
   if setup.stretch is not none {
     return Explanation {
-      title: "Too little data: {setup.fitted_rows().size.with_noun("row", "rows")} to fit, and {needed - lags} are needed",
+      title: "Too little data: {rows.with_noun("row", "rows")} to fit, and {needed} are needed",
       reason: opening
         + "That takes a row for each weight and {spare_rows} more to measure the surprises by. Rows in the stretch don't count, nor do those that look back into it.",
       remedy,
@@ -91,12 +111,13 @@ fn explain_shortage(rows: Int, needed: Int, setup: Setup) -> Explanation {
 }
 
 // Only what could work is advised.
-fn shortage_remedy(count: Int, needed: Int, setup: Setup) -> Text {
-  more_rows = if setup.history()[0].size >= needed { "Skip fewer rows" } else { "Add rows" }
-  with_one_lag = setup.gap().usable_rows(setup.kept_rows(), 1)
-  if with_one_lag >= rows_needed(count, 1) {
+fn shortage_remedy(setup: Setup) -> Text {
+  unskipped = Gap {}.fitted_count(setup.history_size(), setup.lags)
+  is_table_enough = unskipped >= fitted_rows_needed(setup.used().size, setup.lags)
+  more_rows = if is_table_enough { "Skip fewer rows" } else { "Add rows" }
+  if setup.most_lags() is not none {
     "{more_rows}, leave a series out, or use fewer lags."
-  } else if with_one_lag >= rows_needed(2, 1) {
+  } else if setup.fitted_count(1) >= fitted_rows_needed(2, 1) {
     "{more_rows}, or try fewer series and a single lag."
   } else {
     "{more_rows}."

@@ -1,9 +1,13 @@
+import ../display/wording
+
 test "the sound samples can be fitted whatever their seed, and the flawed ones can't" (seed: u32) {
   for sample in [Sample.monetary, :fiscal, :oil] {
     expect Board.invented(sample, Int(seed)).setup.fit() is :ready(_)
   }
 
-  expect Board.invented(:short, Int(seed)).setup.fit() == :refused(:too_short(20, 23))
+  short = Board.invented(:short, Int(seed)).setup
+  expect short.fit() == :refused(:too_short)
+  expect wording.explain(:too_short, short).title == "Too little data: 20 rows, and 23 are needed"
   expect Board.invented(:doubled, Int(seed)).setup.fit() == :refused(:duplicate(5, [2]))
 }
 

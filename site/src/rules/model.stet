@@ -35,15 +35,15 @@ pub fn weight_count(series_count: Int, lags: Lags) -> Int { series_count * lags 
 pub fn Model.new(history: Paths, lags: Lags, gap: Gap = Gap {}) -> Model {
   claim identical(result.history, history) and result.lags == lags and result.gap == gap
 
-  rows = gap.fitted_rows(history[0].size, lags)
+  positions = gap.fitted_positions(history[0].size, lags)
   var pasts = Paths()
   for lag in 1..=lags {
-    for values in history { pasts.push(rows.map(row => values[row - lag])) }
+    for values in history { pasts.push(positions.map(at => values[at - lag])) }
   }
 
   predictors = Predictors(pasts)
-  equations = history.map(values => predictors.fit(rows.map(row => values[row])))
-  freedom = F64(rows.size - weight_count(history.size, lags))
+  equations = history.map(values => predictors.fit(positions.map(at => values[at])))
+  freedom = F64(positions.size - weight_count(history.size, lags))
   covariance = equations.map(a => {
     equations.map(b => regression.dot(a.residuals, b.residuals) / freedom)
   })
@@ -72,8 +72,8 @@ pub fn Model.correlation(self, a: Int, b: Int) -> F64 {
 // What the model expected of a series, one period ahead, in each row that was fitted.
 pub fn Model.fitted(self, series: Int) -> List<F64> {
   (values, surprises) = (@history[series], @equations[series].residuals)
-  rows = @gap.fitted_rows(values.size, @lags)
-  List.filled_by(rows.size, i => values[rows[i]] - surprises[i])
+  positions = @gap.fitted_positions(values.size, @lags)
+  List.filled_by(positions.size, i => values[positions[i]] - surprises[i])
 }
 
 // What the model expects in the periods after `past` ends.

@@ -12,9 +12,9 @@ pub data Repeat { series: Int, source: Int, delay: Int }
 
 pub fn find_repeat(history: Paths, gap: Gap = Gap {}) -> Repeat? {
   counts = history.map(values => in_steps(values))
-  rows = List.filled_by(history[0].size, row => row)
+  positions = List.filled_by(history[0].size, at => at)
   for delay in 0..=max_lags {
-    pairs = rows.filter_map(row => (row, try gap.row_before(row, delay)))
+    pairs = positions.filter_map(at => (at, try gap.position_before(at, delay)))
     if pairs.size < least_jolts { continue }
     later = counts.map(values => pairs.map(pair => values[pair.0]))
     earlier = counts.map(values => pairs.map(pair => values[pair.1]))

@@ -18,11 +18,10 @@ const most_places = 15
 const explosion_size = 1e6
 const explosion_periods = 48
 
-// The numbers in these cases are series, apart from those in `too_short`, whose `rows` are the
-// usable ones.
+// The numbers in these cases are series.
 pub type Problem =
   | too_few_series
-  | too_short(rows: Int, needed: Int)
+  | too_short
   | constant(series: Int)
   | duplicate(series: Int, of: List<Int>)
   | rounded(series: Int, from: Int)
@@ -39,27 +38,29 @@ pub fn Problem.suspects(self) -> List<Int> {
     :duplicate(series, sources) => [series] + sources
     :rounded(series, source) | :logged(series, source) => [series, source]
     :repeated(repeat) => [repeat.series, repeat.source]
-    :too_few_series | :too_short(_, _) | :explosive => []
+    :too_few_series | :too_short | :explosive => []
   }
 }
 
 pub type Outcome = ready(Model) | refused(Problem)
 
-pub fn rows_needed(series_count: Int, lags: Lags) -> Int {
-  claim result == lags + series_count * lags + 1 + 10
+// Enough data is always counted in the rows that can be fitted.
+pub fn fitted_rows_needed(series_count: Int, lags: Lags) -> Int {
+  claim result == series_count * lags + 1 + 10
 
-  lags + weight_count(series_count, lags) + spare_rows
+  weight_count(series_count, lags) + spare_rows
 }
 
-// The most lags that these rows are enough for.
-pub fn most_lags(series_count: Size, rows: Size, gap: Gap) -> Lags? {
-  require gap.at <= rows
+// The most lags that the kept rows are enough for.
+pub fn most_lags(series_count: Size, kept: Size, gap: Gap) -> Lags? {
+  require gap.at <= kept
   claim every lags: Lags {
-    (gap.usable_rows(rows, lags) >= rows_needed(series_count, lags)) == (lags <= (result else 0))
+    (gap.fitted_count(kept, lags) >= fitted_rows_needed(series_count, lags))
+      == (lags <= (result else 0))
   }
 
   for lags in reverse 1..=max_lags {
-    if gap.usable_rows(rows, lags) >= rows_needed(series_count, lags) { return lags }
+    if gap.fitted_count(kept, lags) >= fitted_rows_needed(series_count, lags) { return lags }
   }
 
   none
@@ -89,9 +90,9 @@ pub spec fn is_rounding(twin: [F64], source: [F64], places: Int) -> Bool {
 // The series all have to be of one length.
 pub fn screen(history: Paths, lags: Lags, gap: Gap = Gap {}) -> Outcome {
   require history.is_empty() or gap.at <= history[0].size
-  claim (result is :refused(:too_short(_, _)))
+  claim (result is :refused(:too_short))
     == (history.size >= 2
-      and gap.usable_rows(history[0].size, lags) < rows_needed(history.size, lags))
+      and gap.fitted_count(history[0].size, lags) < fitted_rows_needed(history.size, lags))
   claim if history.size < 2 or has_copy(history) { result is :refused(_) }
   claim if has_rounded_copy(history) { result is :refused(_) }
   claim if result is :ready(model) {
@@ -100,12 +101,14 @@ pub fn screen(history: Paths, lags: Lags, gap: Gap = Gap {}) -> Outcome {
 
   // With fewer rows to spare than series, some of the shocks would be made of rounding errors.
   claim if result is :ready(_) and history.size <= 10 {
-    gap.usable_rows(history[0].size, lags) - lags - (history.size * lags + 1) >= history.size
+    gap.fitted_count(history[0].size, lags) - (history.size * lags + 1) >= history.size
   }
 
   if history.size < 2 { return :refused(:too_few_series) }
-  (rows, needed) = (gap.usable_rows(history[0].size, lags), rows_needed(history.size, lags))
-  if rows < needed { return :refused(:too_short(rows, needed)) }
+  if gap.fitted_count(history[0].size, lags) < fitted_rows_needed(history.size, lags) {
+    return :refused(:too_short)
+  }
+
   if history.find_where(values => is_constant(values)) is some(series) {
     return :refused(:constant(series))
   }
@@ -125,7 +128,7 @@ fn is_constant(values: [F64]) -> Bool {
 // Looks for a series that's another one, exactly or rounded.
 pub fn find_twin(history: Paths) -> Problem? {
   claim if has_copy(history) or has_rounded_copy(history) { result is not none }
-  claim result is not some(:too_short(_, _))
+  claim result is not some(:too_short)
 
   if find_copy(history) is some((later, earlier)) { return :duplicate(later, [earlier]) }
   (twin, source) = try find_rounded_copy(history)
@@ -176,7 +179,7 @@ fn rounds_to(values: [F64], places: Int, rounded: [F64]) -> Bool {
 
 // Looks for the problems that only show once the data has been fitted.
 fn find_flaw(model: Model) -> Problem? {
-  claim result is not some(:too_short(_, _))
+  claim result is not some(:too_short)
 
   for series, equation in model.equations {
     if variation(equation.residuals) <= 1e-14 * variation(model.history[series]) {
@@ -211,10 +214,11 @@ fn sources_of(model: Model, series: Int) -> List<Int>? {
   sources
 }
 
-// Whether there's enough data for a fit, but not for a good one.
+// Whether there's enough data for a fit, but not for a good one. The line is three rows for each
+// weight, and the lags that a fit starts from count toward it once, with a stretch or without.
 pub fn is_thin(model: Model) -> Bool {
-  rows = model.gap.usable_rows(model.history[0].size, model.lags)
-  rows < 3 * weight_count(model.size(), model.lags)
+  fitted = model.gap.fitted_count(model.history[0].size, model.lags)
+  fitted + model.lags < 3 * weight_count(model.size(), model.lags)
 }
 
 // Whether every surprise's echo is smaller in the long run than it was at the start.

@@ -23,9 +23,10 @@ const c = noise(3, 40)
 
 test "data is accepted from exactly the number of rows that it's said to need" {
   expect problem_with(small_economy.map(values => values[..19].list()), lags: 2) is none
-  expect problem_with(small_economy.map(values => values[..18].list()), lags: 2)
-    == :too_short(18, 19)
-  expect problem_with([[], []]) == :too_short(0, 14)
+  expect problem_with(small_economy.map(values => values[..18].list()), lags: 2) == :too_short
+  expect Gap {}.fitted_count(18, 2) == 16 and fitted_rows_needed(3, 2) == 17
+  expect problem_with([[], []]) == :too_short
+  expect Gap {}.fitted_count(0, 1) == 0 and fitted_rows_needed(2, 1) == 13
 }
 
 test "independent series are accepted, in any units" (seed: u16, lags: Lags, power: i8) {
@@ -231,10 +232,10 @@ test "a gap costs the rows that look back into it, so more are needed" {
   (at, needed) = each((0, 19), (1, 20), (2, 21), (9, 21), (18, 21), (19, 19))
   gap = Gap { at, size: 3 }
   enough = small_economy.map(values => values[..needed].list())
-  expect gap.fitted_rows(needed, 2).size == 17 and screen(enough, 2, gap: gap) is :ready(_)
+  expect gap.fitted_positions(needed, 2).size == 17 and screen(enough, 2, gap: gap) is :ready(_)
   if at < needed {
     fewer = enough.map(values => values[..needed - 1].list())
-    expect screen(fewer, 2, gap: gap) is :refused(:too_short(_, 19))
+    expect screen(fewer, 2, gap: gap) is :refused(:too_short)
     expect most_lags(3, needed - 1, gap) == 1
   }
 }

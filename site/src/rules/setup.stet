@@ -56,6 +56,8 @@ fn Setup.first_row(self) -> Int {
   if @treatments.any(it => it is :change | :growth) { min(1, @sheet.labels.size) } else { 0 }
 }
 
+pub fn Setup.history_size(self) -> Size { @sheet.labels.size - @first_row() }
+
 // The series in every row, skipped or not. It's what the forecasts start from.
 pub fn Setup.history(self) -> Paths {
   first = @first_row()
@@ -73,21 +75,24 @@ fn Treatment.value_at(self, values: [F64], row: Int) -> F64 {
   }
 }
 
-// What the stretch takes out of values that are each worked out from a row and the `reach` rows
-// before it, and so begin that far down the sheet.
-fn Setup.gap_in(self, reach: Int) -> Gap {
+// What the stretch takes out of the columns as they were given, which is just its own rows.
+fn Setup.column_gap(self) -> Gap {
   stretch = @stretch else return Gap {}
-  at = max(stretch.first - reach, 0)
-  Gap { at, size: min(stretch.last + 1, @sheet.labels.size - reach) - at }
+  Gap { at: stretch.first, size: stretch.last + 1 - stretch.first }
 }
 
-// What the stretch takes out of the history.
-pub fn Setup.gap(self) -> Gap { @gap_in(@first_row()) }
+// What it takes out of the history. If that has changes or growth rates, it starts a row later, and
+// also loses the row after the stretch, which is worked out from a skipped one.
+fn Setup.history_gap(self) -> Gap {
+  stretch = @stretch else return Gap {}
+  at = max(stretch.first - @first_row(), 0)
+  Gap { at, size: min(stretch.last + 1, @history_size()) - at }
+}
 
 // How many rows of the history it leaves.
-pub fn Setup.kept_rows(self) -> Size { @sheet.labels.size - @first_row() - @gap().size }
+fn Setup.kept_size(self) -> Size { @history_size() - @history_gap().size }
 
-fn Setup.kept_history(self) -> Paths { @history().map(values => @gap().cut_from(values)) }
+fn Setup.kept_history(self) -> Paths { @history().map(values => @history_gap().cut_from(values)) }
 
 // The columns on the board, as they were given, less the stretch.
 fn Setup.kept_columns(self) -> Paths {
@@ -96,7 +101,7 @@ fn Setup.kept_columns(self) -> Paths {
     identical(result[series], outside(@sheet.columns[column].values, @stretch))
   }
 
-  @used().map(column => @gap_in(0).cut_from(@sheet.columns[column].values))
+  @used().map(column => @column_gap().cut_from(@sheet.columns[column].values))
 }
 
 // The rows of the sheet that are fitted, if the data isn't refused.
@@ -109,14 +114,26 @@ pub fn Setup.fitted_rows(self) -> List<Int> {
         and (@stretch is not some(skipped) or row < skipped.first or row - reach > skipped.last))
   }
 
-  (first, gap) = (@first_row(), @gap())
-  kept = gap.fitted_rows(@kept_rows(), @lags)
+  (first, gap) = (@first_row(), @history_gap())
+  kept = gap.fitted_positions(@kept_size(), @lags)
   prove every row in reach..first + gap.at { kept.has(row - first) }
   prove every row in reach + gap.at + gap.size..@sheet.labels.size {
     kept.has(row - first - gap.size)
   }
 
-  kept.map(row => first + gap.uncut(row))
+  kept.map(position => first + gap.row_at(position))
+}
+
+// How many rows there would be to fit with this many lags.
+pub fn Setup.fitted_count(self, lags: Lags) -> Size {
+  claim if lags == @lags { result == @fitted_rows().size }
+
+  @history_gap().fitted_count(@kept_size(), lags)
+}
+
+// The most lags that there's enough data for.
+pub fn Setup.most_lags(self) -> Lags? {
+  screening.most_lags(@used().size, @kept_size(), @history_gap())
 }
 
 // Whether a column may be given this treatment. Only what's above zero has a growth rate.
@@ -133,15 +150,15 @@ pub fn Setup.allows(self, column: Int, treatment: Treatment) -> Bool {
 pub fn Setup.fit(self) -> Outcome {
   // The page gets its model from here, so whatever screening refuses has to stay refused. Only
   // a real log may take the place of its reason.
-  spec screened = screening.screen(@kept_history(), @lags, gap: @gap())
+  spec screened = screening.screen(@kept_history(), @lags, gap: @history_gap())
   claim identical(result, screened)
     or (screened is :ready(_) and result is :refused(_))
     or (result is :refused(:logged(log, source))
       and is_log(@kept_columns()[log], @kept_columns()[source]))
-  claim (result is :refused(:too_short(_, _))) == (screened is :refused(:too_short(_, _)))
+  claim (result is :refused(:too_short)) == (screened is :refused(:too_short))
 
   // With a stretch or without, it's the fitted rows that have to outnumber the weights by ten.
-  claim (result is :refused(:too_short(_, _)))
+  claim (result is :refused(:too_short))
     == (@used().size >= 2 and @fitted_rows().size < @used().size * @lags + 1 + 10)
 
   // With no stretch, the fit is given every row.
@@ -182,7 +199,7 @@ pub fn Setup.fit(self) -> Outcome {
     copies_stay_copies(twin.values, source.values, @stretch)
   }
 
-  judge(@kept_history(), @gap(), @kept_columns(), @gap_in(0), @lags)
+  judge(@kept_history(), @history_gap(), @kept_columns(), @column_gap(), @lags)
 }
 
 // `given` has the columns that the history was worked out from.
@@ -195,7 +212,7 @@ fn judge(history: Paths, gap: Gap, given: Paths, given_gap: Gap, lags: Lags) -> 
       and 0 <= log < given.size
       and 0 <= source < given.size
       and is_log(given[log], given[source]))
-  claim (result is :refused(:too_short(_, _))) == (screened is :refused(:too_short(_, _)))
+  claim (result is :refused(:too_short)) == (screened is :refused(:too_short))
   claim every a, twin in given {
     every b, source in given {
       a == b or result is :refused(_) or not (is_copy(twin, source) or is_log(twin, source))
@@ -203,7 +220,7 @@ fn judge(history: Paths, gap: Gap, given: Paths, given_gap: Gap, lags: Lags) -> 
   }
 
   outcome = screening.screen(history, lags, gap: gap)
-  if outcome is :refused(:too_short(_, _) | :constant(_)) { return outcome }
+  if outcome is :refused(:too_short | :constant(_)) { return outcome }
 
   // A change or a growth rate would hide that one column was worked out from another. A log may
   // also pass for a plain duplicate, so it's named before the fit's own flaws.
@@ -229,7 +246,7 @@ pub proof fn skipped_numbers_change_nothing(one: Setup, other: Setup) {
   claim if one.fit() returns outcome and other.fit() returns same { identical(outcome, same) }
 
   prove identical(one.used(), other.used()) and one.first_row() == other.first_row()
-  prove one.gap() == other.gap() and one.gap_in(0) == other.gap_in(0)
+  prove one.history_gap() == other.history_gap() and one.column_gap() == other.column_gap()
   prove identical(one.kept_columns(), other.kept_columns())
   prove identical(one.kept_history(), other.kept_history())
 }

@@ -1,4 +1,5 @@
 // What a stretch does to the fit.
+import ../display/wording
 import ../testing/numbers { are_all_close, are_close, noise, random_economy }
 import ../testing/setups { setup_of }
 import ./model { Lags, Paths }
@@ -43,7 +44,7 @@ test "any stretch is fitted and forecast as the reference does it, or leaves too
   expect setup.fitted_rows() == fitted.map(period => period + start)
 
   weights = history.size * lags + 1
-  expect (problem_of(setup) is some(:too_short(_, _))) == (fitted.size < weights + 10)
+  expect (problem_of(setup) is some(:too_short)) == (fitted.size < weights + 10)
   if fitted.size < 2 * weights + 10 { return }
 
   :ready(model) = setup.fit() else panic("a sound economy is accepted")
@@ -82,7 +83,9 @@ test "a stretch at either end is as if the table stopped short of it" (
   shorter =
     given.map(values => if is_at_start { values[row + 1..].list() } else { values[..row].list() })
   cut = setup_of(shorter, treatments: [treatment])
-  match setup_of(given, treatments: [treatment], stretch: stretch).fit() {
+  whole = setup_of(given, treatments: [treatment], stretch: stretch)
+  expect whole.fitted_count(whole.lags) == cut.fitted_count(cut.lags)
+  match whole.fit() {
     :refused(problem) => expect problem_of(cut) == problem
     :ready(model) => {
       :ready(other) = cut.fit() else panic("both are accepted")
@@ -122,5 +125,7 @@ test "a stretch may be the whole of a table, even one with a single row" {
   (size, treatment) = (each(1, 2, rows), each(Treatment.as_given, :change))
   given = economy(1).map(values => values[..size].list())
   setup = setup_of(given, treatments: [treatment], stretch: between(0, size - 1))
-  expect setup.fitted_rows().is_empty() and problem_of(setup) == :too_short(0, 19)
+  expect setup.fitted_rows().is_empty() and problem_of(setup) == :too_short
+  expect wording.explain(:too_short, setup).title
+    == "Too little data: 0 rows to fit, and 17 are needed"
 }

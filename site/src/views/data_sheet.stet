@@ -5,7 +5,6 @@ import ../display/plot { Plot }
 import ../display/wording
 import ../rules/calendar { Frequency }
 import ../rules/model { Lags, max_lags }
-import ../rules/screening { rows_needed }
 import ../rules/setup { Treatment, max_series }
 import ../rules/stretch { End }
 import ../rules/typing { Typing }
@@ -18,20 +17,14 @@ data PeriodRow { row: Int, label: Text }
 PeriodRow is fields.Fields
 
 pub view DataSheet() {
-  live rows = state.setup.history()[0].size
-  live needed = rows_needed(state.names.size, state.setup.lags)
-  live least = if state.stretch is none {
-    "{@needed} rows"
-  } else {
-    "{@needed - state.setup.lags} rows that can be fitted"
-  }
+  live rows = state.setup.history_size()
 
   <div class="intro">
     <h2>
       "{state.names.size} series over {@rows.with_commas()} {state.frequency.name}{if @rows == 1 { "" } else { "s" }}"
     </h2>
     <p class="needs">
-      "The fit needs at least {@least}, and can take up to {max_series} series. If one keeps growing, try its change or its growth."
+      "The fit needs at least {wording.least_rows(state.setup)}, and can take up to {max_series} series. If one keeps growing, try its change or its growth."
     </p>
   </div>
   <Settings/>
@@ -73,7 +66,7 @@ view Settings() {
 
 view StretchChoice() {
   live names = wording.row_names(state.setup.sheet.labels)
-  live fitted = state.setup.fitted_rows().size
+  live fitted = state.setup.fitted_count(state.setup.lags)
   live count = "{@fitted.with_commas()} {if @fitted == 1 { "row is" } else { "rows are" }}"
 
   <div class="settings">

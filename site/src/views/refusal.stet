@@ -12,7 +12,7 @@ pub view Refusal(problem: Problem, on.see_data) {
     <Icon name={icons.circle_slash}/>
     <h2>{@explanation.title}</h2>
     <p>{@explanation.reason}</p>
-    if state.stretch is not none and problem is not (:too_short(_, _) | :too_few_series) {
+    if state.stretch is not none and problem is not (:too_short | :too_few_series) {
       <p>"That's judged without the skipped rows."</p>
     }
     <p class="remedy">{@explanation.remedy}</p>
@@ -20,9 +20,7 @@ pub view Refusal(problem: Problem, on.see_data) {
       for series in problem.suspects() {
         <button on.click={state.leave_out(series)}>"Leave out {state.names[series]}"</button>
       }
-      if problem is :too_short(_, _)
-          and screening.most_lags(state.names.size, state.setup.kept_rows(), state.setup.gap())
-            is some(lags) {
+      if problem == :too_short and state.setup.most_lags() is some(lags) {
         <button on.click={state.set_lags(lags)}>"Use {lags.with_noun("lag", "lags")}"</button>
       }
       <button class="ghost" on.click={on.see_data()}>"See the data"</button>
