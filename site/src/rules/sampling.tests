@@ -2,7 +2,7 @@ import ../testing/numbers { SeriesCount, are_close, draws, random_economy, rando
 import ./gap { Gap }
 import ./model { Lags }
 import ./reference { Reference }
-import ./screening
+import ./screening { Kept, screen }
 
 // The reference finds its slopes by nudging, which leaves it about seven good digits.
 fn expect_as_reference(
@@ -64,7 +64,7 @@ test "a series' errors are in its own units, whatever the others' are" (seed: u1
 
 test "whatever data is accepted has finite errors" (cells: [[i8; 18]; 3], keys: [u8; 3]) {
   history = cells.map(values => values.map(value => F64(value).powi(5)))
-  :ready(model) = screening.screen(history, 1) else return
+  :ready(model) = screen(Kept { series: history }, 1) else return
   sampling = Sampling(model, :month)
   for shock in 0..3 {
     for errors in sampling.errors(Ranking.by(keys.map(key => Int(key))), shock) {
@@ -79,7 +79,7 @@ test "a variance that's truly zero doesn't round to a negative one" {
     digits.bytes.map(digit => F64(digit - '0'))
   })
 
-  expect screening.screen(history, 1) is :ready(_)
+  expect screen(Kept { series: history }, 1) is :ready(_)
   expect_as_reference(history, 1, :quarter, Ranking.by(each([0, 1], [1, 0])), each(0, 1))
 }
 

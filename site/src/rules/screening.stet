@@ -1,6 +1,7 @@
 // Decides whether some data can support response curves, and if not, why. No ranking is involved,
 // so data is accepted in every order or in none.
 import ./gap { Gap }
+import ./logs { find_log, is_log }
 import ./model { Lags, Model, Paths, max_lags, weight_count }
 import ./regression { Predictors, variation }
 import ./repeats { Repeat, find_repeat }
@@ -17,6 +18,16 @@ const most_places = 15
 // A fit explodes if a surprise grows this many times over within `explosion_periods`.
 const explosion_size = 1e6
 const explosion_periods = 48
+
+// A fit is stable if every echo is small from one of these periods to the other. They're late
+// enough that a shock which builds for years has died away, and far enough apart that an echo which
+// swings isn't just caught as it crosses zero.
+const settled_from = 400
+const settled_to = 424
+
+// Some series, all of one length, with any skipped rows cut out at `gap`.
+pub data Kept { series: Paths, gap: Gap = Gap {} }
+  where series.is_empty() or gap.at <= series[0].size
 
 // The numbers in these cases are series.
 pub type Problem =
@@ -66,13 +77,13 @@ pub fn most_lags(series_count: Size, kept: Size, gap: Gap) -> Lags? {
   none
 }
 
-pub spec fn has_copy(history: Paths) -> Bool {
+spec fn has_copy(history: Paths) -> Bool {
   any later in 0..history.size {
     any earlier in 0..later { history[earlier] == history[later] }
   }
 }
 
-pub spec fn has_rounded_copy(history: Paths) -> Bool {
+spec fn has_rounded_copy(history: Paths) -> Bool {
   any twin in 0..history.size {
     any source in 0..history.size {
       twin != source
@@ -81,42 +92,82 @@ pub spec fn has_rounded_copy(history: Paths) -> Bool {
   }
 }
 
-pub spec fn is_rounding(twin: [F64], source: [F64], places: Int) -> Bool {
+spec fn has_copy_or_log(columns: Paths) -> Bool {
+  any a, one in columns {
+    any b, other in columns { a != b and (is_copy(one, other) or is_log(one, other)) }
+  }
+}
+
+pub spec fn is_copy(twin: [F64], source: [F64]) -> Bool {
+  twin == source or any places in 0..=15 { is_rounding(twin, source, places) }
+}
+
+spec fn is_rounding(twin: [F64], source: [F64], places: Int) -> Bool {
   0 <= places <= 15
     and twin.size == source.size
     and every row, value in source { twin[row] == value.round_to(places) }
 }
 
-// The series all have to be of one length.
-pub fn screen(history: Paths, lags: Lags, gap: Gap = Gap {}) -> Outcome {
-  require history.is_empty() or gap.at <= history[0].size
+// Gives the first refusal that applies, in the order below. `history` is what's fitted. `columns`
+// are what it was worked out from, and are looked at too, since a change or a growth rate would
+// hide that one column was made from another.
+pub fn screen(history: Kept, lags: Lags, columns: Kept = Kept { series: [] }) -> Outcome {
+  spec count = history.series.size
   claim (result is :refused(:too_short))
-    == (history.size >= 2
-      and gap.fitted_count(history[0].size, lags) < fitted_rows_needed(history.size, lags))
-  claim if history.size < 2 or has_copy(history) { result is :refused(_) }
-  claim if has_rounded_copy(history) { result is :refused(_) }
+    == (count >= 2
+      and history.gap.fitted_count(history.series[0].size, lags) < fitted_rows_needed(count, lags))
+  claim if count < 2 or has_copy(history.series) { result is :refused(_) }
+  claim if has_rounded_copy(history.series) { result is :refused(_) }
+  claim if has_copy_or_log(columns.series) { result is :refused(_) }
+  claim if result is :refused(:logged(log, source)) {
+    0 <= log < columns.series.size
+      and 0 <= source < columns.series.size
+      and is_log(columns.series[log], columns.series[source])
+  }
+
   claim if result is :ready(model) {
-    identical(model.history, history) and model.lags == lags and model.gap == gap
+    identical(model.history, history.series) and model.lags == lags and model.gap == history.gap
   }
 
   // With fewer rows to spare than series, some of the shocks would be made of rounding errors.
-  claim if result is :ready(_) and history.size <= 10 {
-    gap.fitted_count(history[0].size, lags) - (history.size * lags + 1) >= history.size
+  claim if result is :ready(_) and count <= 10 {
+    history.gap.fitted_count(history.series[0].size, lags) - (count * lags + 1) >= count
   }
 
-  if history.size < 2 { return :refused(:too_few_series) }
-  if gap.fitted_count(history[0].size, lags) < fitted_rows_needed(history.size, lags) {
-    return :refused(:too_short)
+  if history.series.size < 2 { return :refused(:too_few_series) }
+  fitted = history.gap.fitted_count(history.series[0].size, lags)
+  if fitted < fitted_rows_needed(history.series.size, lags) { return :refused(:too_short) }
+  if find_constant(history.series) is some(problem) { return :refused(problem) }
+
+  // A log may also pass for a plain duplicate, so it's named before any of those.
+  if find_log(columns.series) is some((log, source)) { return :refused(:logged(log, source)) }
+  if find_twin(history.series) is some(problem) { return :refused(problem) }
+
+  model = Model(history.series, lags, gap: history.gap)
+  if find_predictable(model) is some(problem) { return :refused(problem) }
+  if find_duplicate(model) is some(problem) { return :refused(problem) }
+  if model.entangled.first() is some(series) { return :refused(:entangled(series)) }
+  if find_repeated(history) is some(problem) { return :refused(problem) }
+  if not stays_within(model, 0, explosion_periods, explosion_size) { return :refused(:explosive) }
+  if find_twin(columns.series) is some(problem) { return :refused(problem) }
+  if find_repeated(columns) is some(problem) { return :refused(problem) }
+  :ready(model)
+}
+
+// A history that's refused stays refused, and only a real log takes the place of its reason.
+pub proof fn columns_only_add_refusals(history: Kept, lags: Lags, columns: Kept) {
+  claim if screen(history, lags) returns alone
+      and screen(history, lags, columns: columns) returns outcome {
+    identical(outcome, alone)
+      or (alone is :ready(_) and outcome is :refused(_))
+      or outcome is :refused(:logged(_, _))
   }
 
-  if history.find_where(values => is_constant(values)) is some(series) {
-    return :refused(:constant(series))
-  }
+  proof unfold screen
+}
 
-  if find_twin(history) is some(problem) { return :refused(problem) }
-
-  model = Model(history, lags, gap: gap)
-  if find_flaw(model) is some(problem) { :refused(problem) } else { :ready(model) }
+fn find_constant(history: Paths) -> Problem? {
+  :constant(try history.find_where(values => is_constant(values)))
 }
 
 // The changes in 0.1, 0.2 and 0.3 differ by a rounding error, which doesn't count as moving.
@@ -126,9 +177,9 @@ fn is_constant(values: [F64]) -> Bool {
 }
 
 // Looks for a series that's another one, exactly or rounded.
-pub fn find_twin(history: Paths) -> Problem? {
+fn find_twin(history: Paths) -> Problem? {
   claim if has_copy(history) or has_rounded_copy(history) { result is not none }
-  claim result is not some(:too_short)
+  claim result is none or result is some(:duplicate(_, _) | :rounded(_, _))
 
   if find_copy(history) is some((later, earlier)) { return :duplicate(later, [earlier]) }
   (twin, source) = try find_rounded_copy(history)
@@ -148,6 +199,7 @@ fn find_copy(history: Paths) -> (Int, Int)? {
 // Returns the rounded series, and then the one that it was rounded from.
 fn find_rounded_copy(history: Paths) -> (Int, Int)? {
   claim if has_rounded_copy(history) { result is not none }
+  claim if history.is_empty() { result is none }
 
   for twin in 0..history.size {
     for source in 0..history.size {
@@ -177,24 +229,27 @@ fn rounds_to(values: [F64], places: Int, rounded: [F64]) -> Bool {
   true
 }
 
-// Looks for the problems that only show once the data has been fitted.
-fn find_flaw(model: Model) -> Problem? {
-  claim result is not some(:too_short)
-
+fn find_predictable(model: Model) -> Problem? {
   for series, equation in model.equations {
     if variation(equation.residuals) <= 1e-14 * variation(model.history[series]) {
       return :predictable(series)
     }
   }
 
-  // A total or a copy usually comes after its sources, so the last series is the first suspect.
+  none
+}
+
+fn find_repeated(kept: Kept) -> Problem? {
+  if kept.series.is_empty() { return none }
+  :repeated(try find_repeat(kept.series, gap: kept.gap))
+}
+
+// A total or a copy usually comes after its sources, so the last series is the first suspect.
+fn find_duplicate(model: Model) -> Problem? {
   for series in reverse 0..model.size() {
     if sources_of(model, series) is some(sources) { return :duplicate(series, sources) }
   }
 
-  if model.entangled.first() is some(series) { return :entangled(series) }
-  if find_repeat(model.history, gap: model.gap) is some(repeat) { return :repeated(repeat) }
-  if not stays_within(model, 0, explosion_periods, explosion_size) { return :explosive }
   none
 }
 
@@ -221,8 +276,9 @@ pub fn is_thin(model: Model) -> Bool {
   fitted + model.lags < 3 * weight_count(model.size(), model.lags)
 }
 
-// Whether every surprise's echo is smaller in the long run than it was at the start.
-pub fn is_stable(model: Model) -> Bool { stays_within(model, 400, 424, 1.0) }
+// Whether every surprise's echo is no larger, once it has had time to settle, than it was at the
+// start. That stands in for the long run, so an echo that grows very slowly can pass.
+pub fn is_stable(model: Model) -> Bool { stays_within(model, settled_from, settled_to, 1.0) }
 
 // Whether a typical surprise in any one series keeps them all within `limit` of their own typical
 // surprises, from one period to another.

@@ -3,7 +3,7 @@ import ../testing/numbers { SeriesCount, noise, random_economy, small_economy }
 import ./reference { Reference }
 
 fn problem_with(history: Paths, lags: Lags = 1) -> Problem? {
-  match screen(history, lags) {
+  match screen(Kept { series: history }, lags) {
     :ready(_) => none
     :refused(problem) => problem
   }
@@ -232,10 +232,11 @@ test "a gap costs the rows that look back into it, so more are needed" {
   (at, needed) = each((0, 19), (1, 20), (2, 21), (9, 21), (18, 21), (19, 19))
   gap = Gap { at, size: 3 }
   enough = small_economy.map(values => values[..needed].list())
-  expect gap.fitted_positions(needed, 2).size == 17 and screen(enough, 2, gap: gap) is :ready(_)
+  expect gap.fitted_positions(needed, 2).size == 17
+    and screen(Kept { series: enough, gap }, 2) is :ready(_)
   if at < needed {
     fewer = enough.map(values => values[..needed - 1].list())
-    expect screen(fewer, 2, gap: gap) is :refused(:too_short)
+    expect screen(Kept { series: fewer, gap }, 2) is :refused(:too_short)
     expect most_lags(3, needed - 1, gap) == 1
   }
 }

@@ -1,11 +1,10 @@
 // All that the fit, and so the forecasts, depend on. The ranking is no part of it.
 import json { Json }
 import ./gap { Gap }
-import ./logs { find_log, is_log }
+import ./logs { is_log }
 import ./model { Lags, Paths }
 import ./naming
-import ./repeats { find_repeat }
-import ./screening { Outcome }
+import ./screening { Kept, Outcome, is_copy }
 import ./sheet { Sheet }
 import ./stretch { Stretch }
 
@@ -92,16 +91,20 @@ fn Setup.history_gap(self) -> Gap {
 // How many rows of the history it leaves.
 fn Setup.kept_size(self) -> Size { @history_size() - @history_gap().size }
 
-fn Setup.kept_history(self) -> Paths { @history().map(values => @history_gap().cut_from(values)) }
+fn Setup.kept_history(self) -> Kept {
+  gap = @history_gap()
+  Kept { series: @history().map(values => gap.cut_from(values)), gap }
+}
 
 // The columns on the board, as they were given, less the stretch.
-fn Setup.kept_columns(self) -> Paths {
-  claim result.size == @used().size
+fn Setup.kept_columns(self) -> Kept {
+  claim result.series.size == @used().size
   claim every series, column in @used() {
-    identical(result[series], outside(@sheet.columns[column].values, @stretch))
+    identical(result.series[series], outside(@sheet.columns[column].values, @stretch))
   }
 
-  @used().map(column => @column_gap().cut_from(@sheet.columns[column].values))
+  gap = @column_gap()
+  Kept { series: @used().map(column => gap.cut_from(@sheet.columns[column].values)), gap }
 }
 
 // The rows of the sheet that are fitted, if the data isn't refused.
@@ -146,89 +149,43 @@ pub fn Setup.allows(self, column: Int, treatment: Treatment) -> Bool {
   if treatment == :left_out { others > 0 } else { others < max_series }
 }
 
-// The stretch is cut out before anything is fitted or judged.
+// The stretch is cut out before anything is fitted or judged. What's proved of this comes below.
 pub fn Setup.fit(self) -> Outcome {
-  // The page gets its model from here, so whatever screening refuses has to stay refused. Only
-  // a real log may take the place of its reason.
-  spec screened = screening.screen(@kept_history(), @lags, gap: @history_gap())
-  claim identical(result, screened)
-    or (screened is :ready(_) and result is :refused(_))
-    or (result is :refused(:logged(log, source))
-      and is_log(@kept_columns()[log], @kept_columns()[source]))
-  claim (result is :refused(:too_short)) == (screened is :refused(:too_short))
+  // The page gets its model from here, so whatever screening refuses has to stay refused.
+  claim identical(result, screening.screen(@kept_history(), @lags, columns: @kept_columns()))
 
-  // With a stretch or without, it's the fitted rows that have to outnumber the weights by ten.
-  claim (result is :refused(:too_short))
-    == (@used().size >= 2 and @fitted_rows().size < @used().size * @lags + 1 + 10)
-
-  // With no stretch, the fit is given every row.
-  claim if @stretch is none and result is :ready(model) {
-    identical(model.history, @history()) and model.gap == Gap {}
-  }
-
-  // A model is never fitted to a sheet that's too short for the columns on the board.
-  claim if result is :ready(_) { @sheet.labels.size >= @lags + @used().size * @lags + 1 + 10 }
-
-  // No treatment gets curves from a column that's on the board twice, exactly or rounded.
-  claim every a, twin in @sheet.columns {
-    every b, source in @sheet.columns {
-      if a != b and @treatments[a] != :left_out and @treatments[b] != :left_out {
-        result is :refused(_) or not is_copy(twin.values, source.values)
-      }
-    }
-  }
-
-  // Nor from one that's a copy everywhere but in the stretch, nor from a column and its log there.
-  claim every a, log in @sheet.columns {
-    every b, source in @sheet.columns {
-      if a != b and @treatments[a] != :left_out and @treatments[b] != :left_out {
-        result is :refused(_)
-          or not (is_copy(outside(log.values, @stretch), outside(source.values, @stretch))
-            or is_log(outside(log.values, @stretch), outside(source.values, @stretch)))
-      }
-    }
-  }
-
-  prove every twin in @sheet.columns {
-    every source in @sheet.columns {
-      if is_copy(twin.values, source.values) {
-        is_copy(outside(twin.values, @stretch), outside(source.values, @stretch))
-      }
-    }
-  } by {
-    copies_stay_copies(twin.values, source.values, @stretch)
-  }
-
-  judge(@kept_history(), @history_gap(), @kept_columns(), @column_gap(), @lags)
+  screening.screen(@kept_history(), @lags, columns: @kept_columns())
 }
 
-// `given` has the columns that the history was worked out from.
-fn judge(history: Paths, gap: Gap, given: Paths, given_gap: Gap, lags: Lags) -> Outcome {
-  require history.is_empty() or gap.at <= history[0].size
-  spec screened = screening.screen(history, lags, gap: gap)
-  claim identical(result, screened)
-    or (screened is :ready(_) and result is :refused(_))
-    or (result is :refused(:logged(log, source))
-      and 0 <= log < given.size
-      and 0 <= source < given.size
-      and is_log(given[log], given[source]))
-  claim (result is :refused(:too_short)) == (screened is :refused(:too_short))
-  claim every a, twin in given {
-    every b, source in given {
-      a == b or result is :refused(_) or not (is_copy(twin, source) or is_log(twin, source))
-    }
+pub proof fn too_little_data_is_refused(setup: Setup) {
+  spec count = setup.used().size
+  spec weights = count * setup.lags + 1
+
+  // With a stretch or without, it's the fitted rows that have to outnumber the weights by ten.
+  claim if setup.fit() returns outcome {
+    (outcome is :refused(:too_short)) == (count >= 2 and setup.fitted_rows().size < weights + 10)
   }
 
-  outcome = screening.screen(history, lags, gap: gap)
-  if outcome is :refused(:too_short | :constant(_)) { return outcome }
+  // However those rows are counted, no model is fitted to a sheet that's too short.
+  claim if setup.fit() returns :ready(_) { setup.sheet.labels.size >= setup.lags + weights + 10 }
+}
 
-  // A change or a growth rate would hide that one column was worked out from another. A log may
-  // also pass for a plain duplicate, so it's named before the fit's own flaws.
-  if find_log(given) is some((log, source)) { return :refused(:logged(log, source)) }
-  if outcome is :refused(_) { return outcome }
-  if screening.find_twin(given) is some(problem) { return :refused(problem) }
-  if find_repeat(given, gap: given_gap) is some(repeat) { return :refused(:repeated(repeat)) }
-  outcome
+pub proof fn no_stretch_skips_nothing(setup: Setup) {
+  require setup.stretch is none
+  claim if setup.fit() returns :ready(model) {
+    identical(model.history, setup.history()) and model.gap == Gap {}
+  }
+}
+
+// No treatment gets curves from a column that's on the board twice, exactly or rounded, nor from a
+// column and its log. It's enough that they're so outside the stretch.
+pub proof fn copies_and_logs_are_refused(setup: Setup, a: Size, b: Size) {
+  require a < setup.treatments.size, b < setup.treatments.size, a != b
+  require setup.treatments[a] != :left_out, setup.treatments[b] != :left_out
+
+  spec one = outside(setup.sheet.columns[a].values, setup.stretch)
+  spec other = outside(setup.sheet.columns[b].values, setup.stretch)
+  claim if setup.fit() returns :ready(_) { not is_copy(one, other) and not is_log(one, other) }
 }
 
 // No number in the stretch changes the model, nor whether or why the data is refused. The
@@ -251,19 +208,10 @@ pub proof fn skipped_numbers_change_nothing(one: Setup, other: Setup) {
   prove identical(one.kept_history(), other.kept_history())
 }
 
-proof fn copies_stay_copies(twin: [F64], source: [F64], stretch: Stretch?) {
-  require stretch is not some(skipped) or skipped.last < source.size
-  claim if is_copy(twin, source) { is_copy(outside(twin, stretch), outside(source, stretch)) }
-}
-
 spec fn outside(values: [F64], stretch: Stretch?) -> [F64] {
   if stretch is some(skipped) {
     values[..skipped.first] + values[skipped.last + 1..]
   } else {
     values
   }
-}
-
-spec fn is_copy(twin: [F64], source: [F64]) -> Bool {
-  twin == source or any places in 0..=15 { screening.is_rounding(twin, source, places) }
 }

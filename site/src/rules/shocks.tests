@@ -4,7 +4,7 @@ import ../testing/numbers {
 }
 import ./model { Lags }
 import ./reference { Reference }
-import ./screening
+import ./screening { Kept, screen }
 
 fn expect_as_reference(history: Paths, lags: Lags, ranking: Ranking) {
   (model, reference) = (Model(history, lags), Reference(history, lags))
@@ -72,7 +72,7 @@ test "a swap changes the shocks of the two that are swapped, and no others" (key
 
 test "whatever data is accepted has finite curves" (cells: [[i8; 18]; 3], keys: [u8; 3]) {
   history = cells.map(values => values.map(value => F64(value).powi(5)))
-  :ready(model) = screening.screen(history, 1) else return
+  :ready(model) = screen(Kept { series: history }, 1) else return
   for shock in 0..3 {
     paths = responses(model, Ranking.by(keys.map(key => Int(key))), shock, 48)
     expect paths.all(path => path.all(value => value.is_finite()))
