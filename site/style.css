@@ -47,6 +47,11 @@ h2, h3, p { margin-block: 0; }
 .intro h2 { font-size: clamp(1.25rem, 2.2vw, 1.6rem); }
 .intro p { max-width: 62rem; color: var(--muted-foreground); }
 
+/* A row of labeled controls. */
+.settings { display: flex; flex-wrap: wrap; gap: 0.5rem 1.5rem; margin-bottom: 0.875rem; }
+.settings label { display: flex; gap: 0.5rem; align-items: center; }
+.settings select { width: auto; max-width: 13rem; }
+
 /* A sheet is the box round a table. */
 .sheet { padding: 0.25rem 1rem 0.5rem; border: 1px solid var(--hairline); border-radius: var(--radius); background: var(--sheet); }
 

@@ -6,9 +6,8 @@ import ../display/wording
 import ../rules/calendar { Frequency }
 import ../rules/model { Lags, max_lags }
 import ../rules/setup { Treatment, max_series }
-import ../rules/stretch { End }
-import ../rules/typing { Typing }
 import ../state
+import ./stretch_choice { StretchChoice }
 
 data SeriesRow { column: Int, name: Text }
 SeriesRow is fields.Fields
@@ -62,65 +61,6 @@ view Settings() {
       </select>
     </label>
   </div>
-}
-
-view StretchChoice() {
-  live names = wording.row_names(state.setup.sheet.labels)
-  live fitted = state.setup.fitted_count(state.setup.lags)
-  live count = "{@fitted.with_commas()} {if @fitted == 1 { "row is" } else { "rows are" }}"
-
-  <div class="settings">
-    <EndChoice end={:first} label="First row to skip" names={@names}/>
-    <EndChoice end={:last} label="Last row to skip" names={@names}/>
-    <button disabled={state.stretch is none} on.click={state.set_stretch(none)}>
-      "Clear the stretch"
-    </button>
-  </div>
-  <p class="fitted-rows">
-    <b role="status">
-      if state.outcome is :ready(_) {
-        "{@count} fitted."
-      } else {
-        "{@count} left to fit, but the data is refused."
-      }
-    </b>
-    " A row isn't fitted if it's skipped, or if it looks back to a skipped row or past the start of the table."
-    if state.stretch is not none { " The histories have a dashed box round the skipped rows." }
-  </p>
-}
-
-view EndChoice(end: End, label: Str, names: List<Text>) {
-  var typing: Typing? = none
-
-  fn type_key(event: KeyEvent) {
-    if event.key.char_count() != 1 or event.ctrl or event.alt or event.meta { return }
-    if @typing?.goes_on_with(event.key, event.time_stamp, names) != true {
-      // A space on its own opens the list.
-      @typing = if event.key == " " { none } else { Typing { before: state.newest_stretch() } }
-    }
-
-    edit typed = @typing else return
-    event.prevent_default()
-    typed.text += event.key
-    typed.last_key_at = event.time_stamp
-    state.set_stretch(typed.stretch(end, names))
-  }
-
-  <label>
-    {label}
-    <select
-      value={if state.stretch is some(stretch) { "{stretch.row_at(end)}" } else { "" }}
-      on.change={
-        @typing = none
-        if value.to_int() is some(row) { state.set_stretch_end(end, row) }
-      }
-      on.keydown={type_key(event)}
-      on.blur={@typing = none}
-    >
-      if state.stretch is none { <option value="">"None"</option> }
-      for row, name in names key row { <option value="{row}">{name}</option> }
-    </select>
-  </label>
 }
 
 const series_columns: List<data_table.Column> = [
