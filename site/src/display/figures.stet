@@ -4,6 +4,10 @@ import ../rules/conclusions { flat_share }
 // Enough decimal places that a response which isn't flat never rounds to nothing.
 pub fn places_for(typical_surprise: F64) -> Int { places_to_show(flat_share * typical_surprise) }
 
+// A forecast is uncertain by a whole typical surprise, and is never judged to be flat or not. So it
+// gets one place fewer than a response.
+pub fn forecast_places(typical_surprise: F64) -> Int { places_for(typical_surprise * 10.0) }
+
 // The decimal place of a number's first digit, or 0 if that comes before the point.
 pub fn places_to_show(size: F64) -> Int { (-size.log10() - 1e-9).ceil().to_int_clamped(0, 60) }
 
@@ -55,6 +59,7 @@ pub fn tick(value: F64, step: F64) -> Text {
 }
 
 expect [0.5, 0.3, 1.3, 400.0].map(places_for) == [2, 3, 2, 0]
+expect [0.5, 0.3, 1.3, 400.0].map(forecast_places) == [1, 2, 1, 0]
 expect [-1234.5, -0.001, 0.126].map(value => plain(value, 2)) == ["−1,234.50", "0.00", "0.13"]
 expect [0.0, 0.001, 0.25, -0.25].map(value => signed(value, 2)) == ["0", "0.00", "+0.25", "−0.25"]
 

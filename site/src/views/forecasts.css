@@ -4,8 +4,7 @@
 .future { fill: var(--holds); opacity: 0.08; }
 
 .key { display: flex; flex-wrap: wrap; gap: 0.25rem 1.25rem; margin: 0 0 0.75rem; padding: 0; font-size: 0.87rem; list-style: none; }
-.key li { display: flex; gap: 0.4rem; align-items: center; margin: 0; }
-.key svg { flex: none; width: 32px; height: 14px; }
+.key :global(li) { gap: 0.4rem; }
 
 .surprise { color: var(--muted-foreground); white-space: nowrap; }
 dl { display: grid; grid-template-columns: repeat(3, minmax(0, 1fr)); gap: 0.3rem; margin: 0.3rem 0 0; }

@@ -4,6 +4,7 @@ import ../display/plot { Plot }
 import ../rules/model { Model }
 import ../state
 import ./axes { PeriodTick, ValueAxis }
+import ./legend { Entry }
 
 // How many of the latest rows a chart shows.
 const rows_shown = 40
@@ -19,23 +20,15 @@ pub view Forecasts(model: Model) {
     </p>
   </div>
   <ul class="key">
-    <li>
-      <svg viewBox="0 0 32 14" aria-hidden="true"><path class="curve actual" d="M2 7H30"/></svg>
-      "Data"
-    </li>
-    <li>
-      <svg viewBox="0 0 32 14" aria-hidden="true"><path class="curve fitted" d="M2 7H30"/></svg>
-      "Fitted, one {state.frequency.name} ahead"
-    </li>
-    <li>
-      <svg viewBox="0 0 32 14" aria-hidden="true"><path class="curve ahead" d="M2 7H30"/></svg>
-      "Forecast"
-    </li>
+    <Entry label="Data"><path class="curve actual" d="M2 7H30"/></Entry>
+    <Entry label="Fitted, one {state.frequency.name} ahead">
+      <path class="curve fitted" d="M2 7H30"/>
+    </Entry>
+    <Entry label="Forecast"><path class="curve ahead" d="M2 7H30"/></Entry>
     if state.stretch is not none {
-      <li>
-        <svg viewBox="0 0 32 14" aria-hidden="true"><path class="skipped" d="M2 1V13H30V1Z"/></svg>
-        "Skipped by the fit. Forecasts still start from the latest rows."
-      </li>
+      <Entry label="Skipped by the fit. Forecasts still start from the latest rows.">
+        <path class="skipped" d="M2 1V13H30V1Z"/>
+      </Entry>
     }
   </ul>
   <div class="panels">
@@ -48,7 +41,7 @@ pub view Forecasts(model: Model) {
 view Panel(model: Model, series: Int, actual: List<F64>, forecast: List<F64>) {
   name = state.names.get(series) else return
   surprise = model.typical_surprise(series)
-  places = figures.places_for(surprise * 10.0)
+  places = figures.forecast_places(surprise)
 
   <article class="panel" data-series={series}>
     <header>

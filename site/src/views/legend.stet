@@ -56,6 +56,7 @@ pub view Legend(order_count: Int) {
 
 fn swapped(seam: Int) -> Text { "{wording.pair(seam, state.ranking, state.names)} swapped" }
 
-view Entry(label: Str, children: view()) {
+// One line of a key. Its children are the swatch, which is drawn in a box of 32 by 14.
+pub view Entry(label: Str, children: view()) {
   <li><svg viewBox="0 0 32 14" aria-hidden="true">children()</svg>{label}</li>
 }
