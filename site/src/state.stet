@@ -2,6 +2,8 @@
 import storage
 import extra/sortable
 import widgets/toasts
+import ./display/figures
+import ./display/phrasing { Phrasing }
 import ./rules/board { Board }
 import ./rules/calendar { Frequency }
 import ./rules/conclusions { Findings }
@@ -63,6 +65,15 @@ pub live findings: List<Findings> = match @sampling {
   })
   none => []
 }
+
+// The decimal places of each series' responses. There are none if the data was refused.
+pub live places: List<Int> = match @outcome {
+  :ready(model) =>
+    List.filled_by(model.size(), series => figures.places_for(model.typical_surprise(series)))
+  :refused(_) => []
+}
+
+pub live phrasing = Phrasing { ranking: @ranking, names: @names, level: @level, places: @places }
 
 // Only the two swaps that move the shocked series can change its shock.
 pub live shock_place = @ranking.place_of(@shock)

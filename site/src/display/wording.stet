@@ -1,5 +1,5 @@
 // The page's sentences about the data and the conclusions.
-import ../rules/conclusions { Conclusion, Findings, Reading, Reversal }
+import ../rules/conclusions { Findings }
 import ../rules/gap { Gap }
 import ../rules/level { Level }
 import ../rules/model
@@ -8,7 +8,6 @@ import ../rules/screening { Problem, fitted_rows_needed, spare_rows }
 import ../rules/setup { Setup }
 import ../rules/sheet { Sheet }
 import ../rules/stretch { Stretch }
-import ./figures
 
 pub data Explanation { title: Text, reason: Text, remedy: Text }
 
@@ -175,39 +174,6 @@ pub fn reassurance(found: Findings) -> Text {
   (held, fragile) = (found.with_verdict(:holds).size, found.with_verdict(:fragile).size)
   if fragile == 0 { return "Every one of them holds under every swap." }
   "That leaves {held} that no swap changes, and {fragile} that a swap takes to or from flat."
-}
-
-pub fn reversal(it: Reversal, ranking: Ranking, names: [Text], level: Level, places: Int) -> Text {
-  (found, other) = (it.conclusion, it.conclusion.swapped[it.seam])
-  "{names[found.series]} {found.reading.direction.name} {found.span.phrase} ({estimate(found.reading, level, places)}). "
-    + "Swap {pair(it.seam, ranking, names)}, and it {other.direction.name} ({estimate(other, level, places)})."
-    + if it.is_clear(level) { "" } else { " That reversal may be noise." }
-}
-
-// A value and its margin, as in "+0.071 ±0.079".
-pub fn estimate(reading: Reading, level: Level, places: Int) -> Text {
-  figures.with_margin(reading.value, reading.margin(level), places)
-}
-
-// Says what each swap that matters would do to a conclusion.
-pub fn consequences(
-  found: Conclusion,
-  ranking: Ranking,
-  names: [Text],
-  level: Level,
-  places: Int,
-) -> Text {
-  var sentences = List<Text>()
-  for seam, other in found.swapped {
-    if other.direction == found.reading.direction { continue }
-    outcome = if other.direction == :flat { "It's flat" } else { "It {other.direction.name}" }
-    doubt = if other.standing(level) == :noise { ", but that may be noise" } else { "" }
-    sentences.push(
-      "{outcome} ({estimate(other, level, places)}) if {pair(seam, ranking, names)} swap{doubt}."
-    )
-  }
-
-  if sentences.is_empty() { "No swap of neighbors changes this." } else { sentences.join(" ") }
 }
 
 // Joins words as in "a, b and c".

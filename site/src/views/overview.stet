@@ -29,7 +29,7 @@ pub view Overview(model: Model, on.open) {
       "Each cell shows the direction at once, in year 1 and in year 2. The zeros below the diagonal aren't findings: your order assumes them. Point at a mark for its value and its {state.level.percent}% margin."
     </p>
   </div>
-  <div class="sheet"><ShockTable model={model} on.open={on.open()}/></div>
+  <div class="sheet"><ShockTable on.open={on.open()}/></div>
   <p class="key">
     <span class="symbols">
       <span>"▲ rises, ▼ falls, clearly"</span>
@@ -60,7 +60,7 @@ fn download_curves() {
   Files.download(File([text], "responses.csv"))
 }
 
-view ShockTable(model: Model, on.open) {
+view ShockTable(on.open) {
   live rows = state.ranking.order.map(shock => ShockRow { shock, name: state.names[shock] })
   live columns = [data_table.column("name", "A shock to", sortable: false)]
     + @rows.map(row => data_table.column("{row.shock}", row.name, has_data: false))
@@ -77,7 +77,7 @@ view ShockTable(model: Model, on.open) {
       if field.to_int() is some(series) {
         <span class="marks">
           for conclusion in found.about(series) key conclusion.span {
-            <Mark model={model} conclusion={conclusion}/>
+            <Mark conclusion={conclusion}/>
           }
         </span>
       } else {
@@ -105,9 +105,8 @@ table symbol(direction: Direction, standing: Standing) -> Str {
   :falls | _        => "▽"
 }
 
-view Mark(model: Model, conclusion: Conclusion) {
+view Mark(conclusion: Conclusion) {
   reading = conclusion.reading
-  places = figures.places_for(model.typical_surprise(conclusion.series))
   standing = reading.standing(state.level)
   is_clear = conclusion.is_verdict_clear(state.level)
   reversal = if conclusion.verdict() == :reverses {
@@ -116,8 +115,8 @@ view Mark(model: Model, conclusion: Conclusion) {
     ""
   }
 
-  words = "{conclusion.span.label}: {wording.estimate(reading, state.level, places)}, {standing.label}. {reversal}"
-    + wording.consequences(conclusion, state.ranking, state.names, state.level, places)
+  words = "{conclusion.span.label}: {state.phrasing.estimate(conclusion.series, reading)}, {standing.label}. {reversal}"
+    + state.phrasing.consequences(conclusion)
 
   <span
     class="mark"

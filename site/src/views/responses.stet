@@ -40,10 +40,7 @@ view Headline(model: Model, found: Findings) {
       <h2>{wording.tally(found, state.level)}</h2>
       <p class="example">
         match @starkest {
-          some(reversal) => {
-            places = figures.places_for(model.typical_surprise(reversal.conclusion.series))
-            "{wording.reversal(reversal, state.ranking, state.names, state.level, places)}"
-          }
+          some(reversal) => "{state.phrasing.reversal(reversal)}"
           none => "{wording.reassurance(found)}"
         }
       </p>
@@ -57,13 +54,11 @@ view Headline(model: Model, found: Findings) {
 }
 
 view Panel(model: Model, found: Findings, survey: Survey, series: Int, edit pointed: Int?) {
-  live places = figures.places_for(model.typical_surprise(series))
-
   <article class="panel" data-series={series}>
     <header>
       <h3>{state.names[series]}</h3>
       if @pointed is some(period) and period <= state.frequency.horizon {
-        <Readout found={found} series={series} period={period} places={@places}/>
+        <Readout found={found} series={series} period={period}/>
       }
     </header>
     <ResponseChart found={found} survey={survey} series={series} pointed={edit @pointed}/>
@@ -71,7 +66,6 @@ view Panel(model: Model, found: Findings, survey: Survey, series: Int, edit poin
       for conclusion in found.about(series) key conclusion.span {
         <ConclusionTile
           conclusion={conclusion}
-          places={@places}
           agreeing={survey.agreeing(model, conclusion)}
           order_count={survey.order_count()}
         />
@@ -81,23 +75,24 @@ view Panel(model: Model, found: Findings, survey: Survey, series: Int, edit poin
 }
 
 // The value of each curve in one period, with the margin of this order's.
-view Readout(found: Findings, series: Int, period: Int, places: Int) {
-  live swapped = found.swapped.map(curves => figures.signed(curves[series][period], places))
+view Readout(found: Findings, series: Int, period: Int) {
+  live places = state.places[series]
+  live swapped = found.swapped.map(curves => figures.signed(curves[series][period], @places))
 
   margin = state.level.margin(found.errors[series].by_period[period])
 
   <p class="readout">
     <span class="muted">"{state.frequency.name} {period}"</span>
-    <b>{figures.with_margin(found.curves[series][period], margin, places)}</b>
+    <b>{figures.with_margin(found.curves[series][period], margin, @places)}</b>
     if state.slower_seam is some(seam) { <span class="slower">{@swapped[seam]}</span> }
     if state.faster_seam is some(seam) { <span class="faster">{@swapped[seam]}</span> }
   </p>
 }
 
-view ConclusionTile(conclusion: Conclusion, places: Int, agreeing: Int, order_count: Int) {
-  reading = conclusion.reading
+view ConclusionTile(conclusion: Conclusion, agreeing: Int, order_count: Int) {
+  (reading, places) = (conclusion.reading, state.places[conclusion.series])
   is_clear = conclusion.is_verdict_clear(state.level)
-  consequences = wording.consequences(conclusion, state.ranking, state.names, state.level, places)
+  consequences = state.phrasing.consequences(conclusion)
   agreement = "{agreeing.with_commas()} of all {order_count.with_commas()} orders"
 
   <li
