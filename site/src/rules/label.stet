@@ -45,20 +45,16 @@ pub fn form_of(text: Str) -> Form {
 
 // A year is four digits on their own, or the first four of six or eight.
 fn year_in(text: Str) -> Int? {
-  var digits = ""
-  for byte in text.bytes + [' '] {
-    if byte is '0'..='9' {
-      digits += "{Char(byte)}"
-      continue
-    }
-
-    if digits.size is 4 | 6 | 8
-        and digits.first_bytes(4).to_int() is some(year)
+  var start = 0
+  for end in 0..=text.size {
+    if end < text.size and text[end].is_digit() { continue }
+    if end - start is 4 | 6 | 8
+        and text.bytes[start..start + 4].parse_digits(10) is some(year)
         and 1200 <= year < 2200 {
       return year
     }
 
-    digits.clear()
+    start = end + 1
   }
 
   none
