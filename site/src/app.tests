@@ -12,6 +12,20 @@ test "the first screen has a curve for each series" {
   expect tab.count(css(".chart .curve.yours")) == 5
 }
 
+const readme: Str = embed "../../README.md"
+
+test "the example in README.md runs as shown" {
+  pasted = (readme.cut_text("```csv\n").1 else panic("it has a table")).cut_text("```").0
+  tab = open_with(pasted)
+  tab.click("Shock Prices")
+  before = tab.texts(css(".headline h2, .example"))
+  tab.click("Try that swap")
+  expect order(tab) == ["Prices", "GDP", "Rate"]
+
+  quoted = readme.lines().filter_map(line => line.strip_prefix("> "))
+  expect quoted.join(" ") == (before + tab.texts(css(".example"))).join(" ")
+}
+
 test "another history changes the curves, and keeps the order and the shock" {
   tab = open_tab("/")
   tab.click("Swap Output and Inflation")
